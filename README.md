@@ -1,0 +1,3 @@
+# Dictionary feeds by audience
+
+A TCP server that gives each dictionary app only the entries that its audience may see.

@@ -1,0 +1,52 @@
+// An editor's side of the protocol. A write gets its reply only once it's on disk.
+import json
+import server/listener
+import ./entries { Entry, EntryId }
+import ./rejection { Rejection }
+import ./state { database, save }
+import ./wire
+
+// The largest entry fits in this, even if all of its text is written as `\u` escapes.
+pub const max_line_size = 4 << 20
+
+type Request = put(Entry) | get(EntryId)
+
+pub fn serve(edit connection: listener.Connection) {
+  loop {
+    connection.mark_idle()  // A shutdown doesn't wait for a connection that is between requests.
+    line = connection.read_line(max_line_size)
+    reply = respond(parse(line)) catch rejection {
+      // The client may be speaking another protocol, so its later lines mustn't run as commands.
+      if rejection is :unknown { return wire.send_line(edit connection, rejection.reply()) }
+      rejection.reply()
+    }
+
+    wire.send_line(edit connection, reply)
+  }
+}
+
+fn respond(request: Request) -> Text {
+  match request {
+    :put(entry) => "OK {save(state => state.put(entry))}"
+    :get(id) => "OK {json.encode(database.state().dictionary.entry(id))}"
+  }
+}
+
+fn parse(line: [u8]) -> Request {
+  if line.strip_prefix("PUT ") is some(body) { return :put(parse_entry(body)) }
+
+  match (line.utf8() else fail Rejection.unknown).words().list() {
+    ["GET", id] => :get(parse_id(id))
+    else => fail Rejection.unknown
+  }
+}
+
+// An unknown field is refused, since it may be a misspelled restriction.
+fn parse_entry(body: [u8]) -> Entry {
+  // allow(mass-assignment): an editor sets every field, and the revision is only compared.
+  json.decode_strict<Entry>(body) catch e { fail Rejection.invalid(e.public_message()) }
+}
+
+fn parse_id(word: Str) -> EntryId {
+  EntryId.of(wire.parse_number(word)) else fail Rejection.invalid("the id is out of range")
+}

@@ -1,0 +1,36 @@
+// A dictionary entry as editors write it. Its text is kept exactly as it was given: nothing trims
+// it or normalizes it.
+import json { Json }
+
+// The largest integer that JavaScript reads exactly.
+const max_json_integer = (1 << 53) - 1
+
+const max_headword_bytes = 500
+const max_sense_bytes = 4_000
+const max_senses = 100
+
+// No audience includes another.
+pub type Audience = school | public | archive
+pub Audience is Json
+
+// An id is a number, so that a feed can name a withdrawn entry without spelling it.
+pub type EntryId = Int where 1 <= it <= max_json_integer
+
+pub type Headword = Text
+  where it.size <= max_headword_bytes and not it.is_blank(), "must be 1 to 500 bytes, not blank"
+
+pub type SenseText = Text
+  where it.size <= max_sense_bytes and not it.is_blank(), "must be 1 to 4000 bytes, not blank"
+
+pub type Senses = List<Sense> where it.size <= max_senses
+
+// No list of audiences has a default, so nothing is published because a field was left out.
+pub data Sense is Json { text: SenseText, audiences: List<Audience> }
+
+pub data Entry is Json {
+  id: EntryId,
+  revision: Size,  // How many times it has been saved.
+  headword: Headword,
+  audiences: List<Audience>,
+  senses: Senses,
+}

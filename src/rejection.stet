@@ -1,0 +1,17 @@
+// Why a request was rejected. README.md explains each reply.
+pub type Rejection =
+  | unknown              // There's no such command, or it has the wrong number of arguments.
+  | invalid(why: Text)   // An argument is malformed or out of range.
+  | missing              // There's no such entry.
+  | conflict(now: Size)  // The entry isn't at the revision that the editor started from.
+  | down                 // The change couldn't be saved, or it isn't known whether it was.
+
+pub fn Rejection.reply(self) -> Text {
+  match self {
+    :unknown => "ERR unknown"
+    :invalid(why) => "ERR invalid {why}"
+    :missing => "ERR missing"
+    :conflict(now) => "ERR conflict {now}"
+    :down => "ERR down"
+  }
+}

@@ -1,0 +1,13 @@
+// Lines and words, as editors and apps both use them.
+import server/listener
+import ./rejection { Rejection }
+
+// Sends a line at once, even if more requests are waiting.
+pub fn send_line(edit connection: listener.Connection, line: Str) {
+  connection.send("{line}\n")
+  connection.flush()
+}
+
+pub fn parse_number(word: [u8]) -> Int {
+  word.parse_digits(10) else fail Rejection.invalid("expected a number")
+}
