@@ -1,6 +1,7 @@
 // An editor's side of the protocol. A write gets its reply only once it's on disk.
 import json
 import server/listener
+import ./access { Editor }
 import ./entries { Entry, EntryId }
 import ./rejection { Rejection }
 import ./state { database, save }
@@ -11,7 +12,7 @@ pub const max_line_size = 4 << 20
 
 type Request = put(Entry) | get(EntryId)
 
-pub fn serve(edit connection: listener.Connection) {
+pub fn serve(edit connection: listener.Connection, _editor: Editor) {
   loop {
     connection.mark_idle()  // A shutdown doesn't wait for a connection that is between requests.
     line = connection.read_line(max_line_size)

@@ -1,5 +1,7 @@
 // Why a request was rejected. README.md explains each reply.
 pub type Rejection =
+  | denied               // The first line isn't a HELLO with a token for that role.
+  | busy                 // The server has no room, or this address has tried too many wrong tokens.
   | unknown              // There's no such command, or it has the wrong number of arguments.
   | invalid(why: Text)   // An argument is malformed or out of range.
   | missing              // There's no such entry.
@@ -8,6 +10,8 @@ pub type Rejection =
 
 pub fn Rejection.reply(self) -> Text {
   match self {
+    :denied => "ERR denied"
+    :busy => "ERR busy"
     :unknown => "ERR unknown"
     :invalid(why) => "ERR invalid {why}"
     :missing => "ERR missing"

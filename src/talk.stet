@@ -2,7 +2,13 @@
 import net
 import tasks
 import server/listener
+import ./access { Keyring }
+import ./apps
 import ./editors
+import ./wire
+
+const max_hello_size = 1_024
+const hello_timeout = 10s
 
 pub const options: listener.Options = listener.Options {
   idle_timeout: 30m,
@@ -13,7 +19,21 @@ pub const options: listener.Options = listener.Options {
   limits: tasks.Limits { cpu: :per_slice(10s), memory: 16 * editors.max_line_size },
 }
 
-pub fn handle_connection(edit connection: listener.Connection) { editors.serve(edit connection) }
+pub fn handle_connection(edit connection: listener.Connection, keyring: Keyring) {
+  connection.idle_timeout = hello_timeout
+  connection.mark_idle()
+  hello = connection.read_line(max_hello_size)
+  client = keyring.sign_in(connection.socket, hello) catch rejection {
+    return wire.send_line(edit connection, rejection.reply())
+  }
+
+  connection.idle_timeout = options.idle_timeout
+  wire.send_line(edit connection, "OK")
+  match client {
+    :editor(editor) => editors.serve(edit connection, editor)
+    :app(app) => apps.serve(edit connection, app)
+  }
+}
 
 // The listener calls this whenever a connection ends, unless handle_connection returned normally.
 pub fn send_goodbye(socket: net.Conn, reason: listener.EndReason) {
