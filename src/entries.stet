@@ -34,3 +34,12 @@ pub data Entry is Json {
   audiences: List<Audience>,
   senses: Senses,
 }
+
+// What one audience may read of an entry.
+pub data Article is Json { id: EntryId, headword: Text, senses: List<Text> }
+
+pub fn Entry.article_for(self, audience: Audience) -> Article? {
+  if not @audiences.has(audience) { return none }
+  senses = @senses.filter(sense => sense.audiences.has(audience)).map(sense => Text(sense.text))
+  Article { id: @id, headword: @headword, senses }
+}

@@ -4,10 +4,19 @@ import server/rules
 import server/saved_state
 import server/store
 import ./dictionary { Dictionary }
-import ./entries { Entry }
+import ./entries { Audience, Entry, EntryId }
+import ./feed { Feed, Position }
+import ./publishing { Message }
 import ./rejection { Rejection }
 
-pub type State { pub readonly dictionary: Dictionary = Dictionary() }
+// The apps of one audience all read the same feed.
+pub type State {
+  pub readonly dictionary: Dictionary = Dictionary(),
+  school: Feed = Feed(),
+  public: Feed = Feed(),
+  archive: Feed = Feed(),
+}
+
 pub State is store.Tables
 
 pub const database = saved_state.Database<State>.new()
@@ -27,11 +36,42 @@ pub State is saved_state.Stored {
   }
 }
 
+// ## Feeds
+
+pub fn State.feed(self, audience: Audience) -> read Feed {
+  match audience {
+    :school => @school
+    :public => @public
+    :archive => @archive
+  }
+}
+
+pub fn State.message_at(self, audience: Audience, position: Position) -> Message {
+  publishing.message_at(@feed(audience), audience, @dictionary, position)
+}
+
+// ## Editing
+
 // Saves an editor's entry, and returns its new revision.
 pub fn State.put(edit self, entry: Entry) -> Size {
-  @dictionary.put(entry)
-  @dictionary.revision(entry.id)
+  @edit_entry(entry.id, dictionary => dictionary.put(entry))
 }
+
+// Every edit goes through here, so that it's saved together with the steps that it causes.
+fn State.edit_entry(
+  edit self,
+  id: EntryId,
+  make_edit: fn(edit Dictionary) fails Rejection,
+) -> Size {
+  before = copy @dictionary
+  make_edit(edit @dictionary)
+  publishing.publish(edit @school, :school, before, @dictionary, id)
+  publishing.publish(edit @public, :public, before, @dictionary, id)
+  publishing.publish(edit @archive, :archive, before, @dictionary, id)
+  @dictionary.revision(id)
+}
+
+// ## Saving
 
 // Runs `apply` on a draft of the State, and waits until its edits are on disk. If it fails, they're
 // discarded.
