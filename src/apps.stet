@@ -1,13 +1,120 @@
-// An app's side of the protocol.
+// An app's side of the protocol: it follows its feed, and confirms its position as it reads.
+import json
 import server/listener
 import ./access { App }
+import ./feed { Position }
 import ./rejection { Rejection }
+import ./state { database, save_urgently }
 import ./wire
 
 const max_line_size = 256
 
-pub fn serve(edit connection: listener.Connection, _app: App) {
+// The feed stops this many steps after the last one that was confirmed. So an app's confirmations
+// can't pile up unread, and leave both sides waiting to write.
+const window = 1_000
+
+type Request = follow(Position?) | confirm(Position)
+
+// How far one connection has got through its feed.
+type Cursor { confirmed: Position, sent: Position, has_paused: Bool = false }
+
+fn Cursor.can_send(self, latest: Position) -> Bool {
+  @sent < latest and @sent - @confirmed < window
+}
+
+pub fn serve(edit connection: listener.Connection, app: App) {
+  var cursor: Cursor? = none
+  loop {
+    line = if edit cursor is some(following) {
+      send_steps(edit connection, app, edit following)
+      read_line_or_news(edit connection, app, following) else continue
+    } else {
+      connection.mark_idle()
+      connection.read_line(max_line_size)
+    }
+
+    reply = respond(app, edit cursor, parse(line)) catch rejection {
+      if rejection is :unknown { return wire.send_line(edit connection, rejection.reply()) }
+      rejection.reply()
+    }
+
+    wire.send_line(edit connection, reply)
+  }
+}
+
+fn send_steps(edit connection: listener.Connection, app: App, edit cursor: Cursor) {
+  while next_line(app, edit cursor) is some(line) { wire.send_line(edit connection, line) }
+}
+
+// Each line comes from the latest saved state, and none is prepared ahead. A slow app can hold up a
+// send for a long time, and what editors withdraw meanwhile mustn't be waiting behind it.
+fn next_line(app: App, edit cursor: Cursor) -> Text? {
+  state = database.state()
+  latest = state.feed(app.audience).latest
+  if cursor.can_send(latest) {
+    cursor.sent += 1
+    cursor.has_paused = false
+    return "STEP {cursor.sent} {json.encode(state.message_at(app.audience, cursor.sent))}"
+  }
+
+  if cursor.has_paused { return none }
+  cursor.has_paused = true
+  "PAUSE {cursor.sent} {latest}"
+}
+
+// Returns none if there may be a step to send before a line has come.
+fn read_line_or_news(edit connection: listener.Connection, app: App, cursor: Cursor) -> List<u8>? {
+  news = database.watch(state => cursor.can_send(state.feed(app.audience).latest)) catch _ {
+    fail listener.EndReason.aborted
+  }
+
+  connection.idle_timeout = forever  // A feed may be quiet for days. Keepalive drops a dead app.
   connection.mark_idle()
-  _ = connection.read_line(max_line_size)
-  wire.send_line(edit connection, Rejection.unknown.reply())
+  connection.read_line_or(max_line_size, news.key, () => news.is_due())
+}
+
+fn respond(app: App, edit cursor: Cursor?, request: Request) -> Text {
+  match request {
+    :follow(asked) => {
+      position = starting_position(app, asked)
+      cursor = Cursor { confirmed: position, sent: position }
+      "OK {position}"
+    }
+    :confirm(position) => {
+      edit following = cursor else fail Rejection.position
+      if not (following.confirmed <= position <= following.sent) { fail Rejection.position }
+
+      // The feed moves on even if the save fails, so that a bad disk can't hold up a withdrawal.
+      following.confirmed = position
+      save_position(app, position)
+      "OK {position}"
+    }
+  }
+}
+
+fn starting_position(app: App, asked: Position?) -> Position {
+  confirmed = database.state().confirmed_position(app.audience, app.name)
+  position = asked else return confirmed
+  if position > database.state().feed(app.audience).latest { fail Rejection.position }
+
+  // An app that goes back has lost what it confirmed, so a later FOLLOW mustn't resume past that.
+  if position < confirmed { save_position(app, position) }
+  position
+}
+
+fn save_position(app: App, position: Position) {
+  save_urgently(state => state.confirm(app.audience, app.name, position))
+}
+
+fn parse(line: [u8]) -> Request {
+  match wire.words(line) {
+    ["FOLLOW"] => :follow(none)
+    ["FOLLOW", position] => :follow(parse_position(position))
+    ["CONFIRM", position] => :confirm(parse_position(position))
+    else => fail Rejection.unknown
+  }
+}
+
+fn parse_position(word: Str) -> Position {
+  Position.of(wire.parse_number(word)) else fail Rejection.position
 }

@@ -36,7 +36,7 @@ fn respond(request: Request) -> Text {
 fn parse(line: [u8]) -> Request {
   if line.strip_prefix("PUT ") is some(body) { return :put(parse_entry(body)) }
 
-  match (line.utf8() else fail Rejection.unknown).words().list() {
+  match wire.words(line) {
     ["GET", id] => :get(parse_id(id))
     else => fail Rejection.unknown
   }

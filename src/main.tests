@@ -2,7 +2,8 @@
 import json
 import tasks
 import server/scenarios {
-  checkpoint, close, power_loss, send_sigterm, set_disk_fault, start, write_bytes,
+  checkpoint, close, power_loss, send_sigterm, set_disk_fault, start, wait, write_bytes,
+  write_bytes_until,
 }
 import ./entries { Audience, Entry, Sense }
 
@@ -36,6 +37,10 @@ fn sign_in_editor(connection: Str) { sign_in(connection, "editor", "hine") }
 // Sends a line on the named connection, which stays open, and returns the lines that come back.
 fn send(connection: Str, line: Str) -> Text {
   write_bytes(connection, "{line}\n", 5s).bytes().utf8_lossy().trim_end()
+}
+
+fn receive(connection: Str) -> Text {
+  write_bytes(connection, "", 1s).bytes().utf8_lossy().trim_end()
 }
 
 // A new entry that every audience may see.
@@ -113,6 +118,130 @@ test "an edit that can't be saved isn't acknowledged or shown" {
   })
 }
 
+// ## Following
+
+fn entry_step(position: Int, id: Int, headword: Str) -> Text {
+  "STEP {position} " + `{"type":"entry","id":` + "{id},\"headword\":\"{headword}\",\"senses\":[]}"
+}
+
+// Saves the entries 1 to `count` in one burst.
+fn put_many(count: Int, senses: entries.Senses = []) {
+  lines = List.filled_by(count, i => {
+    "PUT {json.encode(Entry { ..word(i + 1, "kupu-{i + 1}"), senses })}\n"
+  })
+
+  expected = "OK 1\n".repeat(count)
+  reply = write_bytes_until("editor", lines.join(""), 60s, got => got.bytes().size >= expected.size)
+  expect reply.bytes() == expected
+}
+
+test "an app gets what's stored, and then each change as it's saved" {
+  with_server(() => {
+    expect put(word(1, "wai")) == "OK 1"
+    sign_in("app", "school", "kura")
+    expect send("app", "FOLLOW") == "OK 0\n{entry_step(1, 1, "wai")}\nPAUSE 1 1"
+
+    wait(2h)
+    close("editor")
+    sign_in_editor("editor")
+    expect put(Entry { ..word(2, "ahi"), audiences: [:public, :archive] }) == "OK 1"
+    expect receive("app") == ""
+    expect put(Entry { ..word(1, "wai"), revision: 1, audiences: [:archive] }) == "OK 2"
+    expect receive("app") == `STEP 2 {"type":"remove","id":1}` + "\nPAUSE 2 2"
+  })
+}
+
+test "spelling arrives unchanged, however it's composed and wherever TCP splits it" {
+  with_server(() => {
+    spellings = ["Māori", "Ma\u{304}ori", "Maaori", "Maori", "Mäori", " ĀĒĪŌŪ āēīōū ", "ḵāi"]
+    sign_in("app", "public", "site")
+    _ = send("app", "FOLLOW")
+    for i, spelling in spellings {
+      line = "PUT {json.encode(word(i + 1, spelling))}\n"
+      for byte in line.bytes[..line.size - 1] { _ = write_bytes("editor", [byte], 1ms) }
+      expect send("editor", "") == "OK 1"
+      expect receive("app").lines()[0] == entry_step(i + 1, i + 1, spelling)
+    }
+
+    expect send("editor", "PUT " + json.encode(word(9, "kōrero")).replace("ō", `\u014d`)) == "OK 1"
+    expect receive("app").lines()[0] == entry_step(8, 9, "kōrero")
+  })
+}
+
+test "each app resumes from the position that it confirmed, even after a power failure" {
+  with_server(() => {
+    put_many(2)
+    sign_in("before", "school", "kura")
+    _ = send("before", "FOLLOW")
+    expect send("before", "CONFIRM 1") == "OK 1"
+
+    power_loss()
+    start([])
+    sign_in("after", "school", "kura")
+    expect send("after", "FOLLOW") == "OK 1\n{entry_step(2, 2, "kupu-2")}\nPAUSE 2 2"
+    sign_in("other", "school", "akonga")
+    expect send("other", "FOLLOW").starts_with("OK 0\n")
+  })
+}
+
+test "an app that starts over doesn't later resume from its old position" {
+  with_server(() => {
+    put_many(2)
+    sign_in("app", "school", "kura")
+    _ = send("app", "FOLLOW")
+    expect send("app", "CONFIRM 2") == "OK 2"
+    expect send("app", "FOLLOW 0").starts_with("OK 0\nSTEP 1 ")
+
+    sign_in("again", "school", "kura")
+    expect send("again", "FOLLOW").starts_with("OK 0\nSTEP 1 ")
+  })
+}
+
+test "an app can't confirm or follow from a position that it can't have reached" {
+  with_server(() => {
+    put_many(2)
+    sign_in("app", "school", "kura")
+    for line in ["CONFIRM 0", "FOLLOW 3", "FOLLOW 9223372036854775807"] {
+      expect send("app", line) == "ERR position"
+    }
+
+    expect send("app", "FOLLOW -1") == "ERR invalid expected a number"
+    expect send("app", "FOLLOW 2") == "OK 2\nPAUSE 2 2"
+    for line in ["CONFIRM 1", "CONFIRM 3"] { expect send("app", line) == "ERR position" }
+    expect send("app", "CONFIRM 2") == "OK 2"
+  })
+}
+
+test "a feed waits for a confirmation after 1,000 steps, and goes on even if that can't be saved" {
+  set_time_limit(120s)
+  with_server(() => {
+    put_many(1002)
+    sign_in("app", "school", "kura")
+    expect send("app", "FOLLOW").ends_with("{entry_step(1000, 1000, "kupu-1000")}\nPAUSE 1000 1002")
+    expect send("app", "CONFIRM 1")
+      == "OK 1\n{entry_step(1001, 1001, "kupu-1001")}\nPAUSE 1001 1002"
+
+    set_disk_fault(:error)
+    expect send("app", "CONFIRM 1001")
+      == "ERR down\n{entry_step(1002, 1002, "kupu-1002")}\nPAUSE 1002 1002"
+  })
+}
+
+test "text that's withdrawn while a slow app is behind isn't sent" {
+  with_server(() => {
+    sign_in("app", "school", "kura")
+    _ = send("app", "FOLLOW")
+
+    // The app isn't reading, so the server's send has to wait long before the last of these.
+    put_many(40, [Sense { text: "a".repeat(4000), audiences: everyone }])
+    expect put(Entry { ..word(40, "kupu-40"), revision: 1, audiences: [] }) == "OK 2"
+
+    feed = receive("app")
+    expect feed.contains("kupu-39") and not feed.contains("kupu-40")
+    expect feed.contains(`STEP 41 {"type":"remove","id":40}`)
+  })
+}
+
 // ## Signing in
 
 test "a token works only for its own role, and nothing runs without one" {
@@ -171,7 +300,8 @@ test "a line that isn't a command closes the connection, and the lines after it 
 
 test "a shutdown doesn't wait for an idle client" {
   with_server(() => {
-    expect put(word(1, "wai")) == "OK 1"
+    sign_in("app", "school", "kura")
+    expect send("app", "FOLLOW") == "OK 0\nPAUSE 0 0"
     since = checkpoint()
     send_sigterm()
     expect since.exit_codes() == [0]

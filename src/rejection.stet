@@ -6,6 +6,7 @@ pub type Rejection =
   | invalid(why: Text)   // An argument is malformed or out of range.
   | missing              // There's no such entry.
   | conflict(now: Size)  // The entry isn't at the revision that the editor started from.
+  | position             // The app can't have read to that position, or has confirmed a later one.
   | down                 // The change couldn't be saved, or it isn't known whether it was.
 
 pub fn Rejection.reply(self) -> Text {
@@ -16,6 +17,7 @@ pub fn Rejection.reply(self) -> Text {
     :invalid(why) => "ERR invalid {why}"
     :missing => "ERR missing"
     :conflict(now) => "ERR conflict {now}"
+    :position => "ERR position"
     :down => "ERR down"
   }
 }

@@ -15,6 +15,7 @@ pub type State {
   school: Feed = Feed(),
   public: Feed = Feed(),
   archive: Feed = Feed(),
+  confirmed: store.Table<(Text, Text), Position> = store.Table(),  // By audience and app.
 }
 
 pub State is store.Tables
@@ -50,6 +51,16 @@ pub fn State.message_at(self, audience: Audience, position: Position) -> Message
   publishing.message_at(@feed(audience), audience, @dictionary, position)
 }
 
+pub fn State.confirmed_position(self, audience: Audience, app: Str) -> Position {
+  @confirmed.get((audience.name, app)) else 0
+}
+
+pub fn State.confirm(edit self, audience: Audience, app: Str, position: Position) {
+  require position <= @feed(audience).latest
+
+  @confirmed.put((audience.name, app), position)
+}
+
 // ## Editing
 
 // Saves an editor's entry, and returns its new revision.
@@ -73,11 +84,20 @@ fn State.edit_entry(
 
 // ## Saving
 
+pub type Change<T: Copy + Owned> = pure fn(edit State) -> T fails Rejection uses nothing
+
 // Runs `apply` on a draft of the State, and waits until its edits are on disk. If it fails, they're
 // discarded.
-pub fn save<T: Copy + Owned>(apply: pure fn(edit State) -> T fails Rejection uses nothing) -> T
-    fails Rejection {
-  database.change(rules.no_caller(), (state, _) => apply(edit state)) catch error.Error(failure) {
+pub fn save<T: Copy + Owned>(apply: Change<T>) -> T fails Rejection { commit(false, apply) }
+
+// Like `save`, but it may use the store's reserve when the disk or memory is full.
+pub fn save_urgently<T: Copy + Owned>(apply: Change<T>) -> T fails Rejection { commit(true, apply) }
+
+fn commit<T: Copy + Owned>(is_urgent: Bool, apply: Change<T>) -> T fails Rejection {
+  database.change(rules.no_caller(), (state, tx) => {
+    if is_urgent { tx.allow_when_full() }
+    apply(edit state)
+  }) catch error.Error(failure) {
     Log.line("can't save a change: {failure}")
     fail Rejection.down
   }

@@ -12,6 +12,7 @@ const hello_timeout = 10s
 
 pub const options: listener.Options = listener.Options {
   idle_timeout: 30m,
+  read_timeout: 60s,
   request_read_timeout: 60s,
   shutdown_timeout: 4s,
   files_per_connection: 0,

@@ -8,6 +8,8 @@ pub fn send_line(edit connection: listener.Connection, line: Str) {
   connection.flush()
 }
 
-pub fn parse_number(word: [u8]) -> Int {
+pub fn words(line: [u8]) -> List<Str> { (line.utf8() else fail Rejection.unknown).words().list() }
+
+pub fn parse_number(word: Str) -> Int {
   word.parse_digits(10) else fail Rejection.invalid("expected a number")
 }
