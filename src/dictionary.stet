@@ -3,7 +3,22 @@ import server/store
 import ./entries { Article, Audience, Entry, EntryId }
 import ./rejection { Rejection }
 
-pub type Dictionary { pub readonly entries: store.Table<EntryId, Entry> = store.Table() }
+// A withdrawal removes every link to an entry in one change, so this keeps that change small enough
+// to save.
+const max_referrers = 10_000
+
+pub data EntryIndexes { target: store.Index<EntryId> }
+
+pub EntryIndexes is store.Indexes<EntryId, Entry> {
+  fn add_keys(edit self, _id: EntryId, entry: Entry) {
+    for link in entry.links { @target.add(link.to) }
+  }
+}
+
+pub type Dictionary {
+  pub readonly entries: store.Table<EntryId, Entry, store.InMemory, EntryIndexes> = store.Table(),
+}
+
 pub Dictionary is store.Tables
 
 pub fn Dictionary.new() -> Dictionary { Dictionary {} }
@@ -17,9 +32,48 @@ pub fn Dictionary.article(self, id: EntryId, audience: Audience) -> Article? {
   (try @entries.get(id)).article_for(audience)
 }
 
-// Adds or replaces an entry, whose `revision` is the one that its editor started from.
+pub fn Dictionary.shows(self, id: EntryId, audience: Audience) -> Bool {
+  @entries.read(id, entry => entry.audiences.has(audience)) == true
+}
+
+// An audience sees a link only if it's approved for them, and so are the entries at both ends.
+pub fn Dictionary.shows_link(self, from: EntryId, to: EntryId, audience: Audience) -> Bool {
+  is_approved = @entries.read(from, entry => {
+    entry.links.any(link => link.to == to and link.audiences.has(audience))
+  })
+
+  is_approved == true and @shows(from, audience) and @shows(to, audience)
+}
+
+// Returns the entries that this one links to, for any audience.
+pub fn Dictionary.targets_of(self, id: EntryId) -> List<EntryId> {
+  @entries.read(id, entry => entry.links.map(link => link.to)) else []
+}
+
+// Returns the entries that link to this one, for any audience.
+pub fn Dictionary.referrers(self, id: EntryId) -> List<EntryId> {
+  @entries.all_with_key(it => it.target, id).keys()
+}
+
+// Adds or replaces an entry, whose `revision` is the one that its editor started from. If this
+// fails, discard the dictionary, which may have been changed.
 pub fn Dictionary.put(edit self, entry: Entry) {
   current = @revision(entry.id)
   if entry.revision != current { fail Rejection.conflict(current) }
   @entries.put(entry.id, Entry { ..entry, revision: current + 1 })
+  @check_links(entry)
+}
+
+// This counts the entry's own links, so it has to be in the table already.
+fn Dictionary.check_links(self, entry: Entry) {
+  var targets = Set<EntryId>()
+  for link in entry.links {
+    if link.to == entry.id or not @entries.has(link.to) or not targets.add(link.to) {
+      fail Rejection.bad_link(link.to)
+    }
+
+    if @entries.count_by(it => it.target, link.to) > max_referrers {
+      fail Rejection.crowded(link.to)
+    }
+  }
 }

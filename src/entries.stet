@@ -8,6 +8,7 @@ const max_json_integer = (1 << 53) - 1
 const max_headword_bytes = 500
 const max_sense_bytes = 4_000
 const max_senses = 100
+const max_links = 200
 
 // No audience includes another.
 pub type Audience = school | public | archive
@@ -24,8 +25,13 @@ pub type SenseText = Text
 
 pub type Senses = List<Sense> where it.size <= max_senses
 
+pub type Links = List<Link> where it.size <= max_links
+
 // No list of audiences has a default, so nothing is published because a field was left out.
 pub data Sense is Json { text: SenseText, audiences: List<Audience> }
+
+// A cross-reference to another entry.
+pub data Link is Json { to: EntryId, audiences: List<Audience> }
 
 pub data Entry is Json {
   id: EntryId,
@@ -33,6 +39,7 @@ pub data Entry is Json {
   headword: Headword,
   audiences: List<Audience>,
   senses: Senses,
+  links: Links = [],
 }
 
 // What one audience may read of an entry.

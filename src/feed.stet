@@ -9,15 +9,30 @@ pub type Position = Size
 pub type Step =
   | entry(id: EntryId)  // Adds the entry, or replaces its text.
   | remove(id: EntryId)
+  | link(from: EntryId, to: EntryId)
+  | unlink(link: Position)  // Names a link by its step, which doesn't tell a replay what it joined.
   | superseded(by: Position)  // A later step has undone or repeated what this one did.
 
 // The `entry` steps that an entry still has. Any between these two are superseded.
 data Showing { first: Position, last: Position }
 
+type Ends = (EntryId, EntryId)
+
+data LinkIndexes { end: store.Index<EntryId> }
+
+LinkIndexes is store.Indexes<Ends, Position> {
+  fn add_keys(edit self, ends: Ends, _step: Position) {
+    @end.add(ends.0)
+    @end.add(ends.1)
+  }
+}
+
+// `shown` and `links` are what an app has once it has read to the end.
 pub type Feed {
   pub readonly latest: Position = 0,
   pub readonly steps: store.Table<Position, Step> = store.Table(),
   shown: store.Table<EntryId, Showing> = store.Table(),
+  links: store.Table<Ends, Position, store.InMemory, LinkIndexes> = store.Table(),
 }
 
 pub Feed is store.Tables
@@ -25,6 +40,10 @@ pub Feed is store.Tables
 pub fn Feed.new() -> Feed { Feed {} }
 
 pub fn Feed.shows(self, id: EntryId) -> Bool { @shown.has(id) }
+
+pub fn Feed.targets_of(self, id: EntryId) -> List<EntryId> {
+  @links.all().under(id).keys().map(ends => ends.1)
+}
 
 pub fn Feed.step_at(self, position: Position) -> Step {
   require 1 <= position <= @latest
@@ -42,13 +61,30 @@ pub fn Feed.show(edit self, id: EntryId) {
   @shown.put(id, Showing { first: earlier.first, last: position })
 }
 
-// Removes an entry, if it's shown.
+// Removes the links to and from an entry, and then the entry, if it's shown.
 pub fn Feed.hide(edit self, id: EntryId) {
   showing = @shown.get(id) else return
+  for (from, to) in @links.all_with_key(it => it.end, id).keys() { @unlink(from, to) }
+
   position = @append(:remove(id))
   @steps.put(showing.first, :superseded(position))
   @steps.put(showing.last, :superseded(position))
   @shown.remove(id)
+}
+
+// Adds a link, if it's new and both of its ends are shown.
+pub fn Feed.link(edit self, from: EntryId, to: EntryId) {
+  if not @shows(from) or not @shows(to) or @links.has((from, to)) { return }
+  position = @append(:link(from, to))
+  @links.put((from, to), position)
+}
+
+// Removes a link, if it's there.
+pub fn Feed.unlink(edit self, from: EntryId, to: EntryId) {
+  link = @links.get((from, to)) else return
+  position = @append(:unlink(link))
+  @steps.put(link, :superseded(position))
+  @links.remove((from, to))
 }
 
 fn Feed.append(edit self, step: Step) -> Position {

@@ -5,7 +5,7 @@ import server/scenarios {
   checkpoint, close, power_loss, send_sigterm, set_disk_fault, start, wait, write_bytes,
   write_bytes_until,
 }
-import ./entries { Audience, Entry, Sense }
+import ./entries { Audience, Entry, Link, Sense }
 
 with scenarios
 
@@ -103,6 +103,14 @@ test "a malformed entry is refused in one line, and the connection stays open" {
     (before, after) = good.cut_text("wai")
     latin4 = concat(["PUT {before}w", [0xe0], "{after else panic("it has wai")}\n"])
     expect write_bytes("editor", latin4, 1s).bytes().starts_with("ERR invalid ")
+    expect send("editor", "GET 1") == "ERR missing"
+  })
+}
+
+test "an entry with a bad link isn't saved" {
+  with_server(() => {
+    expect put(Entry { ..word(1, "wai"), links: [Link { to: 2, audiences: [] }] })
+      == "ERR bad_link 2"
     expect send("editor", "GET 1") == "ERR missing"
   })
 }

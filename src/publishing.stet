@@ -6,8 +6,12 @@ import ./feed { Feed, Position }
 
 pub data Removal is Json { id: EntryId }
 
+// A link's number is the position of the step that added it.
+pub data NewLink is Json { link: Position, from: EntryId, to: EntryId }
+pub data EndedLink is Json { link: Position }
+
 // A step, as an app receives it.
-pub type Message = entry(Article) | remove(Removal) | skip
+pub type Message = entry(Article) | remove(Removal) | link(NewLink) | unlink(EndedLink) | skip
 pub Message is Json { tag = :member("type") }
 
 // Brings an audience's feed up to date with a change to one entry. An audience that can't see any
@@ -20,7 +24,23 @@ pub fn publish(
   id: EntryId,
 ) {
   article = after.article(id, audience) else return feed.hide(id)
-  if before.article(id, audience) != article { feed.show(id) }
+  for to in feed.targets_of(id) {
+    if not after.shows_link(id, to, audience) { feed.unlink(id, to) }
+  }
+
+  earlier = before.article(id, audience)
+  if earlier != article { feed.show(id) }
+
+  for to in after.targets_of(id) {
+    if after.shows_link(id, to, audience) { feed.link(id, to) }
+  }
+
+  // Other entries' links to this one have been held back while it was hidden.
+  if earlier is none {
+    for from in after.referrers(id) {
+      if after.shows_link(from, id, audience) { feed.link(from, id) }
+    }
+  }
 }
 
 // Returns what to send for a step. Its text is what's approved now, however old the step is.
@@ -35,6 +55,14 @@ pub fn message_at(
       dictionary.article(id, audience) else panic("a withdrawn entry's steps are superseded")
     )
     :remove(id) => :remove(Removal { id })
+    :link(from, to) => {
+      if not dictionary.shows_link(from, to, audience) {
+        panic("a withdrawn link's step is superseded")
+      }
+
+      :link(NewLink { link: position, from, to })
+    }
+    :unlink(link) => :unlink(EndedLink { link })
     :superseded(_) => :skip
   }
 }

@@ -34,6 +34,14 @@ pub State is saved_state.Stored {
       },
     )
     tx.guard_rule("each change to an entry raises its revision", revisions_rise)
+
+    feeds_follow = after.dictionary.entries.all_changes(before.dictionary.entries, (id, _, _) => {
+      Audience.all.all(audience => {
+        after.feed(audience).shows(id) == after.dictionary.shows(id, audience)
+      })
+    })
+
+    tx.guard_rule("an edited entry is in the feeds of just its audiences", feeds_follow)
   }
 }
 

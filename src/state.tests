@@ -1,5 +1,5 @@
 // What editors' changes put in each feed.
-import ./entries { Sense }
+import ./entries { Link, Sense }
 
 const everyone: List<Audience> = [:school, :public, :archive]
 
@@ -19,6 +19,8 @@ fn State.replay(self, audience: Audience, after: Position = 0) -> Text {
     steps.push(match @message_at(audience, position) {
       :entry(article) => ([article.headword] + article.senses).join(" ")
       :remove(removal) => "remove {removal.id}"
+      :link(link) => "link {link.from} to {link.to}"
+      :unlink(ended) => "unlink {ended.link}"
       :skip => "skip"
     })
   }
@@ -66,4 +68,72 @@ test "an edit that an audience can't see adds nothing to its feed" {
   state.overwrite(Entry { ..word(1, "wai"), senses })
   expect state.replay(:school, after: 1) == ""
   expect state.replay(:archive, after: 1) == "wai ritual"
+}
+
+// ## Links
+
+fn Entry.linked_to(self, to: EntryId, audiences: List<Audience> = everyone) -> Entry {
+  Entry { ..self, links: @links + [Link { to, audiences }] }
+}
+
+// The entries 1 and 2 link to each other, by steps 3 and 4 of every feed.
+fn linked_pair() -> State {
+  var state = State()
+  state.overwrite(word(1, "noa"))
+  state.overwrite(word(2, "tapu").linked_to(1))
+  state.overwrite(word(1, "noa").linked_to(2))
+  state
+}
+
+test "a withdrawal removes an entry's links first, and approving it again repairs them" {
+  var state = linked_pair()
+  expect state.replay(:public) == "noa; tapu; link 2 to 1; link 1 to 2"
+
+  state.overwrite(word(2, "tapu", [:archive]).linked_to(1))
+  expect state.replay(:public) == "noa; skip; skip; skip; unlink 4; unlink 3; remove 2"
+  expect state.replay(:archive, after: 4) == ""
+
+  state.overwrite(word(2, "tapu").linked_to(1))
+  expect state.replay(:public, after: 7) == "tapu; link 2 to 1; link 1 to 2"
+}
+
+test "a link can be withdrawn from an audience that still sees both of its ends" {
+  var state = linked_pair()
+  state.overwrite(word(1, "noa").linked_to(2, [:archive]))
+  expect state.replay(:school) == "noa; tapu; link 2 to 1; skip; unlink 4"
+  expect state.replay(:archive, after: 4) == ""
+}
+
+test "a link waits until its target is approved" {
+  var state = State()
+  state.overwrite(word(1, "tapu", []))
+  state.overwrite(word(2, "noa").linked_to(1))
+  expect state.replay(:school) == "noa"
+
+  state.overwrite(word(1, "tapu", [:school]))
+  expect state.replay(:school) == "noa; tapu; link 2 to 1"
+}
+
+test "a link has to be to another entry, and be listed once" {
+  var state = linked_pair()
+  expect state.overwrite(word(3, "wai").linked_to(3)) fails :bad_link(3)
+  expect state.overwrite(word(4, "ahi").linked_to(9)) fails :bad_link(9)
+  expect state.overwrite(word(5, "rā").linked_to(1).linked_to(1, [])) fails :bad_link(1)
+}
+
+// ## The rules
+
+// Returns whether the rules allow this edit, which the commands may be unable to make.
+fn is_allowed(make_edit: fn(edit State) fails Rejection) -> Bool {
+  before = linked_pair()
+  var after = copy before, tx = saved_state.fake_tx("", Moment.epoch())
+  make_edit(edit after)
+  saved_state.run_rules(before, after, edit tx)
+  tx.broken_rule is none
+}
+
+test "an entry can't be withdrawn without its feeds being told" {
+  withdrawn = Entry { ..word(2, "tapu", []), revision: 1 }
+  expect is_allowed(state => state.overwrite(withdrawn))
+  expect not is_allowed(state => state.dictionary.put(withdrawn))
 }
