@@ -64,6 +64,15 @@ pub fn Dictionary.put(edit self, entry: Entry) {
   @check_links(entry)
 }
 
+// Takes an entry away from some audiences, whatever its revision. The revision rises even if they
+// couldn't see it, in case an editor is about to save a version that they could.
+pub fn Dictionary.withdraw(edit self, id: EntryId, audiences: [Audience]) {
+  var entry = @entry(id)
+  entry.audiences.retain(audience => not audiences.has(audience))
+  entry.revision += 1
+  @entries.put(id, entry)
+}
+
 // This counts the entry's own links, so it has to be in the table already.
 fn Dictionary.check_links(self, entry: Entry) {
   var targets = Set<EntryId>()

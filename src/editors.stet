@@ -2,15 +2,15 @@
 import json
 import server/listener
 import ./access { Editor }
-import ./entries { Entry, EntryId }
+import ./entries { Audience, Entry, EntryId }
 import ./rejection { Rejection }
-import ./state { database, save }
+import ./state { database, save, save_urgently }
 import ./wire
 
 // The largest entry fits in this, even if all of its text is written as `\u` escapes.
 pub const max_line_size = 4 << 20
 
-type Request = put(Entry) | get(EntryId)
+type Request = put(Entry) | withdraw(EntryId, List<Audience>) | get(EntryId)
 
 pub fn serve(edit connection: listener.Connection, _editor: Editor) {
   loop {
@@ -29,6 +29,7 @@ pub fn serve(edit connection: listener.Connection, _editor: Editor) {
 fn respond(request: Request) -> Text {
   match request {
     :put(entry) => "OK {save(state => state.put(entry))}"
+    :withdraw(id, audiences) => "OK {save_urgently(state => state.withdraw(id, audiences))}"
     :get(id) => "OK {json.encode(database.state().dictionary.entry(id))}"
   }
 }
@@ -36,7 +37,9 @@ fn respond(request: Request) -> Text {
 fn parse(line: [u8]) -> Request {
   if line.strip_prefix("PUT ") is some(body) { return :put(parse_entry(body)) }
 
-  match wire.words(line) {
+  words = wire.words(line)
+  match words {
+    ["WITHDRAW", id, _, ..] => :withdraw(parse_id(id), words[2..].map(parse_audience))
     ["GET", id] => :get(parse_id(id))
     else => fail Rejection.unknown
   }
@@ -50,4 +53,8 @@ fn parse_entry(body: [u8]) -> Entry {
 
 fn parse_id(word: Str) -> EntryId {
   EntryId.of(wire.parse_number(word)) else fail Rejection.invalid("the id is out of range")
+}
+
+fn parse_audience(word: Str) -> Audience {
+  Audience.from_name(word) else fail Rejection.invalid("expected school, public or archive")
 }

@@ -250,6 +250,80 @@ test "text that's withdrawn while a slow app is behind isn't sent" {
   })
 }
 
+// ## Withdrawing
+
+// Saves the entries 1 and 2, and a link from 2 to 1.
+fn put_linked_pair() {
+  expect put(word(1, "tapu")) == "OK 1"
+  expect put(Entry { ..word(2, "noa"), links: [Link { to: 1, audiences: everyone }] }) == "OK 1"
+}
+
+test "a withdrawal removes the links and then the entry, for just the audiences that it names" {
+  with_server(() => {
+    put_linked_pair()
+    sign_in("site", "public", "site")
+    sign_in("vault", "archive", "vault")
+    for app in ["site", "vault"] {
+      expect send(app, "FOLLOW").contains(`STEP 3 {"type":"link","link":3,"from":2,"to":1}`)
+    }
+
+    expect send("editor", "WITHDRAW 1 school public") == "OK 2"
+    expect receive("vault") == ""
+    expect receive("site").lines()
+      == [`STEP 4 {"type":"unlink","link":3}`, `STEP 5 {"type":"remove","id":1}`, "PAUSE 5 5"]
+    expect send("site", "FOLLOW 0").lines()[1..4]
+      == [`STEP 1 {"type":"skip"}`, entry_step(2, 2, "noa"), `STEP 3 {"type":"skip"}`]
+  })
+}
+
+test "a mistaken withdrawal is refused whole" {
+  with_server(() => {
+    expect put(word(1, "tapu")) == "OK 1"
+    expect send("editor", "WITHDRAW 2 school") == "ERR missing"
+    expect send("editor", "WITHDRAW 1 school everyone").starts_with("ERR invalid ")
+    expect send("editor", "GET 1") == "OK {json.encode(Entry { ..word(1, "tapu"), revision: 1 })}"
+  })
+}
+
+test "a withdrawal wins over an edit that's made at the same time" {
+  with_server(() => {
+    expect put(Entry { ..word(1, "tapu"), audiences: each(everyone, []) }) == "OK 1"
+    sign_in_editor("expert")
+    (_, reply) = simulate(
+      only: [],
+      () => tasks.all(
+        () => put(Entry { ..word(1, "tapu"), revision: 1 }),
+        () => send("expert", "WITHDRAW 1 public"),
+      ),
+    )
+    expect reply.starts_with("OK ")
+
+    sign_in("site", "public", "site")
+    expect not send("site", "FOLLOW").contains("tapu")
+  })
+}
+
+// This runs many times, with a crash, a power loss, a full disk or a failed sync at each write.
+test "whatever fails, a withdrawal happens whole or not at all, and an acknowledged one is kept" {
+  with_server(() => {
+    put_linked_pair()
+    sign_in("watcher", "public", "site")
+    _ = send("watcher", "FOLLOW")
+    (reply, pushed) = simulate(() => {
+      (send("editor", "WITHDRAW 1 school public"), receive("watcher"))
+    })
+
+    sign_in("site", "public", "site")
+    sign_in("kura", "school", "kura")
+    feed = send("site", "FOLLOW")
+    expect send("kura", "FOLLOW") == feed
+
+    was_saved = feed.ends_with("PAUSE 5 5") and not feed.contains("tapu")
+    was_dropped = feed.ends_with("PAUSE 3 3") and feed.contains("tapu")
+    expect was_saved or (was_dropped and reply != "OK 2" and pushed == "")
+  })
+}
+
 // ## Signing in
 
 test "a token works only for its own role, and nothing runs without one" {
@@ -275,7 +349,7 @@ test "a token works only for its own role, and nothing runs without one" {
 test "an app can't use an editor's commands" {
   with_server(() => {
     expect put(word(1, "wai")) == "OK 1"
-    for command in ["GET 1", "PUT {json.encode(word(2, "ahi"))}"] {
+    for command in ["GET 1", "WITHDRAW 1 school", "PUT {json.encode(word(2, "ahi"))}"] {
       sign_in(command, "archive", "vault")
       expect send(command, command) == "ERR unknown"
     }

@@ -76,6 +76,11 @@ pub fn State.put(edit self, entry: Entry) -> Size {
   @edit_entry(entry.id, dictionary => dictionary.put(entry))
 }
 
+// Withdraws an entry from some audiences, and returns its new revision.
+pub fn State.withdraw(edit self, id: EntryId, audiences: [Audience]) -> Size {
+  @edit_entry(id, dictionary => dictionary.withdraw(id, audiences))
+}
+
 // Every edit goes through here, so that it's saved together with the steps that it causes.
 fn State.edit_entry(
   edit self,
