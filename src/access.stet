@@ -38,6 +38,19 @@ fn optional_tokens(setting: Literal) -> Tokens {
   if settings.has(setting) { config.tokens_from_env(setting) } else { config.empty_tokens() }
 }
 
+// Returns the names of an audience's apps, in order.
+pub fn Keyring.apps(self, audience: Audience) -> List<Text> {
+  @tokens_of(audience).names().sorted()
+}
+
+fn Keyring.tokens_of(self, audience: Audience) -> read Tokens {
+  match audience {
+    :school => @school
+    :public => @public
+    :archive => @archive
+  }
+}
+
 // Checks a connection's first line, which is `HELLO role token`.
 pub fn Keyring.sign_in(self, socket: net.Conn, line: [u8]) -> Client {
   ["HELLO", role, token] =
@@ -49,13 +62,7 @@ pub fn Keyring.sign_in(self, socket: net.Conn, line: [u8]) -> Client {
   }
 
   audience = Audience.from_name(role) else fail Rejection.denied
-  name = match audience {
-    :school => owner_of(token, @school, socket)
-    :public => owner_of(token, @public, socket)
-    :archive => owner_of(token, @archive, socket)
-  }
-
-  :app(App { audience, name })
+  :app(App { audience, name: owner_of(token, @tokens_of(audience), socket) })
 }
 
 fn owner_of(token: Str, tokens: Tokens, socket: net.Conn) -> Text {

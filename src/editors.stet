@@ -1,22 +1,33 @@
 // An editor's side of the protocol. A write gets its reply only once it's on disk.
-import json
+import json { Json }
 import server/listener
-import ./access { Editor }
+import ./access { Editor, Keyring }
 import ./entries { Audience, Entry, EntryId }
+import ./feed { Position }
 import ./rejection { Rejection }
-import ./state { database, save, save_urgently }
+import ./state { database, save, save_urgently, State }
 import ./wire
 
 // The largest entry fits in this, even if all of its text is written as `\u` escapes.
 pub const max_line_size = 4 << 20
 
-type Request = put(Entry) | withdraw(EntryId, List<Audience>) | get(EntryId)
+const page_size = 1_000
 
-pub fn serve(edit connection: listener.Connection, _editor: Editor) {
+type Request =
+  | put(Entry)
+  | withdraw(EntryId, List<Audience>)
+  | get(EntryId)
+  | list(after: EntryId?)
+  | status
+
+data Listing is Json { id: EntryId, headword: Text, audiences: List<Audience> }
+data Progress is Json { audience: Audience, app: Text, confirmed: Position, latest: Position }
+
+pub fn serve(edit connection: listener.Connection, _editor: Editor, keyring: Keyring) {
   loop {
     connection.mark_idle()  // A shutdown doesn't wait for a connection that is between requests.
     line = connection.read_line(max_line_size)
-    reply = respond(parse(line)) catch rejection {
+    reply = respond(parse(line), keyring) catch rejection {
       // The client may be speaking another protocol, so its later lines mustn't run as commands.
       if rejection is :unknown { return wire.send_line(edit connection, rejection.reply()) }
       rejection.reply()
@@ -26,12 +37,31 @@ pub fn serve(edit connection: listener.Connection, _editor: Editor) {
   }
 }
 
-fn respond(request: Request) -> Text {
+fn respond(request: Request, keyring: Keyring) -> Text {
   match request {
     :put(entry) => "OK {save(state => state.put(entry))}"
     :withdraw(id, audiences) => "OK {save_urgently(state => state.withdraw(id, audiences))}"
     :get(id) => "OK {json.encode(database.state().dictionary.entry(id))}"
+    :list(after) => "OK {json.encode(list_entries(database.state(), after))}"
+    :status => "OK {json.encode(progress_of_apps(database.state(), keyring))}"
   }
+}
+
+fn list_entries(state: State, after: EntryId?) -> List<Listing> {
+  state.dictionary.entries.all().after(after).limit(page_size).map(row => {
+    entry = row.value()
+    Listing { id: entry.id, headword: entry.headword, audiences: entry.audiences }
+  })
+}
+
+// An app has acted on every withdrawal so far once `confirmed` reaches `latest`.
+fn progress_of_apps(state: State, keyring: Keyring) -> List<Progress> {
+  Audience.all.flat_map(audience => keyring.apps(audience).map(app => Progress {
+    audience,
+    app,
+    confirmed: state.confirmed_position(audience, app),
+    latest: state.feed(audience).latest,
+  }))
 }
 
 fn parse(line: [u8]) -> Request {
@@ -41,6 +71,9 @@ fn parse(line: [u8]) -> Request {
   match words {
     ["WITHDRAW", id, _, ..] => :withdraw(parse_id(id), words[2..].map(parse_audience))
     ["GET", id] => :get(parse_id(id))
+    ["LIST"] => :list(none)
+    ["LIST", after] => :list(parse_id(after))
+    ["STATUS"] => :status
     else => fail Rejection.unknown
   }
 }

@@ -324,6 +324,36 @@ test "whatever fails, a withdrawal happens whole or not at all, and an acknowled
   })
 }
 
+// ## Reports
+
+test "an editor can list the entries, even those that no audience sees" {
+  with_server(() => {
+    put_linked_pair()
+    expect send("editor", "WITHDRAW 1 school public archive") == "OK 2"
+    second = `{"id":2,"headword":"noa","audiences":["school","public","archive"]}`
+    expect send("editor", "LIST") == `OK [{"id":1,"headword":"tapu","audiences":[]},` + "{second}]"
+    expect send("editor", "LIST 1") == "OK [{second}]"
+    expect send("editor", "LIST 2") == "OK []"
+  })
+}
+
+test "an editor can see which apps have yet to confirm a withdrawal" {
+  with_server(() => {
+    put_linked_pair()
+    expect send("editor", "WITHDRAW 1 school") == "OK 2"
+    sign_in("app", "school", "kura")
+    _ = send("app", "FOLLOW")
+    expect send("app", "CONFIRM 5") == "OK 5"
+    expect send("editor", "STATUS")
+      == [
+        `OK [{"audience":"school","app":"akonga","confirmed":0,"latest":5}`,
+        `{"audience":"school","app":"kura","confirmed":5,"latest":5}`,
+        `{"audience":"public","app":"site","confirmed":0,"latest":3}`,
+        `{"audience":"archive","app":"vault","confirmed":0,"latest":3}]`,
+      ].join(",")
+  })
+}
+
 // ## Signing in
 
 test "a token works only for its own role, and nothing runs without one" {
@@ -349,7 +379,13 @@ test "a token works only for its own role, and nothing runs without one" {
 test "an app can't use an editor's commands" {
   with_server(() => {
     expect put(word(1, "wai")) == "OK 1"
-    for command in ["GET 1", "WITHDRAW 1 school", "PUT {json.encode(word(2, "ahi"))}"] {
+    for command in [
+      "GET 1",
+      "LIST",
+      "STATUS",
+      "WITHDRAW 1 school",
+      "PUT {json.encode(word(2, "ahi"))}",
+    ] {
       sign_in(command, "archive", "vault")
       expect send(command, command) == "ERR unknown"
     }

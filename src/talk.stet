@@ -31,7 +31,7 @@ pub fn handle_connection(edit connection: listener.Connection, keyring: Keyring)
   connection.idle_timeout = options.idle_timeout
   wire.send_line(edit connection, "OK")
   match client {
-    :editor(editor) => editors.serve(edit connection, editor)
+    :editor(editor) => editors.serve(edit connection, editor, keyring)
     :app(app) => apps.serve(edit connection, app)
   }
 }
