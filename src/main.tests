@@ -6,6 +6,8 @@ import server/scenarios {
   write_bytes_until,
 }
 import ./entries { Audience, Entry, Link, Sense }
+import ./model { AppCopy }
+import ./publishing { Message }
 
 with scenarios
 
@@ -300,6 +302,38 @@ test "a withdrawal wins over an edit that's made at the same time" {
 
     sign_in("site", "public", "site")
     expect not send("site", "FOLLOW").contains("tapu")
+  })
+}
+
+// Applies the steps among these lines, which checks the app's links after each one.
+fn apply_steps(edit app: AppCopy, lines: Str) {
+  for line in lines.lines() {
+    if not line.starts_with("STEP ") { continue }
+    body = line.strip_prefix("STEP {app.position + 1} ") else panic("a step is out of order")
+    app.apply(json.decode<Message>(body))
+  }
+}
+
+test "a link that's added while its target is withdrawn never dangles" {
+  with_server(() => {
+    put_many(2)
+    sign_in_editor("expert")
+    sign_in("site", "public", "site")
+    linked = Entry { ..word(2, "noa"), revision: 1, links: [Link { to: 1, audiences: everyone }] }
+    (put_reply, withdraw_reply, lines) = simulate(
+      only: [],
+      () => tasks.all(
+        () => put(linked),
+        () => send("expert", "WITHDRAW 1 public"),
+        () => send("site", "FOLLOW"),
+      ),
+    )
+    expect put_reply == "OK 2" and withdraw_reply == "OK 2"
+
+    var app = AppCopy {}
+    apply_steps(edit app, lines)
+    apply_steps(edit app, receive("site"))
+    expect app.texts.keys() == [2] and app.texts.get(2) == ["noa"] and app.links.is_empty()
   })
 }
 
