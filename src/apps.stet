@@ -4,7 +4,7 @@ import server/listener
 import ./access { App }
 import ./feed { Position }
 import ./rejection { Rejection }
-import ./state { database, save_urgently }
+import ./state { database, save_urgently, State }
 import ./wire
 
 const max_line_size = 256
@@ -23,6 +23,9 @@ fn Cursor.can_send(self, latest: Position) -> Bool {
 }
 
 pub fn serve(edit connection: listener.Connection, app: App) {
+  // An app's steps are only ever prepared for the audience that it signed in as.
+  claim before State.message_at(_, audience, _) { audience == app.audience }
+
   var cursor: Cursor? = none
   loop {
     line = if edit cursor is some(following) {

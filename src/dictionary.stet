@@ -29,6 +29,10 @@ pub fn Dictionary.entry(self, id: EntryId) -> Entry { @entries.get(id) else fail
 pub fn Dictionary.revision(self, id: EntryId) -> Size { @entries.get(id)?.revision else 0 }
 
 pub fn Dictionary.article(self, id: EntryId, audience: Audience) -> Article? {
+  claim if result is some(article) {
+    @entries.row(id) is some(entry) and entry.is_shown_as(article, audience)
+  }
+
   (try @entries.get(id)).article_for(audience)
 }
 
@@ -37,7 +41,17 @@ pub fn Dictionary.shows(self, id: EntryId, audience: Audience) -> Bool {
 }
 
 // An audience sees a link only if it's approved for them, and so are the entries at both ends.
+pub spec fn Dictionary.allows_link(self, from: EntryId, to: EntryId, audience: Audience) -> Bool {
+  @entries.row(from) is some(source)
+    and @entries.row(to) is some(target)
+    and source.approves_link(to, audience)
+    and source.audiences.has(audience)
+    and target.audiences.has(audience)
+}
+
 pub fn Dictionary.shows_link(self, from: EntryId, to: EntryId, audience: Audience) -> Bool {
+  claim result == @allows_link(from, to, audience)
+
   is_approved = @entries.read(from, entry => {
     entry.links.any(link => link.to == to and link.audiences.has(audience))
   })
@@ -58,6 +72,20 @@ pub fn Dictionary.referrers(self, id: EntryId) -> List<EntryId> {
 // Adds or replaces an entry, whose `revision` is the one that its editor started from. If this
 // fails, discard the dictionary, which may have been changed.
 pub fn Dictionary.put(edit self, entry: Entry) {
+  // An edit that started from any other revision is refused.
+  claim if succeeds {
+    entry.revision == ((old @entries).row(entry.id)?.revision else 0)
+  }
+
+  // The entry is stored exactly as it was given, and no other is touched.
+  claim if succeeds {
+    @entries.row(entry.id) is some(stored)
+      and stored.revision == entry.revision + 1
+      and Entry { ..stored, revision: entry.revision } == entry
+  }
+
+  claim @entries.differs_only_at(old @entries, entry.id)
+
   current = @revision(entry.id)
   if entry.revision != current { fail Rejection.conflict(current) }
   @entries.put(entry.id, Entry { ..entry, revision: current + 1 })
@@ -67,6 +95,15 @@ pub fn Dictionary.put(edit self, entry: Entry) {
 // Takes an entry away from some audiences, whatever its revision. The revision rises even if they
 // couldn't see it, in case an editor is about to save a version that they could.
 pub fn Dictionary.withdraw(edit self, id: EntryId, audiences: [Audience]) {
+  claim succeeds == ((old @entries).row(id) is not none)
+  claim if (old @entries).row(id) is some(was) {
+    @entries.row(id) is some(now) and now.revision > was.revision and every audience: Audience {
+      now.audiences.has(audience) == (was.audiences.has(audience) and not audiences.has(audience))
+    }
+  }
+
+  claim @entries.differs_only_at(old @entries, id)
+
   var entry = @entry(id)
   entry.audiences.retain(audience => not audiences.has(audience))
   entry.revision += 1

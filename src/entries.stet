@@ -45,7 +45,27 @@ pub data Entry is Json {
 // What one audience may read of an entry.
 pub data Article is Json { id: EntryId, headword: Text, senses: List<Text> }
 
+// The article has this entry's exact spelling and every sense that's approved, and no other text.
+pub spec fn Entry.is_shown_as(self, article: Article, audience: Audience) -> Bool {
+  @audiences.has(audience)
+    and article.id == @id
+    and article.headword == @headword
+    and (every text in article.senses {
+      any sense in @senses { sense.text == text and sense.audiences.has(audience) }
+    })
+    and (every sense in @senses {
+      if sense.audiences.has(audience) { article.senses.has(sense.text) }
+    })
+}
+
+pub spec fn Entry.approves_link(self, to: EntryId, audience: Audience) -> Bool {
+  any link in @links { link.to == to and link.audiences.has(audience) }
+}
+
 pub fn Entry.article_for(self, audience: Audience) -> Article? {
+  claim (result is not none) == @audiences.has(audience)
+  claim if result is some(article) { @is_shown_as(article, audience) }
+
   if not @audiences.has(audience) { return none }
   senses = @senses.filter(sense => sense.audiences.has(audience)).map(sense => Text(sense.text))
   Article { id: @id, headword: @headword, senses }

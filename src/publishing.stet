@@ -14,6 +14,11 @@ pub data EndedLink is Json { link: Position }
 pub type Message = entry(Article) | remove(Removal) | link(NewLink) | unlink(EndedLink) | skip
 pub Message is Json { tag = :member("type") }
 
+// Any text at all, macrons included, reads back from a step's JSON as it was.
+pub proof fn spelling_survives_json(message: Message) {
+  claim json.try_decode<Message>(json.encode(message)) == message
+}
+
 // Brings an audience's feed up to date with a change to one entry. An audience that can't see any
 // difference gets no step, so it doesn't learn when hidden material is being worked on.
 pub fn publish(

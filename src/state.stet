@@ -56,6 +56,16 @@ pub fn State.feed(self, audience: Audience) -> read Feed {
 }
 
 pub fn State.message_at(self, audience: Audience, position: Position) -> Message {
+  // **Nothing leaks.** Whatever the feed holds, and however old the position is, an audience is
+  // only given what's approved for it now.
+  claim match result {
+    :entry(article) => any id: EntryId {
+      @dictionary.entries.row(id) is some(entry) and entry.is_shown_as(article, audience)
+    }
+    :link(link) => @dictionary.allows_link(link.from, link.to, audience)
+    :remove(_) | :unlink(_) | :skip => true  // These hold one number at most.
+  }
+
   publishing.message_at(@feed(audience), audience, @dictionary, position)
 }
 
