@@ -1,5 +1,7 @@
 // One audience's feed, as it's stored. It holds numbers and no text. An entry's text is looked up
 // as its step is sent, so a replay has no old text to give away.
+part no_dangling
+
 import server/store
 import ./entries { EntryId }
 
@@ -53,6 +55,8 @@ pub fn Feed.step_at(self, position: Position) -> Step {
 
 // Adds an entry, or announces that its text has changed.
 pub fn Feed.show(edit self, id: EntryId) {
+  claim @safely_follows(old self)
+
   position = @append(:entry(id))
   earlier = @shown.get(id) else return @shown.put(id, Showing { first: position, last: position })
 
@@ -63,8 +67,20 @@ pub fn Feed.show(edit self, id: EntryId) {
 
 // Removes the links to and from an entry, and then the entry, if it's shown.
 pub fn Feed.hide(edit self, id: EntryId) {
+  claim @safely_follows(old self)
+
   showing = @shown.get(id) else return
-  for (from, to) in @links.all_with_key(it => it.end, id).keys() { @unlink(from, to) }
+  touching = @links.all_with_key(it => it.end, id).keys()
+  for done, ends in touching {
+    invariant @safely_follows(old self) and identical(@shown, old @shown)
+    invariant every left: Ends {
+      if @links.row(left) is not none and (left.0 == id or left.1 == id) {
+        touching[done..].has(left)
+      }
+    }
+
+    @unlink(ends.0, ends.1)
+  }
 
   position = @append(:remove(id))
   @steps.put(showing.first, :superseded(position))
@@ -74,6 +90,8 @@ pub fn Feed.hide(edit self, id: EntryId) {
 
 // Adds a link, if it's new and both of its ends are shown.
 pub fn Feed.link(edit self, from: EntryId, to: EntryId) {
+  claim @safely_follows(old self)
+
   if not @shows(from) or not @shows(to) or @links.has((from, to)) { return }
   position = @append(:link(from, to))
   @links.put((from, to), position)
@@ -81,6 +99,9 @@ pub fn Feed.link(edit self, from: EntryId, to: EntryId) {
 
 // Removes a link, if it's there.
 pub fn Feed.unlink(edit self, from: EntryId, to: EntryId) {
+  claim @safely_follows(old self)
+  claim @links.row((from, to)) is none and @links.differs_only_at(old @links, (from, to))
+
   link = @links.get((from, to)) else return
   position = @append(:unlink(link))
   @steps.put(link, :superseded(position))

@@ -28,6 +28,8 @@ pub fn publish(
   after: Dictionary,
   id: EntryId,
 ) {
+  claim feed.safely_follows(old feed)
+
   article = after.article(id, audience) else return feed.hide(id)
   for to in feed.targets_of(id) {
     if not after.shows_link(id, to, audience) { feed.unlink(id, to) }
@@ -55,6 +57,16 @@ pub fn message_at(
   dictionary: Dictionary,
   position: Position,
 ) -> Message {
+  // The app is told to do just what the stored step says.
+  claim match feed.steps.row(position) {
+    some(:entry(id)) => result is :entry(sent) and dictionary.entries.row(id)?.id == sent.id
+    some(:remove(id)) => result is :remove(sent) and sent.id == id
+    some(:link(from, to)) => result == :link(NewLink { link: position, from, to })
+    some(:unlink(link)) => result is :unlink(sent) and sent.link == link
+    some(:superseded(_)) => result is :skip
+    none => false
+  }
+
   match feed.step_at(position) {
     :entry(id) => :entry(
       dictionary.article(id, audience) else panic("a withdrawn entry's steps are superseded")

@@ -42,6 +42,13 @@ pub State is saved_state.Stored {
     })
 
     tx.guard_rule("an edited entry is in the feeds of just its audiences", feeds_follow)
+
+    // **No broken links.** This is proved of every change that the server can make.
+    if not tx.skips_proof {
+      proved require after.school.safely_follows(before.school)
+      proved require after.public.safely_follows(before.public)
+      proved require after.archive.safely_follows(before.archive)
+    }
   }
 }
 

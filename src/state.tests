@@ -127,6 +127,7 @@ test "a link has to be to another entry, and be listed once" {
 fn is_allowed(make_edit: fn(edit State) fails Rejection) -> Bool {
   before = linked_pair()
   var after = copy before, tx = saved_state.fake_tx("", Moment.epoch())
+  tx.skip_proof()
   make_edit(edit after)
   saved_state.run_rules(before, after, edit tx)
   tx.broken_rule is none
