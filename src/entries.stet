@@ -23,21 +23,22 @@ pub type Headword = Text
 pub type SenseText = Text
   where it.size <= max_sense_bytes and not it.is_blank(), "must be 1 to 4000 bytes, not blank"
 
+pub type Audiences = List<Audience> where it.size <= 3
 pub type Senses = List<Sense> where it.size <= max_senses
 
 pub type Links = List<Link> where it.size <= max_links
 
 // No list of audiences has a default, so nothing is published because a field was left out.
-pub data Sense is Json { text: SenseText, audiences: List<Audience> }
+pub data Sense is Json { text: SenseText, audiences: Audiences }
 
 // A cross-reference to another entry.
-pub data Link is Json { to: EntryId, audiences: List<Audience> }
+pub data Link is Json { to: EntryId, audiences: Audiences }
 
 pub data Entry is Json {
   id: EntryId,
   revision: Size,  // How many times it has been saved.
   headword: Headword,
-  audiences: List<Audience>,
+  audiences: Audiences,
   senses: Senses,
   links: Links = [],
 }

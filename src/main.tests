@@ -89,6 +89,7 @@ test "a malformed entry is refused in one line, and the connection stays open" {
     for bad in [
       good.replace(`"audiences":["school","public","archive"],`, ""),
       good.replace("school", "schools"),
+      good.replace(`"school"`, `"school","school"`),
       good.replace(`"senses"`, `"hidden\nOK":true,"senses"`),
       good.replace(`"senses"`, `"audiences":[],"senses"`),
       good.replace("wai", " "),
