@@ -12,3 +12,19 @@
 4. Spelling, including macrons, arrives unchanged.
 5. An edit or a withdrawal that the server has acknowledged is never lost, and nor is a position that an app has confirmed.
 6. Only editors change the dictionary, and one who is working from an old version can't undo a withdrawal by accident.
+
+## Other rules
+- The apps of one audience share its feed, and each has its own confirmed position.
+- An entry with no senses for an audience is still sent to it, as a headword alone.
+- An edit that makes no difference to an audience adds no step to its feed.
+- An app can tell that something was withdrawn, and a withdrawn entry's id, but not its text or what a withdrawn link joined.
+- Spellings aren't normalized, so `ā` and `a` with a combining macron stay distinct. Two entries may share a headword.
+- Entries are never deleted. One that's withdrawn from every audience stays in the editors' records.
+- `WITHDRAW` raises the revision even if those audiences couldn't see the entry.
+- A feed never drops a position, so an app can resume after any absence, and feeds only grow.
+- `FOLLOW` from before the confirmed position moves that position back.
+- A feed goes on after a `CONFIRM` that couldn't be saved.
+- When the disk or memory is full, `WITHDRAW` and `CONFIRM` may use the store's reserve, and `PUT` may not.
+- A connection is closed after 10 seconds of silence before `HELLO`, or 30 minutes after it. One that's following a feed may be silent for ever.
+- Tokens are read at startup, and the server won't start if two roles share one.
+- Restoring older data undoes the withdrawals made since, and reuses positions. Make those again before apps connect, and have every app start over from an empty copy. An app that moves to another audience has to start over too.

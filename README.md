@@ -1,3 +1,123 @@
 # Dictionary feeds by audience
 
-A TCP server that gives each dictionary app only the entries that its audience may see.
+A TCP server for a Māori dictionary. Editors save entries, senses and cross-references, and mark
+each for any of three audiences: `school`, `public` and `archive`. Each app follows a stored feed of
+what its audience may see. When editors withdraw an entry, the feed removes its links and then the
+entry. If they approve it again, the entry and its links come back.
+
+## Running it
+
+    stet build
+    export EDITOR_TOKENS=hine:example-editor-token SCHOOL_TOKENS=kura:example-school-token
+    tmp/main --listen 127.0.0.1:7070 --data data
+
+`EDITOR_TOKENS`, `SCHOOL_TOKENS`, `PUBLIC_TOKENS` and `ARCHIVE_TOKENS` each hold `name:token` pairs,
+with commas between them. Only the first is required. Make real tokens from 16 random bytes, and
+give each copy of the dictionary its own name. There's no TLS, so use a tunnel between machines.
+
+Then, in bash, an editor saves two entries and withdraws one while the school app follows:
+
+```bash
+exec 3<> /dev/tcp/127.0.0.1/7070 4<> /dev/tcp/127.0.0.1/7070
+edit() { echo "$1" >&3; head -n 1 <&3; }
+edit 'HELLO editor example-editor-token'
+edit 'PUT {"id":1,"revision":0,"headword":"hapū","audiences":["school","archive"],"senses":[]}'
+edit 'PUT {"id":2,"revision":0,"headword":"whānau","audiences":["school","archive"],"senses":[{"text":"family","audiences":["school"]},{"text":"a note","audiences":["archive"]}],"links":[{"to":1,"audiences":["school"]}]}'
+printf 'HELLO school example-school-token\nFOLLOW\n' >&4; timeout 1 cat <&4
+edit 'WITHDRAW 1 school'
+echo 'CONFIRM 5' >&4; timeout 1 cat <&4
+```
+
+The app is sent:
+
+    OK
+    OK 0
+    STEP 1 {"type":"entry","id":1,"headword":"hapū","senses":[]}
+    STEP 2 {"type":"entry","id":2,"headword":"whānau","senses":["family"]}
+    STEP 3 {"type":"link","link":3,"from":2,"to":1}
+    PAUSE 3 3
+    STEP 4 {"type":"unlink","link":3}
+    STEP 5 {"type":"remove","id":1}
+    PAUSE 5 5
+    OK 5
+
+## The protocol
+
+Lines are UTF-8. The first is `HELLO role token`, where the role is `editor` or an audience. Each
+request gets one line in reply, `OK …` or `ERR …`, and a write is on disk before its `OK`.
+
+### Editors
+
+| Request | Reply |
+|-|-|
+| `PUT entry` | `OK revision`. It adds or replaces the whole entry, which is JSON as above. |
+| `WITHDRAW id audience…` | `OK revision`. It takes the entry from those audiences, whatever its revision. |
+| `GET id` | `OK entry`, ready to edit and `PUT` back. |
+| `LIST [after-id]` | `OK […]`, with the ids, headwords and audiences of the next 1,000 entries. |
+| `STATUS` | `OK […]`, with each app's confirmed position and its feed's latest one. |
+
+Editors choose ids, from 1 to 2^53 − 1. `revision` is the one that the edit started from, or 0 for a
+new entry, so sending a `PUT` twice is safe. To withdraw a sense or a link, `PUT` the entry with
+that audience taken off it. An audience sees a sense only if it sees the entry too, and a link only
+if it sees both ends too.
+
+An entry may have a headword of 500 bytes, 100 senses of 4,000 bytes and 200 links, and 10,000
+entries may link to it.
+
+### Apps
+
+| Request | Reply |
+|-|-|
+| `FOLLOW` | `OK position`, and then the steps after the position that this app last confirmed. |
+| `FOLLOW position` | The same, for a copy that's at that position. An empty copy is at 0. |
+| `CONFIRM position` | `OK position`. It says that the app has stored every step up to there. |
+
+Steps come as `STEP position json`, numbered without gaps, and new ones are pushed as they're saved.
+They may arrive before the reply to a request. `PAUSE position latest` says that the server has
+stopped, because the app has caught up or has 1,000 steps unconfirmed. Answer it with `CONFIRM`.
+
+| `type` | What the app does |
+|-|-|
+| `entry` | Adds entry `id`, or replaces its `headword` and all of its `senses`. Its links stay. |
+| `link` | Adds a link `from` one entry `to` another, under the number `link`. |
+| `unlink` | Removes the link with that number, if it has it. |
+| `remove` | Removes entry `id`, if it has it. |
+| `skip` | Nothing. A later step has undone or repeated this one. |
+
+Store the position together with the copy, and never apply a step to a copy that's already past it.
+A replay isn't a history: an old step has the text that's approved now, or has become a `skip`.
+
+### Errors
+
+| `ERR …` | Meaning |
+|-|-|
+| `invalid why` | An argument is malformed or over a limit, or the entry has an unknown field. |
+| `missing` | There's no such entry. |
+| `conflict revision` | The entry has changed since. `GET` it again. |
+| `bad_link id` | A link is to its own entry, to no entry, or is listed twice. |
+| `crowded id` | Too many entries link to that one. |
+| `position` | The feed hasn't got that far, or a `CONFIRM` goes back or past what was sent. |
+| `down` | The write may or may not have been saved. Send it again. |
+| `denied`, `busy`, `unknown`, `too_long` | A bad `HELLO`, no room or too many wrong tokens, no such request, or an oversized line. The connection closes. |
+
+## What's proved
+
+The proofs take the store's word for its tables.
+- A step that's prepared for an app has only text that's approved for its audience at that moment,
+  however old the position is. It has the entry's exact headword and every approved sense, and they
+  read back from the step's JSON unchanged.
+- An app that starts empty and applies its steps in order never has a link without both of its ends,
+  whatever editors do meanwhile. Sending the steps in order, and resuming, are only tested.
+- A `PUT` from an out-of-date revision is refused, and one that's accepted is stored exactly as it
+  was parsed. A `WITHDRAW` takes away just the audiences that it names, and raises the revision.
+
+**Checked as the server runs:** a link is approved when it's sent, an edited entry is in the feeds
+of just its audiences, and each change to an entry raises its revision.
+
+**Only tested:** that an app which has caught up has everything that's approved and nothing else,
+with its senses in order (against a plain model); sign-in; parsing requests; that nothing waits
+behind a slow app to be sent after its withdrawal; and that acknowledged writes survive crashes,
+power failures and a bad disk. test/largest.py runs the built server at its limits.
+
+A withdrawal can't call back what the network already holds, or the one line that's being written.
+The app gets those, and then the removal.
