@@ -109,15 +109,16 @@ The proofs take the store's word for its tables.
 - An app that starts empty and applies its steps in order never has a link without both of its ends,
   whatever editors do meanwhile. Sending the steps in order, and resuming, are only tested.
 - A `PUT` from an out-of-date revision is refused, and one that's accepted is stored exactly as it
-  was parsed. A `WITHDRAW` takes away just the audiences that it names, and raises the revision.
+  was parsed. A `WITHDRAW` takes away just the audiences that it names, raises the revision, and
+  leaves the rest of the entry alone.
 
 **Checked as the server runs:** a link is approved when it's sent, an edited entry is in the feeds
 of just its audiences, and each change to an entry raises its revision.
 
 **Only tested:** that an app which has caught up has everything that's approved and nothing else,
-with its senses in order (against a plain model); sign-in; parsing requests; that nothing waits
-behind a slow app to be sent after its withdrawal; and that acknowledged writes survive crashes,
-power failures and a bad disk. test/largest.py runs the built server at its limits.
+with its senses in order (against a plain model); sign-in; parsing requests and passing them on;
+that nothing waits behind a slow app to be sent after its withdrawal; and that acknowledged writes
+survive crashes, power failures and a bad disk. test/largest.py runs the built server at its limits.
 
 A withdrawal can't call back what the network already holds, or the one line that's being written.
 The app gets those, and then the removal.

@@ -97,9 +97,12 @@ pub fn Dictionary.put(edit self, entry: Entry) {
 pub fn Dictionary.withdraw(edit self, id: EntryId, audiences: [Audience]) {
   claim succeeds == ((old @entries).row(id) is not none)
   claim if (old @entries).row(id) is some(was) {
-    @entries.row(id) is some(now) and now.revision > was.revision and every audience: Audience {
-      now.audiences.has(audience) == (was.audiences.has(audience) and not audiences.has(audience))
-    }
+    @entries.row(id) is some(now)
+      and now.revision > was.revision
+      and Entry { ..now, revision: was.revision, audiences: was.audiences } == was
+      and every audience: Audience {
+        now.audiences.has(audience) == (was.audiences.has(audience) and not audiences.has(audience))
+      }
   }
 
   claim @entries.differs_only_at(old @entries, id)
