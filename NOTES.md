@@ -4,6 +4,7 @@
 - **Does one audience include another?** It's taken that none does. The archive gets only what's marked `archive`, and a school doesn't get what's only marked `public`.
 - **What is a "complete feed step"?** It's taken in the strictest way, as one line of the feed. An app may stop after any line.
 - **Do a withdrawn entry's cross-references come back if it's approved again?** It's taken that they do, since their own approval was never taken away.
+- **May an app be on two connections at once?** It's taken that it may, and that both are for one copy. So neither is closed, and the latest `FOLLOW position` says where that copy is.
 
 ## Rules that must always hold
 1. An app is only sent what's approved for its audience now. Withdrawn text is never sent again, even on replay from an old position.
@@ -22,7 +23,7 @@
 - Entries are never deleted. One that's withdrawn from every audience stays in the editors' records.
 - `WITHDRAW` raises the revision even if those audiences couldn't see the entry.
 - A feed never drops a position, so an app can resume after any absence, and feeds only grow.
-- `FOLLOW` from before the confirmed position moves that position back.
+- `FOLLOW` from before the confirmed position moves that position back, and nothing else does. Any other `FOLLOW` works even while the disk is bad.
 - A feed goes on after a `CONFIRM` that couldn't be saved.
 - When the disk or memory is full, `WITHDRAW` and `CONFIRM` may use the store's reserve, and `PUT` may not.
 - A connection is closed after 10 seconds of silence before `HELLO`, or 30 minutes after it. One that's following a feed may be silent for ever.

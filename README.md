@@ -87,6 +87,10 @@ stopped, because the app has caught up or has 1,000 steps unconfirmed. Answer it
 Store the position together with the copy, and never apply a step to a copy that's already past it.
 A replay isn't a history: an old step has the text that's approved now, or has become a `skip`.
 
+An app's connections share its confirmed position, as after a reconnect. A `CONFIRM` is refused if
+it's behind that position, or if the app has sent `FOLLOW position` on another connection since this
+one's `FOLLOW`. The feed goes on either way, and a new `FOLLOW` lets that connection confirm again.
+
 ### Errors
 
 | `ERR …` | Meaning |
@@ -96,7 +100,7 @@ A replay isn't a history: an old step has the text that's approved now, or has b
 | `conflict revision` | The entry has changed since. `GET` it again. |
 | `bad_link id` | A link is to its own entry, to no entry, or is listed twice. |
 | `crowded id` | Too many entries link to that one. |
-| `position` | The feed hasn't got that far, or a `CONFIRM` goes back or past what was sent. |
+| `position` | The feed hasn't got that far, or a `CONFIRM` goes back, is past what was sent, or is from before the app's latest `FOLLOW position`. |
 | `down` | The write may or may not have been saved. Send it again. |
 | `denied`, `busy`, `unknown`, `too_long` | A bad `HELLO`, no room or too many wrong tokens, no such request, or an oversized line. The connection closes. |
 

@@ -3,8 +3,9 @@ import json
 import server/listener
 import ./access { App }
 import ./feed { Position }
+import ./positions { Round }
 import ./rejection { Rejection }
-import ./state { database, save_urgently, State }
+import ./state { database, State }
 import ./wire
 
 const max_line_size = 256
@@ -16,7 +17,7 @@ const window = 1_000
 type Request = follow(Position?) | confirm(Position)
 
 // How far one connection has got through its feed.
-type Cursor { confirmed: Position, sent: Position, has_paused: Bool = false }
+type Cursor { round: Round, confirmed: Position, sent: Position, has_paused: Bool = false }
 
 fn Cursor.can_send(self, latest: Position) -> Bool {
   @sent < latest and @sent - @confirmed < window
@@ -79,34 +80,25 @@ fn read_line_or_news(edit connection: listener.Connection, app: App, cursor: Cur
 fn respond(app: App, edit cursor: Cursor?, request: Request) -> Text {
   match request {
     :follow(asked) => {
-      position = starting_position(app, asked)
-      cursor = Cursor { confirmed: position, sent: position }
-      "OK {position}"
+      start = match asked {
+        some(position) => positions.start_at(app, position)
+        none => positions.resume(app)
+      }
+
+      cursor = Cursor { round: start.round, confirmed: start.position, sent: start.position }
+      "OK {start.position}"
     }
     :confirm(position) => {
       edit following = cursor else fail Rejection.position
       if not (following.confirmed <= position <= following.sent) { fail Rejection.position }
 
-      // The feed moves on even if the save fails, so that a bad disk can't hold up a withdrawal.
+      // The feed moves on even if the save fails or is refused, so that neither a bad disk nor the
+      // app's other connection can hold up a withdrawal.
       following.confirmed = position
-      save_position(app, position)
+      positions.confirm(app, following.round, position)
       "OK {position}"
     }
   }
-}
-
-fn starting_position(app: App, asked: Position?) -> Position {
-  confirmed = database.state().confirmed_position(app.audience, app.name)
-  position = asked else return confirmed
-  if position > database.state().feed(app.audience).latest { fail Rejection.position }
-
-  // An app that goes back has lost what it confirmed, so a later FOLLOW mustn't resume past that.
-  if position < confirmed { save_position(app, position) }
-  position
-}
-
-fn save_position(app: App, position: Position) {
-  save_urgently(state => state.confirm(app.audience, app.name, position))
 }
 
 fn parse(line: [u8]) -> Request {

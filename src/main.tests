@@ -2,7 +2,7 @@
 import json
 import tasks
 import server/scenarios {
-  checkpoint, close, power_loss, send_sigterm, set_disk_fault, start, wait, write_bytes,
+  checkpoint, close, kill, power_loss, send_sigterm, set_disk_fault, start, wait, write_bytes,
   write_bytes_until,
 }
 import ./entries { Audience, Entry, Link, Sense }
@@ -208,6 +208,119 @@ test "an app that starts over doesn't later resume from its old position" {
   })
 }
 
+// The app "kura" follows a feed of five steps on the connections "old" and "new", as it may after a
+// reconnect.
+fn follow_twice() {
+  put_many(5)
+  for connection in ["old", "new"] {
+    sign_in(connection, "school", "kura")
+    expect send(connection, "FOLLOW").ends_with("PAUSE 5 5")
+  }
+}
+
+// Returns the reply that the app "kura" gets to FOLLOW on another connection.
+fn resume() -> Text {
+  sign_in("later", "school", "kura")
+  reply = Text(send("later", "FOLLOW").lines()[0])
+  close("later")
+  reply
+}
+
+test "a confirmation doesn't go back behind one from the app's other connection" {
+  with_server(() => {
+    follow_twice()
+    (first, second) = each(("old", "new"), ("new", "old"))
+    expect send(first, "CONFIRM 5") == "OK 5"
+    expect send(second, "CONFIRM 2") == "ERR position"
+    expect resume() == "OK 5"
+    expect send(second, "CONFIRM 5") == "OK 5"
+  })
+}
+
+test "once an app has said where its copy is, its older connections can't confirm" {
+  with_server(() => {
+    follow_twice()
+    confirmed = each(0, 2, 4)
+    expect send("old", "CONFIRM {confirmed}") == "OK {confirmed}"
+    expect send("new", "FOLLOW 2").starts_with("OK 2\n")
+    expect send("old", "CONFIRM 5") == "ERR position"
+    expect resume() == "OK {min(confirmed, 2)}"
+
+    expect send("new", "CONFIRM 3") == "OK 3"
+    expect send("old", "FOLLOW").starts_with("OK 3\n")
+    expect send("old", "CONFIRM 5") == "OK 5"
+  })
+}
+
+test "one app's starting over makes no difference to another" {
+  with_server(() => {
+    follow_twice()
+    sign_in("other", "school", "akonga")
+    expect send("other", "FOLLOW 0").starts_with("OK 0\n")
+    expect send("old", "CONFIRM 5") == "OK 5"
+  })
+}
+
+test "when an app's connections confirm at once, the later position is kept" {
+  with_server(() => {
+    follow_twice()
+    (later, earlier) = simulate(
+      only: [],
+      () => tasks.all(() => send("old", "CONFIRM 5"), () => send("new", "CONFIRM 2")),
+    )
+    expect later == "OK 5" and (earlier == "OK 2" or earlier == "ERR position")
+    expect resume() == "OK 5"
+  })
+}
+
+test "starting over wins over a confirmation that's sent at the same time" {
+  with_server(() => {
+    follow_twice()
+    (confirmation, feed) = simulate(
+      only: [],
+      () => tasks.all(() => send("old", "CONFIRM 5"), () => send("new", "FOLLOW 0")),
+    )
+    expect confirmation == "OK 5" or confirmation == "ERR position"
+    expect feed.starts_with("OK 0\n")
+    expect resume() == "OK 0"
+  })
+}
+
+test "an app can follow from its own position while the disk is bad" {
+  with_server(() => {
+    follow_twice()
+    expect send("old", "CONFIRM 2") == "OK 2"
+    set_disk_fault(each(:error, :full))
+    expect put(word(6, "wai")) == "ERR down"
+    expect send("new", "FOLLOW 4") == "OK 4\n{entry_step(5, 5, "kupu-5")}\nPAUSE 5 5"
+    expect send("old", "CONFIRM 5") == "ERR position"
+  })
+}
+
+test "a confirmation that failed to save doesn't come back after an app has started over" {
+  with_server(() => {
+    follow_twice()
+    set_disk_fault(:error)
+    expect send("old", "CONFIRM 5") == "ERR down"
+    expect send("new", "FOLLOW 0").starts_with("OK 0\n")
+    if each(true, false) { kill() } else { power_loss() }
+    set_disk_fault(:ok)
+    start([])
+    expect resume() == "OK 0"
+  })
+}
+
+test "whatever fails, an app resumes from the last position that it was answered for" {
+  with_server(() => {
+    follow_twice()
+    (confirmation, feed) = simulate(() => (send("old", "CONFIRM 5"), send("new", "FOLLOW 2")))
+    resumed = resume()
+    expect ["OK 0", "OK 2", "OK 5"].has(resumed)
+    if confirmation == "OK 5" { expect resumed != "OK 0" }
+    if feed.starts_with("OK 2\n") { expect resumed != "OK 5" }
+  })
+}
+
 test "an app can't confirm or follow from a position that it can't have reached" {
   with_server(() => {
     put_many(2)
@@ -235,6 +348,20 @@ test "a feed waits for a confirmation after 1,000 steps, and goes on even if tha
     set_disk_fault(:error)
     expect send("app", "CONFIRM 1001")
       == "ERR down\n{entry_step(1002, 1002, "kupu-1002")}\nPAUSE 1002 1002"
+  })
+}
+
+test "a feed goes on after a confirmation that the app's other connection has overruled" {
+  set_time_limit(120s)
+  with_server(() => {
+    put_many(1001)
+    for connection in ["old", "new"] {
+      sign_in(connection, "school", "kura")
+      expect send(connection, "FOLLOW 0").ends_with("PAUSE 1000 1001")
+    }
+
+    expect send("old", "CONFIRM 1000")
+      == "ERR position\n{entry_step(1001, 1001, "kupu-1001")}\nPAUSE 1001 1001"
   })
 }
 

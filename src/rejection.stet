@@ -10,7 +10,7 @@ pub type Rejection =
   | conflict(now: Size)  // The entry isn't at the revision that the editor started from.
   | bad_link(to: EntryId)  // A link is to its own entry, to no entry, or is listed twice.
   | crowded(to: EntryId)  // Too many entries already link to that one.
-  | position  // The app can't have read to that position, or has confirmed a later one.
+  | position  // The app can't have read that far, or has since said that it's somewhere else.
   | down  // The change couldn't be saved, or it isn't known whether it was.
 
 pub fn Rejection.reply(self) -> Text {

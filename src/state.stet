@@ -76,6 +76,8 @@ pub fn State.message_at(self, audience: Audience, position: Position) -> Message
   publishing.message_at(@feed(audience), audience, @dictionary, position)
 }
 
+// ## Apps' positions
+
 pub fn State.confirmed_position(self, audience: Audience, app: Str) -> Position {
   @confirmed.get((audience.name, app)) else 0
 }
@@ -83,7 +85,21 @@ pub fn State.confirmed_position(self, audience: Audience, app: Str) -> Position 
 pub fn State.confirm(edit self, audience: Audience, app: Str, position: Position) {
   require position <= @feed(audience).latest
 
+  // A confirmation is refused just if it goes back, and otherwise it's where the app will resume.
+  claim succeeds == (position >= (old self).confirmed_position(audience, app))
+  claim @confirmed_position(audience, app)
+    == max(position, (old self).confirmed_position(audience, app))
+
+  if position < @confirmed_position(audience, app) { fail Rejection.position }
   @confirmed.put((audience.name, app), position)
+}
+
+// Forgets that an app has confirmed anything after a position.
+pub fn State.rewind(edit self, audience: Audience, app: Str, position: Position) {
+  claim @confirmed_position(audience, app)
+    == min(position, (old self).confirmed_position(audience, app))
+
+  @confirmed.put((audience.name, app), min(position, @confirmed_position(audience, app)))
 }
 
 // ## Editing
