@@ -2,8 +2,8 @@
 import json
 import tasks
 import server/scenarios {
-  checkpoint, close, kill, power_loss, send_sigterm, set_disk_fault, start, wait, write_bytes,
-  write_bytes_until,
+  checkpoint, close, kill, main_host, power_loss, send_sigterm, set_disk_fault, start, wait,
+  write_bytes, write_bytes_until,
 }
 import ./entries { Audience, Entry, Link, Sense }
 import ./model { AppCopy }
@@ -483,6 +483,45 @@ test "whatever fails, a withdrawal happens whole or not at all, and an acknowled
     was_saved = feed.ends_with("PAUSE 5 5") and not feed.contains("tapu")
     was_dropped = feed.ends_with("PAUSE 3 3") and feed.contains("tapu")
     expect was_saved or (was_dropped and reply != "OK 2" and pushed == "")
+  })
+}
+
+// Takes all of the disk's free space, and saves entries that no audience sees until the store has
+// filled its own files too. `set_disk_fault(:full)` would also fail a write to the store's reserve.
+fn fill_disk() {
+  main_host().edit_disk(disk => { disk.free_bytes = 0 })
+  senses: entries.Senses = [Sense { text: "a".repeat(4000), audiences: [] }]
+  for id in 1_000..2_000 {
+    reply = put(Entry { ..word(id, "kupu"), audiences: [], senses })
+    if reply == "ERR down" { return }
+    expect reply == "OK 1"
+  }
+
+  panic("the disk never filled")
+}
+
+test "while the disk is full, a withdrawal and its confirmation are saved, though a PUT isn't" {
+  with_server(() => {
+    put_linked_pair()
+    sign_in("before", "school", "kura")
+    _ = send("before", "FOLLOW")
+
+    fill_disk()
+    expect put(word(3, "wai")) == "ERR down"
+    expect send("editor", "WITHDRAW 1 school") == "OK 2"
+    expect receive("before").ends_with(`STEP 5 {"type":"remove","id":1}` + "\nPAUSE 5 5")
+    expect send("before", "CONFIRM 5") == "OK 5"
+
+    // The store lets any change that removes rows use its reserve. This one removes none.
+    expect send("editor", "WITHDRAW 1 school") == "OK 3"
+    expect put(word(3, "wai")) == "ERR down"
+
+    power_loss()
+    start([])
+    sign_in("after", "school", "kura")
+    expect send("after", "FOLLOW") == "OK 5\nPAUSE 5 5"
+    feed = send("after", "FOLLOW 0")
+    expect feed.ends_with("PAUSE 5 5") and not feed.contains("tapu")
   })
 }
 

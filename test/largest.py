@@ -1,6 +1,6 @@
 #!/usr/bin/env python3
 # Runs the built server at its limits, over real sockets: the largest entry, the most links to one
-# entry, many apps at once, and a kill. The test runner sets PROGRAM and PORT.
+# entry, many apps at once, a kill, and full memory. The test runner sets PROGRAM and PORT.
 import json
 import os
 import socket
@@ -19,14 +19,16 @@ def tokens(names):
     return ",".join(f"{name}:secret-token-of-{name}" for name in names)
 
 
-def start_server():
+def start_server(**settings):
     server = subprocess.Popen(
         [os.environ["PROGRAM"], "--listen", f"127.0.0.1:{PORT}"],
         env={
             **os.environ,
             "EDITOR_TOKENS": tokens(["hine"]),
             "SCHOOL_TOKENS": tokens(SCHOOL_APPS),
+            "PUBLIC_TOKENS": tokens(["site"]),
             "ARCHIVE_TOKENS": tokens(["vault"]),
+            **settings,
         },
         stdout=subprocess.PIPE,
     )
@@ -132,6 +134,16 @@ def list_ids(editor):
     return ids
 
 
+def fill_memory(editor):
+    """Saves entries that no audience sees, until there's no room for even a small one."""
+    ids = iter(range(30_000, 60_000))
+    for senses in [["a" * 4000] * 20, ["a" * 4000], []]:
+        reply = "OK 1"
+        while reply == "OK 1":
+            reply = editor.put({**entry(next(ids), "kupu", senses=senses), "audiences": []})
+        assert reply == "ERR down"
+
+
 server = start_server()
 try:
     editor = Client("editor", "hine")
@@ -175,5 +187,21 @@ try:
 
     server.terminate()
     assert server.wait(timeout=20) == 0
+
+    # README.md gives this as the least memory to run in.
+    server = start_server(STET_MEMORY="256M")
+    editor, site = Client("editor", "hine"), App("public", "site")
+    timed("filling memory", lambda: fill_memory(editor))
+    site.catch_up()  # This app has never confirmed, so it needs a new row.
+    assert HUB in site.entries
+    assert timed("withdrawing with memory full", lambda: editor.ask(withdrawal)) == "OK 4"
+    site.catch_up(forbidden="tapu")
+    assert HUB not in site.entries and len(site.links) == 200
+
+    server.kill()
+    server.wait()
+    server = start_server(STET_MEMORY="256M")
+    site.catch_up()
+    assert json.loads(Client("editor", "hine").ask(f"GET {HUB}")[3:])["audiences"] == []
 finally:
     server.kill()
