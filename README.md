@@ -113,8 +113,8 @@ one's `FOLLOW`. The feed goes on either way, and a new `FOLLOW` lets that connec
 
 The proofs take the store's word for its tables.
 - A step that's prepared for an app has only text that's approved for its audience at that moment,
-  however old the position is. It has the entry's exact headword and every approved sense, and they
-  read back from the step's JSON unchanged.
+  however old the position is. It has the entry's exact headword and its approved senses in order,
+  and they read back from the step's JSON unchanged.
 - An app that starts empty and applies its steps in order never has a link without both of its ends,
   whatever editors do meanwhile. Sending the steps in order, and resuming, are only tested.
 - A `PUT` from an out-of-date revision is refused, and one that's accepted is stored exactly as it
@@ -124,8 +124,8 @@ The proofs take the store's word for its tables.
 **Checked as the server runs:** a link is approved when it's sent, an edited entry is in the feeds
 of just its audiences, and each change to an entry raises its revision.
 
-**Only tested:** that an app which has caught up has everything that's approved and nothing else,
-with its senses in order (against a plain model); sign-in; parsing requests and passing them on;
+**Only tested:** that an app which has caught up has everything that's approved and nothing else
+(against a plain model); sign-in; parsing requests and passing them on;
 that nothing waits behind a slow app to be sent after its withdrawal; and that acknowledged writes
 survive crashes, power failures and a bad disk. test/largest.py runs the built server at its limits.
 

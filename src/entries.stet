@@ -47,6 +47,7 @@ pub data Entry is Json {
 pub data Article is Json { id: EntryId, headword: Text, senses: List<Text> }
 
 // The article has this entry's exact spelling and every sense that's approved, and no other text.
+// Those senses are in the editors' order, and none is repeated unless they repeated it.
 pub spec fn Entry.is_shown_as(self, article: Article, audience: Audience) -> Bool {
   @audiences.has(audience)
     and article.id == @id
@@ -57,6 +58,11 @@ pub spec fn Entry.is_shown_as(self, article: Article, audience: Audience) -> Boo
     and (every sense in @senses {
       if sense.audiences.has(audience) { article.senses.has(sense.text) }
     })
+    and article.senses == @senses_for(audience)
+}
+
+pub spec fn Entry.senses_for(self, audience: Audience) -> [Text] {
+  @senses.filter(sense => sense.audiences.has(audience)).map(sense => Text(sense.text))
 }
 
 pub spec fn Entry.approves_link(self, to: EntryId, audience: Audience) -> Bool {

@@ -41,6 +41,21 @@ test "each audience gets only its own entries and senses" {
   expect state.replay(:archive) == "wai water ritual"
 }
 
+test "senses arrive in the editors' order, as often as they were written" {
+  var state = State()
+  senses: entries.Senses = [
+    Sense { text: "sun", audiences: everyone },
+    Sense { text: "sail", audiences: [:archive] },
+    Sense { text: "day", audiences: [:school, :school] },
+    Sense { text: "sun", audiences: everyone },
+  ]
+  state.overwrite(Entry { ..word(1, "rā"), senses })
+  expect state.replay(:school) == "rā sun day sun"
+
+  state.overwrite(Entry { ..word(1, "rā"), senses: [senses[2], senses[0], senses[3]] })
+  expect state.replay(:school, after: 1) == "rā day sun sun"
+}
+
 test "a withdrawn entry is removed, and a replay skips it" {
   var state = State()
   state.overwrite(word(1, "tapu"))
