@@ -6,6 +6,7 @@ import server/scenarios {
   write_bytes, write_bytes_until,
 }
 import ./entries { Audience, Entry, Link, Sense }
+import ./bare_world { BareWorld }
 import ./model { AppCopy }
 import ./publishing { Message }
 
@@ -377,6 +378,32 @@ test "text that's withdrawn while a slow app is behind isn't sent" {
     feed = receive("app")
     expect feed.contains("kupu-39") and not feed.contains("kupu-40")
     expect feed.contains(`STEP 41 {"type":"remove","id":40}`)
+  })
+}
+
+test "an app is sent the same bytes as if nothing were hidden from it" (audience: Audience) {
+  with_server(() => {
+    sign_in("app", audience.name, ["kura", "site", "vault"][Int(audience)])
+    expect send("app", "FOLLOW") == "OK 0\nPAUSE 0 0"
+
+    var records = Map<Int, Entry>(), bare = BareWorld(audience)
+    for _ in 0..12 {
+      change = model.random_edit(edit records)
+      reply = match change {
+        :put(entry) => put(entry)
+        :withdraw(id, []) => put(Entry { ..records[id], revision: records[id].revision - 1 })
+        :withdraw(id, audiences) => {
+          send("editor", "WITHDRAW {id} {audiences.map(each => each.name).join(" ")}")
+        }
+      }
+
+      expect reply == "OK {records[change.id()].revision}"
+      reached = bare.latest()
+      bare.follow(records, change.id())
+      expect receive("app") == if bare.latest() == reached { "" } else { bare.lines_after(reached) }
+    }
+
+    expect send("app", "FOLLOW 0") == "OK 0\n{bare.lines_after(0)}"
   })
 }
 

@@ -1,11 +1,11 @@
 // Editors change their minds at random, while apps read their feeds a step at a time and sometimes
 // start over. The model is written from the spec, and uses none of the server's rules.
 import sim
-import ./entries { Audience, Entry, Link, Sense }
+import ./entries { Audience, Entry, EntryId, Link, Sense }
 import ./publishing { Message }
 import ./state { State }
 
-const entry_count = 4
+pub const entry_count = 4
 
 // What an app has built from its feed. It follows README.md, and knows nothing else.
 pub type AppCopy {
@@ -73,18 +73,39 @@ fn random_entry(model: Map<Int, Entry>) -> Entry {
   }
 }
 
-fn make_random_edit(edit state: State, edit model: Map<Int, Entry>) {
+pub type Edit = put(Entry) | withdraw(id: EntryId, audiences: List<Audience>)
+
+pub fn Edit.id(self) -> EntryId {
+  match self {
+    :put(entry) => entry.id
+    :withdraw(id, _) => id
+  }
+}
+
+// Makes an edit to the model, and returns it.
+pub fn random_edit(edit model: Map<Int, Entry>) -> Edit {
   if Sim.below(4) == 0 and edit model.get(Sim.below(entry_count) + 1) is some(entry) {
     audiences = random_audiences()
     entry.audiences = entry.audiences.filter(audience => not audiences.has(audience))
     entry.revision += 1
-    expect state.withdraw(entry.id, audiences) == entry.revision
-    return
+    return :withdraw(entry.id, audiences)
   }
 
   entry = random_entry(model)
-  expect state.put(entry) == entry.revision + 1
   model[entry.id] = Entry { ..entry, revision: entry.revision + 1 }
+  :put(entry)
+}
+
+// Makes an edit to both the server's state and the model, and returns the entry's id.
+pub fn make_random_edit(edit state: State, edit model: Map<Int, Entry>) -> EntryId {
+  change = random_edit(edit model)
+  revision = match change {
+    :put(entry) => state.put(entry)
+    :withdraw(id, audiences) => state.withdraw(id, audiences)
+  }
+
+  expect model.get(change.id())?.revision == revision
+  change.id()
 }
 
 fn read_steps(
@@ -115,7 +136,7 @@ test "an app is sent only what's approved, never has a broken link, and ends up 
 ) {
   var state = State(), model = Map<Int, Entry>(), app = AppCopy {}
   for _ in 0..30 {
-    make_random_edit(edit state, edit model)
+    _ = make_random_edit(edit state, edit model)
     if Sim.below(15) == 0 { app = AppCopy {} }
     read_steps(edit app, Sim.below(Int(pace) % 16 + 2), state, model, audience)
   }
