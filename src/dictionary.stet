@@ -11,6 +11,10 @@ pub data EntryIndexes { target: store.Index<EntryId> }
 
 pub EntryIndexes is store.Indexes<EntryId, Entry> {
   fn add_keys(edit self, _id: EntryId, entry: Entry) {
+    claim every to: EntryId {
+      @target.has(to) == ((old @target).has(to) or any link in entry.links { link.to == to })
+    }
+
     for link in entry.links { @target.add(link.to) }
   }
 }
@@ -28,7 +32,15 @@ pub fn Dictionary.entry(self, id: EntryId) -> Entry { @entries.get(id) else fail
 // An entry that has never been saved is at revision 0.
 pub fn Dictionary.revision(self, id: EntryId) -> Size { @entries.get(id)?.revision else 0 }
 
+// What an audience may read of an entry, or none if it's hidden from them or doesn't exist.
+pub spec fn Dictionary.approved_article(self, id: EntryId, audience: Audience) -> Article? {
+  entry = try @entries.row(id)
+  if not entry.audiences.has(audience) { return none }
+  Article { id: entry.id, headword: entry.headword, senses: entry.senses_for(audience) }
+}
+
 pub fn Dictionary.article(self, id: EntryId, audience: Audience) -> Article? {
+  claim result == @approved_article(id, audience)
   claim if result is some(article) {
     @entries.row(id) is some(entry) and entry.is_shown_as(article, audience)
   }
@@ -36,7 +48,13 @@ pub fn Dictionary.article(self, id: EntryId, audience: Audience) -> Article? {
   (try @entries.get(id)).article_for(audience)
 }
 
+pub spec fn Dictionary.allows_entry(self, id: EntryId, audience: Audience) -> Bool {
+  @entries.row(id) is some(entry) and entry.audiences.has(audience)
+}
+
 pub fn Dictionary.shows(self, id: EntryId, audience: Audience) -> Bool {
+  claim result == @allows_entry(id, audience)
+
   @entries.read(id, entry => entry.audiences.has(audience)) == true
 }
 
@@ -59,14 +77,31 @@ pub fn Dictionary.shows_link(self, from: EntryId, to: EntryId, audience: Audienc
   is_approved == true and @shows(from, audience) and @shows(to, audience)
 }
 
-// Returns the entries that this one links to, for any audience.
-pub fn Dictionary.targets_of(self, id: EntryId) -> List<EntryId> {
-  @entries.read(id, entry => entry.links.map(link => link.to)) else []
+// The entries that an audience may see this one link to, in the editors' order.
+pub spec fn Dictionary.approved_targets(self, id: EntryId, audience: Audience) -> [EntryId] {
+  entry = @entries.row(id) else return []
+  if not entry.audiences.has(audience) { return [] }
+  entry.links_for(audience).filter(to => @allows_entry(to, audience))
 }
 
-// Returns the entries that link to this one, for any audience.
-pub fn Dictionary.referrers(self, id: EntryId) -> List<EntryId> {
-  @entries.all_with_key(it => it.target, id).keys()
+pub fn Dictionary.targets(self, id: EntryId, audience: Audience) -> List<EntryId> {
+  claim result == @approved_targets(id, audience)
+  claim every to: EntryId { result.has(to) == @allows_link(id, to, audience) }
+
+  if not @shows(id, audience) { return [] }
+  marked = @entries.read(id, entry => {
+    entry.links.filter(link => link.audiences.has(audience)).map(link => link.to)
+  })
+
+  (marked else []).filter(to => @shows(to, audience))
+}
+
+// Returns the entries that an audience may see link to this one, in order of id.
+pub fn Dictionary.referrers(self, id: EntryId, audience: Audience) -> List<EntryId> {
+  claim every from: EntryId { result.has(from) == @allows_link(from, id, audience) }
+  claim result.strictly_sorted((a, b) => a < b)
+
+  @entries.all_with_key(it => it.target, id).keys().filter(from => @shows_link(from, id, audience))
 }
 
 // Adds or replaces an entry, whose `revision` is the one that its editor started from. If this

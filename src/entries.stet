@@ -69,6 +69,10 @@ pub spec fn Entry.approves_link(self, to: EntryId, audience: Audience) -> Bool {
   any link in @links { link.to == to and link.audiences.has(audience) }
 }
 
+pub spec fn Entry.links_for(self, audience: Audience) -> [EntryId] {
+  @links.filter(link => link.audiences.has(audience)).map(link => link.to)
+}
+
 pub fn Entry.article_for(self, audience: Audience) -> Article? {
   claim (result is not none) == @audiences.has(audience)
   claim if result is some(article) { @is_shown_as(article, audience) }

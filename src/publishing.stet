@@ -19,35 +19,32 @@ pub proof fn spelling_survives_json(message: Message) {
   claim json.try_decode<Message>(json.encode(message)) == message
 }
 
-// Brings an audience's feed up to date with a change to one entry. An audience that can't see any
-// difference gets no step, so it doesn't learn when hidden material is being worked on.
-pub fn publish(
-  edit feed: Feed,
-  audience: Audience,
-  before: Dictionary,
-  after: Dictionary,
-  id: EntryId,
-) {
+// All that an audience's feed is told of an edit to one entry. `referrers` are the entries whose
+// links to it have been held back while it was hidden.
+pub type News =
+  | hidden
+  | visible(has_new_text: Bool, targets: List<EntryId>, referrers: List<EntryId>)
+
+pub fn news_for(audience: Audience, before: Dictionary, after: Dictionary, id: EntryId) -> News {
+  article = after.article(id, audience) else return :hidden
+  earlier = before.article(id, audience)
+  referrers = if earlier is none { after.referrers(id, audience) } else { List<EntryId>() }
+  :visible(earlier != article, after.targets(id, audience), referrers)
+}
+
+// Brings an audience's feed up to date with an edit to one entry. This isn't given the dictionary,
+// so the steps and their positions can't depend on what's hidden.
+pub fn publish(edit feed: Feed, id: EntryId, news: News) {
   claim feed.safely_follows(old feed)
 
-  article = after.article(id, audience) else return feed.hide(id)
+  :visible(has_new_text, targets, referrers) = news else return feed.hide(id)
   for to in feed.targets_of(id) {
-    if not after.shows_link(id, to, audience) { feed.unlink(id, to) }
+    if not targets.has(to) { feed.unlink(id, to) }
   }
 
-  earlier = before.article(id, audience)
-  if earlier != article { feed.show(id) }
-
-  for to in after.targets_of(id) {
-    if after.shows_link(id, to, audience) { feed.link(id, to) }
-  }
-
-  // Other entries' links to this one have been held back while it was hidden.
-  if earlier is none {
-    for from in after.referrers(id) {
-      if after.shows_link(from, id, audience) { feed.link(from, id) }
-    }
-  }
+  if has_new_text { feed.show(id) }
+  for to in targets { feed.link(id, to) }
+  for from in referrers { feed.link(from, id) }
 }
 
 // Returns what to send for a step. Its text is what's approved now, however old the step is.

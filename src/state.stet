@@ -6,7 +6,7 @@ import server/store
 import ./dictionary { Dictionary }
 import ./entries { Audience, Entry, EntryId }
 import ./feed { Feed, Position }
-import ./publishing { Message }
+import ./publishing { Message, news_for, publish }
 import ./rejection { Rejection }
 
 // The apps of one audience all read the same feed.
@@ -122,9 +122,9 @@ fn State.edit_entry(
 ) -> Size {
   before = copy @dictionary
   make_edit(edit @dictionary)
-  publishing.publish(edit @school, :school, before, @dictionary, id)
-  publishing.publish(edit @public, :public, before, @dictionary, id)
-  publishing.publish(edit @archive, :archive, before, @dictionary, id)
+  publish(edit @school, id, news_for(:school, before, @dictionary, id))
+  publish(edit @public, id, news_for(:public, before, @dictionary, id))
+  publish(edit @archive, id, news_for(:archive, before, @dictionary, id))
   @dictionary.revision(id)
 }
 
