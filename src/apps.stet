@@ -27,6 +27,11 @@ pub fn serve(edit connection: listener.Connection, app: App) {
   // An app's steps are only ever prepared for the audience that it signed in as.
   claim before State.message_at(_, audience, _) { audience == app.audience }
 
+  // With `every_step_can_be_sent`, this shows that preparing one never panics.
+  claim before State.message_at(state, audience, position) {
+    1 <= position <= state.feed(audience).latest
+  }
+
   var cursor: Cursor? = none
   loop {
     line = if edit cursor is some(following) {

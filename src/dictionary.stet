@@ -27,6 +27,13 @@ pub Dictionary is store.Tables
 
 pub fn Dictionary.new() -> Dictionary { Dictionary {} }
 
+// Each entry is stored under its own id.
+pub spec fn Dictionary.is_valid(self) -> Bool {
+  every id: EntryId {
+    if @entries.row(id) is some(entry) { entry.id == id }
+  }
+}
+
 pub fn Dictionary.entry(self, id: EntryId) -> Entry { @entries.get(id) else fail Rejection.missing }
 
 // An entry that has never been saved is at revision 0.

@@ -41,9 +41,18 @@ pub Feed is store.Tables
 
 pub fn Feed.new() -> Feed { Feed {} }
 
+// Whether an app has this entry, or this link, once it has read to the end.
+pub spec fn Feed.has_entry(self, id: EntryId) -> Bool { @shown.row(id) is not none }
+
+pub spec fn Feed.has_link(self, from: EntryId, to: EntryId) -> Bool {
+  @links.row((from, to)) is not none
+}
+
 pub fn Feed.shows(self, id: EntryId) -> Bool { @shown.has(id) }
 
 pub fn Feed.targets_of(self, id: EntryId) -> List<EntryId> {
+  claim every to: EntryId { result.has(to) == @has_link(id, to) }
+
   @links.all().under(id).keys().map(ends => ends.1)
 }
 
@@ -56,6 +65,7 @@ pub fn Feed.step_at(self, position: Position) -> Step {
 // Adds an entry, or announces that its text has changed.
 pub fn Feed.show(edit self, id: EntryId) {
   claim @safely_follows(old self)
+  claim @has_entry(id) and @shown.differs_only_at(old @shown, id) and identical(@links, old @links)
 
   position = @append(:entry(id))
   earlier = @shown.get(id) else return @shown.put(id, Showing { first: position, last: position })
@@ -68,6 +78,14 @@ pub fn Feed.show(edit self, id: EntryId) {
 // Removes the links to and from an entry, and then the entry, if it's shown.
 pub fn Feed.hide(edit self, id: EntryId) {
   claim @safely_follows(old self)
+  claim not @has_entry(id) and @shown.differs_only_at(old @shown, id)
+  claim if (old self).is_valid() {
+    every from: EntryId {
+      every to: EntryId {
+        @has_link(from, to) == ((old self).has_link(from, to) and from != id and to != id)
+      }
+    }
+  }
 
   showing = @shown.get(id) else return
   touching = @links.all_with_key(it => it.end, id).keys()
@@ -77,6 +95,10 @@ pub fn Feed.hide(edit self, id: EntryId) {
       if @links.row(left) is not none and (left.0 == id or left.1 == id) {
         touching[done..].has(left)
       }
+    }
+
+    invariant every other: Ends {
+      if other.0 != id and other.1 != id { @links.row(other) == (old @links).row(other) }
     }
 
     @unlink(ends.0, ends.1)
@@ -91,6 +113,9 @@ pub fn Feed.hide(edit self, id: EntryId) {
 // Adds a link, if it's new and both of its ends are shown.
 pub fn Feed.link(edit self, from: EntryId, to: EntryId) {
   claim @safely_follows(old self)
+  claim @has_link(from, to)
+    == ((old self).has_link(from, to) or (@has_entry(from) and @has_entry(to)))
+  claim @links.differs_only_at(old @links, (from, to)) and identical(@shown, old @shown)
 
   if not @shows(from) or not @shows(to) or @links.has((from, to)) { return }
   position = @append(:link(from, to))
@@ -101,6 +126,7 @@ pub fn Feed.link(edit self, from: EntryId, to: EntryId) {
 pub fn Feed.unlink(edit self, from: EntryId, to: EntryId) {
   claim @safely_follows(old self)
   claim @links.row((from, to)) is none and @links.differs_only_at(old @links, (from, to))
+  claim identical(@shown, old @shown)
 
   link = @links.get((from, to)) else return
   position = @append(:unlink(link))

@@ -39,6 +39,11 @@ pub spec fn Feed.is_valid(self) -> Bool {
         @steps.row(showing.first) == Step.entry(id) and @steps.row(showing.last) == Step.entry(id)
       }
     })
+    and (every position: Position {
+      if @steps.row(position) is some(:entry(id)) {
+        @shown.row(id) is some(showing) and (position == showing.first or position == showing.last)
+      }
+    })
     and (every ends: Ends {
       if @links.row(ends) is some(position) { @steps.row(position) == Step.link(ends.0, ends.1) }
     })

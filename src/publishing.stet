@@ -32,19 +32,82 @@ pub fn news_for(audience: Audience, before: Dictionary, after: Dictionary, id: E
   :visible(earlier != article, after.targets(id, audience), referrers)
 }
 
-// Brings an audience's feed up to date with an edit to one entry. This isn't given the dictionary,
-// so the steps and their positions can't depend on what's hidden.
+// Adds the steps for some news. This isn't given the dictionary, so the steps and their positions
+// can't depend on what's hidden.
 pub fn publish(edit feed: Feed, id: EntryId, news: News) {
   claim feed.safely_follows(old feed)
 
   :visible(has_new_text, targets, referrers) = news else return feed.hide(id)
-  for to in feed.targets_of(id) {
-    if not targets.has(to) { feed.unlink(id, to) }
+  unlink_all_but(edit feed, id, targets)
+  if has_new_text { feed.show(id) }
+  link_all(edit feed, targets.map(to => (id, to)))
+  link_all(edit feed, referrers.map(from => (from, id)))
+}
+
+// Removes an entry's links to anything but these targets.
+fn unlink_all_but(edit feed: Feed, id: EntryId, targets: [EntryId]) {
+  claim feed.safely_follows(old feed)
+  claim every other: EntryId { feed.has_entry(other) == (old feed).has_entry(other) }
+  claim every from: EntryId {
+    every to: EntryId {
+      feed.has_link(from, to) == ((old feed).has_link(from, to) and (from != id or targets.has(to)))
+    }
   }
 
-  if has_new_text { feed.show(id) }
-  for to in targets { feed.link(id, to) }
-  for from in referrers { feed.link(from, id) }
+  linked = feed.targets_of(id)
+  for done, target in linked {
+    invariant every from: EntryId {
+      every to: EntryId {
+        feed.has_link(from, to)
+          == ((old feed).has_link(from, to)
+            and (from != id or targets.has(to) or not linked[..done].has(to)))
+      }
+    }
+
+    if not targets.has(target) { feed.unlink(id, target) }
+  }
+}
+
+fn link_all(edit feed: Feed, links: [(EntryId, EntryId)]) {
+  claim feed.safely_follows(old feed)
+  claim every other: EntryId { feed.has_entry(other) == (old feed).has_entry(other) }
+  claim every from: EntryId {
+    every to: EntryId {
+      feed.has_link(from, to)
+        == ((old feed).has_link(from, to)
+          or (links.has((from, to)) and feed.has_entry(from) and feed.has_entry(to)))
+    }
+  }
+
+  for (from, to) in links { feed.link(from, to) }
+}
+
+// An app that has read all of the feed has just the entries and links that the audience may see.
+pub spec fn mirrors(feed: Feed, dictionary: Dictionary, audience: Audience) -> Bool {
+  feed.is_valid()
+    and (every id: EntryId { feed.has_entry(id) == dictionary.allows_entry(id, audience) })
+    and every from: EntryId {
+      every to: EntryId {
+        feed.has_link(from, to) == dictionary.allows_link(from, to, audience)
+      }
+    }
+}
+
+// Brings an audience's feed up to date with an edit to one entry.
+pub fn update(
+  edit feed: Feed,
+  audience: Audience,
+  before: Dictionary,
+  after: Dictionary,
+  id: EntryId,
+) {
+  claim feed.safely_follows(old feed)
+  claim if mirrors(old feed, before, audience)
+      and after.entries.differs_only_at(before.entries, id) {
+    mirrors(feed, after, audience)
+  }
+
+  publish(edit feed, id, news_for(audience, before, after, id))
 }
 
 // Returns what to send for a step. Its text is what's approved now, however old the step is.
@@ -64,6 +127,7 @@ pub fn message_at(
     none => false
   }
 
+  // `every_step_can_be_sent` rules these panics out. They're kept in case saved data is wrong.
   match feed.step_at(position) {
     :entry(id) => :entry(
       dictionary.article(id, audience) else panic("a withdrawn entry's steps are superseded")

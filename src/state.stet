@@ -1,4 +1,6 @@
 // The stored data, and the rules that every change to it has to follow.
+part up_to_date
+
 import error
 import server/rules
 import server/saved_state
@@ -6,7 +8,7 @@ import server/store
 import ./dictionary { Dictionary }
 import ./entries { Audience, Entry, EntryId }
 import ./feed { Feed, Position }
-import ./publishing { Message, news_for, publish }
+import ./publishing { Message, mirrors }
 import ./rejection { Rejection }
 
 // The apps of one audience all read the same feed.
@@ -43,11 +45,15 @@ pub State is saved_state.Stored {
 
     tx.guard_rule("an edited entry is in the feeds of just its audiences", feeds_follow)
 
-    // **No broken links.** This is proved of every change that the server can make.
+    // These are proved of every change that the server can make.
     if not tx.skips_proof {
+      // **No broken links.**
       proved require after.school.safely_follows(before.school)
       proved require after.public.safely_follows(before.public)
       proved require after.archive.safely_follows(before.archive)
+
+      // **The feeds keep up.**
+      proved require if before.is_valid() { after.is_valid() }
     }
   }
 }
@@ -122,9 +128,9 @@ fn State.edit_entry(
 ) -> Size {
   before = copy @dictionary
   make_edit(edit @dictionary)
-  publish(edit @school, id, news_for(:school, before, @dictionary, id))
-  publish(edit @public, id, news_for(:public, before, @dictionary, id))
-  publish(edit @archive, id, news_for(:archive, before, @dictionary, id))
+  publishing.update(edit @school, :school, before, @dictionary, id)
+  publishing.update(edit @public, :public, before, @dictionary, id)
+  publishing.update(edit @archive, :archive, before, @dictionary, id)
   @dictionary.revision(id)
 }
 
