@@ -3,7 +3,8 @@
 part no_dangling
 
 import server/store
-import ./entries { EntryId }
+import ./entries { Article, EntryId }
+import ./publishing { Message }
 
 // Steps count from 1, and an empty copy is at position 0.
 pub type Position = Size
@@ -65,6 +66,8 @@ pub fn Feed.step_at(self, position: Position) -> Step {
 // Adds an entry, or announces that its text has changed.
 pub fn Feed.show(edit self, id: EntryId) {
   claim @safely_follows(old self)
+  claim if (old self).is_valid() { @keeps_updates_of(old self) }
+  claim if (old self).is_valid() { @will_update(id, old @latest) }
   claim @has_entry(id) and @shown.differs_only_at(old @shown, id) and identical(@links, old @links)
 
   position = @append(:entry(id))
@@ -78,6 +81,8 @@ pub fn Feed.show(edit self, id: EntryId) {
 // Removes the links to and from an entry, and then the entry, if it's shown.
 pub fn Feed.hide(edit self, id: EntryId) {
   claim @safely_follows(old self)
+  claim if (old self).is_valid() { @keeps_updates_of(old self) }
+  claim if (old self).is_valid() and (old self).has_entry(id) { @will_update(id, old @latest) }
   claim not @has_entry(id) and @shown.differs_only_at(old @shown, id)
   claim if (old self).is_valid() {
     every from: EntryId {
@@ -91,6 +96,7 @@ pub fn Feed.hide(edit self, id: EntryId) {
   touching = @links.all_with_key(it => it.end, id).keys()
   for done, ends in touching {
     invariant @safely_follows(old self) and identical(@shown, old @shown)
+    invariant if (old self).is_valid() { @keeps_updates_of(old self) }
     invariant every left: Ends {
       if @links.row(left) is not none and (left.0 == id or left.1 == id) {
         touching[done..].has(left)
@@ -113,6 +119,7 @@ pub fn Feed.hide(edit self, id: EntryId) {
 // Adds a link, if it's new and both of its ends are shown.
 pub fn Feed.link(edit self, from: EntryId, to: EntryId) {
   claim @safely_follows(old self)
+  claim if (old self).is_valid() { @keeps_updates_of(old self) }
   claim @has_link(from, to)
     == ((old self).has_link(from, to) or (@has_entry(from) and @has_entry(to)))
   claim @links.differs_only_at(old @links, (from, to)) and identical(@shown, old @shown)
@@ -125,6 +132,7 @@ pub fn Feed.link(edit self, from: EntryId, to: EntryId) {
 // Removes a link, if it's there.
 pub fn Feed.unlink(edit self, from: EntryId, to: EntryId) {
   claim @safely_follows(old self)
+  claim if (old self).is_valid() { @keeps_updates_of(old self) }
   claim @links.row((from, to)) is none and @links.differs_only_at(old @links, (from, to))
   claim identical(@shown, old @shown)
 

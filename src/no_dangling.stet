@@ -6,22 +6,44 @@
 part of feed
 
 // What an app has built from the steps that it has been sent.
-pub spec data Replica { position: Int, entries: SpecSet<EntryId>, links: SpecMap<Position, Ends> }
+pub spec data Replica {
+  position: Int,
+  articles: SpecMap<EntryId, Article>,
+  links: SpecMap<Position, Ends>,
+}
 
-pub spec fn Replica.is_whole(self) -> Bool {
-  every link: Position {
-    if @links.get(link) is some(ends) { @entries.has(ends.0) and @entries.has(ends.1) }
-  }
+pub spec fn empty_replica() -> Replica {
+  Replica { position: 0, articles: SpecMap<EntryId, Article>(), links: SpecMap<Position, Ends>() }
 }
 
 // What README.md tells an app to do with each step.
-pub spec fn Replica.after(self, position: Position, step: Step) -> Replica {
-  match step {
-    :entry(id) => Replica { ..self, position, entries: @entries.with_key(id) }
-    :remove(id) => Replica { ..self, position, entries: @entries.without(id) }
-    :link(from, to) => Replica { ..self, position, links: @links.with_entry(position, (from, to)) }
-    :unlink(link) => Replica { ..self, position, links: @links.without(link) }
-    :superseded(_) => Replica { ..self, position }
+pub spec fn Replica.after(self, message: Message) -> Replica {
+  next = Replica { ..self, position: @position + 1 }
+  match message {
+    :entry(article) => Replica { ..next, articles: @articles.with_entry(article.id, article) }
+    :remove(removal) => Replica { ..next, articles: @articles.without(removal.id) }
+    :link(added) => Replica { ..next, links: @links.with_entry(added.link, (added.from, added.to)) }
+    :unlink(ended) => Replica { ..next, links: @links.without(ended.link) }
+    :skip => next
+  }
+}
+
+// The message tells an app to do just what the step at this position says.
+pub spec fn Feed.is_told_by(self, position: Position, message: Message) -> Bool {
+  match @steps.row(position) {
+    some(:entry(id)) => message is :entry(sent) and sent.id == id
+    some(:remove(id)) => message is :remove(sent) and sent.id == id
+    some(:link(from, to)) =>
+      message is :link(sent) and sent.link == position and sent.from == from and sent.to == to
+    some(:unlink(link)) => message is :unlink(sent) and sent.link == link
+    some(:superseded(_)) => message is :skip
+    none => false
+  }
+}
+
+pub spec fn Replica.is_whole(self) -> Bool {
+  every link: Position {
+    if @links.get(link) is some(ends) { @articles.has(ends.0) and @articles.has(ends.1) }
   }
 }
 
@@ -36,7 +58,9 @@ pub spec fn Feed.is_valid(self) -> Bool {
   })
     and (every id: EntryId {
       if @shown.row(id) is some(showing) {
-        @steps.row(showing.first) == Step.entry(id) and @steps.row(showing.last) == Step.entry(id)
+        @steps.row(showing.first) == Step.entry(id)
+          and @steps.row(showing.last) == Step.entry(id)
+          and showing.first <= showing.last
       }
     })
     and (every position: Position {
@@ -57,6 +81,9 @@ pub spec fn Feed.is_valid(self) -> Bool {
     and (every position: Position {
       if @steps.row(position) is some(:remove(id)) { not @is_shown_before(id, position) }
     })
+    and (every position: Position {
+      if @steps.row(position) is some(:unlink(link)) { @steps.row(link) is some(:superseded(_)) }
+    })
 }
 
 // A link that an app holds is still in force, or else its `unlink` is ahead of the app, and comes
@@ -75,17 +102,32 @@ spec fn Feed.accounts_for(self, link: Position, ends: Ends, reached: Int) -> Boo
   }
 }
 
+// The copy is whole, it has each entry and link that's still in force from the steps that it has
+// read, and any other link that it has will be removed in time.
 pub spec fn Feed.suits(self, replica: Replica) -> Bool {
   0 <= replica.position <= @latest
     and replica.is_whole()
     and (every id: EntryId {
-      if @is_shown_before(id, replica.position + 1) { replica.entries.has(id) }
+      if @is_shown_before(id, replica.position + 1) { replica.articles.has(id) }
     })
     and (every link: Position {
       if replica.links.get(link) is some(ends) {
         link <= replica.position and @accounts_for(link, ends, replica.position)
       }
     })
+    and (every link: Position {
+      if link <= replica.position and @steps.row(link) is some(:link(from, to)) {
+        replica.links.get(link) == (from, to)
+      }
+    })
+}
+
+// A step after this position will replace an entry's text, or remove the entry.
+pub spec fn Feed.will_update(self, id: EntryId, reached: Int) -> Bool {
+  any position: Position {
+    reached < position
+      and (@steps.row(position) == Step.entry(id) or @steps.row(position) == Step.remove(id))
+  }
 }
 
 // No change from `before` to this can lead an app to a broken link, wherever that app has read to.
@@ -99,25 +141,30 @@ pub spec fn Feed.safely_follows(self, before: Feed) -> Bool {
   }
 }
 
+// An entry that was going to be updated still is, even if that step has been superseded.
+pub spec fn Feed.keeps_updates_of(self, before: Feed) -> Bool {
+  before.latest <= @latest and every id: EntryId {
+    every reached: Position {
+      if before.will_update(id, reached) { @will_update(id, reached) }
+    }
+  }
+}
+
 pub proof fn new_feed_is_valid() { claim Feed().is_valid() }
 
 pub proof fn an_app_can_start_at_any_time(feed: Feed) {
   require feed.is_valid()
-  claim feed.suits(Replica {
-    position: 0,
-    entries: SpecSet<EntryId>(),
-    links: SpecMap<Position, Ends>(),
-  })
+  claim feed.suits(empty_replica())
 }
 
 pub proof fn each_step_leaves_the_app_whole(
   feed: Feed,
   replica: Replica,
   next: Position,
-  step: Step,
+  message: Message,
 ) {
   require feed.is_valid(), feed.suits(replica)
-  require next == replica.position + 1, feed.steps.row(next) == step
-  claim replica.after(next, step).is_whole()
-  claim feed.suits(replica.after(next, step))
+  require next == replica.position + 1, feed.is_told_by(next, message)
+  claim replica.after(message).is_whole()
+  claim feed.suits(replica.after(message))
 }

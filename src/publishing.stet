@@ -2,7 +2,7 @@
 import json { Json }
 import ./dictionary { Dictionary }
 import ./entries { Article, Audience, EntryId }
-import ./feed { Feed, Position }
+import ./feed { Feed, Position, Replica }
 
 pub data Removal is Json { id: EntryId }
 
@@ -36,6 +36,7 @@ pub fn news_for(audience: Audience, before: Dictionary, after: Dictionary, id: E
 // can't depend on what's hidden.
 pub fn publish(edit feed: Feed, id: EntryId, news: News) {
   claim feed.safely_follows(old feed)
+  claim if (old feed).is_valid() { feed.keeps_updates_of(old feed) }
 
   :visible(has_new_text, targets, referrers) = news else return feed.hide(id)
   unlink_all_but(edit feed, id, targets)
@@ -47,6 +48,7 @@ pub fn publish(edit feed: Feed, id: EntryId, news: News) {
 // Removes an entry's links to anything but these targets.
 fn unlink_all_but(edit feed: Feed, id: EntryId, targets: [EntryId]) {
   claim feed.safely_follows(old feed)
+  claim if (old feed).is_valid() { feed.keeps_updates_of(old feed) }
   claim every other: EntryId { feed.has_entry(other) == (old feed).has_entry(other) }
   claim every from: EntryId {
     every to: EntryId {
@@ -70,6 +72,7 @@ fn unlink_all_but(edit feed: Feed, id: EntryId, targets: [EntryId]) {
 
 fn link_all(edit feed: Feed, links: [(EntryId, EntryId)]) {
   claim feed.safely_follows(old feed)
+  claim if (old feed).is_valid() { feed.keeps_updates_of(old feed) }
   claim every other: EntryId { feed.has_entry(other) == (old feed).has_entry(other) }
   claim every from: EntryId {
     every to: EntryId {
@@ -93,6 +96,20 @@ pub spec fn mirrors(feed: Feed, dictionary: Dictionary, audience: Audience) -> B
     }
 }
 
+// The rest of the feed will bring this copy to what's approved: each of its entries is right
+// already, or has a step to come.
+pub spec fn leads_to(
+  feed: Feed,
+  replica: Replica,
+  dictionary: Dictionary,
+  audience: Audience,
+) -> Bool {
+  feed.suits(replica) and every id: EntryId {
+    feed.will_update(id, replica.position)
+      or replica.articles.get(id) == dictionary.approved_article(id, audience)
+  }
+}
+
 // Brings an audience's feed up to date with an edit to one entry.
 pub fn update(
   edit feed: Feed,
@@ -102,9 +119,18 @@ pub fn update(
   id: EntryId,
 ) {
   claim feed.safely_follows(old feed)
+  claim if (old feed).is_valid() { feed.keeps_updates_of(old feed) }
   claim if mirrors(old feed, before, audience)
       and after.entries.differs_only_at(before.entries, id) {
-    mirrors(feed, after, audience)
+    mirrors(feed, after, audience) and every replica: Replica {
+      if leads_to(old feed, replica, before, audience) { leads_to(feed, replica, after, audience) }
+    }
+  }
+
+  // Any change to the text that the audience may read gets a step.
+  claim if mirrors(old feed, before, audience)
+      and before.approved_article(id, audience) != after.approved_article(id, audience) {
+    feed.will_update(id, (old feed).latest)
   }
 
   publish(edit feed, id, news_for(audience, before, after, id))

@@ -7,8 +7,8 @@ import server/saved_state
 import server/store
 import ./dictionary { Dictionary }
 import ./entries { Audience, Entry, EntryId }
-import ./feed { Feed, Position }
-import ./publishing { Message, mirrors }
+import ./feed { empty_replica, Feed, Position, Replica }
+import ./publishing { leads_to, Message, mirrors }
 import ./rejection { Rejection }
 
 // The apps of one audience all read the same feed.
@@ -52,8 +52,8 @@ pub State is saved_state.Stored {
       proved require after.public.safely_follows(before.public)
       proved require after.archive.safely_follows(before.archive)
 
-      // **The feeds keep up.**
-      proved require if before.is_valid() { after.is_valid() }
+      // **An app can always catch up,** wherever it has read to.
+      proved require if before.is_valid() { after.is_valid() and after.leads_on_from(before) }
     }
   }
 }
