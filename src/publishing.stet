@@ -32,11 +32,20 @@ pub fn news_for(audience: Audience, before: Dictionary, after: Dictionary, id: E
   :visible(earlier != article, after.targets(id, audience), referrers)
 }
 
+spec fn News.is_known_to(self, feed: Feed, id: EntryId) -> Bool {
+  :visible(has_new_text, targets, referrers) = self else return not feed.has_entry(id)
+  not has_new_text
+    and referrers.is_empty()
+    and every to: EntryId { feed.has_link(id, to) == targets.has(to) }
+}
+
 // Adds the steps for some news. This isn't given the dictionary, so the steps and their positions
 // can't depend on what's hidden.
 pub fn publish(edit feed: Feed, id: EntryId, news: News) {
   claim feed.safely_follows(old feed)
   claim if (old feed).is_valid() { feed.keeps_updates_of(old feed) }
+  claim feed.latest > (old feed).latest or identical(feed, old feed)
+  claim if news.is_known_to(old feed, id) { identical(feed, old feed) }
 
   :visible(has_new_text, targets, referrers) = news else return feed.hide(id)
   unlink_all_but(edit feed, id, targets)
@@ -54,6 +63,13 @@ fn unlink_all_but(edit feed: Feed, id: EntryId, targets: [EntryId]) {
     every to: EntryId {
       feed.has_link(from, to) == ((old feed).has_link(from, to) and (from != id or targets.has(to)))
     }
+  }
+
+  claim feed.latest > (old feed).latest or identical(feed, old feed)
+  claim if every to: EntryId {
+    if (old feed).has_link(id, to) { targets.has(to) }
+  } {
+    identical(feed, old feed)
   }
 
   linked = feed.targets_of(id)
@@ -81,6 +97,9 @@ fn link_all(edit feed: Feed, links: [(EntryId, EntryId)]) {
           or (links.has((from, to)) and feed.has_entry(from) and feed.has_entry(to)))
     }
   }
+
+  claim feed.latest > (old feed).latest or identical(feed, old feed)
+  claim if every (from, to) in links { (old feed).has_link(from, to) } { identical(feed, old feed) }
 
   for (from, to) in links { feed.link(from, to) }
 }
@@ -110,6 +129,17 @@ pub spec fn leads_to(
   }
 }
 
+spec fn has_same_links(
+  before: Dictionary,
+  after: Dictionary,
+  id: EntryId,
+  audience: Audience,
+) -> Bool {
+  every to: EntryId {
+    before.allows_link(id, to, audience) == after.allows_link(id, to, audience)
+  }
+}
+
 // Brings an audience's feed up to date with an edit to one entry.
 pub fn update(
   edit feed: Feed,
@@ -127,10 +157,23 @@ pub fn update(
     }
   }
 
-  // Any change to the text that the audience may read gets a step.
+  // Any change to the text that the audience may read gets a step, and so does any to the links.
   claim if mirrors(old feed, before, audience)
       and before.approved_article(id, audience) != after.approved_article(id, audience) {
     feed.will_update(id, (old feed).latest)
+  }
+
+  claim if mirrors(old feed, before, audience)
+      and after.entries.differs_only_at(before.entries, id)
+      and not has_same_links(before, after, id, audience) {
+    feed.latest > (old feed).latest
+  }
+
+  // An edit that makes no difference to the audience leaves no trace in its feed.
+  claim if mirrors(old feed, before, audience)
+      and before.approved_article(id, audience) == after.approved_article(id, audience)
+      and has_same_links(before, after, id, audience) {
+    identical(feed, old feed)
   }
 
   publish(edit feed, id, news_for(audience, before, after, id))
