@@ -86,6 +86,8 @@ pub fn Dictionary.shows_link(self, from: EntryId, to: EntryId, audience: Audienc
 
 // The entries that an audience may see this one link to, in the editors' order.
 pub spec fn Dictionary.approved_targets(self, id: EntryId, audience: Audience) -> [EntryId] {
+  claim every to: EntryId { result.has(to) == @allows_link(id, to, audience) }
+
   entry = @entries.row(id) else return []
   if not entry.audiences.has(audience) { return [] }
   entry.links_for(audience).filter(to => @allows_entry(to, audience))

@@ -8,6 +8,7 @@ import tasks
 import server/listener
 import server/saved_state
 import ./access { Keyring }
+import ./no_hints  // so that it's proved
 import ./state { database }
 import ./talk
 

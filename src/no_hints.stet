@@ -1,0 +1,140 @@
+// The proof that a feed gives no hint of what's hidden from its audience. It compares two worlds
+// that differ only in hidden entries, senses and links, and in other audiences' feeds. Nothing
+// calls this code.
+import ./dictionary { Dictionary }
+import ./entries { Audience, Entry, EntryId }
+import ./feed { Feed, Position }
+import ./publishing { News, news_for, publish }
+import ./state { State }
+
+// The audience may see the same of both. A hidden entry may even be missing from one of them.
+spec fn look_alike(a: Dictionary, b: Dictionary, audience: Audience) -> Bool {
+  every id: EntryId {
+    a.approved_article(id, audience) == b.approved_article(id, audience)
+      and a.approved_targets(id, audience) == b.approved_targets(id, audience)
+  }
+}
+
+spec fn match_for(a: State, b: State, audience: Audience) -> Bool {
+  look_alike(a.dictionary, b.dictionary, audience) and identical(a.feed(audience), b.feed(audience))
+}
+
+// At any position, both worlds send the same step.
+pub fn both_worlds_send_the_same(
+  a: State,
+  b: State,
+  audience: Audience,
+  position: Position,
+) -> Bool {
+  proved require match_for(a, b, audience)
+  require 1 <= position <= a.feed(audience).latest
+  claim result
+
+  a.message_at(audience, position) == b.message_at(audience, position)
+}
+
+pub type Edit = put(Entry) | withdraw(id: EntryId, audiences: List<Audience>)
+
+spec fn Edit.id(self) -> EntryId {
+  match self {
+    :put(entry) => entry.id
+    :withdraw(id, _) => id
+  }
+}
+
+fn published(feed: Feed, id: EntryId, news: News) -> Feed {
+  var next = copy feed
+  publish(edit next, id, news)
+  next
+}
+
+// Returns whether the edit was accepted. The audience's feed then depends on nothing but its news.
+fn Edit.make(self, edit state: State, audience: Audience) -> Bool {
+  claim if result {
+    identical(
+      state.feed(audience),
+      published(
+        (old state).feed(audience),
+        @id(),
+        news_for(audience, (old state).dictionary, state.dictionary, @id()),
+      ),
+    )
+  }
+
+  _ = match self {
+    :put(entry) => state.put(entry)
+    :withdraw(id, audiences) => state.withdraw(id, audiences)
+  } catch _ {
+    return false
+  }
+
+  true
+}
+
+// Each world's editors change an entry in their own way. If the audience may still see the same of
+// both, then it has the same feed in both, position for position.
+pub fn both_worlds_get_the_same_steps(
+  edit a: State,
+  edit b: State,
+  audience: Audience,
+  edit_of_a: Edit,
+  edit_of_b: Edit,
+) -> ProofOnly<Bool> fails nothing {
+  claim result
+
+  if not edit_of_a.make(edit a, audience) or not edit_of_b.make(edit b, audience) {
+    return proof_only(true)
+  }
+
+  proof same_news(
+    audience,
+    (old a).dictionary,
+    a.dictionary,
+    (old b).dictionary,
+    b.dictionary,
+    edit_of_a.id(),
+  )
+  proof_only(
+    if match_for(old a, old b, audience)
+        and edit_of_a.id() == edit_of_b.id()
+        and look_alike(a.dictionary, b.dictionary, audience) {
+      match_for(a, b, audience)
+    } else {
+      true
+    }
+  )
+}
+
+proof fn same_links(a: Dictionary, b: Dictionary, audience: Audience) {
+  require look_alike(a, b, audience)
+  claim every from: EntryId {
+    every to: EntryId {
+      a.allows_link(from, to, audience) == b.allows_link(from, to, audience)
+    }
+  }
+}
+
+proof fn same_news(
+  audience: Audience,
+  before: Dictionary,
+  after: Dictionary,
+  other_before: Dictionary,
+  other_after: Dictionary,
+  id: EntryId,
+) {
+  claim if look_alike(before, other_before, audience) and look_alike(after, other_after, audience) {
+    identical(
+      news_for(audience, before, after, id),
+      news_for(audience, other_before, other_after, id),
+    )
+  }
+
+  if look_alike(after, other_after, audience) {
+    same_links(after, other_after, audience)
+    same_members_sorted(
+      after.referrers(id, audience),
+      other_after.referrers(id, audience),
+      (x, y) => x < y,
+    )
+  }
+}
