@@ -130,6 +130,11 @@ pub fn Dictionary.put(edit self, entry: Entry) {
 
   claim @entries.differs_only_at(old @entries, entry.id)
 
+  // An edit from the latest revision is accepted, unless something is wrong with its links.
+  claim if entry.revision == ((old @entries).row(entry.id)?.revision else 0) {
+    succeeds == @has_good_links(entry)
+  }
+
   current = @revision(entry.id)
   if entry.revision != current { fail Rejection.conflict(current) }
   @entries.put(entry.id, Entry { ..entry, revision: current + 1 })
@@ -157,10 +162,31 @@ pub fn Dictionary.withdraw(edit self, id: EntryId, audiences: [Audience]) {
   @entries.put(id, entry)
 }
 
+// Each link is to another entry that exists, is listed once, and isn't one too many for its target.
+pub spec fn Dictionary.has_good_links(self, entry: Entry) -> Bool {
+  every i in 0..entry.links.size { @is_good_link(entry, i) }
+}
+
+spec fn Dictionary.is_good_link(self, entry: Entry, at: Int) -> Bool {
+  link = entry.links.get(at) else return false
+  to = link.to
+  to != entry.id
+    and @entries.row(to) is not none
+    and (every earlier in 0..at { entry.links[earlier].to != to })
+    and @entries.rows_with(it => it.target, to).size() <= max_referrers
+}
+
 // This counts the entry's own links, so it has to be in the table already.
 fn Dictionary.check_links(self, entry: Entry) {
+  claim succeeds == @has_good_links(entry)
+
   var targets = Set<EntryId>()
-  for link in entry.links {
+  for done, link in entry.links {
+    invariant every i in 0..done { @is_good_link(entry, i) }
+    invariant every to: EntryId {
+      targets.has(to) == any i in 0..done { entry.links[i].to == to }
+    }
+
     if link.to == entry.id or not @entries.has(link.to) or not targets.add(link.to) {
       fail Rejection.bad_link(link.to)
     }

@@ -8,9 +8,17 @@ import tasks
 import server/listener
 import server/saved_state
 import ./access { Keyring }
+import ./dictionary { Dictionary }
+import ./editors
 import ./no_hints  // so that it's proved
-import ./state { database }
+import ./positions
+import ./state { database, State }
 import ./talk
+
+// Only a signed-in editor changes the dictionary, and only an app's FOLLOW moves its position back.
+claim never uses Dictionary.put except [editors.serve]
+claim never uses Dictionary.withdraw except [editors.serve]
+claim never uses State.rewind except [positions.start_at]
 
 data Options is cli.Cli {
   listen: net.Address,  // where editors and apps connect

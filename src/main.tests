@@ -262,6 +262,20 @@ test "one app's starting over makes no difference to another" {
   })
 }
 
+test "apps of two audiences may have the same name, and each keeps its own position" {
+  with_server(() => {
+    start(["PUBLIC_TOKENS=kura:secret-token-of-namesake"])
+    close("editor")
+    sign_in_editor("editor")
+    follow_twice()
+    sign_in("namesake", "public", "namesake")
+    expect send("namesake", "FOLLOW 0").starts_with("OK 0\n")
+    expect send("old", "CONFIRM 5") == "OK 5"
+    expect send("namesake", "CONFIRM 2") == "OK 2"
+    expect resume() == "OK 5"
+  })
+}
+
 test "when an app's connections confirm at once, the later position is kept" {
   with_server(() => {
     follow_twice()

@@ -35,7 +35,9 @@ pub State is saved_state.Stored {
         now is some(entry) and entry.revision > (was?.revision else 0)
       },
     )
-    tx.guard_rule("each change to an entry raises its revision", revisions_rise)
+    kept_revisions_rise =
+      tx.keeps_rule("each change to an entry raises its revision", revisions_rise)
+    proved require kept_revisions_rise
 
     feeds_follow = after.dictionary.entries.all_changes(before.dictionary.entries, (id, _, _) => {
       Audience.all.all(audience => {
@@ -112,11 +114,23 @@ pub fn State.rewind(edit self, audience: Audience, app: Str, position: Position)
 
 // Saves an editor's entry, and returns its new revision.
 pub fn State.put(edit self, entry: Entry) -> Size {
+  // An editor who started from before a withdrawal, or any other change, can't overwrite it.
+  claim if succeeds {
+    entry.revision == ((old @dictionary).entries.row(entry.id)?.revision else 0)
+      and result == entry.revision + 1
+      and @dictionary.entries.row(entry.id) is some(stored)
+      and Entry { ..stored, revision: entry.revision } == entry
+  }
+
   @edit_entry(entry.id, dictionary => dictionary.put(entry))
 }
 
 // Withdraws an entry from some audiences, and returns its new revision.
 pub fn State.withdraw(edit self, id: EntryId, audiences: [Audience]) -> Size {
+  // Any entry can be withdrawn, and those audiences then may see neither it nor a link to it.
+  claim succeeds == ((old @dictionary).entries.row(id) is not none)
+  claim every audience in audiences { not @dictionary.allows_entry(id, audience) }
+
   @edit_entry(id, dictionary => dictionary.withdraw(id, audiences))
 }
 
