@@ -122,6 +122,10 @@ pub fn State.put(edit self, entry: Entry) -> Size {
       and Entry { ..stored, revision: entry.revision } == entry
   }
 
+  claim if entry.revision == ((old @dictionary).entries.row(entry.id)?.revision else 0) {
+    succeeds == @dictionary.has_good_links(entry)
+  }
+
   @edit_entry(entry.id, dictionary => dictionary.put(entry))
 }
 
