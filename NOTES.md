@@ -5,19 +5,20 @@
 - **What is a "complete feed step"?** It's taken in the strictest way, as one line of the feed. An app may stop after any line.
 - **Do a withdrawn entry's cross-references come back if it's approved again?** It's taken that they do, since their own approval was never taken away.
 - **May an app be on two connections at once?** It's taken that it may, and that both are for one copy. So neither is closed, and the latest `FOLLOW position` says where that copy is.
+- **Does withdrawing one sense have to work when the disk is full?** It's taken that it needn't. That `PUT` gets `ERR down`, and the editor can `WITHDRAW` the whole entry until there's room.
 
 ## Rules that must always hold
 1. An app is only sent what's approved for its audience now. Withdrawn text is never sent again, even on replay from an old position.
 2. After each step of its feed, every cross-reference in an app's copy has a visible target. So links to an entry are removed before the entry is.
 3. An app that has read to the end of its feed has all that's approved for its audience, and nothing else.
 4. Spelling, including macrons, arrives unchanged.
-5. An edit or a withdrawal that the server has acknowledged is never lost, and nor is a position that an app has confirmed.
+5. An edit or a withdrawal that the server has acknowledged is never lost, and nor is a position that an app has confirmed. An app never resumes past where it has said its copy is, unless it has confirmed that since.
 6. Only editors change the dictionary, and one who is working from an old version can't undo a withdrawal by accident.
+7. What an app is sent, positions included, doesn't depend on what's hidden from its audience. So an edit that makes no difference to an audience adds no step to its feed.
 
 ## Other rules
 - The apps of one audience share its feed, and each has its own confirmed position.
 - An entry with no senses for an audience is still sent to it, as a headword alone.
-- An edit that makes no difference to an audience adds no step to its feed.
 - An app can tell that something was withdrawn, and a withdrawn entry's id, but not its text or what a withdrawn link joined.
 - Spellings aren't normalized, so `ā` and `a` with a combining macron stay distinct. Two entries may share a headword.
 - Entries are never deleted. One that's withdrawn from every audience stays in the editors' records.
@@ -25,7 +26,7 @@
 - A feed never drops a position, so an app can resume after any absence, and feeds only grow.
 - `FOLLOW` from before the confirmed position moves that position back, and nothing else does. Any other `FOLLOW` works even while the disk is bad.
 - A feed goes on after a `CONFIRM` that couldn't be saved.
-- When the disk or memory is full, `WITHDRAW` and `CONFIRM` may use the store's reserve, and `PUT` may not.
+- When the disk or memory is full, `WITHDRAW` and `CONFIRM` may use the store's reserve, and a `PUT` that adds data may not. The store also lets through a `PUT` that takes a link or an entry out of a feed.
 - A connection is closed after 10 seconds of silence before `HELLO`, or 30 minutes after it. One that's following a feed may be silent for ever.
 - Tokens are read at startup, and the server won't start if two roles share one.
 - Restoring older data undoes the withdrawals made since, and reuses positions. Make those again before apps connect, and have every app start over from an empty copy. An app that moves to another audience has to start over too.

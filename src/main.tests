@@ -566,6 +566,19 @@ test "while the disk is full, a withdrawal and its confirmation are saved, thoug
   })
 }
 
+test "while the disk is full, a PUT can withdraw a link or an entry, but not just a sense" {
+  with_server(() => {
+    put_linked_pair()
+    expect put(Entry { ..word(3, "wai"), senses: [Sense { text: "ritual", audiences: everyone }] })
+      == "OK 1"
+
+    fill_disk()
+    expect put(Entry { ..word(2, "noa"), revision: 1 }) == "OK 2"
+    expect put(Entry { ..word(1, "tapu"), revision: 1, audiences: [] }) == "OK 2"
+    expect put(Entry { ..word(3, "wai"), revision: 1 }) == "ERR down"
+  })
+}
+
 // ## Reports
 
 test "an editor can list the entries, even those that no audience sees" {
