@@ -15,10 +15,10 @@ entry. If they approve it again, the entry and its links come back.
 with commas between them. Only the first is required. Make real tokens from 16 random bytes, and
 give each copy of the dictionary its own name. There's no TLS, so use a tunnel between machines.
 
-When the disk or memory is full, `PUT` gets `ERR down`, while `WITHDRAW` and `CONFIRM` use a
-reserve. Allow the server at least 256 MB, or that may be too little to withdraw an entry that has
-10,000 links to it. The disk's reserve is about 1 MB in all, which is one such withdrawal at most,
-and less than one if the ids are very long. So free some space soon.
+When the disk or memory is full, a `PUT` that adds data gets `ERR down`, while `WITHDRAW` and
+`CONFIRM` use a reserve. Allow the server at least 256 MB, or that may be too little to withdraw an
+entry that has 10,000 links to it. The disk's reserve is about 1 MB in all, which is one such
+withdrawal at most, and less than one if the ids are very long. So free some space soon.
 
 Then, in bash, an editor saves two entries and withdraws one while the school app follows:
 
@@ -111,23 +111,37 @@ one's `FOLLOW`. The feed goes on either way, and a new `FOLLOW` lets that connec
 
 ## What's proved
 
-The proofs take the store's word for its tables.
-- A step that's prepared for an app has only text that's approved for its audience at that moment,
-  however old the position is. It has the entry's exact headword and its approved senses in order,
-  and they read back from the step's JSON unchanged.
-- An app that starts empty and applies its steps in order never has a link without both of its ends,
-  whatever editors do meanwhile. Sending the steps in order, and resuming, are only tested.
-- A `PUT` from an out-of-date revision is refused, and one that's accepted is stored exactly as it
-  was parsed. A `WITHDRAW` takes away just the audiences that it names, raises the revision, and
-  leaves the rest of the entry alone.
+The proofs take the store's word for its tables, and assume that memory doesn't run out. Those about
+feeds start from an empty store and cover every change that the server can make. Nothing checks at
+startup that saved data came about that way.
+- **Nothing leaks.** A step that's prepared for an app has only text and links that are approved for
+  its audience at that moment, however old the position is. It has the entry's exact headword and
+  its approved senses in order, and they read back from the step's JSON unchanged. Preparing a step
+  never panics.
+- **No link is broken.** An app that starts empty and applies its steps in order never has a link
+  without both of its ends, whatever editors do meanwhile (src/no_dangling.stet).
+- **A withdrawal reaches an app that has the text.** Once such an app has read to the end, it has
+  just the entries, senses and links that are approved for it now (src/up_to_date.stet). For this
+  and the last, sending the steps in order, and resuming, are only tested.
+- **A feed gives no hint of what's hidden.** A `PUT` or a `WITHDRAW` adds a step just if the
+  audience can see a difference. The steps and their positions are the same whatever the hidden
+  entries, senses and links are (src/no_hints.stet). That's about edits that were accepted, and says
+  nothing of timing. That the other lines on the connection give no hint is only tested.
+- **Edits.** Given a store that can save it, a `PUT` is accepted just if it's from the latest
+  revision and its links are good, and is then stored exactly as it was parsed. A `WITHDRAW` takes
+  away just the audiences that it names, and leaves the rest of the entry alone. Each change to an
+  entry raises its revision. Only the code that serves a signed-in editor can make these changes.
+- **Positions.** Saving a `CONFIRM` never moves an app's position back, and only the code for
+  `FOLLOW position` can rewind it. Refusing a `CONFIRM` from before that `FOLLOW` is only tested.
 
-**Checked as the server runs:** a link is approved when it's sent, an edited entry is in the feeds
-of just its audiences, and each change to an entry raises its revision.
+**Also checked as the server runs:** an entry or a link is approved when it's sent, an edited entry
+is in the feeds of just its audiences, and each change to an entry raises its revision.
 
-**Only tested:** that an app which has caught up has everything that's approved and nothing else
-(against a plain model); sign-in; parsing requests and passing them on;
-that nothing waits behind a slow app to be sent after its withdrawal; and that acknowledged writes
-survive crashes, power failures and a bad disk. test/largest.py runs the built server at its limits.
+**Only tested:** sign-in; parsing requests and passing them on; one app on two connections at once;
+that nothing waits behind a slow app to be sent after its withdrawal; that acknowledged writes
+survive crashes, power failures and a bad disk; and that `WITHDRAW` and `CONFIRM` get through a full
+disk or memory. Random edits are also checked against a plain model, and against a second world that
+has nothing hidden. test/largest.py runs the built server at its limits.
 
 A withdrawal can't call back what the network already holds, or the one line that's being written.
 The app gets those, and then the removal.
