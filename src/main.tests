@@ -566,7 +566,7 @@ test "while the disk is full, a withdrawal and its confirmation are saved, thoug
   })
 }
 
-test "while the disk is full, a PUT can withdraw a link or an entry, but not just a sense" {
+test "while the disk is full, a PUT can withdraw a link, an entry or a sense" {
   with_server(() => {
     put_linked_pair()
     expect put(Entry { ..word(3, "wai"), senses: [Sense { text: "ritual", audiences: everyone }] })
@@ -575,7 +575,10 @@ test "while the disk is full, a PUT can withdraw a link or an entry, but not jus
     fill_disk()
     expect put(Entry { ..word(2, "noa"), revision: 1 }) == "OK 2"
     expect put(Entry { ..word(1, "tapu"), revision: 1, audiences: [] }) == "OK 2"
-    expect put(Entry { ..word(3, "wai"), revision: 1 }) == "ERR down"
+    expect put(Entry { ..word(3, "wai"), revision: 1 }) == "OK 2"
+    sign_in("app", "school", "kura")
+    feed = send("app", "FOLLOW")
+    expect feed.contains("wai") and not feed.contains("ritual")
   })
 }
 
