@@ -1,5 +1,6 @@
 // These tests run the real main on a simulated network, disk and clock.
 import json
+import sim
 import tasks
 import server/scenarios {
   checkpoint, close, kill, main_host, power_loss, send_sigterm, set_disk_fault, start, wait,
@@ -579,6 +580,68 @@ test "while the disk is full, a PUT can withdraw a link, an entry or a sense" {
     sign_in("app", "school", "kura")
     feed = send("app", "FOLLOW")
     expect feed.contains("wai") and not feed.contains("ritual")
+  })
+}
+
+// Takes an audience off an entry, off one of its senses or off one of its links, or drops a sense
+// or a link.
+fn take_something(edit entry: Entry) {
+  audience = Audience.all[Sim.below(3)]
+  (sense, link) = (Sim.below(entry.senses.size), Sim.below(entry.links.size))
+  match Sim.below(5) {
+    0 => entry.audiences.retain(kept => kept != audience)
+    1 => entry.senses[sense].audiences.retain(kept => kept != audience)
+    2 => entry.links[link].audiences.retain(kept => kept != audience)
+    3 => _ = entry.senses.remove(sense)
+    else => _ = entry.links.remove(link)
+  }
+}
+
+test "while the disk is full, any PUT that only takes something away is saved" (steps: u8) {
+  with_server(() => {
+    expect put(word(1, "tapu")) == "OK 1"
+    for id in 2..=3 {
+      expect put(Entry { ..word(id, "huna"), audiences: [] }) == "OK 1"
+    }
+
+    var entry = Entry {
+      ..word(4, "rā"),
+      senses: ["sun", "day", "sun", "sail"].map(text => Sense { text, audiences: everyone }),
+      links: [1, 2, 3].map(to => Link { to, audiences: everyone }),
+    }
+
+    expect put(entry) == "OK 1"
+    entry.revision = 1
+
+    fill_disk()
+    for _ in 0..=Int(steps) % 3 { take_something(edit entry) }
+    expect put(entry) == "OK 2"
+    expect send("editor", "GET 4") == "OK {json.encode(Entry { ..entry, revision: 2 })}"
+  })
+}
+
+test "while the disk is full, a PUT that adds anything, or takes nothing, leaves the reserve alone" {
+  with_server(() => {
+    (sun, day) = (Sense { text: "sun", audiences: [:school] }, Sense { text: "day", audiences: [] })
+    expect put(word(1, "tapu")) == "OK 1"
+    saved = Entry { ..word(2, "rā"), revision: 1, audiences: [:school], senses: [sun, day] }
+    expect put(Entry { ..saved, revision: 0 }) == "OK 1"
+
+    fill_disk()
+    shorter = Entry { ..saved, senses: [sun] }
+    for entry in [
+      saved,
+      Entry { ..saved, senses: [sun, sun] },
+      Entry { ..saved, senses: [Sense { ..sun, text: "sunlight" }] },
+      Entry { ..saved, senses: [Sense { ..sun, audiences: [:public] }] },
+      Entry { ..shorter, headword: "Rā" },
+      Entry { ..shorter, audiences: [:school, :public] },
+      Entry { ..shorter, links: [Link { to: 1, audiences: [] }] },
+    ] {
+      expect put(entry) == "ERR down"
+    }
+
+    expect put(Entry { ..shorter, revision: 0 }) == "ERR conflict 1"
   })
 }
 
