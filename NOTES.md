@@ -5,7 +5,6 @@
 - **What is a "complete feed step"?** It's taken in the strictest way, as one line of the feed. An app may stop after any line.
 - **Do a withdrawn entry's cross-references come back if it's approved again?** It's taken that they do, since their own approval was never taken away.
 - **May an app be on two connections at once?** It's taken that it may, and that both are for one copy. So neither is closed, and the latest `FOLLOW position` says where that copy is.
-- **Does withdrawing one sense have to work when the disk is full?** It's taken that it needn't. That `PUT` gets `ERR down`, and the editor can `WITHDRAW` the whole entry until there's room.
 
 ## Rules that must always hold
 1. An app is only sent what's approved for its audience now. Withdrawn text is never sent again, even on replay from an old position.
@@ -26,7 +25,7 @@
 - A feed never drops a position, so an app can resume after any absence, and feeds only grow.
 - `FOLLOW` from before the confirmed position moves that position back, and nothing else does. Any other `FOLLOW` works even while the disk is bad.
 - A feed goes on after a `CONFIRM` that couldn't be saved.
-- When the disk or memory is full, `WITHDRAW` and `CONFIRM` may use the store's reserve, and a `PUT` that adds data may not. The store also lets through a `PUT` that takes a link or an entry out of a feed.
+- When the disk is full, the store also lets through a `PUT` that takes a link or an entry out of a feed, even if it adds something else.
 - A connection is closed after 10 seconds of silence before `HELLO`, or 30 minutes after it. One that's following a feed may be silent for ever.
 - Tokens are read at startup, and the server won't start if two roles share one.
 - Restoring older data undoes the withdrawals made since, and reuses positions. Make those again before apps connect, and have every app start over from an empty copy. An app that moves to another audience has to start over too.

@@ -15,8 +15,9 @@ entry. If they approve it again, the entry and its links come back.
 with commas between them. Only the first is required. Make real tokens from 16 random bytes, and
 give each copy of the dictionary its own name. There's no TLS, so use a tunnel between machines.
 
-When the disk or memory is full, a `PUT` that adds data gets `ERR down`, while `WITHDRAW` and
-`CONFIRM` use a reserve. Allow the server at least 256 MB, or that may be too little to withdraw an
+When the disk or memory is full, a `PUT` that adds data gets `ERR down`. A `WITHDRAW`, a `PUT` that
+only takes audiences, senses or links away, and a `CONFIRM` use a reserve.
+Allow the server at least 256 MB, or that may be too little to withdraw an
 entry that has 10,000 links to it. The disk's reserve is about 1 MB in all, which is one such
 withdrawal at most, and less than one if the ids are very long. So free some space soon.
 

@@ -39,12 +39,22 @@ pub fn serve(edit connection: listener.Connection, _editor: Editor, keyring: Key
 
 fn respond(request: Request, keyring: Keyring) -> Text {
   match request {
-    :put(entry) => "OK {save(state => state.put(entry))}"
+    :put(entry) => "OK {put(entry)}"
     :withdraw(id, audiences) => "OK {save_urgently(state => state.withdraw(id, audiences))}"
     :get(id) => "OK {json.encode(database.state().dictionary.entry(id))}"
     :list(after) => "OK {json.encode(list_entries(database.state(), after))}"
     :status => "OK {json.encode(progress_of_apps(database.state(), keyring))}"
   }
+}
+
+// A PUT that only takes something away is a withdrawal, and is as urgent as any other. If the entry
+// changes before it's saved, it gets a conflict.
+fn put(entry: Entry) -> Size {
+  is_withdrawal =
+    database.state().dictionary.entries.read(entry.id, stored => { entry.only_takes_from(stored) })
+
+  if is_withdrawal == true { return save_urgently(state => state.put(entry)) }
+  save(state => state.put(entry))
 }
 
 fn list_entries(state: State, after: EntryId?) -> List<Listing> {

@@ -81,3 +81,32 @@ pub fn Entry.article_for(self, audience: Audience) -> Article? {
   senses = @senses.filter(sense => sense.audiences.has(audience)).map(sense => Text(sense.text))
   Article { id: @id, headword: @headword, senses }
 }
+
+// Whether this is `earlier` with some audiences, senses or links taken away, and nothing added.
+pub fn Entry.only_takes_from(self, earlier: Entry) -> Bool {
+  @is_part_of(earlier) and not earlier.is_part_of(self)
+}
+
+fn Entry.is_part_of(self, whole: Entry) -> Bool {
+  @headword == whole.headword
+    and are_among(@audiences, whole.audiences)
+    and are_kept_from(@senses, whole.senses)
+    and @links.all(link => {
+      whole.links.any(other => link.to == other.to and are_among(link.audiences, other.audiences))
+    })
+}
+
+fn are_among(audiences: [Audience], others: [Audience]) -> Bool {
+  audiences.all(audience => others.has(audience))
+}
+
+// Whether each sense is a different one of `earlier`, in the same order and with no new audience.
+fn are_kept_from(senses: [Sense], earlier: [Sense]) -> Bool {
+  var found = 0
+  for was in earlier {
+    sense = senses.get(found) else break
+    if sense.text == was.text and are_among(sense.audiences, was.audiences) { found += 1 }
+  }
+
+  found == senses.size
+}
