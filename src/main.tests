@@ -645,6 +645,37 @@ test "while the disk is full, a PUT that adds anything, or takes nothing, leaves
   })
 }
 
+// Saves two of the largest entries and fills the disk, with a public app following on the
+// connection "site". Its name is as long as can be, so that it takes fewer requests to fill the
+// reserve.
+fn follow_on_full_disk() {
+  start(["PUBLIC_TOKENS={"a".repeat(255)}:secret-token-of-site"])
+  close("editor")
+  sign_in_editor("editor")
+  put_many(2, List.filled(100, Sense { text: "a".repeat(4000), audiences: [:archive] }))
+  sign_in("site", "public", "site")
+  _ = send("site", "FOLLOW")
+  fill_disk()
+}
+
+// Sends an app's requests in one burst, and waits until each has been answered.
+fn send_burst(connection: Str, requests: Str) {
+  last = "ERR invalid expected a number\n"
+  reply = write_bytes_until(connection, "{requests}CONFIRM ?\n", 60s, got => {
+    got.bytes().ends_with(last)
+  })
+
+  expect reply.bytes().ends_with(last)
+}
+
+test "an app that keeps confirming while the disk is full doesn't stop a withdrawal" {
+  with_server(() => {
+    follow_on_full_disk()
+    send_burst("site", "CONFIRM 1\n".repeat(1000))
+    for id in 1..=2 { expect send("editor", "WITHDRAW {id} school") == "OK 2" }
+  })
+}
+
 // ## Reports
 
 test "an editor can list the entries, even those that no audience sees" {
