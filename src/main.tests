@@ -676,6 +676,25 @@ test "an app that keeps confirming while the disk is full doesn't stop a withdra
   })
 }
 
+test "whatever an app asks for while the disk is full, editors and other apps keep their room" {
+  set_time_limit(120s)
+  with_server(() => {
+    follow_on_full_disk()
+    requests =
+      each("CONFIRM 2\n", "FOLLOW 0\nCONFIRM 1\nCONFIRM 2\n", "FOLLOW 2\nCONFIRM 2\nFOLLOW 1\n")
+    for _ in 0..20 {
+      close("site")
+      sign_in("site", "public", "site")
+      send_burst("site", "FOLLOW\n" + requests.repeat(50))
+    }
+
+    for id in 1..=2 { expect send("editor", "WITHDRAW {id} school") == "OK 2" }
+    sign_in("kura", "school", "kura")
+    _ = send("kura", "FOLLOW")
+    expect send("kura", "CONFIRM 4") == "OK 4"
+  })
+}
+
 // ## Reports
 
 test "an editor can list the entries, even those that no audience sees" {
