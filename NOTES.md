@@ -25,6 +25,7 @@
 - A feed never drops a position, so an app can resume after any absence, and feeds only grow.
 - `FOLLOW` from before the confirmed position moves that position back, and nothing else does. Any other `FOLLOW` works even while the disk is bad.
 - A feed goes on after a `CONFIRM` that couldn't be saved.
+- While the disk is full, each app may save its position 100 times a day, and then gets `ERR down`.
 - When the disk is full, the store also lets through a `PUT` that takes a link or an entry out of a feed, even if it adds something else.
 - A connection is closed after 10 seconds of silence before `HELLO`, or 30 minutes after it. One that's following a feed may be silent for ever.
 - Tokens are read at startup, and the server won't start if two roles share one.

@@ -688,10 +688,10 @@ test "whatever an app asks for while the disk is full, editors and other apps ke
       send_burst("site", "FOLLOW\n" + requests.repeat(50))
     }
 
-    for id in 1..=2 { expect send("editor", "WITHDRAW {id} school") == "OK 2" }
     sign_in("kura", "school", "kura")
     _ = send("kura", "FOLLOW")
-    expect send("kura", "CONFIRM 4") == "OK 4"
+    expect send("kura", "CONFIRM 2") == "OK 2"
+    for id in 1..=2 { expect send("editor", "WITHDRAW {id} school") == "OK 2" }
   })
 }
 

@@ -1,10 +1,11 @@
 // Where each app has read to. An app may be on several connections, as after a reconnect, and they
 // all share its one confirmed position.
+import server/rate
 import server/slots
 import ./access { App }
 import ./feed { Position }
 import ./rejection { Rejection }
-import ./state { database, save_urgently }
+import ./state { Change, database, save, save_urgently }
 
 // An app starts a new round each time that it says where its copy is. What it read in an earlier
 // round may have been lost, and can no longer be confirmed.
@@ -41,7 +42,7 @@ pub fn start_at(app: App, position: Position) -> Start {
 
     // An app that goes back has lost what it confirmed, so a later FOLLOW mustn't resume past that.
     if position < confirmed_by(app) {
-      save_urgently(state => state.rewind(app.audience, app.name, position))
+      save_position(app, state => state.rewind(app.audience, app.name, position))
     }
 
     Start { round, position }
@@ -51,8 +52,18 @@ pub fn start_at(app: App, position: Position) -> Start {
 pub fn confirm(app: App, round: Round, position: Position) {
   in_turn(app, () => {
     if round != Rounds.current(key_of(app)) { fail Rejection.position }
-    save_urgently(state => state.confirm(app.audience, app.name, position))
+    save_position(app, state => state.confirm(app.audience, app.name, position))
   })
+}
+
+// Withdrawals need the store's reserve, so each app gets only this much of it.
+const reserve_share = rate.Rate { name: "positions saved in the reserve", n: 100, per: 24h }
+
+fn save_position(app: App, apply: Change<()>) fails Rejection {
+  save(apply) catch :down {
+    if not rate.spend(reserve_share, key_of(app), 1) { fail Rejection.down }
+    save_urgently(apply)
+  }
 }
 
 fn confirmed_by(app: App) -> Position {
