@@ -1,6 +1,6 @@
 #!/usr/bin/env python3
 # Runs the built server at its limits, over real sockets: the largest entry, the most links to one
-# entry, many apps at once, a kill, and full memory. The test runner sets PROGRAM and PORT.
+# entry, many apps and connections, a kill, and full memory. The test runner sets PROGRAM and PORT.
 import json
 import os
 import socket
@@ -40,7 +40,8 @@ class Client:
     def __init__(self, role, name):
         self.socket = socket.create_connection(("127.0.0.1", PORT), timeout=60)
         self.lines = self.socket.makefile("rb")
-        assert self.ask(f"HELLO {role} secret-token-of-{name}") == "OK"
+        reply = self.ask(f"HELLO {role} secret-token-of-{name}")
+        assert reply == "OK", reply
 
     def send(self, line):
         self.socket.sendall(line.encode() + b"\n")
@@ -144,8 +145,26 @@ def fill_memory(editor):
         assert reply == "ERR down"
 
 
-server = start_server()
+def leak_connections(count):
+    """Follows as the public site on many connections, and neither reads nor closes them."""
+    leaked = []
+    for _ in range(count):
+        leaked.append(Client("public", "site"))
+        leaked[-1].send("FOLLOW")
+    return leaked
+
+
+server = start_server(STET_MEMORY="256M")
 try:
+    # That's more connections than fit in this much memory.
+    leaked = timed("leaking connections", lambda: leak_connections(600))
+    assert Client("editor", "hine").ask("LIST") == "OK []"
+    App("school", SCHOOL_APPS[0]).catch_up()
+    leaked.clear()
+    server.terminate()
+    assert server.wait(timeout=20) == 0
+
+    server = start_server()
     editor = Client("editor", "hine")
     assert editor.put(entry(HUB, "tapu")) == "OK 1"
     timed("saving the most links to one entry", lambda: in_parallel(put_referrers, range(2, 18)))
