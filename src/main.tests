@@ -787,6 +787,43 @@ test "a line that isn't a command closes the connection, and the lines after it 
   })
 }
 
+test "an app keeps just its four newest connections, whatever they're doing" (extra: u8) {
+  with_server(() => {
+    // This is more than can be sent to a connection that isn't read.
+    put_many(1, List.filled(40, Sense { text: "a".repeat(4000), audiences: everyone }))
+    sign_in("other", "school", "akonga")
+
+    var open = List<Text>(), replaced = List<Text>()
+    for i in 0..5 + Int(extra) % 6 {
+      name = "app-{i}"
+      sign_in(name, "school", "kura")
+      open.push(name)
+      if open.size > 4 { replaced.push(open.remove(0)) }
+      match Sim.below(5) {
+        0 => _ = send(name, "FOLLOW 1")
+        1 => _ = write_bytes_until(name, "FOLLOW 0\n", 1s, _ => true)
+        2 => _ = write_bytes(name, "CONF", 10ms)
+        3 => close(open.pop() else panic("it was just added"))
+        else => {}
+      }
+    }
+
+    for name in replaced { expect write_bytes(name, "", 1s).is_closed() }
+    for name in open + ["other", "editor"] { expect not write_bytes(name, "", 1s).is_closed() }
+  })
+}
+
+test "an app's connections that arrive at once leave it four" {
+  with_server(() => {
+    _ = simulate(only: [], () => {
+      tasks.map_index(6, i => send("app-{i}", "HELLO school secret-token-of-kura\nFOLLOW"))
+    })
+
+    expect put(word(1, "wai")) == "OK 1"
+    expect List.filled_by(6, i => receive("app-{i}")).count(feed => feed.contains("wai")) == 4
+  })
+}
+
 test "a shutdown doesn't wait for an idle client" {
   with_server(() => {
     sign_in("app", "school", "kura")
