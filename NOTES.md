@@ -4,7 +4,7 @@
 - **Does one audience include another?** It's taken that none does. The archive gets only what's marked `archive`, and a school doesn't get what's only marked `public`.
 - **What is a "complete feed step"?** It's taken in the strictest way, as one line of the feed. An app may stop after any line.
 - **Do a withdrawn entry's cross-references come back if it's approved again?** It's taken that they do, since their own approval was never taken away.
-- **May an app be on two connections at once?** It's taken that it may, and that both are for one copy. So neither is closed, and the latest `FOLLOW position` says where that copy is.
+- **May an app be on two connections at once?** It's taken that it may be on up to four, and that they're all for one copy. So the latest `FOLLOW position` says where that copy is.
 
 ## Rules that must always hold
 1. An app is only sent what's approved for its audience now. Withdrawn text is never sent again, even on replay from an old position.

@@ -96,6 +96,7 @@ A replay isn't a history: an old step has the text that's approved now, or has b
 An app's connections share its confirmed position, as after a reconnect. A `CONFIRM` is refused if
 it's behind that position, or if the app has sent `FOLLOW position` on another connection since this
 one's `FOLLOW`. The feed goes on either way, and a new `FOLLOW` lets that connection confirm again.
+An app may have four connections, and signing in on a fifth closes the oldest.
 
 ### Errors
 

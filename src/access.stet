@@ -13,6 +13,9 @@ pub type Keyring { editor: Tokens, school: Tokens, public: Tokens, archive: Toke
 pub check Editor {}
 pub check App { pub audience: Audience, pub name: Text }
 
+// Apps of two audiences may have the same name.
+pub fn App.key(self) -> Text { "{@audience} {@name}" }
+
 pub type Client = editor(Editor) | app(App)
 
 pub fn read_keyring() -> Keyring {

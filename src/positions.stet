@@ -31,14 +31,14 @@ fn RoundTable.start(edit self, app: Str) -> Round {
 
 // Starts from the position that the app last confirmed.
 pub fn resume(app: App) -> Start {
-  in_turn(app, () => Start { round: Rounds.current(key_of(app)), position: confirmed_by(app) })
+  in_turn(app, () => Start { round: Rounds.current(app.key()), position: confirmed_by(app) })
 }
 
 // Starts from the position that the app says its copy is at.
 pub fn start_at(app: App, position: Position) -> Start {
   if position > database.state().feed(app.audience).latest { fail Rejection.position }
   in_turn(app, () => {
-    round = Rounds.start(key_of(app))
+    round = Rounds.start(app.key())
 
     // An app that goes back has lost what it confirmed, so a later FOLLOW mustn't resume past that.
     if position < confirmed_by(app) {
@@ -51,7 +51,7 @@ pub fn start_at(app: App, position: Position) -> Start {
 
 pub fn confirm(app: App, round: Round, position: Position) {
   in_turn(app, () => {
-    if round != Rounds.current(key_of(app)) { fail Rejection.position }
+    if round != Rounds.current(app.key()) { fail Rejection.position }
     save_position(app, state => state.confirm(app.audience, app.name, position))
   })
 }
@@ -61,7 +61,7 @@ const reserve_share = rate.Rate { name: "positions saved in the reserve", n: 100
 
 fn save_position(app: App, apply: Change<()>) fails Rejection {
   save(apply) catch :down {
-    if not rate.spend(reserve_share, key_of(app), 1) { fail Rejection.down }
+    if not rate.spend(reserve_share, app.key(), 1) { fail Rejection.down }
     save_urgently(apply)
   }
 }
@@ -72,7 +72,5 @@ fn confirmed_by(app: App) -> Position {
 
 // An app's connections take turns, so that no round starts while a confirmation is being saved.
 fn in_turn<T>(app: App, work: fn() -> T fails Rejection) -> T fails Rejection {
-  slots.run_when_free(key_of(app), () => 1, forever, work) else fail Rejection.down
+  slots.run_when_free(app.key(), () => 1, forever, work) else fail Rejection.down
 }
-
-fn key_of(app: App) -> Text { "{app.audience} {app.name}" }

@@ -4,6 +4,7 @@ import tasks
 import server/listener
 import ./access { Keyring }
 import ./apps
+import ./connections
 import ./editors
 import ./wire
 
@@ -28,6 +29,7 @@ pub fn handle_connection(edit connection: listener.Connection, keyring: Keyring)
     return wire.send_line(edit connection, rejection.reply())
   }
 
+  if client is :app(app) { connections.admit(app, connection.socket) }
   connection.idle_timeout = options.idle_timeout
   wire.send_line(edit connection, "OK")
   match client {
