@@ -1,0 +1,138 @@
+# What the scripts share: the built server, and its clients. The test runner sets PROGRAM and PORT.
+import json
+import os
+import socket
+import subprocess
+import time
+from concurrent.futures import ThreadPoolExecutor
+
+PORT = int(os.environ["PORT"])
+EVERYONE = ["school", "public", "archive"]
+MAX_REFERRERS = 10_000
+HUB, LARGEST = 1, 2**53 - 1
+SCHOOL_APPS = [f"kura{n}" for n in range(8)]
+
+
+def tokens(names):
+    return ",".join(f"{name}:secret-token-of-{name}" for name in names)
+
+
+def start_server(**settings):
+    server = subprocess.Popen(
+        [os.environ["PROGRAM"], "--listen", f"127.0.0.1:{PORT}"],
+        env={
+            **os.environ,
+            "EDITOR_TOKENS": tokens(["hine"]),
+            "SCHOOL_TOKENS": tokens(SCHOOL_APPS),
+            "PUBLIC_TOKENS": tokens(["site"]),
+            "ARCHIVE_TOKENS": tokens(["vault"]),
+            **settings,
+        },
+        stdout=subprocess.PIPE,
+    )
+    assert server.stdout.readline().startswith(b"listening on ")
+    return server
+
+
+class Client:
+    def __init__(self, role, name):
+        self.socket = socket.create_connection(("127.0.0.1", PORT), timeout=60)
+        self.lines = self.socket.makefile("rb")
+        reply = self.ask(f"HELLO {role} secret-token-of-{name}")
+        assert reply == "OK", reply
+
+    def send(self, line):
+        self.socket.sendall(line.encode() + b"\n")
+
+    def read(self):
+        line = self.lines.readline()
+        assert line.endswith(b"\n"), "the connection ended"
+        return line[:-1].decode()
+
+    def ask(self, line):
+        self.send(line)
+        return self.read()
+
+    def put(self, entry):
+        return self.ask("PUT " + json.dumps(entry))
+
+
+class App:
+    """An app's copy of the dictionary, which it checks after every step."""
+
+    def __init__(self, audience, name):
+        self.audience, self.name = audience, name
+        self.position, self.entries, self.links, self.link_counts = 0, {}, {}, {}
+
+    def catch_up(self, forbidden=None):
+        client = Client(self.audience, self.name)
+        assert client.ask("FOLLOW") == f"OK {self.position}"
+        while True:
+            line = client.read()
+            assert forbidden is None or forbidden not in line
+            word, position, rest = line.split(" ", 2)
+            if word == "STEP":
+                self.position += 1
+                assert int(position) == self.position
+                self.apply(json.loads(rest))
+                continue
+            assert word == "PAUSE" and client.ask(f"CONFIRM {position}") == f"OK {position}"
+            if position == rest:
+                return
+
+    def apply(self, step):
+        if step["type"] == "entry":
+            self.entries[step["id"]] = (step["headword"], step["senses"])
+        elif step["type"] == "remove":
+            assert self.link_counts.get(step["id"], 0) == 0
+            self.entries.pop(step["id"], None)
+        elif step["type"] == "link":
+            self.links[step["link"]] = (step["from"], step["to"])
+            for end in self.links[step["link"]]:
+                assert end in self.entries
+                self.link_counts[end] = self.link_counts.get(end, 0) + 1
+        elif step["type"] == "unlink":
+            for end in self.links.pop(step["link"], ()):
+                self.link_counts[end] -= 1
+
+
+def entry(id, headword, targets=(), senses=("he tikanga",)):
+    return {
+        "id": id,
+        "revision": 0,
+        "headword": headword,
+        "audiences": EVERYONE,
+        "senses": [{"text": text, "audiences": EVERYONE} for text in senses],
+        "links": [{"to": to, "audiences": EVERYONE} for to in targets],
+    }
+
+
+def in_parallel(work, items):
+    with ThreadPoolExecutor(len(items)) as pool:
+        list(pool.map(work, items))
+
+
+def timed(name, work):
+    began = time.monotonic()
+    result = work()
+    print(f"{name}: {time.monotonic() - began:.2f} s")
+    return result
+
+
+def fill_memory(editor):
+    """Saves entries that no audience sees, until there's no room for even a small one."""
+    ids = iter(range(30_000, 60_000))
+    for senses in [["a" * 4000] * 20, ["a" * 4000], []]:
+        reply = "OK 1"
+        while reply == "OK 1":
+            reply = editor.put({**entry(next(ids), "kupu", senses=senses), "audiences": []})
+        assert reply == "ERR down"
+
+
+def leak_connections(count):
+    """Follows as the public site on many connections, and neither reads nor closes them."""
+    leaked = []
+    for _ in range(count):
+        leaked.append(Client("public", "site"))
+        leaked[-1].send("FOLLOW")
+    return leaked
