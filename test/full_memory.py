@@ -1,11 +1,16 @@
 #!/usr/bin/env python3
-# Fills the least memory that README.md allows, and then withdraws what's costliest to withdraw.
+# Fills the least memory that README.md allows, and then does all that a withdrawal takes, at the
+# largest sizes: an editor reads and withdraws, and every app reads on to the end of its feed. Each
+# request is on a new connection, and all of it is done again after a restart.
+import json
+
 from harness import (
-    LARGEST, MAX_REFERRERS, Client, entry, fill_memory, in_parallel, start_server, timed,
+    LARGEST, MAX_REFERRERS, App, Client, entry, fill_memory, in_parallel, leak_connections,
+    start_server, timed,
 )
 
 # Every id has 16 digits, and a control character takes six bytes in JSON.
-HUBS = [LARGEST]
+HUBS = [LARGEST, LARGEST - 1]
 TARGETS = range(LARGEST - 300, LARGEST - 100)
 REFERRERS = range(LARGEST - 1000 - MAX_REFERRERS, LARGEST - 1000)
 SENSES = ["\x01" * 4000] * 100
@@ -20,15 +25,49 @@ def put_all(entries):
     in_parallel(put_share, range(16))
 
 
+def editor():
+    return Client("editor", "hine")
+
+
+def catch_up(apps):
+    timed("reading the feeds", lambda: in_parallel(App.catch_up, apps))
+
+
+def withdraw_sense(id):
+    stored = json.loads(editor().ask(f"GET {id}")[3:])
+    stored["senses"][0]["audiences"] = ["archive"]
+    assert editor().put(stored) == "OK 2"
+    assert editor().put(stored) == "ERR conflict 2"
+
+
 server = start_server(STET_MEMORY="256M")
 try:
-    editor = Client("editor", "hine")
     put_all([entry(id, "kupu") for id in TARGETS])
-    for id in HUBS:
-        assert editor.put(entry(id, "tapu", TARGETS, SENSES)) == "OK 1"
+    put_all([entry(id, "tapu", TARGETS, SENSES) for id in HUBS])
     put_all([entry(id, "kōrero", HUBS) for id in REFERRERS])
-    timed("filling memory", lambda: fill_memory(editor))
+    school, archive = apps = [App("school", "kura0"), App("archive", "vault")]
 
-    assert Client("editor", "hine").ask(f"WITHDRAW {HUBS[0]} school public archive") == "OK 2"
+    for hub in HUBS:
+        timed("filling memory", lambda: fill_memory(editor()))
+        stalled = leak_connections(20)
+        assert len(json.loads(editor().ask("LIST")[3:])) == 1000
+
+        withdraw_sense(hub)
+        catch_up(apps)
+        assert school.entries[hub] == ("tapu", SENSES[1:])
+        assert archive.entries[hub] == ("tapu", SENSES)
+
+        withdrawal = f"WITHDRAW {hub} school public archive"
+        assert timed("withdrawing", lambda: editor().ask(withdrawal)) == "OK 3"
+        catch_up(apps)
+        assert all(hub not in app.entries for app in apps)
+
+        server.kill()
+        server.wait()
+        server = timed("restarting", lambda: start_server(STET_MEMORY="256M"))
+
+    for app in apps:
+        app.catch_up()
+        assert app.entries.keys() == {*TARGETS, *REFERRERS} and not app.links
 finally:
     server.kill()

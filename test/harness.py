@@ -11,6 +11,7 @@ EVERYONE = ["school", "public", "archive"]
 MAX_REFERRERS = 10_000
 HUB, LARGEST = 1, 2**53 - 1
 SCHOOL_APPS = [f"kura{n}" for n in range(8)]
+FILLER_IDS = iter(range(30_000, 60_000))
 
 
 def tokens(names):
@@ -121,11 +122,10 @@ def timed(name, work):
 
 def fill_memory(editor):
     """Saves entries that no audience sees, until there's no room for even a small one."""
-    ids = iter(range(30_000, 60_000))
     for senses in [["a" * 4000] * 20, ["a" * 4000], []]:
         reply = "OK 1"
         while reply == "OK 1":
-            reply = editor.put({**entry(next(ids), "kupu", senses=senses), "audiences": []})
+            reply = editor.put({**entry(next(FILLER_IDS), "kupu", senses=senses), "audiences": []})
         assert reply == "ERR down"
 
 
