@@ -17,9 +17,10 @@ give each copy of the dictionary its own name. There's no TLS, so use a tunnel b
 
 When the disk or memory is full, a `PUT` that adds data gets `ERR down`. A `WITHDRAW`, a `PUT` that
 only takes audiences, senses or links away, and a `CONFIRM` use a reserve.
-Allow the server at least 256 MB, or that may be too little to withdraw an
-entry that has 10,000 links to it. The disk's reserve is about 1 MB in all, which is one such
-withdrawal at most, and less than one if the ids are very long. So free some space soon.
+- Allow the server at least 256 MB (`STET_MEMORY`). It counts as full at 70% of that less 48 MB.
+- The disk's reserve is about 1 MB in all. That's two of the largest entries, or one withdrawal of
+  an entry with 10,000 links to it, and less than one if the ids are very long. Withdrawing senses
+  can use only about 600 KB of it. So free some space soon.
 
 Then, in bash, an editor saves two entries and withdraws one while the school app follows:
 

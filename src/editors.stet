@@ -1,5 +1,6 @@
 // An editor's side of the protocol. A write gets its reply only once it's on disk.
 import json { Json }
+import server/config
 import server/listener
 import ./access { Editor, Keyring }
 import ./entries { Audience, Entry, EntryId }
@@ -12,6 +13,10 @@ import ./wire
 pub const max_line_size = 4 << 20
 
 const page_size = 1_000
+
+// Once memory is nearly full, the runtime stops any task that needs much of it. So the dictionary
+// stops growing this far short, which leaves room for the largest withdrawal and the longest lines.
+const spare_memory = 48 << 20
 
 type Request =
   | put(Entry)
@@ -54,7 +59,14 @@ fn put(entry: Entry) -> Size {
     database.state().dictionary.entries.read(entry.id, stored => { entry.only_takes_from(stored) })
 
   if is_withdrawal == true { return save_urgently(state => state.put(entry)) }
-  save(state => state.put(entry))
+
+  has_room = config.has_memory_for_growth(spare_memory)
+  if not has_room { Log.line("memory is full, so only withdrawals are accepted") }
+  save(state => {
+    revision = state.put(entry)  // A conflict is reported first, since trying again wouldn't help.
+    if not has_room { fail Rejection.down }
+    revision
+  })
 }
 
 fn list_entries(state: State, after: EntryId?) -> List<Listing> {
