@@ -141,19 +141,27 @@ pub fn Dictionary.put(edit self, entry: Entry) {
   @check_links(entry)
 }
 
+// The entry has lost just these audiences since `before`, and has a new revision.
+pub spec fn Dictionary.has_withdrawn(
+  self,
+  before: Dictionary,
+  id: EntryId,
+  audiences: [Audience],
+) -> Bool {
+  was = before.entries.row(id) else return @entries.row(id) is none
+  @entries.row(id) is some(now)
+    and now.revision > was.revision
+    and Entry { ..now, revision: was.revision, audiences: was.audiences } == was
+    and every audience: Audience {
+      now.audiences.has(audience) == (was.audiences.has(audience) and not audiences.has(audience))
+    }
+}
+
 // Takes an entry away from some audiences, whatever its revision. The revision rises even if they
 // couldn't see it, in case an editor is about to save a version that they could.
 pub fn Dictionary.withdraw(edit self, id: EntryId, audiences: [Audience]) {
   claim succeeds == ((old @entries).row(id) is not none)
-  claim if (old @entries).row(id) is some(was) {
-    @entries.row(id) is some(now)
-      and now.revision > was.revision
-      and Entry { ..now, revision: was.revision, audiences: was.audiences } == was
-      and every audience: Audience {
-        now.audiences.has(audience) == (was.audiences.has(audience) and not audiences.has(audience))
-      }
-  }
-
+  claim @has_withdrawn(old self, id, audiences)
   claim @entries.differs_only_at(old @entries, id)
 
   var entry = @entry(id)

@@ -126,6 +126,8 @@ pub fn State.put(edit self, entry: Entry) -> Size {
     succeeds == @dictionary.has_good_links(entry)
   }
 
+  claim @dictionary.entries.differs_only_at((old @dictionary).entries, entry.id)
+
   @edit_entry(entry.id, dictionary => dictionary.put(entry))
 }
 
@@ -134,6 +136,11 @@ pub fn State.withdraw(edit self, id: EntryId, audiences: [Audience]) -> Size {
   // Any entry can be withdrawn, and those audiences then may see neither it nor a link to it.
   claim succeeds == ((old @dictionary).entries.row(id) is not none)
   claim every audience in audiences { not @dictionary.allows_entry(id, audience) }
+
+  // Nothing else is taken away, and the editor is told the revision that it's now at.
+  claim @dictionary.has_withdrawn(old @dictionary, id, audiences)
+  claim @dictionary.entries.differs_only_at((old @dictionary).entries, id)
+  claim if succeeds { @dictionary.entries.row(id)?.revision == result }
 
   @edit_entry(id, dictionary => dictionary.withdraw(id, audiences))
 }
