@@ -135,7 +135,8 @@ startup that saved data came about that way.
   away just the audiences that it names, and leaves the rest of the entry alone. Each change to an
   entry raises its revision. Only the code that serves a signed-in editor can make these changes.
 - **Positions.** Saving a `CONFIRM` never moves an app's position back, and only the code for
-  `FOLLOW position` can rewind it. Refusing a `CONFIRM` from before that `FOLLOW` is only tested.
+  `FOLLOW position` can rewind it. Neither moves another app's, and no `PUT` or `WITHDRAW` moves
+  any. Refusing a `CONFIRM` from before that `FOLLOW` is only tested.
 
 **Also checked as the server runs:** an entry or a link is approved when it's sent, an edited entry
 is in the feeds of just its audiences, and each change to an entry raises its revision.

@@ -97,6 +97,7 @@ pub fn State.confirm(edit self, audience: Audience, app: Str, position: Position
   claim succeeds == (position >= (old self).confirmed_position(audience, app))
   claim @confirmed_position(audience, app)
     == max(position, (old self).confirmed_position(audience, app))
+  claim @confirmed.differs_only_at(old @confirmed, (audience.name, app))
 
   if position < @confirmed_position(audience, app) { fail Rejection.position }
   @confirmed.put((audience.name, app), position)
@@ -106,6 +107,7 @@ pub fn State.confirm(edit self, audience: Audience, app: Str, position: Position
 pub fn State.rewind(edit self, audience: Audience, app: Str, position: Position) {
   claim @confirmed_position(audience, app)
     == min(position, (old self).confirmed_position(audience, app))
+  claim @confirmed.differs_only_at(old @confirmed, (audience.name, app))
 
   @confirmed.put((audience.name, app), min(position, @confirmed_position(audience, app)))
 }
@@ -127,6 +129,7 @@ pub fn State.put(edit self, entry: Entry) -> Size {
   }
 
   claim @dictionary.entries.differs_only_at((old @dictionary).entries, entry.id)
+  claim identical(@confirmed, old @confirmed)
 
   @edit_entry(entry.id, dictionary => dictionary.put(entry))
 }
@@ -141,6 +144,7 @@ pub fn State.withdraw(edit self, id: EntryId, audiences: [Audience]) -> Size {
   claim @dictionary.has_withdrawn(old @dictionary, id, audiences)
   claim @dictionary.entries.differs_only_at((old @dictionary).entries, id)
   claim if succeeds { @dictionary.entries.row(id)?.revision == result }
+  claim identical(@confirmed, old @confirmed)
 
   @edit_entry(id, dictionary => dictionary.withdraw(id, audiences))
 }
