@@ -2,6 +2,7 @@
 import json
 import server/listener
 import ./access { App }
+import ./dictionary { Dictionary }
 import ./feed { Position }
 import ./positions { Round }
 import ./rejection { Rejection }
@@ -26,6 +27,10 @@ fn Cursor.can_send(self, latest: Position) -> Bool {
 pub fn serve(edit connection: listener.Connection, app: App) {
   // An app's steps are only ever prepared for the audience that it signed in as.
   claim before State.message_at(_, audience, _) { audience == app.audience }
+
+  // The dictionary's text isn't looked up for it in any other way.
+  claim never uses Dictionary.article except [State.message_at]
+  claim never uses Dictionary.entry
 
   // With `every_step_can_be_sent`, this shows that preparing one never panics.
   claim before State.message_at(state, audience, position) {
