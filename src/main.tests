@@ -181,6 +181,24 @@ test "spelling arrives unchanged, however it's composed and wherever TCP splits 
   })
 }
 
+test "any text arrives unchanged and in one line, even if it looks like a step" (
+  headword: entries.Headword,
+  text: entries.SenseText,
+) {
+  with_server(() => {
+    texts: List<entries.SenseText> = [text, "ā\r\nSTEP 2 " + `{"type":"remove","id":1}` + "\u{0}\\"]
+    senses = texts.map(each => Sense { text: each, audiences: everyone })
+    expect put(Entry { ..word(1, headword), senses }) == "OK 1"
+    sign_in("app", "school", "kura")
+    feed = send("app", "FOLLOW")
+    expect feed.lines().size == 3 and not feed.contains("\r")
+
+    var app = AppCopy {}
+    apply_steps(edit app, feed)
+    expect app.texts.get(1) == [Text(headword), Text(texts[0]), Text(texts[1])]
+  })
+}
+
 test "each app resumes from the position that it confirmed, even after a power failure" {
   with_server(() => {
     put_many(2)
@@ -334,6 +352,16 @@ test "whatever fails, an app resumes from the last position that it was answered
     expect ["OK 0", "OK 2", "OK 5"].has(resumed)
     if confirmation == "OK 5" { expect resumed != "OK 0" }
     if feed.starts_with("OK 2\n") { expect resumed != "OK 5" }
+  })
+}
+
+test "whatever fails, a crash doesn't bring back a position that an app has gone back from" {
+  with_server(() => {
+    follow_twice()
+    (_, feed) = simulate(() => (send("old", "CONFIRM 5"), send("new", "FOLLOW 2")))
+    if each(true, false) { kill() } else { power_loss() }
+    start([])
+    expect ["OK 0", "OK 2"].has(resume()) or not feed.starts_with("OK 2\n")
   })
 }
 
@@ -747,6 +775,18 @@ test "a token works only for its own role, and nothing runs without one" {
   })
 }
 
+test "each role takes its own token, and no other role's" {
+  with_server(() => {
+    roles = ["editor", "school", "public", "archive"]
+    for i, name in ["hine", "kura", "site", "vault"] {
+      for j, role in roles {
+        expect send("{name} as {role}", "HELLO {role} secret-token-of-{name}")
+          == if i == j { "OK" } else { "ERR denied" }
+      }
+    }
+  })
+}
+
 test "an app can't use an editor's commands" {
   with_server(() => {
     expect put(word(1, "wai")) == "OK 1"
@@ -765,9 +805,13 @@ test "an app can't use an editor's commands" {
 
 test "the server doesn't start if two roles share a token" {
   with_server(() => {
+    (role, name) = each(("EDITOR", "hine"), ("SCHOOL", "kura"), ("PUBLIC", "site"))
+    owner = each("hine", "kura", "site", "vault")
+    if owner == name { return }
+
     send_sigterm()
     since = checkpoint()
-    start(["PUBLIC_TOKENS=site:secret-token-of-vault"])
+    start(["{role}_TOKENS={name}:secret-token-of-{owner}"])
     expect since.exit_codes() == [2]
   })
 }
