@@ -14,6 +14,7 @@ entry. If they approve it again, the entry and its links come back.
 `EDITOR_TOKENS`, `SCHOOL_TOKENS`, `PUBLIC_TOKENS` and `ARCHIVE_TOKENS` each hold `name:token` pairs,
 with commas between them. Only the first is required. Make real tokens from 16 random bytes, and
 give each copy of the dictionary its own name. There's no TLS, so use a tunnel between machines.
+After the first start, set `DATA_THERE=1`, so that a missing data folder doesn't start new feeds.
 
 When the disk or memory is full, a `PUT` that adds data gets `ERR down`. A `WITHDRAW`, a `PUT` that
 only takes audiences, senses or links away, and a `CONFIRM` use a reserve.
@@ -120,7 +121,7 @@ startup that saved data came about that way.
 - **Nothing leaks.** A step that's prepared for an app has only text and links that are approved for
   its audience at that moment, however old the position is. It has the entry's exact headword and
   its approved senses in order, and they read back from the step's JSON unchanged. Preparing a step
-  never panics.
+  never panics. That it's prepared from the latest data, and written as it is, is only tested.
 - **No link is broken.** An app that starts empty and applies its steps in order never has a link
   without both of its ends, whatever editors do meanwhile (src/no_dangling.stet).
 - **A withdrawal reaches an app that has the text.** Once such an app has read to the end, it has
@@ -132,8 +133,9 @@ startup that saved data came about that way.
   nothing of timing. That the other lines on the connection give no hint is only tested.
 - **Edits.** Given a store that can save it, a `PUT` is accepted just if it's from the latest
   revision and its links are good, and is then stored exactly as it was parsed. A `WITHDRAW` takes
-  away just the audiences that it names, and leaves the rest of the entry alone. Each change to an
-  entry raises its revision. Only the code that serves a signed-in editor can make these changes.
+  away just the audiences that it names, and leaves the rest of the entry alone. Neither touches
+  another entry. Each change to an entry raises its revision. Only the code that serves a signed-in
+  editor can make these changes.
 - **Positions.** Saving a `CONFIRM` never moves an app's position back, and only the code for
   `FOLLOW position` can rewind it. Neither moves another app's, and no `PUT` or `WITHDRAW` moves
   any. Refusing a `CONFIRM` from before that `FOLLOW` is only tested.
@@ -141,11 +143,12 @@ startup that saved data came about that way.
 **Also checked as the server runs:** an entry or a link is approved when it's sent, an edited entry
 is in the feeds of just its audiences, and each change to an entry raises its revision.
 
-**Only tested:** sign-in; parsing requests and passing them on; one app on two connections at once;
-that nothing waits behind a slow app to be sent after its withdrawal; that acknowledged writes
-survive crashes, power failures and a bad disk; and that `WITHDRAW` and `CONFIRM` get through a full
-disk or memory. Random edits are also checked against a plain model, and against a second world that
-has nothing hidden. test/largest.py runs the built server at its limits.
+**Only tested:** sign-in; parsing requests and passing them on; one app on several connections at
+once; that nothing waits behind a slow app to be sent after its withdrawal; that acknowledged writes
+survive crashes, power failures and a bad disk; that withdrawals and `CONFIRM` get through a full
+disk or memory; and that one app can't take all of the connections or the disk's reserve. Random
+edits are also checked against a plain model, and against a second world that has nothing hidden.
+test/largest.py and test/full_memory.py run the built server at its limits.
 
 A withdrawal can't call back what the network already holds, or the one line that's being written.
 The app gets those, and then the removal.
