@@ -868,6 +868,22 @@ test "an app's connections that arrive at once leave it four" {
   })
 }
 
+test "starting over wins over a confirmation whose connection is closed to make room" {
+  with_server(() => {
+    follow_twice()
+    for spare in ["third", "fourth"] { sign_in(spare, "school", "kura") }
+    (_, feed) = simulate(
+      only: [],
+      () => tasks.all(
+        () => send("old", "CONFIRM 5"),
+        () => send("fifth", "HELLO school secret-token-of-kura\nFOLLOW 0"),
+      ),
+    )
+    expect feed.starts_with("OK\nOK 0\n")
+    expect resume() == "OK 0"
+  })
+}
+
 test "a shutdown doesn't wait for an idle client" {
   with_server(() => {
     sign_in("app", "school", "kura")
