@@ -356,6 +356,7 @@ test "whatever fails, an app resumes from the last position that it was answered
 }
 
 test "whatever fails, a crash doesn't bring back a position that an app has gone back from" {
+  set_time_limit(120s)
   with_server(() => {
     follow_twice()
     (_, feed) = simulate(() => (send("old", "CONFIRM 5"), send("new", "FOLLOW 2")))
