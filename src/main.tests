@@ -3,8 +3,8 @@ import json
 import sim
 import tasks
 import server/scenarios {
-  checkpoint, close, kill, main_host, power_loss, send_sigterm, set_disk_fault, start, wait,
-  write_bytes, write_bytes_until,
+  checkpoint, close, kill, main_host, power_loss, remove_file, send_sigterm, set_disk_fault, start,
+  wait, write_bytes, write_bytes_until, write_file,
 }
 import ./entries { Audience, Entry, Link, Sense }
 import ./bare_world { BareWorld }
@@ -721,6 +721,91 @@ test "whatever an app asks for while the disk is full, editors and other apps ke
     _ = send("kura", "FOLLOW")
     expect send("kura", "CONFIRM 2") == "OK 2"
     for id in 1..=2 { expect send("editor", "WITHDRAW {id} school") == "OK 2" }
+  })
+}
+
+// ## Restoring
+
+type Backup = Map<Text, List<u8>>
+
+// Copies the data folder, whether or not the server is running.
+fn take_backup() -> Backup {
+  var files = main_host().edit_disk(disk => disk.files)
+  files.retain((path, _) => path.starts_with("data/"))
+  files
+}
+
+// Starts the server again, and signs the editor back in.
+fn restart() {
+  start([])
+  close("editor")
+  sign_in_editor("editor")
+}
+
+fn restore(backup: Backup) {
+  send_sigterm()
+  for path in take_backup().keys() { remove_file(path) }
+  for path, contents in backup { write_file(path, contents) }
+  restart()
+}
+
+// Saves a new entry, and its links, for schools only.
+fn save(id: entries.EntryId, headword: entries.Headword, targets: [entries.EntryId] = []) {
+  links = targets.map(to => Link { to, audiences: [:school] })
+  expect put(Entry { ..word(id, headword), audiences: [:school], links }) == "OK 1"
+}
+
+// An app that keeps its copy between connections, and does as README.md says.
+type Device { audience: Audience = :school, stored: AppCopy = AppCopy {} }
+
+fn Device.follow(self) -> Text { send("device", "FOLLOW {@stored.position}") }
+
+// Connects, applies at most this many steps, and returns whether it had to start over.
+fn Device.read(edit self, most: Size = 1_000) -> Bool {
+  sign_in("device", @audience.name, ["kura", "site", "vault"][Int(@audience)])
+  var feed = @follow()
+  is_refused = feed == "ERR position"
+  if is_refused {
+    self = Device { audience: @audience }
+    feed = @follow()
+  }
+
+  expect feed.starts_with("OK {@stored.position}\n")
+  for line in feed.lines().filter(line => line.starts_with("STEP ")).first_items(most) {
+    apply_steps(edit @stored, line)
+  }
+
+  close("device")
+  is_refused
+}
+
+test "an app that read steps which a restore has lost gets no broken link, and keeps no lost text" {
+  with_server(() => {
+    var device = Device {}
+    save(1, "wai")
+    backup = take_backup()
+    save(2, "karakia")
+    _ = device.read()
+
+    restore(backup)
+    save(3, "awa")
+    save(4, "moana", [3])
+    _ = device.read()
+    expect device.stored.texts.keys() == [1, 3, 4] and device.stored.links.values() == [(4, 3)]
+  })
+}
+
+test "an archive app that's given a school token doesn't keep its restricted text" {
+  with_server(() => {
+    var device = Device { audience: :archive }
+    expect put(Entry { ..word(1, "tapu"), audiences: [:archive] }) == "OK 1"
+    save(2, "awa")
+    save(3, "moana")
+    _ = device.read()
+
+    device.audience = :school
+    _ = device.read()
+    expect device.stored.texts.keys() == [2, 3]
   })
 }
 
