@@ -8,7 +8,7 @@ import server/scenarios {
 }
 import ./entries { Audience, Entry, Link, Sense }
 import ./bare_world { BareWorld }
-import ./model { AppCopy }
+import ./model { AppCopy, approved_links, approved_texts }
 import ./publishing { Message }
 
 with scenarios
@@ -425,6 +425,21 @@ test "text that's withdrawn while a slow app is behind isn't sent" {
   })
 }
 
+// Makes an edit to both the server and the model, and returns the entry's id.
+fn send_random_edit(edit records: Map<Int, Entry>) -> entries.EntryId {
+  change = model.random_edit(edit records)
+  reply = match change {
+    :put(entry) => put(entry)
+    :withdraw(id, []) => put(Entry { ..records[id], revision: records[id].revision - 1 })
+    :withdraw(id, audiences) => {
+      send("editor", "WITHDRAW {id} {audiences.map(each => each.name).join(" ")}")
+    }
+  }
+
+  expect reply == "OK {records[change.id()].revision}"
+  change.id()
+}
+
 test "an app is sent the same bytes as if nothing were hidden from it" (audience: Audience) {
   with_server(() => {
     sign_in("app", audience.name, ["kura", "site", "vault"][Int(audience)])
@@ -432,18 +447,9 @@ test "an app is sent the same bytes as if nothing were hidden from it" (audience
 
     var records = Map<Int, Entry>(), bare = BareWorld(audience)
     for _ in 0..12 {
-      change = model.random_edit(edit records)
-      reply = match change {
-        :put(entry) => put(entry)
-        :withdraw(id, []) => put(Entry { ..records[id], revision: records[id].revision - 1 })
-        :withdraw(id, audiences) => {
-          send("editor", "WITHDRAW {id} {audiences.map(each => each.name).join(" ")}")
-        }
-      }
-
-      expect reply == "OK {records[change.id()].revision}"
+      edited = send_random_edit(edit records)
       reached = bare.latest()
-      bare.follow(records, change.id())
+      bare.follow(records, edited)
       expect receive("app") == if bare.latest() == reached { "" } else { bare.lines_after(reached) }
     }
 
@@ -806,6 +812,79 @@ test "an archive app that's given a school token doesn't keep its restricted tex
     device.audience = :school
     _ = device.read()
     expect device.stored.texts.keys() == [2, 3]
+  })
+}
+
+// A model of the server's data. `history` has each edit that made a difference to an audience, by a
+// number that no other edit has, even after a restore.
+type Timeline { records: Map<Int, Entry> = Map(), history: List<(Audience, Int)> = [] }
+
+fn Timeline.make_edit(edit self, number: Int) {
+  before = copy @records
+  _ = send_random_edit(edit @records)
+  for audience in Audience.all {
+    if approved_texts(before, audience) != approved_texts(@records, audience)
+        or approved_links(before, audience) != approved_links(@records, audience) {
+      @history.push((audience, number))
+    }
+  }
+}
+
+// A device, and the edits that its feed had when it was sent the last step that it applied.
+type Reader { device: Device, built_from: List<(Audience, Int)> = [] }
+
+fn Reader.read(edit self, timeline: Timeline, most: Size) {
+  history = timeline.history.filter(change => change.0 == @device.audience)
+  is_stale = not @built_from.all(change => history.has(change))
+  reached = if is_stale { 0 } else { @device.stored.position }
+  expect @device.read(most) == is_stale
+  if is_stale { @built_from = [] }
+  if @device.stored.position > reached { @built_from = history }
+}
+
+fn Reader.catch_up(edit self, timeline: Timeline) {
+  @read(timeline, 1_000)
+  expect @device.stored.texts == approved_texts(timeline.records, @device.audience)
+  expect @device.stored.links.values().sorted()
+    == approved_links(timeline.records, @device.audience)
+}
+
+// The first backup is empty, so restoring it makes another dictionary.
+test "whatever is restored, an app gets just what's approved, and starts over just if it must" (
+  audience: Audience,
+) {
+  set_time_limit(120s)
+  with_server(() => {
+    var timeline = Timeline {}
+    var backups: List<(Backup, Timeline)> = [(take_backup(), timeline)]
+    var readers = List.filled(2, Reader { device: Device { audience } })
+    for number in 0..40 {
+      edit reader = readers[Sim.below(2)]
+      match Sim.below(16) {
+        0..=5 => timeline.make_edit(number)
+        6..=8 => reader.read(timeline, Sim.below(4))
+        9..=10 => reader.catch_up(timeline)
+        11 => reader.device.audience = Audience.all[Sim.below(3)]
+        12 => backups.push((take_backup(), timeline))
+        13 => {
+          match Sim.below(3) {
+            0 => kill()
+            1 => power_loss()
+            else => send_sigterm()
+          }
+
+          backups.push((take_backup(), timeline))
+          restart()
+        }
+        else => {
+          (files, earlier) = backups[Sim.below(backups.size)]
+          restore(files)
+          timeline = earlier
+        }
+      }
+    }
+
+    for edit reader in readers { reader.catch_up(timeline) }
   })
 }
 

@@ -28,7 +28,7 @@ pub fn AppCopy.apply(edit self, message: Message) {
 }
 
 // Works out from scratch what an audience may see.
-fn approved_texts(model: Map<Int, Entry>, audience: Audience) -> Map<Int, List<Text>> {
+pub fn approved_texts(model: Map<Int, Entry>, audience: Audience) -> Map<Int, List<Text>> {
   var texts = Map<Int, List<Text>>()
   for id, entry in model {
     if not entry.audiences.has(audience) { continue }
@@ -43,7 +43,7 @@ fn approved_texts(model: Map<Int, Entry>, audience: Audience) -> Map<Int, List<T
   texts
 }
 
-fn approved_links(model: Map<Int, Entry>, audience: Audience) -> List<(Int, Int)> {
+pub fn approved_links(model: Map<Int, Entry>, audience: Audience) -> List<(Int, Int)> {
   texts = approved_texts(model, audience)
   var links = List<(Int, Int)>()
   for id, entry in model {
