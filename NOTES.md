@@ -7,16 +7,17 @@
 - **May an app be on two connections at once?** It's taken that it may be on up to four, and that they're all for one copy. So the latest `FOLLOW position` says where that copy is.
 - **Should an audience's feed stop when a withdrawal can't be saved?** It's taken that it shouldn't. If the disk is failing, or is full and its reserve is spent, the editor gets `ERR down`, and the text is still sent until they try again and get `OK`. The alternative is to stop serving that audience meanwhile.
 - **Must the largest withdrawal fit on a full disk?** It's taken that it needn't. With 10,000 links to an entry and 16-digit ids, it can be withdrawn from two audiences, one at a time, but not from the third. The alternative is to save a withdrawal in several changes, with its links going first.
-- **Should the server notice a copy that was built from some other feed?** It's taken that whoever runs it sees to that. After older data is restored, or an app moves to another audience, its old position is accepted once the feed is that long, and it keeps text that no step will remove. The alternative is a feed id in `FOLLOW`, which every app would have to store.
 
 ## Rules that must always hold
 1. An app is only sent what's approved for its audience now. Withdrawn text is never sent again, even on replay from an old position.
 2. After each step of its feed, every cross-reference in an app's copy has a visible target. So links to an entry are removed before the entry is.
-3. An app that has read to the end of its feed has all that's approved for its audience, and nothing else.
+3. An app that has read to the end of its feed has all that's approved for its audience, and nothing else. Without marks, this and rule 2 hold only for a copy that was built from that feed.
 4. Spelling, including macrons, arrives unchanged.
 5. An edit or a withdrawal that the server has acknowledged is never lost, and nor is a position that an app has confirmed. Once `FOLLOW position` has had its `OK`, the app never resumes past there, unless it has confirmed that since.
 6. Only editors change the dictionary, and one who is working from an old version can't undo a withdrawal by accident.
-7. What an app is sent, positions included, doesn't depend on what's hidden from its audience. So an edit that makes no difference to an audience adds no step to its feed.
+7. What an app is sent, positions included, doesn't depend on what's hidden from its audience. So an edit that makes no difference to an audience adds no step to its feed. A mark gives no hint of hidden edits either, and can't be used to check a guess at withdrawn text.
+8. An app that uses marks, and starts over when it's told to, never has a broken link. Once it has read to the end, it has just what's approved for it, even after a restore or a change of audience.
+9. An app that gives its true position and mark is never made to start over, unless data was restored or it has moved to another feed.
 
 ## Other rules
 - The apps of one audience share its feed, and each has its own confirmed position.
@@ -26,11 +27,14 @@
 - Entries are never deleted. One that's withdrawn from every audience stays in the editors' records.
 - `WITHDRAW` raises the revision even if those audiences couldn't see the entry.
 - A feed never drops a position, so an app can resume after any absence, and feeds only grow.
-- `FOLLOW` from before the confirmed position moves that position back, and nothing else does. If that can't be saved, it gets `ERR down` and doesn't start. Any other `FOLLOW` works even while the disk is bad.
+- `FOLLOW` from before the confirmed position moves that position back, and nothing else does. If that can't be saved, it gets `ERR down` and doesn't start. Any other `FOLLOW` works even while the disk is bad, with the exception below.
+- Data from before there were marks gets its first keys as the server starts, from the reserve if need be. Until they've been saved, `FOLLOW 0 mark` tries again, and gets `ERR down` if it can't.
+- A mark is good only at the position that it was sent for, and for any app of that audience. One step may come with different marks as its feed grows, and each stays good.
+- A feed that's running on a connection goes on as it was after `ERR stale`.
 - A feed goes on after a `CONFIRM` that couldn't be saved.
 - While the disk is full, each app may save its position 100 times a day, and then gets `ERR down`.
 - A `PUT` counts as only taking something away if the senses that it keeps have the same text and order. One that changes nothing doesn't count.
 - When the disk is full, the store also lets through a `PUT` that takes a link or an entry out of a feed, even if it adds something else.
 - A connection is closed after 10 seconds of silence before `HELLO`, or 30 minutes after it. One that's following a feed may be silent for ever. Any line has 60 seconds to arrive, from its first byte.
 - Tokens are read at startup, and the server won't start if two roles share one.
-- Restoring older data undoes the withdrawals made since, and reuses positions. Make those again before apps connect, and have every app start over from an empty copy. An app that moves to another audience has to start over too.
+- Restoring a backup from before there were marks makes every mark stale.

@@ -23,7 +23,11 @@ only takes audiences, senses or links away, and a `CONFIRM` use a reserve.
   an entry with 10,000 links to it, and less than one if the ids are very long. Withdrawing senses
   can use only about 600 KB of it. So free some space soon.
 
-Then, in bash, an editor saves two entries and withdraws one while the school app follows:
+Restoring a backup undoes the withdrawals that were made since it was taken. **Editors must make
+them again before apps connect,** so first start the server with only `EDITOR_TOKENS`. Apps that use
+marks are then told to start over if they need to. Any other app has to be emptied by hand.
+
+To try it in bash, an editor saves two entries and withdraws one while the school app follows:
 
 ```bash
 exec 3<> /dev/tcp/127.0.0.1/7070 4<> /dev/tcp/127.0.0.1/7070
@@ -76,8 +80,9 @@ entries may link to it.
 
 | Request | Reply |
 |-|-|
-| `FOLLOW` | `OK position`, and then the steps after the position that this app last confirmed. |
-| `FOLLOW position` | The same, for a copy that's at that position. An empty copy is at 0. |
+| `FOLLOW position mark` | `OK position`, and then the steps after it, each with a mark. An empty copy sends `FOLLOW 0 -`. |
+| `FOLLOW position` | The same, without marks. |
+| `FOLLOW` | The same, without marks, from the position that this app last confirmed. |
 | `CONFIRM position` | `OK position`. It says that the app has stored every step up to there. |
 
 Steps come as `STEP position json`, numbered without gaps, and new ones are pushed as they're saved.
@@ -95,6 +100,18 @@ stopped, because the app has caught up or has 1,000 steps unconfirmed. Answer it
 Store the position together with the copy, and never apply a step to a copy that's already past it.
 A replay isn't a history: an old step has the text that's approved now, or has become a `skip`.
 
+**Use marks.** An app without them isn't protected: after a restore or a change of audience, it may
+get broken links, miss entries and keep text that it shouldn't have. A mark is one more field of a
+step, and has 1 to 64 ASCII letters and digits:
+
+    STEP 5 {"type":"remove","id":1,"mark":"5x0c9d4be1f27a86355e10d7c2a4b8f963"}
+
+Store the mark of the last step that you applied, even a `skip`, together with the position, and
+send both when you reconnect. If the reply is `ERR stale`, empty the copy and send `FOLLOW 0 -`. A
+copy that was built without marks has to start over once too. Edits, withdrawals, restarts, crashes,
+a full disk and long absences never make a mark stale. Nor does a restore, if the mark was sent
+before the backup was taken. At position 0, any word will do as the mark.
+
 An app's connections share its confirmed position, as after a reconnect. A `CONFIRM` is refused if
 it's behind that position, or if the app has sent `FOLLOW position` on another connection since this
 one's `FOLLOW`. The feed goes on either way, and a new `FOLLOW` lets that connection confirm again.
@@ -110,6 +127,7 @@ An app may have four connections, and signing in on a fifth closes the oldest.
 | `bad_link id` | A link is to its own entry, to no entry, or is listed twice. |
 | `crowded id` | Too many entries link to that one. |
 | `position` | The feed hasn't got that far, or a `CONFIRM` goes back, is past what was sent, or is from before the app's latest `FOLLOW position`. |
+| `stale` | The mark is made up, is from another audience's feed or another dictionary's, or was sent when the feed had a step that a restore has since lost. Nothing changes, and the connection stays open. |
 | `down` | The write may or may not have been saved. Send it again. |
 | `denied`, `busy`, `unknown`, `too_long` | A bad `HELLO`, no room or too many wrong tokens, no such request, or an oversized line. The connection closes. |
 

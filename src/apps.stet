@@ -4,9 +4,9 @@ import server/listener
 import ./access { App }
 import ./dictionary { Dictionary }
 import ./feed { Position }
-import ./positions { Round }
+import ./positions { Round, Start }
 import ./rejection { Rejection }
-import ./state { database, State }
+import ./state { database, prepare_marks, State }
 import ./wire
 
 const max_line_size = 256
@@ -15,10 +15,16 @@ const max_line_size = 256
 // can't pile up unread, and leave both sides waiting to write.
 const window = 1_000
 
-type Request = follow(Position?) | confirm(Position)
+type Request = follow(Position?) | follow_marked(Position, mark: Text) | confirm(Position)
 
 // How far one connection has got through its feed.
-type Cursor { round: Round, confirmed: Position, sent: Position, has_paused: Bool = false }
+type Cursor {
+  round: Round,
+  confirmed: Position,
+  sent: Position,
+  wants_marks: Bool,
+  has_paused: Bool = false,
+}
 
 fn Cursor.can_send(self, latest: Position) -> Bool {
   @sent < latest and @sent - @confirmed < window
@@ -68,7 +74,10 @@ fn next_line(app: App, edit cursor: Cursor) -> Text? {
   if cursor.can_send(latest) {
     cursor.sent += 1
     cursor.has_paused = false
-    return "STEP {cursor.sent} {json.encode(state.message_at(app.audience, cursor.sent))}"
+    message = state.message_at(app.audience, cursor.sent)
+    if not cursor.wants_marks { return "STEP {cursor.sent} {json.encode(message)}" }
+    mark = state.mark_at(app.audience, cursor.sent)
+    return "STEP {cursor.sent} {json.encode(message.with_mark(mark))}"
   }
 
   if cursor.has_paused { return none }
@@ -89,14 +98,12 @@ fn read_line_or_news(edit connection: listener.Connection, app: App, cursor: Cur
 
 fn respond(app: App, edit cursor: Cursor?, request: Request) -> Text {
   match request {
-    :follow(asked) => {
-      start = match asked {
-        some(position) => positions.start_at(app, position)
-        none => positions.resume(app)
-      }
-
-      cursor = Cursor { round: start.round, confirmed: start.position, sent: start.position }
-      "OK {start.position}"
+    :follow(none) => follow(edit cursor, positions.resume(app))
+    :follow(some(position)) => follow(edit cursor, positions.start_at(app, position))
+    :follow_marked(position, mark) => {
+      if not database.state().marks.accepts(app.audience, position, mark) { fail Rejection.stale }
+      prepare_marks()
+      follow(edit cursor, positions.start_at(app, position), wants_marks: true)
     }
     :confirm(position) => {
       edit following = cursor else fail Rejection.position
@@ -111,10 +118,19 @@ fn respond(app: App, edit cursor: Cursor?, request: Request) -> Text {
   }
 }
 
+fn follow(edit cursor: Cursor?, start: Start, wants_marks: Bool = false) -> Text {
+  Start { round, position } = start
+  cursor = Cursor { round, confirmed: position, sent: position, wants_marks }
+  "OK {position}"
+}
+
 fn parse(line: [u8]) -> Request {
   match wire.words(line) {
     ["FOLLOW"] => :follow(none)
     ["FOLLOW", position] => :follow(parse_position(position))
+    ["FOLLOW", position, mark] => {
+      :follow_marked(Position.of(wire.parse_number(position)) else fail Rejection.stale, mark)
+    }
     ["CONFIRM", position] => :confirm(parse_position(position))
     else => fail Rejection.unknown
   }

@@ -761,16 +761,22 @@ fn save(id: entries.EntryId, headword: entries.Headword, targets: [entries.Entry
   expect put(Entry { ..word(id, headword), audiences: [:school], links }) == "OK 1"
 }
 
-// An app that keeps its copy between connections, and does as README.md says.
-type Device { audience: Audience = :school, stored: AppCopy = AppCopy {} }
+fn mark_of(step: Str) -> Text {
+  mark = json.parse(step[step.find_or_end('{')..]).at("mark").text()
+  expect 1 <= mark.size <= 64 and mark.bytes.all(byte => byte.is_letter() or byte.is_digit())
+  mark
+}
 
-fn Device.follow(self) -> Text { send("device", "FOLLOW {@stored.position}") }
+// An app that keeps its copy between connections, and does as README.md says.
+type Device { audience: Audience = :school, stored: AppCopy = AppCopy {}, mark: Text = "-" }
+
+fn Device.follow(self) -> Text { send("device", "FOLLOW {@stored.position} {@mark}") }
 
 // Connects, applies at most this many steps, and returns whether it had to start over.
 fn Device.read(edit self, most: Size = 1_000) -> Bool {
   sign_in("device", @audience.name, ["kura", "site", "vault"][Int(@audience)])
   var feed = @follow()
-  is_refused = feed == "ERR position"
+  is_refused = feed == "ERR stale"
   if is_refused {
     self = Device { audience: @audience }
     feed = @follow()
@@ -779,6 +785,7 @@ fn Device.read(edit self, most: Size = 1_000) -> Bool {
   expect feed.starts_with("OK {@stored.position}\n")
   for line in feed.lines().filter(line => line.starts_with("STEP ")).first_items(most) {
     apply_steps(edit @stored, line)
+    @mark = mark_of(line)
   }
 
   close("device")

@@ -1,4 +1,5 @@
 // Between the dictionary and a feed: the steps that an edit adds, and what an app is told of each.
+import format
 import json { Json }
 import ./dictionary { Dictionary }
 import ./entries { Article, Audience, EntryId }
@@ -13,6 +14,13 @@ pub data EndedLink is Json { link: Position }
 // A step, as an app receives it.
 pub type Message = entry(Article) | remove(Removal) | link(NewLink) | unlink(EndedLink) | skip
 pub Message is Json { tag = :member("type") }
+
+// A step, as an app that uses marks receives it.
+pub data MarkedMessage is Json { message: format.Flat<Message>, mark: Text }
+
+pub fn Message.with_mark(take self, take mark: Text) -> MarkedMessage {
+  MarkedMessage { message: format.Flat(self), mark }
+}
 
 // Any text at all, macrons included, reads back from a step's JSON as it was.
 pub proof fn spelling_survives_json(message: Message) {

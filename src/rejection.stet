@@ -11,6 +11,7 @@ pub type Rejection =
   | bad_link(to: EntryId)  // A link is to its own entry, to no entry, or is listed twice.
   | crowded(to: EntryId)  // Too many entries already link to that one.
   | position  // The app can't have read that far, or has since said that it's somewhere else.
+  | stale  // The app's mark isn't one that this feed has sent for that position.
   | down  // The change couldn't be saved, or it isn't known whether it was.
 
 pub fn Rejection.reply(self) -> Text {
@@ -24,6 +25,7 @@ pub fn Rejection.reply(self) -> Text {
     :bad_link(to) => "ERR bad_link {to}"
     :crowded(to) => "ERR crowded {to}"
     :position => "ERR position"
+    :stale => "ERR stale"
     :down => "ERR down"
   }
 }

@@ -8,6 +8,7 @@ import server/store
 import ./dictionary { Dictionary }
 import ./entries { Audience, Entry, EntryId }
 import ./feed { empty_replica, Feed, Position, Replica }
+import ./marks { Marks }
 import ./publishing { leads_to, Message, mirrors }
 import ./rejection { Rejection }
 
@@ -18,6 +19,7 @@ pub type State {
   public: Feed = Feed(),
   archive: Feed = Feed(),
   confirmed: store.Table<(Text, Text), Position> = store.Table(),  // By audience and app.
+  pub readonly marks: Marks = Marks(),
 }
 
 pub State is store.Tables
@@ -82,6 +84,29 @@ pub fn State.message_at(self, audience: Audience, position: Position) -> Message
   }
 
   publishing.message_at(@feed(audience), audience, @dictionary, position)
+}
+
+// ## Marks
+
+pub fn State.mark_at(self, audience: Audience, position: Position) -> Text {
+  @marks.mark(audience, position, @feed(audience).latest) else panic("a feed has a key at its end")
+}
+
+fn State.can_mark(self, audience: Audience) -> Bool {
+  @marks.covers(audience, @feed(audience).latest)
+}
+
+// Gives a key to each feed that has grown since its last one.
+fn State.cover_feeds(edit self, new_key: [u8]) {
+  for audience in Audience.all { @marks.cover(audience, @feed(audience).latest, new_key) }
+}
+
+// Data from before there were marks has no keys until its next change, so this makes an empty one.
+pub fn prepare_marks() fails Rejection {
+  is_ready = Audience.all.all(audience => database.state().can_mark(audience))
+  if not is_ready {
+    save_urgently(_ => {})
+  }
 }
 
 // ## Apps' positions
@@ -168,7 +193,7 @@ fn State.edit_entry(
 pub type Change<T: Copy + Owned> = pure fn(edit State) -> T fails Rejection uses nothing
 
 // Runs `apply` on a draft of the State, and waits until its edits are on disk. If it fails, they're
-// discarded.
+// discarded. Any steps that it adds are saved together with the key that marks them.
 pub fn save<T: Copy + Owned>(apply: Change<T>) -> T fails Rejection { commit(false, apply) }
 
 // Like `save`, but it may use the store's reserve when the disk or memory is full.
@@ -177,7 +202,9 @@ pub fn save_urgently<T: Copy + Owned>(apply: Change<T>) -> T fails Rejection { c
 fn commit<T: Copy + Owned>(is_urgent: Bool, apply: Change<T>) -> T fails Rejection {
   database.change(rules.no_caller(), (state, tx) => {
     if is_urgent { tx.allow_when_full() }
-    apply(edit state)
+    answer = apply(edit state)
+    state.cover_feeds(Random.bytes(marks.key_size))
+    answer
   }) catch error.Error(failure) {
     Log.line("can't save a change: {failure}")
     fail Rejection.down
