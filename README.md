@@ -104,7 +104,7 @@ A replay isn't a history: an old step has the text that's approved now, or has b
 get broken links, miss entries and keep text that it shouldn't have. A mark is one more field of a
 step, and has 1 to 64 ASCII letters and digits:
 
-    STEP 5 {"type":"remove","id":1,"mark":"5x0c9d4be1f27a86355e10d7c2a4b8f963"}
+    STEP 5 {"type":"remove","mark":"5x0c9d4be1f27a86355e10d7c2a4b8f963","id":1}
 
 Store the mark of the last step that you applied, even a `skip`, together with the position, and
 send both when you reconnect. If the reply is `ERR stale`, empty the copy and send `FOLLOW 0 -`. A
