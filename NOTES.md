@@ -27,8 +27,7 @@
 - Entries are never deleted. One that's withdrawn from every audience stays in the editors' records.
 - `WITHDRAW` raises the revision even if those audiences couldn't see the entry.
 - A feed never drops a position, so an app can resume after any absence, and feeds only grow.
-- `FOLLOW` from before the confirmed position moves that position back, and nothing else does. If that can't be saved, it gets `ERR down` and doesn't start. Any other `FOLLOW` works even while the disk is bad, with the exception below.
-- Data from before there were marks gets its first keys as the server starts, from the reserve if need be. Until they've been saved, `FOLLOW 0 mark` tries again, and gets `ERR down` if it can't.
+- `FOLLOW` from before the confirmed position moves that position back, and nothing else does. If that can't be saved, it gets `ERR down` and doesn't start. Any other `FOLLOW` works even while the disk is bad.
 - A mark is good only at the position that it was sent for, and for any app of that audience. One step may come with different marks as its feed grows, and each stays good.
 - A feed that's running on a connection goes on as it was after `ERR stale`.
 - A feed goes on after a `CONFIRM` that couldn't be saved.
@@ -37,4 +36,4 @@
 - When the disk is full, the store also lets through a `PUT` that takes a link or an entry out of a feed, even if it adds something else.
 - A connection is closed after 10 seconds of silence before `HELLO`, or 30 minutes after it. One that's following a feed may be silent for ever. Any line has 60 seconds to arrive, from its first byte.
 - Tokens are read at startup, and the server won't start if two roles share one.
-- Restoring a backup from before there were marks makes every mark stale.
+- The first start on data from before there were marks has to write to it, and exits with 1 if it can't, as on a full disk. Builds from before marks then refuse that data. Restoring a backup from before then makes every mark stale.

@@ -6,7 +6,7 @@ import ./dictionary { Dictionary }
 import ./feed { Position }
 import ./positions { Round, Start }
 import ./rejection { Rejection }
-import ./state { database, prepare_marks, State }
+import ./state { database, State }
 import ./wire
 
 const max_line_size = 256
@@ -102,7 +102,6 @@ fn respond(app: App, edit cursor: Cursor?, request: Request) -> Text {
     :follow(some(position)) => follow(edit cursor, positions.start_at(app, position))
     :follow_marked(position, mark) => {
       if not database.state().marks.accepts(app.audience, position, mark) { fail Rejection.stale }
-      prepare_marks()
       follow(edit cursor, positions.start_at(app, position), wants_marks: true)
     }
     :confirm(position) => {

@@ -45,7 +45,7 @@ fn main() {
   keyring = access.read_keyring()
   data: Path = options.data?.path() else "data"
   with saved_state.Store = database.open_in(data) {
-    state.prepare_marks() catch _ {}  // The failure is logged, and a FOLLOW will try again.
+    state.prepare_marks()
     database.upkeep().run(() => run_listener(options.listen, keyring))
   }
 }

@@ -748,10 +748,15 @@ fn restart() {
   sign_in_editor("editor")
 }
 
-fn restore(backup: Backup) {
+// Stops the server, and replaces its data.
+fn put_back(backup: Backup) {
   send_sigterm()
   for path in take_backup().keys() { remove_file(path) }
   for path, contents in backup { write_file(path, contents) }
+}
+
+fn restore(backup: Backup) {
+  put_back(backup)
   restart()
 }
 
@@ -1131,6 +1136,83 @@ test "a FOLLOW with a mark moves the app's position back, and overrules its othe
     expect send("app", "CONFIRM 5") == "ERR position"
     expect resume() == "OK 2"
     expect send("new", "FOLLOW 4") == "OK 4\n{entry_step(5, 5, "kupu-5")}\nPAUSE 5 5"
+  })
+}
+
+// ## Data from before there were marks
+
+// That build saved 1 "wai" and 2 "awa" for schools. The zeros at the end of its log are left out.
+const old_files = embed "../test/before_marks/"
+
+fn old_backup() -> Backup { Map.of(old_files, file => ("data/{file.0}", copy file.1)) }
+
+fn old_feed() -> Text {
+  "OK 0\n{entry_step(1, 1, "wai")}\n{entry_step(2, 2, "awa")}\nPAUSE 2 2"
+}
+
+test "old data is served as it was, and gets marks that outlast a restart" {
+  with_app(() => {
+    restore(old_backup())
+    reconnect_app()
+    expect send("app", "FOLLOW 0") == old_feed()
+    expect follow_and_strip_marks("FOLLOW 0 -") == old_feed()
+    mark = marks_from("FOLLOW 0 -")[1]
+
+    if each(true, false) { power_loss() }
+    restart()
+    reconnect_app()
+    expect send("app", "FOLLOW 2 {mark}") == "OK 2\nPAUSE 2 2"
+    save(3, "moana")
+    expect marks_from("FOLLOW 2 {mark}").size == 1
+  })
+}
+
+// A mark that could be worked out from the data would let an app check a guess at that data.
+test "two servers that start from the same old data don't share marks" {
+  with_app(() => {
+    restore(old_backup())
+    mark = marks_from("FOLLOW 0 -")[1]
+    restore(old_backup())
+    reconnect_app()
+    expect send("app", "FOLLOW 2 {mark}") == "ERR stale"
+  })
+}
+
+test "old data gets its marks at startup, so a disk that goes bad later doesn't hold them up" {
+  with_app(() => {
+    restore(old_backup())
+    set_disk_fault(:error)
+    expect send("editor", "WITHDRAW 1 public") == "ERR down"
+    expect marks_from("FOLLOW 0 -").size == 2
+  })
+}
+
+test "old data that can't be written to isn't served, and opens once there's room" {
+  with_app(() => {
+    put_back(old_backup())
+    set_disk_fault(:full)
+    since = checkpoint()
+    start([])
+    expect since.exit_codes() == [1]
+
+    set_disk_fault(:ok)
+    restart()
+    reconnect_app()
+    expect follow_and_strip_marks("FOLLOW 0 -") == old_feed()
+  })
+}
+
+test "whatever fails as old data is first opened, it gets marks that last" {
+  set_time_limit(120s)
+  with_app(() => {
+    put_back(old_backup())
+    simulate(() => start([]))
+    mark = marks_from("FOLLOW 0 -")[1]
+
+    power_loss()
+    restart()
+    reconnect_app()
+    expect send("app", "FOLLOW 2 {mark}") == "OK 2\nPAUSE 2 2"
   })
 }
 
