@@ -135,11 +135,12 @@ An app may have four connections, and signing in on a fifth closes the oldest.
 
 The proofs take the store's word for its tables, and assume that memory doesn't run out. Those about
 feeds start from an empty store and cover every change that the server can make. Nothing checks at
-startup that saved data came about that way.
+startup that saved data came about that way. They follow a copy that was built from that same feed.
 - **Nothing leaks.** A step that's prepared for an app has only text and links that are approved for
   its audience at that moment, however old the position is. It has the entry's exact headword and
   its approved senses in order, and they read back from the step's JSON unchanged. Preparing a step
-  never panics. That it's prepared from the latest data, and written as it is, is only tested.
+  never panics. That it's prepared from the latest data and written as it is, and that its JSON
+  still reads back with a mark in it, are only tested.
 - **No link is broken.** An app that starts empty and applies its steps in order never has a link
   without both of its ends, whatever editors do meanwhile (src/no_dangling.stet).
 - **A withdrawal reaches an app that has the text.** Once such an app has read to the end, it has
@@ -148,7 +149,12 @@ startup that saved data came about that way.
 - **A feed gives no hint of what's hidden.** A `PUT` or a `WITHDRAW` adds a step just if the
   audience can see a difference. The steps and their positions are the same whatever the hidden
   entries, senses and links are (src/no_hints.stet). That's about edits that were accepted, and says
-  nothing of timing. That the other lines on the connection give no hint is only tested.
+  nothing of timing. That marks and the other lines on the connection give no hint is only tested.
+- **A mark stays good.** Every step can be given a mark, which its feed accepts at that position,
+  and no change that the server can make stops that. Past position 0, a `FOLLOW` with a mark starts
+  only if the app's own feed has a saved key that gives that mark for that position
+  (src/marks.stet). That a restore or another feed makes a mark stale rests on keys being random and
+  on HMAC-SHA-256, and is only tested. So is giving keys to data from before there were marks.
 - **Edits.** Given a store that can save it, a `PUT` is accepted just if it's from the latest
   revision and its links are good, and is then stored exactly as it was parsed. A `WITHDRAW` takes
   away just the audiences that it names, and leaves the rest of the entry alone. Neither touches
@@ -166,6 +172,7 @@ once; that nothing waits behind a slow app to be sent after its withdrawal; that
 survive crashes, power failures and a bad disk; that withdrawals and `CONFIRM` get through a full
 disk or memory; and that one app can't take all of the connections or the disk's reserve. Random
 edits are also checked against a plain model, and against a second world that has nothing hidden.
+So are random restores, crashes and changes of audience, against a model of who must start over.
 test/largest.py and test/full_memory.py run the built server at its limits.
 
 A withdrawal can't call back what the network already holds, or the one line that's being written.

@@ -4,6 +4,7 @@ import server/listener
 import ./access { App }
 import ./dictionary { Dictionary }
 import ./feed { Position }
+import ./marks { Marks }
 import ./positions { Round, Start }
 import ./rejection { Rejection }
 import ./state { database, State }
@@ -33,6 +34,7 @@ fn Cursor.can_send(self, latest: Position) -> Bool {
 pub fn serve(edit connection: listener.Connection, app: App) {
   // An app's steps are only ever prepared for the audience that it signed in as.
   claim before State.message_at(_, audience, _) { audience == app.audience }
+  claim before State.mark_at(_, audience, _) { audience == app.audience }
 
   // The dictionary's text isn't looked up for it in any other way.
   claim never uses Dictionary.article except [State.message_at]
@@ -97,6 +99,13 @@ fn read_line_or_news(edit connection: listener.Connection, app: App, cursor: Cur
 }
 
 fn respond(app: App, edit cursor: Cursor?, request: Request) -> Text {
+  // A FOLLOW with a mark gets nowhere unless the app's own feed accepts that mark at that position.
+  claim before positions.start_at(_, from) {
+    if request is :follow_marked(position, mark) {
+      from == position and Marks.accepts(_, app.audience, position, mark) returned true
+    }
+  }
+
   match request {
     :follow(none) => follow(edit cursor, positions.resume(app))
     :follow(some(position)) => follow(edit cursor, positions.start_at(app, position))

@@ -31,9 +31,18 @@ pub fn Marks.cover(edit self, audience: Audience, latest: Position, new_key: [u8
   if not @covers(audience, latest) { @keys.insert((audience.name, latest), new_key) }
 }
 
+// No key has been lost or changed since `before`.
+pub spec fn Marks.keeps_keys_of(self, before: Marks) -> Bool {
+  every at: (Text, Position) {
+    if before.keys.row(at) is some(key) { @keys.row(at) == key }
+  }
+}
+
 // Returns the mark for a step that's sent while its feed ends at `latest`, or none if there's no
 // key for that.
 pub fn Marks.mark(self, audience: Audience, position: Position, latest: Position) -> Text? {
+  claim if latest > 0 { (result is not none) == @covers(audience, latest) }
+
   key = try @keys.get((audience.name, latest))
   code = sha256.hmac_bytes(key, "{audience.name} {position} {latest}")
   "{latest}x{codec.hex(code[..code_size])}"
@@ -41,7 +50,27 @@ pub fn Marks.mark(self, audience: Audience, position: Position, latest: Position
 
 // Whether a copy with this position and mark can go on reading an audience's feed.
 pub fn Marks.accepts(self, audience: Audience, position: Position, mark: Str) -> Bool {
+  // Past position 0, it takes just the marks that this feed's keys give for that very position.
+  claim result
+    == (position == 0 or any latest: Position {
+      position <= latest and @mark(audience, position, latest) == Text(mark)
+    })
+
   if position == 0 { return true }
   latest = Position.of(mark.cut('x').0.parse_digits(10) else return false) else return false
   position <= latest and @mark(audience, position, latest) is some(sent) and sent == mark
+}
+
+// `State.rules` has the proof that every change keeps the keys.
+pub proof fn a_mark_stays_good(
+  before: Marks,
+  after: Marks,
+  audience: Audience,
+  position: Position,
+  latest: Position,
+) {
+  require after.keeps_keys_of(before), position <= latest
+  claim if before.mark(audience, position, latest) is some(sent) {
+    after.accepts(audience, position, sent) and after.mark(audience, position, latest) == sent
+  }
 }

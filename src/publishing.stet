@@ -27,6 +27,14 @@ pub proof fn spelling_survives_json(message: Message) {
   claim json.try_decode<Message>(json.encode(message)) == message
 }
 
+// This is only tested, since what json proves of a round trip leaves out a `Flat` field.
+pub proof fn spelling_survives_json_with_a_mark(message: Message, mark: Text) {
+  tested claim json.try_decode<MarkedMessage>(json.encode(message.with_mark(mark)))
+      is some(received)
+    and received.message.value == message
+    and received.mark == mark
+}
+
 // All that an audience's feed is told of an edit to one entry. `referrers` are the entries whose
 // links to it have been held back while it was hidden.
 pub type News =

@@ -58,6 +58,10 @@ pub State is saved_state.Stored {
 
       // **An app can always catch up,** wherever it has read to.
       proved require if before.is_valid() { after.is_valid() and after.leads_on_from(before) }
+
+      // **Every step can be marked, and no change makes a mark stale.**
+      proved require every audience: Audience { after.can_mark(audience) }
+      proved require after.marks.keeps_keys_of(before.marks)
     }
   }
 }
@@ -89,6 +93,9 @@ pub fn State.message_at(self, audience: Audience, position: Position) -> Message
 // ## Marks
 
 pub fn State.mark_at(self, audience: Audience, position: Position) -> Text {
+  // An app can resume with any mark that it's sent.
+  claim if position <= @feed(audience).latest { @marks.accepts(audience, position, result) }
+
   @marks.mark(audience, position, @feed(audience).latest) else panic("a feed has a key at its end")
 }
 

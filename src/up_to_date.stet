@@ -26,6 +26,15 @@ pub fn every_step_can_be_sent(state: State, audience: Audience, position: Positi
   state.message_at(audience, position)
 }
 
+// `State.rules` has the proof that every change leaves each feed a key at its end.
+pub fn every_step_can_be_marked(state: State, audience: Audience, position: Position) -> Text {
+  proved require state.can_mark(audience)
+  require 1 <= position <= state.feed(audience).latest
+  claim never panics
+
+  state.mark_at(audience, position)
+}
+
 spec fn State.leads(self, replica: Replica, audience: Audience) -> Bool {
   leads_to(@feed(audience), replica, @dictionary, audience)
 }
