@@ -173,7 +173,8 @@ survive crashes, power failures and a bad disk; that withdrawals and `CONFIRM` g
 disk or memory; and that one app can't take all of the connections or the disk's reserve. Random
 edits are also checked against a plain model, and against a second world that has nothing hidden.
 So are random restores, crashes and changes of audience, against a model of who must start over.
-test/largest.py and test/full_memory.py run the built server at its limits.
+test/largest.py and test/full_memory.py run the built server at its limits, and test/restore.py
+puts a real backup back.
 
 A withdrawal can't call back what the network already holds, or the one line that's being written.
 The app gets those, and then the removal.

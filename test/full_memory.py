@@ -45,7 +45,8 @@ try:
     put_all([entry(id, "kupu") for id in TARGETS])
     put_all([entry(id, "tapu", TARGETS, SENSES) for id in HUBS])
     put_all([entry(id, "kōrero", HUBS) for id in REFERRERS])
-    school, archive = apps = [App("school", "kura0"), App("archive", "vault")]
+    apps = [App("school", "kura0"), App("school", "tohu", "-"), App("archive", "vault")]
+    school, marked, archive = apps
 
     for hub in HUBS:
         timed("filling memory", lambda: fill_memory(editor()))
@@ -54,7 +55,7 @@ try:
 
         withdraw_sense(hub)
         catch_up(apps)
-        assert school.entries[hub] == ("tapu", SENSES[1:])
+        assert school.entries[hub] == marked.entries[hub] == ("tapu", SENSES[1:])
         assert archive.entries[hub] == ("tapu", SENSES)
 
         withdrawal = f"WITHDRAW {hub} school public archive"

@@ -24,7 +24,7 @@ def start_server(**settings):
         env={
             **os.environ,
             "EDITOR_TOKENS": tokens(["hine"]),
-            "SCHOOL_TOKENS": tokens(SCHOOL_APPS),
+            "SCHOOL_TOKENS": tokens([*SCHOOL_APPS, "tohu"]),
             "PUBLIC_TOKENS": tokens(["site"]),
             "ARCHIVE_TOKENS": tokens(["vault"]),
             **settings,
@@ -59,15 +59,16 @@ class Client:
 
 
 class App:
-    """An app's copy of the dictionary, which it checks after every step."""
+    """An app's copy of the dictionary, which it checks after every step. To use marks, give "-"."""
 
-    def __init__(self, audience, name):
-        self.audience, self.name = audience, name
+    def __init__(self, audience, name, mark=None):
+        self.audience, self.name, self.mark = audience, name, mark
         self.position, self.entries, self.links, self.link_counts = 0, {}, {}, {}
 
     def catch_up(self, forbidden=None):
         client = Client(self.audience, self.name)
-        assert client.ask("FOLLOW") == f"OK {self.position}"
+        request = f"FOLLOW {self.position} {self.mark}" if self.mark else "FOLLOW"
+        assert client.ask(request) == f"OK {self.position}"
         while True:
             line = client.read()
             assert forbidden is None or forbidden not in line
@@ -82,6 +83,8 @@ class App:
                 return
 
     def apply(self, step):
+        assert ("mark" in step) == (self.mark is not None)
+        self.mark = step.get("mark")
         if step["type"] == "entry":
             self.entries[step["id"]] = (step["headword"], step["senses"])
         elif step["type"] == "remove":

@@ -49,10 +49,11 @@ try:
     assert Client("editor", "hine").ask("PUT " + " " * (4 << 20)) == "ERR too_long"
     assert list_ids(editor) == [*range(1, MAX_REFERRERS + 2), LARGEST]
 
-    apps = [App("school", name) for name in SCHOOL_APPS[1:]]
-    timed("reading the feed in seven apps", lambda: in_parallel(App.catch_up, apps))
-    assert apps[0].entries[LARGEST] == ("ā" * 250, ["\x01" * 4000] * 100)
-    assert len(apps[0].links) == MAX_REFERRERS + 200
+    apps = [App("school", name) for name in SCHOOL_APPS[1:]] + [App("school", "tohu", "-")]
+    timed("reading the feed in eight apps", lambda: in_parallel(App.catch_up, apps))
+    for app in apps:
+        assert app.entries[LARGEST] == ("ā" * 250, ["\x01" * 4000] * 100)
+        assert len(app.links) == MAX_REFERRERS + 200
 
     withdrawal = f"WITHDRAW {HUB} school public archive"
     assert timed("withdrawing the most linked entry", lambda: editor.ask(withdrawal)) == "OK 2"

@@ -1,0 +1,31 @@
+#!/usr/bin/env python3
+# Copies the built server's data as it runs, and later puts that back. Here the keys behind marks
+# come from the system, and not from a simulation.
+import shutil
+
+from harness import App, Client, entry, start_server
+
+server = start_server()
+try:
+    editor = Client("editor", "hine")
+    early, late = App("school", "kura0", "-"), App("school", "kura1", "-")
+    assert editor.put(entry(1, "wai")) == "OK 1"
+    early.catch_up()
+    shutil.copytree("data", "backup")
+    assert editor.put(entry(2, "karakia")) == "OK 1"
+    late.catch_up()
+
+    server.kill()
+    server.wait()
+    shutil.rmtree("data")
+    shutil.copytree("backup", "data")
+    server = start_server()
+    editor = Client("editor", "hine")
+    for each in [entry(3, "awa"), entry(4, "moana", [3])]:
+        assert Client("school", "kura1").ask(f"FOLLOW 2 {late.mark}") == "ERR stale"
+        assert editor.put(each) == "OK 1"
+
+    early.catch_up()
+    assert early.entries.keys() == {1, 3, 4} and list(early.links.values()) == [(4, 3)]
+finally:
+    server.kill()
