@@ -1,12 +1,7 @@
 # Notes
 
 ## Open questions about the spec
-- **Does one audience include another?** It's taken that none does. The archive gets only what's marked `archive`, and a school doesn't get what's only marked `public`.
-- **What is a "complete feed step"?** It's taken in the strictest way, as one line of the feed. An app may stop after any line.
-- **Do a withdrawn entry's cross-references come back if it's approved again?** It's taken that they do, since their own approval was never taken away.
-- **May an app be on two connections at once?** It's taken that it may be on up to four, and that they're all for one copy. So the latest `FOLLOW position` says where that copy is.
-- **Should an audience's feed stop when a withdrawal can't be saved?** It's taken that it shouldn't. If the disk is failing, or is full and its reserve is spent, the editor gets `ERR down`, and the text is still sent until they try again and get `OK`. The alternative is to stop serving that audience meanwhile.
-- **Must the largest withdrawal fit on a full disk?** It's taken that it needn't. With 10,000 links to an entry and 16-digit ids, it can be withdrawn from two audiences, one at a time, but not from the third. The alternative is to save a withdrawal in several changes, with its links going first.
+None.
 
 ## Rules that must always hold
 1. An app is only sent what's approved for its audience now. Withdrawn text is never sent again, even on replay from an old position.
@@ -20,6 +15,12 @@
 9. An app that gives its true position and mark is never made to start over, unless data was restored or it has moved to another feed.
 
 ## Other rules
+- No audience includes another. The archive gets only what's marked `archive`, and a school doesn't get what's only marked `public`.
+- A complete feed step is one line of the feed. An app may stop after any line.
+- A withdrawn entry's cross-references come back if it's approved again, since their own approval was never taken away.
+- An app may be on up to four connections, which are all for one copy. So the latest `FOLLOW position` says where that copy is.
+- A feed goes on when a withdrawal gets `ERR down`. The text is still sent until the editor tries again and gets `OK`.
+- The very largest withdrawal needn't fit on a full disk. With 10,000 links to an entry and 16-digit ids, it can be withdrawn from two audiences, one at a time, but not from the third.
 - The apps of one audience share its feed, and each has its own confirmed position.
 - An entry with no senses for an audience is still sent to it, as a headword alone.
 - An app can tell that something was withdrawn, and a withdrawn entry's id, but not its text or what a withdrawn link joined.

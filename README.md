@@ -24,7 +24,7 @@ only takes audiences, senses or links away, and a `CONFIRM` use a reserve.
   can use only about 600 KB of it. So free some space soon.
 
 Restoring a backup undoes the withdrawals that were made since it was taken. **Editors must make
-them again before apps connect,** so first start the server with only `EDITOR_TOKENS`. Apps that use
+them again before apps connect,** so first start the server on a port that apps don't use. Apps with
 marks are then told to start over if they need to. Any other app has to be emptied by hand.
 
 To try it in bash, an editor saves two entries and withdraws one while the school app follows:
@@ -107,10 +107,12 @@ step, and has 1 to 64 ASCII letters and digits:
     STEP 5 {"type":"remove","mark":"5x0c9d4be1f27a86355e10d7c2a4b8f963","id":1}
 
 Store the mark of the last step that you applied, even a `skip`, together with the position, and
-send both when you reconnect. If the reply is `ERR stale`, empty the copy and send `FOLLOW 0 -`. A
-copy that was built without marks has to start over once too. Edits, withdrawals, restarts, crashes,
-a full disk and long absences never make a mark stale. Nor does a restore, if the mark was sent
-before the backup was taken. At position 0, any word will do as the mark.
+send both when you reconnect. In all other ways, that acts as `FOLLOW position` does.
+
+If the reply is `ERR stale`, empty the copy and send `FOLLOW 0 -`. A copy that was built without
+marks has to start over once too. Edits, withdrawals, restarts, crashes, a full disk and long
+absences never make a mark stale. Nor does a restore, if the mark was sent before the backup was
+taken. At position 0, any word will do as the mark.
 
 An app's connections share its confirmed position, as after a reconnect. A `CONFIRM` is refused if
 it's behind that position, or if the app has sent `FOLLOW position` on another connection since this
