@@ -107,7 +107,7 @@ step, and has 1 to 64 ASCII letters and digits:
     STEP 5 {"type":"remove","mark":"5x0c9d4be1f27a86355e10d7c2a4b8f963","id":1}
 
 Store the mark of the last step that you applied, even a `skip`, together with the position, and
-send both when you reconnect. In all other ways, that acts as `FOLLOW position` does.
+send both when you reconnect. What's said of `FOLLOW position` holds with a mark too.
 
 If the reply is `ERR stale`, empty the copy and send `FOLLOW 0 -`. A copy that was built without
 marks has to start over once too. Edits, withdrawals, restarts, crashes, a full disk and long
@@ -137,7 +137,7 @@ An app may have four connections, and signing in on a fifth closes the oldest.
 
 The proofs take the store's word for its tables, and assume that memory doesn't run out. Those about
 feeds start from an empty store and cover every change that the server can make. Nothing checks at
-startup that saved data came about that way. They follow a copy that was built from that same feed.
+startup that saved data came about that way. An app's copy is taken to come from that same feed.
 - **Nothing leaks.** A step that's prepared for an app has only text and links that are approved for
   its audience at that moment, however old the position is. It has the entry's exact headword and
   its approved senses in order, and they read back from the step's JSON unchanged. Preparing a step
@@ -154,9 +154,10 @@ startup that saved data came about that way. They follow a copy that was built f
   nothing of timing. That marks and the other lines on the connection give no hint is only tested.
 - **A mark stays good.** Every step can be given a mark, which its feed accepts at that position,
   and no change that the server can make stops that. Past position 0, a `FOLLOW` with a mark starts
-  only if the app's own feed has a saved key that gives that mark for that position
-  (src/marks.stet). That a restore or another feed makes a mark stale rests on keys being random and
-  on HMAC-SHA-256, and is only tested. So is giving keys to data from before there were marks.
+  only if one of the keys for the app's audience gives that mark for that very position
+  (src/marks.stet). That a restore or another feed makes a mark stale rests on those keys being
+  random and on HMAC-SHA-256, and is only tested. So are sending each step with its own mark, and
+  giving keys to data from before there were marks.
 - **Edits.** Given a store that can save it, a `PUT` is accepted just if it's from the latest
   revision and its links are good, and is then stored exactly as it was parsed. A `WITHDRAW` takes
   away just the audiences that it names, and leaves the rest of the entry alone. Neither touches
@@ -174,7 +175,7 @@ once; that nothing waits behind a slow app to be sent after its withdrawal; that
 survive crashes, power failures and a bad disk; that withdrawals and `CONFIRM` get through a full
 disk or memory; and that one app can't take all of the connections or the disk's reserve. Random
 edits are also checked against a plain model, and against a second world that has nothing hidden.
-So are random restores, crashes and changes of audience, against a model of who must start over.
+Random restores, crashes and changes of audience are checked against a model of who must start over.
 test/largest.py and test/full_memory.py run the built server at its limits, and test/restore.py
 puts a real backup back.
 
