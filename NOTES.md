@@ -1,7 +1,9 @@
 # Notes
 
 ## Open questions about the spec
-None.
+- Do a batch's 20,000,000 bytes include line endings? They're taken not to, as a line's own limit doesn't.
+- Is a `PUT` or a `WITHDRAW` with too few arguments a malformed edit? In a batch it's taken to be, so it gets `ERR invalid` and spoils the batch. A line that's no request at all, or is over 4 MiB, still closes the connection, which discards the batch.
+- Which error does `PREVIEW` of an unknown audience get outside a batch, or in a spoiled one? It's taken to be `ERR batch`, or `ERR spoiled`.
 
 ## Rules that must always hold
 1. An app is only sent what's approved for its audience now. Withdrawn text is never sent again, even on replay from an old position.
@@ -13,6 +15,10 @@ None.
 7. What an app is sent, positions included, doesn't depend on what's hidden from its audience. So an edit that makes no difference to an audience adds no step to its feed. A mark gives no hint of hidden edits either, and can't be used to check a guess at withdrawn text.
 8. An app that uses marks, and starts over when it's told to, never has a broken link. Once it has read to the end, it has just what's approved for it, even after a restore or a change of audience.
 9. An app that gives its true position and mark is never made to start over, unless data was restored or it has moved to another feed.
+10. A batch is saved whole or not at all, even through a crash. Until it's saved, none of it reaches an app, and a feed's latest position is never inside it.
+11. A saved batch's steps for an audience don't depend on the order of its edits, or on anything hidden from that audience.
+12. If nothing changes in between, `COMMIT` does just what `PREVIEW` said.
+13. Open batches never leave too little memory for another editor's withdrawal.
 
 ## Other rules
 - No audience includes another. The archive gets only what's marked `archive`, and a school doesn't get what's only marked `public`.
@@ -35,6 +41,7 @@ None.
 - While the disk is full, each app may save its position 100 times a day, and then gets `ERR down`.
 - A `PUT` counts as only taking something away if the senses that it keeps have the same text and order. One that changes nothing doesn't count.
 - When the disk is full, the store also lets through a `PUT` that takes a link or an entry out of a feed, even if it adds something else.
-- A connection is closed after 10 seconds of silence before `HELLO`, or 30 minutes after it. One that's following a feed may be silent for ever. Any line has 60 seconds to arrive, from its first byte.
+- A connection is closed after 10 seconds of silence before `HELLO`, or 30 minutes after it, even if it has a batch open. One that's following a feed may be silent for ever. Any line has 60 seconds to arrive, from its first byte.
+- A `PREVIEW` that gets an error leaves its batch as it was.
 - Tokens are read at startup, and the server won't start if two roles share one.
 - The first start on data from before there were marks has to write to it, and exits with 1 if it can't, as on a full disk. Builds from before marks then refuse that data. Restoring a backup from before then makes every mark stale.
