@@ -1,6 +1,6 @@
 // The editors' records, with every audience's material in them.
 import server/store
-import ./entries { Article, Audience, Entry, EntryId }
+import ./entries { Article, Audience, Edits, Entry, EntryId }
 import ./rejection { Rejection }
 
 // A withdrawal removes every link to an entry in one change, so this keeps that change small enough
@@ -135,10 +135,15 @@ pub fn Dictionary.put(edit self, entry: Entry) {
     succeeds == @has_good_links(entry)
   }
 
+  @put_unchecked(entry)
+  @check_links(entry)
+}
+
+// Like `put`, but it leaves the links for its caller to check.
+fn Dictionary.put_unchecked(edit self, entry: Entry) {
   current = @revision(entry.id)
   if entry.revision != current { fail Rejection.conflict(current) }
   @entries.put(entry.id, Entry { ..entry, revision: current + 1 })
-  @check_links(entry)
 }
 
 // The entry has lost just these audiences since `before`, and has a new revision.
@@ -168,6 +173,24 @@ pub fn Dictionary.withdraw(edit self, id: EntryId, audiences: [Audience]) {
   entry.audiences.retain(audience => not audiences.has(audience))
   entry.revision += 1
   @entries.put(id, entry)
+}
+
+// Makes a batch's edits, and only then checks their links, so that one may link to a later one. If
+// this fails, discard the dictionary, which may have been changed.
+pub fn Dictionary.edit_all(edit self, edits: Edits) {
+  for change in edits {
+    match change {
+      :put(entry) => @put_unchecked(entry)
+      :withdraw(id, audiences) => @withdraw(id, audiences)
+    } catch reason {
+      fail Rejection.entry(change.id(), reason)
+    }
+  }
+
+  for change in edits {
+    :put(entry) = change else continue
+    @check_links(entry) catch reason { fail Rejection.entry(entry.id, reason) }
+  }
 }
 
 // Each link is to another entry that exists, is listed once, and isn't one too many for its target.

@@ -43,6 +43,20 @@ pub data Entry is Json {
   links: Links = [],
 }
 
+// A PUT or a WITHDRAW.
+pub type Edit = put(Entry) | withdraw(id: EntryId, audiences: List<Audience>)
+
+// A batch's edits, in the order sent. They're frozen so that they count as the store's data does
+// when the server asks whether memory is full.
+pub type Edits = List<Frozen<Edit>>
+
+pub fn Edit.id(self) -> EntryId {
+  match self {
+    :put(entry) => entry.id
+    :withdraw(id, _) => id
+  }
+}
+
 // What one audience may read of an entry.
 pub data Article is Json { id: EntryId, headword: Text, senses: List<Text> }
 

@@ -18,6 +18,7 @@ import ./talk
 // Only a signed-in editor changes the dictionary, and only an app's FOLLOW moves its position back.
 claim never uses Dictionary.put except [editors.serve]
 claim never uses Dictionary.withdraw except [editors.serve]
+claim never uses Dictionary.edit_all except [editors.serve]
 claim never uses State.rewind except [positions.start_at]
 
 data Options is cli.Cli {

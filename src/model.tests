@@ -1,7 +1,7 @@
 // Editors change their minds at random, while apps read their feeds a step at a time and sometimes
 // start over. The model is written from the spec, and uses none of the server's rules.
 import sim
-import ./entries { Audience, Entry, EntryId, Link, Sense }
+import ./entries { Audience, Edit, Entry, EntryId, Link, Sense }
 import ./publishing { Message }
 import ./state { State }
 
@@ -70,15 +70,6 @@ fn random_entry(model: Map<Int, Entry>) -> Entry {
     audiences: random_audiences(),
     senses: List.filled_by(Sim.below(3), i => Sense { text: "{i}", audiences: random_audiences() }),
     links: targets.map(to => Link { to, audiences: random_audiences() }),
-  }
-}
-
-pub type Edit = put(Entry) | withdraw(id: EntryId, audiences: List<Audience>)
-
-pub fn Edit.id(self) -> EntryId {
-  match self {
-    :put(entry) => entry.id
-    :withdraw(id, _) => id
   }
 }
 

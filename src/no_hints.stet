@@ -2,7 +2,7 @@
 // that differ only in hidden entries, senses and links, and in other audiences' feeds. Nothing
 // calls this code.
 import ./dictionary { Dictionary }
-import ./entries { Audience, Entry, EntryId }
+import ./entries { Audience, Edit, EntryId }
 import ./feed { Feed, Position }
 import ./publishing { News, news_for, publish }
 import ./state { State }
@@ -33,15 +33,6 @@ pub fn both_worlds_send_the_same(
   a.message_at(audience, position) == b.message_at(audience, position)
 }
 
-pub type Edit = put(Entry) | withdraw(id: EntryId, audiences: List<Audience>)
-
-spec fn Edit.id(self) -> EntryId {
-  match self {
-    :put(entry) => entry.id
-    :withdraw(id, _) => id
-  }
-}
-
 fn published(feed: Feed, id: EntryId, news: News) -> Feed {
   var next = copy feed
   publish(edit next, id, news)
@@ -49,19 +40,19 @@ fn published(feed: Feed, id: EntryId, news: News) -> Feed {
 }
 
 // Returns whether the edit was accepted. The audience's feed then depends on nothing but its news.
-fn Edit.make(self, edit state: State, audience: Audience) -> Bool {
+fn make(change: Edit, edit state: State, audience: Audience) -> Bool {
   claim if result {
     identical(
       state.feed(audience),
       published(
         (old state).feed(audience),
-        @id(),
-        news_for(audience, (old state).dictionary, state.dictionary, @id()),
+        change.id(),
+        news_for(audience, (old state).dictionary, state.dictionary, change.id()),
       ),
     )
   }
 
-  _ = match self {
+  _ = match change {
     :put(entry) => state.put(entry)
     :withdraw(id, audiences) => state.withdraw(id, audiences)
   } catch _ {
@@ -82,7 +73,7 @@ pub fn both_worlds_get_the_same_steps(
 ) -> ProofOnly<Bool> fails nothing {
   claim result
 
-  if not edit_of_a.make(edit a, audience) or not edit_of_b.make(edit b, audience) {
+  if not make(edit_of_a, edit a, audience) or not make(edit_of_b, edit b, audience) {
     return proof_only(true)
   }
 

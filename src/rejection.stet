@@ -10,22 +10,26 @@ pub type Rejection =
   | conflict(now: Size)  // The entry isn't at the revision that the editor started from.
   | bad_link(to: EntryId)  // A link is to its own entry, to no entry, or is listed twice.
   | crowded(to: EntryId)  // Too many entries already link to that one.
+  | entry(id: EntryId, reason: Rejection)  // One of a batch's edits has one of the four above.
   | position  // The app can't have read that far, or has since said that it's somewhere else.
   | stale  // The app's mark isn't one that this feed has sent for that position.
   | down  // The change couldn't be saved, or it isn't known whether it was.
 
-pub fn Rejection.reply(self) -> Text {
+pub fn Rejection.reply(self) -> Text { "ERR {@words()}" }
+
+fn Rejection.words(self) -> Text {
   match self {
-    :denied => "ERR denied"
-    :busy => "ERR busy"
-    :unknown => "ERR unknown"
-    :invalid(why) => "ERR invalid {why}"
-    :missing => "ERR missing"
-    :conflict(now) => "ERR conflict {now}"
-    :bad_link(to) => "ERR bad_link {to}"
-    :crowded(to) => "ERR crowded {to}"
-    :position => "ERR position"
-    :stale => "ERR stale"
-    :down => "ERR down"
+    :denied => "denied"
+    :busy => "busy"
+    :unknown => "unknown"
+    :invalid(why) => "invalid {why}"
+    :missing => "missing"
+    :conflict(now) => "conflict {now}"
+    :bad_link(to) => "bad_link {to}"
+    :crowded(to) => "crowded {to}"
+    :entry(id, reason) => "entry {id} {reason.words()}"
+    :position => "position"
+    :stale => "stale"
+    :down => "down"
   }
 }
