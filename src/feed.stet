@@ -19,7 +19,8 @@ pub type Step =
 // The `entry` steps that an entry still has. Any between these two are superseded.
 data Showing { first: Position, last: Position }
 
-type Ends = (EntryId, EntryId)
+// The entries that a link is from and to.
+pub type Ends = (EntryId, EntryId)
 
 data LinkIndexes { end: store.Index<EntryId> }
 
@@ -140,6 +141,12 @@ pub fn Feed.unlink(edit self, from: EntryId, to: EntryId) {
   position = @append(:unlink(link))
   @steps.put(link, :superseded(position))
   @links.remove((from, to))
+}
+
+// Removes these links, in the order of their numbers.
+pub fn Feed.unlink_all(edit self, links: [Ends]) {
+  in_order = links.sorted_by(ends => @links.get(ends) else panic("a feed has each approved link"))
+  for (from, to) in in_order { @unlink(from, to) }
 }
 
 fn Feed.append(edit self, step: Step) -> Position {

@@ -1,8 +1,9 @@
 // Editors change their minds at random, while apps read their feeds a step at a time and sometimes
 // start over. The model is written from the spec, and uses none of the server's rules.
+import json { Json }
 import sim
-import ./entries { Audience, Edit, Entry, EntryId, Link, Sense }
-import ./publishing { Message }
+import ./entries { Article, Audience, Edit, Edits, Entry, EntryId, Link, Sense }
+import ./publishing { EndedLink, Message, NewLink, Removal }
 import ./state { State }
 
 pub const entry_count = 4
@@ -60,9 +61,8 @@ pub fn approved_links(model: Map<Int, Entry>, audience: Audience) -> List<(Int, 
 // Leans toward approval, so that links often have both of their ends.
 fn random_audiences() -> List<Audience> { Audience.all.filter(_ => Sim.below(4) > 0) }
 
-fn random_entry(model: Map<Int, Entry>) -> Entry {
-  id = Sim.below(entry_count) + 1
-  targets = model.keys().filter(to => to != id and Sim.below(3) > 0)
+fn random_entry(model: Map<Int, Entry>, id: EntryId, known: [Int]) -> Entry {
+  targets = known.filter(to => to != id and Sim.below(3) > 0)
   Entry {
     id,
     revision: model.get(id)?.revision else 0,
@@ -75,14 +75,27 @@ fn random_entry(model: Map<Int, Entry>) -> Entry {
 
 // Makes an edit to the model, and returns it.
 pub fn random_edit(edit model: Map<Int, Entry>) -> Edit {
-  if Sim.below(4) == 0 and edit model.get(Sim.below(entry_count) + 1) is some(entry) {
+  random_edit_of(edit model, Sim.below(entry_count) + 1, model.keys())
+}
+
+// Makes edits to any of the model's entries, in any order. They may link to one another.
+pub fn random_batch(edit model: Map<Int, Entry>) -> Edits {
+  var ids = List<Int>(), known = model.keys()
+  for _ in 0..Sim.below(2 * entry_count) { ids.push_unique(Sim.below(entry_count) + 1) }
+  for id in ids { known.push_unique(id) }
+  ids.map(id => Frozen.of(random_edit_of(edit model, id, known)))
+}
+
+// Any links are to the entries `known`.
+fn random_edit_of(edit model: Map<Int, Entry>, id: EntryId, known: [Int]) -> Edit {
+  if Sim.below(4) == 0 and edit model.get(id) is some(entry) {
     audiences = random_audiences()
     entry.audiences = entry.audiences.filter(audience => not audiences.has(audience))
     entry.revision += 1
     return :withdraw(entry.id, audiences)
   }
 
-  entry = random_entry(model)
+  entry = random_entry(model, id, known)
   model[entry.id] = Entry { ..entry, revision: entry.revision + 1 }
   :put(entry)
 }
@@ -133,4 +146,72 @@ test "an app is sent only what's approved, never has a broken link, and ends up 
   }
 
   read_steps(edit app, state.feed(audience).latest, state, model, audience)
+}
+
+// ## Batches
+
+// What the ticket says that PREVIEW lists.
+data Listed is Json {
+  added: List<Int>,
+  changed: List<Int>,
+  removed: List<Int>,
+  linked: List<(Int, Int)>,
+  unlinked: List<(Int, Int)>,
+}
+
+fn listed(before: Map<Int, Entry>, after: Map<Int, Entry>, audience: Audience) -> Listed {
+  (had, has) = (approved_texts(before, audience), approved_texts(after, audience))
+  (old_links, links) = (approved_links(before, audience), approved_links(after, audience))
+  Listed {
+    added: has.keys().filter(id => not had.has(id)).sorted(),
+    changed: has.keys().filter(id => had.has(id) and had[id] != has[id]).sorted(),
+    removed: had.keys().filter(id => not has.has(id)).sorted(),
+    linked: links.filter(link => not old_links.has(link)),
+    unlinked: old_links.filter(link => not links.has(link)),
+  }
+}
+
+// The steps that the ticket gives an app which had read to the end before the batch.
+fn Listed.steps(self, app: AppCopy, texts: Map<Int, List<Text>>) -> List<Message> {
+  var steps = List<Message>()
+  for link in app.links.keys().sorted() {
+    if @unlinked.has(app.links[link]) { steps.push(:unlink(EndedLink { link })) }
+  }
+
+  for id in @removed { steps.push(:remove(Removal { id })) }
+  for id in 1..=entry_count {
+    if not @added.has(id) and not @changed.has(id) { continue }
+    steps.push(:entry(Article { id, headword: texts[id][0], senses: texts[id][1..] }))
+  }
+
+  for (from, to) in @linked {
+    steps.push(:link(NewLink { link: app.position + steps.size + 1, from, to }))
+  }
+
+  steps
+}
+
+// The model's steps come from just what's visible, and it's never shown the edits or their order.
+test "a batch's preview and its steps are just the difference that its audience sees" (
+  audience: Audience,
+) {
+  var state = State(), model = Map<Int, Entry>(), app = AppCopy {}, slow = AppCopy {}
+  for _ in 0..12 {
+    if Sim.below(2) == 0 { _ = make_random_edit(edit state, edit model) }
+    read_steps(edit app, state.feed(audience).latest, state, model, audience)
+
+    before = copy model
+    edits = random_batch(edit model)
+    expected = listed(before, model, audience)
+    expect json.encode(state.preview(edits, audience)) == json.encode(expected)
+
+    state.apply_batch(edits)
+    count = state.feed(audience).latest - app.position
+    expect List.filled_by(count, i => state.message_at(audience, app.position + i + 1))
+      == expected.steps(app, approved_texts(model, audience))
+    for id, entry in model { expect state.dictionary.entry(id) == entry }
+    read_steps(edit slow, Sim.below(6), state, model, audience)
+  }
+
+  read_steps(edit slow, state.feed(audience).latest, state, model, audience)
 }

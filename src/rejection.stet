@@ -11,6 +11,7 @@ pub type Rejection =
   | bad_link(to: EntryId)  // A link is to its own entry, to no entry, or is listed twice.
   | crowded(to: EntryId)  // Too many entries already link to that one.
   | entry(id: EntryId, reason: Rejection)  // One of a batch's edits has one of the four above.
+  | too_big  // A batch would add too many steps to a feed.
   | position  // The app can't have read that far, or has since said that it's somewhere else.
   | stale  // The app's mark isn't one that this feed has sent for that position.
   | down  // The change couldn't be saved, or it isn't known whether it was.
@@ -28,6 +29,7 @@ fn Rejection.words(self) -> Text {
     :bad_link(to) => "bad_link {to}"
     :crowded(to) => "crowded {to}"
     :entry(id, reason) => "entry {id} {reason.words()}"
+    :too_big => "too_big"
     :position => "position"
     :stale => "stale"
     :down => "down"

@@ -6,7 +6,8 @@ import server/rules
 import server/saved_state
 import server/store
 import ./dictionary { Dictionary }
-import ./entries { Audience, Entry, EntryId }
+import ./differences { Difference }
+import ./entries { Audience, Edits, Entry, EntryId }
 import ./feed { empty_replica, Feed, Position, Replica }
 import ./marks { Marks }
 import ./publishing { leads_to, Message, mirrors }
@@ -181,7 +182,7 @@ pub fn State.withdraw(edit self, id: EntryId, audiences: [Audience]) -> Size {
   @edit_entry(id, dictionary => dictionary.withdraw(id, audiences))
 }
 
-// Every edit goes through here, so that it's saved together with the steps that it causes.
+// Every edit outside a batch goes through here, so that it's saved together with its steps.
 fn State.edit_entry(
   edit self,
   id: EntryId,
@@ -193,6 +194,42 @@ fn State.edit_entry(
   publishing.update(edit @public, :public, before, @dictionary, id)
   publishing.update(edit @archive, :archive, before, @dictionary, id)
   @dictionary.revision(id)
+}
+
+// ## Batches
+
+// What a batch changes for each audience.
+data Plan { school: Difference, public: Difference, archive: Difference }
+
+// Makes a batch's edits to a dictionary. PREVIEW and COMMIT share this, so they can't disagree.
+fn plan_batch(edit dictionary: Dictionary, edits: Edits) -> Plan {
+  before = copy dictionary
+  dictionary.edit_all(edits)
+  edited = edits.map(change => change.id())
+  Plan {
+    school: differences.between(before, dictionary, edited, :school),
+    public: differences.between(before, dictionary, edited, :public),
+    archive: differences.between(before, dictionary, edited, :archive),
+  }
+}
+
+pub fn State.preview(self, edits: Edits, audience: Audience) -> Difference {
+  var draft = copy @dictionary
+
+  // allow(lost-edit): a preview saves nothing.
+  plan = plan_batch(edit draft, edits)
+  match audience {
+    :school => plan.school
+    :public => plan.public
+    :archive => plan.archive
+  }
+}
+
+pub fn State.apply_batch(edit self, edits: Edits) {
+  plan = plan_batch(edit @dictionary, edits)
+  plan.school.publish(edit @school)
+  plan.public.publish(edit @public)
+  plan.archive.publish(edit @archive)
 }
 
 // ## Saving
