@@ -3,7 +3,8 @@ import json { Json }
 import server/config
 import server/listener
 import ./access { Editor, Keyring }
-import ./entries { Audience, Entry, EntryId }
+import ./batches { Batch }
+import ./entries { Audience, Edit, Entry, EntryId }
 import ./feed { Position }
 import ./rejection { Rejection }
 import ./state { database, save, save_urgently, State }
@@ -18,21 +19,25 @@ const page_size = 1_000
 // stops growing this far short, which leaves room for the largest withdrawal and the longest lines.
 const spare_memory = 48 << 20
 
+// Any request but an edit.
 type Request =
-  | put(Entry)
-  | withdraw(EntryId, List<Audience>)
   | get(EntryId)
   | list(after: EntryId?)
   | status
+  | begin
+  | preview(audience: Text)
+  | commit
+  | abort
 
 data Listing is Json { id: EntryId, headword: Text, audiences: List<Audience> }
 data Progress is Json { audience: Audience, app: Text, confirmed: Position, latest: Position }
 
 pub fn serve(edit connection: listener.Connection, _editor: Editor, keyring: Keyring) {
+  var batch: Batch? = none
   loop {
     connection.mark_idle()  // A shutdown doesn't wait for a connection that is between requests.
     line = connection.read_line(max_line_size)
-    reply = respond(parse(line), keyring) catch rejection {
+    reply = respond(edit batch, line, keyring) catch rejection {
       // The client may be speaking another protocol, so its later lines mustn't run as commands.
       if rejection is :unknown { return wire.send_line(edit connection, rejection.reply()) }
       rejection.reply()
@@ -42,13 +47,36 @@ pub fn serve(edit connection: listener.Connection, _editor: Editor, keyring: Key
   }
 }
 
-fn respond(request: Request, keyring: Keyring) -> Text {
-  match request {
-    :put(entry) => "OK {put(entry)}"
-    :withdraw(id, audiences) => "OK {save_urgently(state => state.withdraw(id, audiences))}"
+fn respond(edit batch: Batch?, line: [u8], keyring: Keyring) -> Text {
+  if is_edit(line) {
+    edit open = batch else return "OK {save_edit(parse_edit(line))}"
+    return "HELD {open.hold(line, parse_held_edit)}"
+  }
+
+  match parse(line) {
     :get(id) => "OK {json.encode(database.state().dictionary.entry(id))}"
     :list(after) => "OK {json.encode(list_entries(database.state(), after))}"
     :status => "OK {json.encode(progress_of_apps(database.state(), keyring))}"
+    :begin => {
+      if batch is not none { fail Rejection.batch }
+      batch = Batch()
+      "OK"
+    }
+    :preview(audience) => {
+      open = batch else fail Rejection.batch
+      open.check_unspoiled()  // This is reported ahead of an unknown audience.
+      "OK {json.encode(open.preview(parse_audience(audience)))}"
+    }
+    :commit => "OK {(batch.take() else fail Rejection.batch).commit()}"
+    :abort => if batch.take() is none { fail Rejection.batch } else { "OK" }
+  }
+}
+
+// Saves an edit by itself, and returns the entry's new revision.
+fn save_edit(change: Edit) -> Size {
+  match change {
+    :put(entry) => put(entry)
+    :withdraw(id, audiences) => save_urgently(state => state.withdraw(id, audiences))
   }
 }
 
@@ -86,16 +114,37 @@ fn progress_of_apps(state: State, keyring: Keyring) -> List<Progress> {
   }))
 }
 
-fn parse(line: [u8]) -> Request {
+fn is_edit(line: [u8]) -> Bool {
+  line.words().first() is some(command) and (command == "PUT" or command == "WITHDRAW")
+}
+
+fn parse_edit(line: [u8]) -> Edit {
   if line.strip_prefix("PUT ") is some(body) { return :put(parse_entry(body)) }
 
   words = wire.words(line)
   match words {
     ["WITHDRAW", id, _, ..] => :withdraw(parse_id(id), words[2..].map(parse_audience))
+    else => fail Rejection.unknown
+  }
+}
+
+// In a batch, any malformed edit is invalid, and leaves the connection open.
+fn parse_held_edit(line: [u8]) -> Edit {
+  parse_edit(line) catch :unknown {
+    fail Rejection.invalid("expected PUT entry, or WITHDRAW id audience")
+  }
+}
+
+fn parse(line: [u8]) -> Request {
+  match wire.words(line) {
     ["GET", id] => :get(parse_id(id))
     ["LIST"] => :list(none)
     ["LIST", after] => :list(parse_id(after))
     ["STATUS"] => :status
+    ["BEGIN"] => :begin
+    ["PREVIEW", audience] => :preview(audience)
+    ["COMMIT"] => :commit
+    ["ABORT"] => :abort
     else => fail Rejection.unknown
   }
 }

@@ -1216,6 +1216,177 @@ test "whatever fails as old data is first opened, it gets marks that last" {
   })
 }
 
+// ## Batches
+
+// A PUT of an entry whose senses and links are all for schools only.
+fn put_line(
+  id: entries.EntryId,
+  headword: entries.Headword,
+  targets: [entries.EntryId] = [],
+  revision: Size = 0,
+  texts: [entries.SenseText] = [],
+) -> Text {
+  senses = texts.map(text => Sense { text, audiences: [:school] })
+  links = targets.map(to => Link { to, audiences: [:school] })
+  "PUT {json.encode(Entry { id, revision, headword, audiences: [:school], senses, links })}"
+}
+
+// Opens a batch, and holds these edits in it.
+fn begin(edits: [Text], connection: Str = "editor") {
+  expect send(connection, "BEGIN") == "OK"
+  for i, line in edits { expect send(connection, line) == "HELD {i + 1}" }
+}
+
+// Like `with_app`, with the app following its feed.
+fn with_follower(scenario: fn()) {
+  with_app(() => {
+    expect send("app", "FOLLOW") == "OK 0\nPAUSE 0 0"
+    scenario()
+  })
+}
+
+fn link_step(position: Int, from: Int, to: Int) -> Text {
+  "STEP {position} " + `{"type":"link","link":` + "{position},\"from\":{from},\"to\":{to}}"
+}
+
+const no_difference = `OK {"added":[],"changed":[],"removed":[],"linked":[],"unlinked":[]}`
+
+test "a batch's entries may link to each other, and nobody sees them until it's saved" {
+  with_follower(() => {
+    status = send("editor", "STATUS")
+    begin([put_line(2, "whānau", [1]), put_line(1, "hapū", [2])])
+    expect send("editor", "PREVIEW schools").starts_with("ERR invalid ")
+    expect send("editor", "PREVIEW school")
+      == `OK {"added":[1,2],"changed":[],"removed":[],"linked":[[1,2],[2,1]],"unlinked":[]}`
+    expect send("editor", "PREVIEW public") == no_difference
+    expect send("editor", "GET 1\nLIST\nSTATUS") == "ERR missing\nOK []\n{status}"
+    expect send("editor", "GET 0").starts_with("ERR invalid ")
+    expect receive("app") == ""
+
+    expect send("editor", "COMMIT") == "OK 2"
+    expect receive("app")
+      == [
+        entry_step(1, 1, "hapū"),
+        entry_step(2, 2, "whānau"),
+        link_step(3, 1, 2),
+        link_step(4, 2, 1),
+        "PAUSE 4 4",
+      ].join("\n")
+    expect send("editor", "GET 1") == put_line(1, "hapū", [2], 1).replace("PUT", "OK")
+    expect send("editor", "GET 2") == put_line(2, "whānau", [1], 1).replace("PUT", "OK")
+  })
+}
+
+test "a batch's steps unlink, remove, give entries and then link" {
+  with_follower(() => {
+    save(1, "keke")
+    save(2, "ringa", [1])
+    expect receive("app").ends_with("PAUSE 3 3")
+    begin([put_line(3, "kēkē"), put_line(2, "ringa", [3], 1, ["arm"]), "WITHDRAW 1 school"])
+    expect send("editor", "PREVIEW school")
+      == `OK {"added":[3],"changed":[2],"removed":[1],"linked":[[2,3]],"unlinked":[[2,1]]}`
+    expect send("editor", "COMMIT") == "OK 3"
+    expect receive("app")
+      == [
+        Text(`STEP 4 {"type":"unlink","link":3}`),
+        `STEP 5 {"type":"remove","id":1}`,
+        `STEP 6 {"type":"entry","id":2,"headword":"ringa","senses":["arm"]}`,
+        entry_step(7, 3, "kēkē"),
+        link_step(8, 2, 3),
+        "PAUSE 8 8",
+      ].join("\n")
+  })
+}
+
+test "a batch's steps don't depend on the order of its edits, or on hidden ones" {
+  with_follower(() => {
+    save(1, "tapu")
+    _ = receive("app")
+    var edits: List<Text> = [put_line(2, "noa", [1]), "WITHDRAW 1 school"]
+    if each(true, false) { edits.push(put_line(3, "huna").replace("school", "archive")) }
+    if each(true, false) { edits.reverse() }
+    begin(edits)
+    expect send("editor", "COMMIT") == "OK {edits.size}"
+    expect receive("app")
+      == `STEP 2 {"type":"remove","id":1}` + "\n{entry_step(3, 2, "noa")}\nPAUSE 3 3"
+
+    begin([put_line(1, "tapu", revision: 2)])
+    expect send("editor", "PREVIEW school")
+      == `OK {"added":[1],"changed":[],"removed":[],"linked":[[2,1]],"unlinked":[]}`
+  })
+}
+
+test "a batch doesn't hold up a withdrawal, and is refused whole for its first failure" {
+  with_follower(() => {
+    save(1, "karakia")
+    _ = receive("app")
+    begin([put_line(2, "wai", [9]), put_line(1, "karakia", [], 1, ["chant"])])
+    sign_in_editor("expert")
+    expect send("expert", "WITHDRAW 1 school") == "OK 2"
+    expect receive("app") == `STEP 2 {"type":"remove","id":1}` + "\nPAUSE 2 2"
+    for request in ["PREVIEW school", "COMMIT"] {
+      expect send("editor", request) == "ERR entry 1 conflict 2"
+    }
+
+    expect send("editor", "GET 2\nCOMMIT") == "ERR missing\nERR batch"
+    begin([put_line(2, "wai", [9])])
+    expect send("editor", "COMMIT") == "ERR entry 2 bad_link 9"
+    begin(["WITHDRAW 9 school"])
+    expect send("editor", "COMMIT") == "ERR entry 9 missing"
+    expect receive("app") == ""
+  })
+}
+
+test "an edit that's malformed or repeats an id spoils its batch" {
+  with_server(() => {
+    bad = each(put_line(2, "ahi").replace("ahi", ""), "WITHDRAW 1 school", "WITHDRAW 2", "PUT")
+    replies =
+      send("editor", "BEGIN\n{put_line(1, "wai")}\n{bad}\n{put_line(3, "awa")}\nCOMMIT\nLIST")
+    expect replies.lines() is ["OK", "HELD 1", refusal, "ERR spoiled", "ERR spoiled", "OK []"]
+      and refusal.starts_with("ERR invalid ")
+  })
+}
+
+test "a spoiled batch stays open until it's ended, and doesn't spoil the next" {
+  with_server(() => {
+    begin([])
+    expect send("editor", "WITHDRAW 1 everyone").starts_with("ERR invalid ")
+    expect send("editor", "BEGIN\nLIST") == "ERR batch\nOK []"
+    for request in ["WITHDRAW 1 everyone", "PREVIEW school", "PREVIEW everyone"] {
+      expect send("editor", request) == "ERR spoiled"
+    }
+
+    (request, reply) = each(("ABORT", "OK"), ("COMMIT", "ERR spoiled"))
+    expect send("editor", request) == reply
+    begin([put_line(1, "wai")])
+    expect send("editor", "COMMIT") == "OK 1"
+  })
+}
+
+test "a batch is discarded by ABORT, a lost connection or a restart" {
+  with_follower(() => {
+    begin([put_line(1, "wai")])
+    expect send("editor", "BEGIN\n{put_line(2, "awa")}") == "ERR batch\nHELD 2"
+    match each(0..3) {
+      0 => expect send("editor", "ABORT") == "OK"
+      1 => {
+        close("editor")
+        sign_in_editor("editor")
+      }
+      else => restart()
+    }
+
+    for request in ["PREVIEW school", "PREVIEW everyone", "COMMIT", "ABORT"] {
+      expect send("editor", request) == "ERR batch"
+    }
+
+    expect send("editor", "BEGIN\nPREVIEW school\nCOMMIT\nLIST")
+      == "OK\n{no_difference}\nOK 0\nOK []"
+    reconnect_app()
+    expect send("app", "FOLLOW") == "OK 0\nPAUSE 0 0"
+  })
+}
+
 // ## Reports
 
 test "an editor can list the entries, even those that no audience sees" {
@@ -1287,6 +1458,10 @@ test "an app can't use an editor's commands" {
       "GET 1",
       "LIST",
       "STATUS",
+      "BEGIN",
+      "PREVIEW archive",
+      "COMMIT",
+      "ABORT",
       "WITHDRAW 1 school",
       "PUT {json.encode(word(2, "ahi"))}",
     ] {

@@ -12,6 +12,8 @@ pub type Rejection =
   | crowded(to: EntryId)  // Too many entries already link to that one.
   | entry(id: EntryId, reason: Rejection)  // One of a batch's edits has one of the four above.
   | too_big  // A batch would add too many steps to a feed.
+  | batch  // A batch is already open, or isn't open.
+  | spoiled  // One of the batch's edits couldn't be held.
   | position  // The app can't have read that far, or has since said that it's somewhere else.
   | stale  // The app's mark isn't one that this feed has sent for that position.
   | down  // The change couldn't be saved, or it isn't known whether it was.
@@ -30,6 +32,8 @@ fn Rejection.words(self) -> Text {
     :crowded(to) => "crowded {to}"
     :entry(id, reason) => "entry {id} {reason.words()}"
     :too_big => "too_big"
+    :batch => "batch"
+    :spoiled => "spoiled"
     :position => "position"
     :stale => "stale"
     :down => "down"
