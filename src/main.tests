@@ -1387,6 +1387,52 @@ test "a batch is discarded by ABORT, a lost connection or a restart" {
   })
 }
 
+test "whatever fails, a batch is saved whole or not at all, and isn't sent unless it's saved" {
+  set_time_limit(120s)
+  with_app(() => {
+    put_linked_pair()
+    mark = marks_from("FOLLOW 0 -")[2]
+    begin(["PUT {json.encode(word(3, "wai"))}", "WITHDRAW 1 school public archive"])
+    (reply, pushed) = simulate(() => (send("editor", "COMMIT"), receive("app")))
+
+    power_loss()
+    restart()
+    reconnect_app()
+    is_saved = send("editor", "GET 3") != "ERR missing"
+    expect is_saved or (reply != "OK 2" and pushed == "")
+    expect send("editor", "GET 1").contains(`"revision":2`) == is_saved
+    expect send("editor", "STATUS").count(if is_saved { `"latest":6` } else { `"latest":3` }) == 4
+    expect marks_from("FOLLOW 3 {mark}").size == if is_saved { 3 } else { 0 }
+    expect send("app", "FOLLOW 0").contains("tapu") != is_saved
+  })
+}
+
+test "when editors commit at once, one of two that clash is refused whole, and no steps are mixed" {
+  with_follower(() => {
+    batches: List<List<entries.EntryId>> = [[1, 5], [2, 5], [3, 6]]
+    for i, ids in batches {
+      sign_in_editor("editor-{i}")
+      begin(ids.map(id => put_line(id, "kupu")), "editor-{i}")
+    }
+
+    (replies, _) = simulate(
+      only: [],
+      () => tasks.all(
+        () => tasks.map_index(3, i => send("editor-{i}", "COMMIT")),
+        () => save(4, "wai"),
+      ),
+    )
+    winner = if replies[0] == "OK 2" { 0 } else { 1 }
+    expect replies[winner] == "OK 2" and replies[2] == "OK 2"
+    expect replies[1 - winner] == "ERR entry 5 conflict 1"
+
+    var app = AppCopy {}
+    apply_steps(edit app, receive("app"))
+    order = app.texts.keys().map(id => "{id}").join("")
+    expect app.position == 5 and order.contains("{winner + 1}5") and order.contains("36")
+  })
+}
+
 // ## Reports
 
 test "an editor can list the entries, even those that no audience sees" {
