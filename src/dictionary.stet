@@ -97,12 +97,17 @@ pub fn Dictionary.targets(self, id: EntryId, audience: Audience) -> List<EntryId
   claim result == @approved_targets(id, audience)
   claim every to: EntryId { result.has(to) == @allows_link(id, to, audience) }
 
-  if not @shows(id, audience) { return [] }
+  @marked_targets(id, audience).filter(to => @shows(to, audience))
+}
+
+// Like `targets`, but with those that are hidden from the audience too.
+pub fn Dictionary.marked_targets(self, id: EntryId, audience: Audience) -> List<EntryId> {
   marked = @entries.read(id, entry => {
+    if not entry.audiences.has(audience) { return List<EntryId>() }
     entry.links.filter(link => link.audiences.has(audience)).map(link => link.to)
   })
 
-  (marked else []).filter(to => @shows(to, audience))
+  marked else []
 }
 
 // Returns the entries that an audience may see link to this one, in order of id.
@@ -110,7 +115,12 @@ pub fn Dictionary.referrers(self, id: EntryId, audience: Audience) -> List<Entry
   claim every from: EntryId { result.has(from) == @allows_link(from, id, audience) }
   claim result.strictly_sorted((a, b) => a < b)
 
-  @entries.all_with_key(it => it.target, id).keys().filter(from => @shows_link(from, id, audience))
+  @all_referrers(id).filter(from => @shows_link(from, id, audience))
+}
+
+// Returns the entries that link to this one, whoever may see that.
+pub fn Dictionary.all_referrers(self, id: EntryId) -> List<EntryId> {
+  @entries.all_with_key(it => it.target, id).keys()
 }
 
 // Adds or replaces an entry, whose `revision` is the one that its editor started from. If this
@@ -136,7 +146,8 @@ pub fn Dictionary.put(edit self, entry: Entry) {
   }
 
   @put_unchecked(entry)
-  @check_links(entry)
+  var checked = Set<EntryId>()
+  @check_links(entry, edit checked)
 }
 
 // Like `put`, but it leaves the links for its caller to check.
@@ -187,9 +198,10 @@ pub fn Dictionary.edit_all(edit self, edits: Edits) {
     }
   }
 
+  var checked = Set<EntryId>()
   for change in edits {
     :put(entry) = change else continue
-    @check_links(entry) catch reason { fail Rejection.entry(entry.id, reason) }
+    @check_links(entry, edit checked) catch reason { fail Rejection.entry(entry.id, reason) }
   }
 }
 
@@ -202,13 +214,19 @@ spec fn Dictionary.is_good_link(self, entry: Entry, at: Int) -> Bool {
   link = entry.links.get(at) else return false
   to = link.to
   to != entry.id
-    and @entries.row(to) is not none
     and (every earlier in 0..at { entry.links[earlier].to != to })
-    and @entries.rows_with(it => it.target, to).size() <= max_referrers
+    and @is_good_target(to)
 }
 
-// This counts the entry's own links, so it has to be in the table already.
-fn Dictionary.check_links(self, entry: Entry) {
+spec fn Dictionary.is_good_target(self, to: EntryId) -> Bool {
+  @entries.row(to) is not none and @entries.rows_with(it => it.target, to).size() <= max_referrers
+}
+
+// This counts the entry's own links, so it has to be in the table already. Counting is slow in a
+// large change, so it skips the targets in `checked`, and adds those that pass.
+fn Dictionary.check_links(self, entry: Entry, edit checked: Set<EntryId>) {
+  proved require every to in checked { @is_good_target(to) }
+  claim every to in checked { @is_good_target(to) }
   claim succeeds == @has_good_links(entry)
 
   var targets = Set<EntryId>()
@@ -222,8 +240,10 @@ fn Dictionary.check_links(self, entry: Entry) {
       fail Rejection.bad_link(link.to)
     }
 
-    if @entries.count_by(it => it.target, link.to) > max_referrers {
+    if not checked.has(link.to) and @entries.count_by(it => it.target, link.to) > max_referrers {
       fail Rejection.crowded(link.to)
     }
+
+    checked.add(link.to)
   }
 }

@@ -51,9 +51,19 @@ fn links_gained(
   edited: [EntryId],
   audience: Audience,
 ) -> List<Ends> {
+  sources = sources_of_new_links(before, after, edited, audience)
+
+  // Reading an entry unpacks all of it, so this reads each target once, and not once for each link.
+  var targets = Set<EntryId>()
+  for from in sources { targets.extend(after.marked_targets(from, audience)) }
+  was_shown = Set.of(targets.keys().filter(to => before.shows(to, audience)))
+  is_shown = Set.of(targets.keys().filter(to => after.shows(to, audience)))
+
   var links = Set<Ends>()
-  for id in edited {
-    links.extend(links_gained_at(before, after, id, audience))
+  for from in sources {
+    had = Set.of(before.marked_targets(from, audience).filter(to => was_shown.has(to)))
+    gained = after.marked_targets(from, audience).filter(to => is_shown.has(to) and not had.has(to))
+    links.extend(gained.map(to => (from, to)))
 
     // A short batch can touch millions of links, so this stops before they fill memory.
     if links.size > max_steps { fail Rejection.too_big }
@@ -62,18 +72,21 @@ fn links_gained(
   links.keys().sorted()
 }
 
-// Returns an entry's new links. If it has just appeared, so have other entries' links to it.
-fn links_gained_at(
+// A new link is from an edited entry, or else to one that has just appeared.
+fn sources_of_new_links(
   before: Dictionary,
   after: Dictionary,
-  id: EntryId,
+  edited: [EntryId],
   audience: Audience,
-) -> List<Ends> {
-  if not after.shows(id, audience) { return [] }
-  earlier = before.targets(id, audience)
-  own = after.targets(id, audience).filter(to => not earlier.has(to)).map(to => (id, to))
-  if before.shows(id, audience) { return own }
-  own + after.referrers(id, audience).map(from => (from, id))
+) -> List<EntryId> {
+  var sources = Set.of(edited)
+  for id in edited {
+    if after.shows(id, audience) and not before.shows(id, audience) {
+      sources.extend(after.all_referrers(id))
+    }
+  }
+
+  sources.keys()
 }
 
 // Adds the steps for a difference. This isn't given the dictionary or the edits.

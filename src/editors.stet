@@ -11,7 +11,7 @@ import ./state { database, save, save_urgently, State }
 import ./wire
 
 // The largest entry fits in this, even if all of its text is written as `\u` escapes.
-pub const max_line_size = 4 << 20
+const max_line_size = 4 << 20
 
 const page_size = 1_000
 

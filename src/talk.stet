@@ -11,6 +11,9 @@ import ./wire
 const max_hello_size = 1_024
 const hello_timeout = 10s
 
+// About twice what a connection needs to save the largest batch.
+const max_memory = 512 << 20
+
 pub const options: listener.Options = listener.Options {
   idle_timeout: 30m,
   read_timeout: 60s,
@@ -18,7 +21,7 @@ pub const options: listener.Options = listener.Options {
   shutdown_timeout: 4s,
   files_per_connection: 0,
   memory_per_connection: 256 << 10,
-  limits: tasks.Limits { cpu: :per_slice(10s), memory: 16 * editors.max_line_size },
+  limits: tasks.Limits { cpu: :per_slice(10s), memory: max_memory },
 }
 
 pub fn handle_connection(edit connection: listener.Connection, keyring: Keyring) {

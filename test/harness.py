@@ -57,6 +57,20 @@ class Client:
     def put(self, entry):
         return self.ask("PUT " + json.dumps(entry))
 
+    def ask_all(self, lines):
+        """Sends the lines without waiting for their replies."""
+        with ThreadPoolExecutor(1) as pool:
+            pool.submit(self.send, "\n".join(lines))
+            return [self.read() for _ in lines]
+
+    def begin(self, edits):
+        replies = self.ask_all(["BEGIN", *edits])
+        assert replies == ["OK", *(f"HELD {n + 1}" for n in range(len(edits)))], replies[-1]
+
+    def feed_ends(self):
+        latest = {row["audience"]: row["latest"] for row in json.loads(self.ask("STATUS")[3:])}
+        return [latest[audience] for audience in EVERYONE]
+
 
 class App:
     """An app's copy of the dictionary, which it checks after every step. To use marks, give "-"."""
@@ -65,7 +79,7 @@ class App:
         self.audience, self.name, self.mark = audience, name, mark
         self.position, self.entries, self.links, self.link_counts = 0, {}, {}, {}
 
-    def catch_up(self, forbidden=None):
+    def catch_up(self, forbidden=None, stop_at=None):
         client = Client(self.audience, self.name)
         request = f"FOLLOW {self.position} {self.mark}" if self.mark else "FOLLOW"
         assert client.ask(request) == f"OK {self.position}"
@@ -77,6 +91,8 @@ class App:
                 self.position += 1
                 assert int(position) == self.position
                 self.apply(json.loads(rest))
+                if self.position == stop_at:
+                    return
                 continue
             assert word == "PAUSE" and client.ask(f"CONFIRM {position}") == f"OK {position}"
             if position == rest:
@@ -109,6 +125,19 @@ def entry(id, headword, targets=(), senses=("he tikanga",)):
         "senses": [{"text": text, "audiences": EVERYONE} for text in senses],
         "links": [{"to": to, "audiences": EVERYONE} for to in targets],
     }
+
+
+def put_line(entry):
+    return "PUT " + json.dumps(entry, separators=(",", ":"))
+
+
+def ring(count):
+    """PUTs of the entries from 1, each with three senses of 100 bytes and links to the next three."""
+    senses = [letter * 100 for letter in "abc"]
+    return [
+        put_line(entry(id, f"kupu {id}", [(id + n) % count + 1 for n in range(3)], senses))
+        for id in range(1, count + 1)
+    ]
 
 
 def in_parallel(work, items):
