@@ -1,20 +1,26 @@
 // A batch that an editor has open. It belongs to one connection, and ends with it.
+import tasks
 import ./differences { Difference }
 import ./entries { Audience, Edit, Edits, EntryId }
 import ./rejection { Rejection }
-import ./state { database, save }
+import ./room
+import ./state { can_save, database, try_out }
 
 const max_edits = 25_000
 const max_bytes = 20_000_000
 
+// A batch of up to this many bytes fits in the memory that the listener allows each connection.
+const small_batch_bytes = 8_000
+
 pub type Batch {
   edits: Edits = [],
-  ids: Set<EntryId> = Set(),
-  bytes: Size = 0,  // The size of the edits' lines, without their endings.
+  shares: Map<EntryId, room.Share>,  // One for each entry that it edits.
+  bytes: Size = 0,                   // The size of the edits' lines, without their endings.
+  only_takes_away: Bool = true,      // As of when each edit was held.
   is_spoiled: Bool = false,
 }
 
-pub fn Batch.new() -> Batch { Batch {} }
+pub fn Batch.new() -> Batch { Batch { shares: Map() } }
 
 pub fn Batch.check_unspoiled(self) {
   if @is_spoiled { fail Rejection.spoiled }
@@ -25,7 +31,7 @@ pub fn Batch.check_unspoiled(self) {
 pub fn Batch.hold(edit self, line: [u8], parse: fn([u8]) -> Edit fails Rejection) -> Size {
   @check_unspoiled()
   @add(parse(line), line.size) catch rejection {
-    self = Batch { is_spoiled: true }
+    self = Batch { shares: Map(), is_spoiled: true }
     fail rejection
   }
 
@@ -35,24 +41,48 @@ pub fn Batch.hold(edit self, line: [u8], parse: fn([u8]) -> Edit fails Rejection
 fn Batch.add(edit self, take change: Edit, bytes: Size) {
   if @edits.size >= max_edits { fail Rejection.invalid("a batch may have {max_edits} edits") }
   if bytes > max_bytes - @bytes { fail Rejection.invalid("a batch may have {max_bytes} bytes") }
-  if @ids.has(change.id()) {
+  if @shares.has(change.id()) {
     fail Rejection.invalid("the batch already edits {change.id()}")
   }
 
   @bytes += bytes
-  @ids.add(change.id())
+  @only_takes_away = @only_takes_away and database.state().dictionary.only_loses_by(change)
+  @shares[change.id()] = room.take_share()
   @edits.push(Frozen.of(change))
+
+  is_small_withdrawal = @only_takes_away and @bytes <= small_batch_bytes
+  if not is_small_withdrawal and not room.can_hold_edits(@only_takes_away) {
+    Log.line("memory is full, so a batch is spoiled")
+    fail Rejection.down
+  }
 }
 
 pub fn Batch.preview(self, audience: Audience) -> Difference {
   @check_unspoiled()
-  database.state().preview(@edits, audience)
+  unless_stopped(() => try_out(state => state.preview(@edits, audience)))
 }
 
 // Saves all of the edits as one change, and returns how many there were.
 pub fn Batch.commit(self) -> Size {
   @check_unspoiled()
   if @edits.is_empty() { return 0 }
-  save(state => state.apply_batch(@edits))
+  only_takes_away = @edits.all(change => database.state().dictionary.only_loses_by(change))
+
+  // The store would let a batch that removes anything use the disk's reserve, whatever else it
+  // adds.
+  has_disk = only_takes_away or can_save()
+  unless_stopped(() => room.save_edits(only_takes_away, state => {
+    state.apply_batch(@edits)
+    if not has_disk { fail Rejection.down }
+  }))
+
   @edits.size
+}
+
+// A batch may take more memory to work out than there is. Its editor then still gets a reply.
+fn unless_stopped<T: Copy + Owned>(work: concurrent fn() -> T fails Rejection) -> T {
+  tasks.isolated(work) catch tasks.StopReport(report) {
+    Log.line("can't work out a batch: {report}")
+    fail Rejection.down
+  }
 }

@@ -1,6 +1,6 @@
 // The editors' records, with every audience's material in them.
 import server/store
-import ./entries { Article, Audience, Edits, Entry, EntryId }
+import ./entries { Article, Audience, Edit, Edits, Entry, EntryId }
 import ./rejection { Rejection }
 
 // A withdrawal removes every link to an entry in one change, so this keeps that change small enough
@@ -121,6 +121,12 @@ pub fn Dictionary.referrers(self, id: EntryId, audience: Audience) -> List<Entry
 // Returns the entries that link to this one, whoever may see that.
 pub fn Dictionary.all_referrers(self, id: EntryId) -> List<EntryId> {
   @entries.all_with_key(it => it.target, id).keys()
+}
+
+// Whether this edit would only take something away.
+pub fn Dictionary.only_loses_by(self, change: Edit) -> Bool {
+  :put(entry) = change else return true
+  @entries.read(entry.id, stored => entry.only_takes_from(stored)) == true
 }
 
 // Adds or replaces an entry, whose `revision` is the one that its editor started from. If this

@@ -1,5 +1,5 @@
 // Which batches the dictionary accepts.
-import ./entries { Edit, Link }
+import ./entries { Link }
 
 fn put(id: EntryId, targets: [EntryId] = [], revision: Size = 0) -> Edit {
   links = targets.map(to => Link { to, audiences: [] })

@@ -1,23 +1,19 @@
 // An editor's side of the protocol. A write gets its reply only once it's on disk.
 import json { Json }
-import server/config
 import server/listener
 import ./access { Editor, Keyring }
 import ./batches { Batch }
 import ./entries { Audience, Edit, Entry, EntryId }
 import ./feed { Position }
 import ./rejection { Rejection }
-import ./state { database, save, save_urgently, State }
+import ./room
+import ./state { database, save_urgently, State }
 import ./wire
 
 // The largest entry fits in this, even if all of its text is written as `\u` escapes.
 const max_line_size = 4 << 20
 
 const page_size = 1_000
-
-// Once memory is nearly full, the runtime stops any task that needs much of it. So the dictionary
-// stops growing this far short, which leaves room for the largest withdrawal and the longest lines.
-const spare_memory = 48 << 20
 
 // Any request but an edit.
 type Request =
@@ -75,26 +71,11 @@ fn respond(edit batch: Batch?, line: [u8], keyring: Keyring) -> Text {
 // Saves an edit by itself, and returns the entry's new revision.
 fn save_edit(change: Edit) -> Size {
   match change {
-    :put(entry) => put(entry)
+    :put(entry) => {
+      room.save_edits(database.state().dictionary.only_loses_by(change), state => state.put(entry))
+    }
     :withdraw(id, audiences) => save_urgently(state => state.withdraw(id, audiences))
   }
-}
-
-// A PUT that only takes something away is a withdrawal, and is as urgent as any other. If the entry
-// changes before it's saved, it gets a conflict.
-fn put(entry: Entry) -> Size {
-  is_withdrawal =
-    database.state().dictionary.entries.read(entry.id, stored => { entry.only_takes_from(stored) })
-
-  if is_withdrawal == true { return save_urgently(state => state.put(entry)) }
-
-  has_room = config.has_memory_for_growth(spare_memory)
-  if not has_room { Log.line("memory is full, so only withdrawals are accepted") }
-  save(state => {
-    revision = state.put(entry)  // A conflict is reported first, since trying again wouldn't help.
-    if not has_room { fail Rejection.down }
-    revision
-  })
 }
 
 fn list_entries(state: State, after: EntryId?) -> List<Listing> {

@@ -1433,6 +1433,32 @@ test "when editors commit at once, one of two that clash is refused whole, and n
   })
 }
 
+test "while the disk is full, a batch that only takes things away is saved" {
+  with_follower(() => {
+    save(1, "tapu")
+    expect send("editor", put_line(2, "wai", texts: ["ritual"])) == "OK 1"
+    fill_disk()
+    begin([put_line(2, "wai", revision: 1), "WITHDRAW 1 {each("school", "public")}"])
+    expect send("editor", "PREVIEW school").contains(`"changed":[2]`)
+    expect send("editor", "COMMIT") == "OK 2"
+    _ = receive("app")
+    expect not send("app", "FOLLOW 0").contains("ritual")
+  })
+}
+
+test "while the disk is full, a batch that adds anything leaves the reserve alone" {
+  with_server(() => {
+    save(1, "tapu")
+    fill_disk()
+    begin([
+      "WITHDRAW 1 {each("public", "school")}",
+      put_line(2, "wai").replace("school", "archive"),
+    ])
+    expect send("editor", "PREVIEW archive").contains(`"added":[2]`)
+    expect send("editor", "COMMIT\nGET 2\nWITHDRAW 1 school") == "ERR down\nERR missing\nOK 2"
+  })
+}
+
 // ## Reports
 
 test "an editor can list the entries, even those that no audience sees" {

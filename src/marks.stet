@@ -31,6 +31,11 @@ pub fn Marks.cover(edit self, audience: Audience, latest: Position, new_key: [u8
   if not @covers(audience, latest) { @keys.insert((audience.name, latest), new_key) }
 }
 
+// Writes a key again as it is, if there is one.
+pub fn Marks.rewrite(edit self, audience: Audience, latest: Position) {
+  if @keys.get((audience.name, latest)) is some(key) { @keys.put((audience.name, latest), key) }
+}
+
 // No key has been lost or changed since `before`.
 pub spec fn Marks.keeps_keys_of(self, before: Marks) -> Bool {
   every at: (Text, Position) {

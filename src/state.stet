@@ -109,6 +109,10 @@ fn State.cover_feeds(edit self, new_key: [u8]) {
   for audience in Audience.all { @marks.cover(audience, @feed(audience).latest, new_key) }
 }
 
+fn State.rewrite_keys(edit self) {
+  for audience in Audience.all { @marks.rewrite(audience, @feed(audience).latest) }
+}
+
 // Data from before there were marks has no keys until its next change, so this makes an empty one.
 pub fn prepare_marks() fails Rejection {
   is_ready = Audience.all.all(audience => database.state().can_mark(audience))
@@ -251,6 +255,25 @@ fn commit<T: Copy + Owned>(is_urgent: Bool, apply: Change<T>) -> T fails Rejecti
     answer
   }) catch error.Error(failure) {
     Log.line("can't save a change: {failure}")
+    fail Rejection.down
+  }
+}
+
+// The store doesn't say whether its disk is full, so this tries a write that changes nothing.
+pub fn can_save() -> Bool {
+  save(state => state.rewrite_keys()) catch _ { return false }
+  true
+}
+
+// Runs long work on the State, and saves nothing. It takes its turn among the changes, so it never
+// competes with a withdrawal for memory, and apps are sent their steps meanwhile.
+pub fn try_out<T: Copy + Owned>(work: pure fn(State) -> T fails Rejection uses nothing) -> T
+    fails Rejection {
+  database.change(rules.no_caller(), (state, tx) => {
+    tx.rollback()
+    work(state)
+  }) catch error.Error(failure) {
+    Log.line("can't try out a change: {failure}")
     fail Rejection.down
   }
 }

@@ -44,6 +44,11 @@ def check_loading(editor):
     assert len(app.entries) == 20_000 and list(app.entries) == preview["added"]
     assert len(app.links) == 60_000 and list(map(list, app.links.values())) == preview["linked"]
 
+    editor = Client("editor", "hine")
+    editor.begin([f"WITHDRAW {id} school public archive" for id in app.entries])
+    assert timed("withdrawing them", lambda: editor.ask("COMMIT")) == "OK 20000"
+    assert editor.feed_ends() == [160_000] * 3
+
     for part in [0.5, 0.9, 1]:
         editor = restart(is_empty=True)
         editor.begin(lines)

@@ -1,0 +1,58 @@
+// Keeps enough memory free for withdrawals.
+import server/config
+import ./rejection { Rejection }
+import ./state { Change, save, save_urgently }
+
+// Once memory is nearly full, the runtime stops any task that needs much of it. So the dictionary
+// and the open batches stop growing this far short, which leaves room for the largest withdrawal
+// and the longest lines.
+const spare_memory = 48 << 20
+
+// Batches that only take things away may hold this much of the spare memory, between them.
+const lent_to_batches = 8 << 20
+
+// The runtime counts a held edit itself as long-lived memory, but not what its connection uses to
+// keep track of it, which is up to this many bytes.
+const overhead_per_edit = 128
+
+// How many edits all of the open batches hold.
+type Tally { edits: Size = 0 }
+
+shared port Held = Tally { count, add }
+default Held = Tally {}
+
+fn Tally.count(self) -> Size { @edits }
+
+fn Tally.add(edit self, edits: Int) { @edits += edits }
+
+// One edit's part of the tally. It's given back however its batch or its connection ends.
+pub unique type Share {} cleanup give_back()
+
+pub fn take_share() -> Share {
+  Held.add(1)
+  Share {}
+}
+
+fn give_back() { Held.add(-1) }
+
+fn has_spare(bytes: Size) -> Bool {
+  config.has_memory_for_growth(bytes + Held.count() * overhead_per_edit)
+}
+
+pub fn can_hold_edits(only_take_away: Bool) -> Bool {
+  has_spare(if only_take_away { spare_memory - lent_to_batches } else { spare_memory })
+}
+
+// Edits that only take things away are withdrawals, and may use the reserve. If an entry changes
+// between that being decided and its PUT being saved, the PUT gets a conflict.
+pub fn save_edits<T: Copy + Owned>(only_take_away: Bool, apply: Change<T>) -> T fails Rejection {
+  if only_take_away { return save_urgently(apply) }
+
+  has_room = has_spare(spare_memory)
+  if not has_room { Log.line("memory is full, so only withdrawals are accepted") }
+  save(state => {
+    answer = apply(edit state)  // A conflict is reported first, since trying again wouldn't help.
+    if not has_room { fail Rejection.down }
+    answer
+  })
+}
