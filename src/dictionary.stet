@@ -102,6 +102,16 @@ pub fn Dictionary.targets(self, id: EntryId, audience: Audience) -> List<EntryId
 
 // Like `targets`, but with those that are hidden from the audience too.
 pub fn Dictionary.marked_targets(self, id: EntryId, audience: Audience) -> List<EntryId> {
+  claim if @entries.row(id) is some(entry) and entry.audiences.has(audience) {
+    result == entry.links_for(audience)
+  } else {
+    result.is_empty()
+  }
+
+  claim every to: EntryId {
+    @allows_link(id, to, audience) == (result.has(to) and @allows_entry(to, audience))
+  }
+
   marked = @entries.read(id, entry => {
     if not entry.audiences.has(audience) { return List<EntryId>() }
     entry.links.filter(link => link.audiences.has(audience)).map(link => link.to)
@@ -120,6 +130,13 @@ pub fn Dictionary.referrers(self, id: EntryId, audience: Audience) -> List<Entry
 
 // Returns the entries that link to this one, whoever may see that.
 pub fn Dictionary.all_referrers(self, id: EntryId) -> List<EntryId> {
+  claim every from: EntryId {
+    result.has(from)
+      == (@entries.row(from) is some(source) and any link in source.links { link.to == id })
+  }
+
+  claim result.strictly_sorted((a, b) => a < b)
+
   @entries.all_with_key(it => it.target, id).keys()
 }
 
@@ -195,17 +212,117 @@ pub fn Dictionary.withdraw(edit self, id: EntryId, audiences: [Audience]) {
 // Makes a batch's edits, and only then checks their links, so that one may link to a later one. If
 // this fails, discard the dictionary, which may have been changed.
 pub fn Dictionary.edit_all(edit self, edits: Edits) {
-  for change in edits {
-    match change {
-      :put(entry) => @put_unchecked(entry)
-      :withdraw(id, audiences) => @withdraw(id, audiences)
-    } catch reason {
-      fail Rejection.entry(change.id(), reason)
-    }
+  claim @differs_only_in(old self, edits.map(change => change.id()))
+  claim @revises(old self)
+
+  // It's accepted just if each edit could be made alone, and the links are good once all are made.
+  claim if are_distinct(edits) {
+    succeeds
+      == ((every change in edits { (old self).can_make(change) }) and @links_are_good_in(edits))
   }
 
+  claim if succeeds and are_distinct(edits) {
+    every change in edits { @has_made(old self, change) }
+  }
+
+  @make_all(edits)
+  @check_all_links(edits)
+}
+
+// No two edits are to the same entry.
+pub spec fn are_distinct(edits: Edits) -> Bool {
+  every i in 0..edits.size {
+    every j in 0..i { edits[j].id() != edits[i].id() }
+  }
+}
+
+pub spec fn Dictionary.differs_only_in(self, other: Dictionary, ids: [EntryId]) -> Bool {
+  every id: EntryId {
+    ids.has(id) or identical(@entries.row(id), other.entries.row(id))
+  }
+}
+
+// Any entry that has changed since `before` has a higher revision.
+pub spec fn Dictionary.revises(self, before: Dictionary) -> Bool {
+  (not before.is_valid() or @is_valid()) and every id: EntryId {
+    identical(@entries.row(id), before.entries.row(id))
+      or (@entries.row(id) is some(now)
+        and now.revision > (before.entries.row(id)?.revision else 0))
+  }
+}
+
+// A PUT is from the latest revision, or a WITHDRAW is of an entry that exists.
+pub spec fn Dictionary.can_make(self, change: Edit) -> Bool {
+  match change {
+    :put(entry) => entry.revision == (@entries.row(entry.id)?.revision else 0)
+    :withdraw(id, _) => @entries.row(id) is not none
+  }
+}
+
+// The edit's entry is as that edit alone would have left it, one revision on from `before`.
+pub spec fn Dictionary.has_made(self, before: Dictionary, change: Edit) -> Bool {
+  stored = @entries.row(change.id()) else return false
+  stored.revision == (before.entries.row(change.id())?.revision else 0) + 1 and match change {
+    :put(entry) => Entry { ..stored, revision: entry.revision } == entry
+    :withdraw(id, audiences) => @has_withdrawn(before, id, audiences)
+  }
+}
+
+pub spec fn Dictionary.links_are_good_in(self, edits: Edits) -> Bool {
+  every change in edits {
+    if change is :put(entry) { @has_good_links(entry) }
+  }
+}
+
+fn Dictionary.make_all(edit self, edits: Edits) {
+  claim @differs_only_in(old self, edits.map(change => change.id()))
+  claim @revises(old self)
+  claim if are_distinct(edits) {
+    succeeds == every change in edits { (old self).can_make(change) }
+  }
+
+  claim if succeeds and are_distinct(edits) {
+    every change in edits { @has_made(old self, change) }
+  }
+
+  for done, change in edits {
+    invariant @revises(old self)
+    invariant every id: EntryId {
+      (any i in 0..done { edits[i].id() == id })
+        or identical(@entries.row(id), (old @entries).row(id))
+    }
+
+    invariant if are_distinct(edits) {
+      every i in 0..done {
+        (old self).can_make(edits[i]) and @has_made(old self, edits[i])
+      }
+    }
+
+    @make(change) catch reason { fail Rejection.entry(change.id(), reason) }
+  }
+}
+
+fn Dictionary.make(edit self, change: Edit) {
+  claim @entries.differs_only_at(old @entries, change.id()) and @revises(old self)
+  claim succeeds == (old self).can_make(change)
+  claim if succeeds { @has_made(old self, change) }
+
+  match change {
+    :put(entry) => @put_unchecked(entry)
+    :withdraw(id, audiences) => @withdraw(id, audiences)
+  }
+}
+
+fn Dictionary.check_all_links(self, edits: Edits) {
+  claim succeeds == @links_are_good_in(edits)
+
   var checked = Set<EntryId>()
-  for change in edits {
+  for done, change in edits {
+    invariant every to in checked { @is_good_target(to) }
+    invariant every i in 0..done {
+      if edits[i] is :put(earlier) { @has_good_links(earlier) }
+    }
+
     :put(entry) = change else continue
     @check_links(entry, edit checked) catch reason { fail Rejection.entry(entry.id, reason) }
   }

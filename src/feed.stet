@@ -145,8 +145,24 @@ pub fn Feed.unlink(edit self, from: EntryId, to: EntryId) {
 
 // Removes these links, in the order of their numbers.
 pub fn Feed.unlink_all(edit self, links: [Ends]) {
+  claim @safely_follows(old self)
+  claim if (old self).is_valid() { @keeps_updates_of(old self) }
+  claim every id: EntryId { @has_entry(id) == (old self).has_entry(id) }
+  claim every from: EntryId {
+    every to: EntryId {
+      @has_link(from, to) == ((old self).has_link(from, to) and not links.has((from, to)))
+    }
+  }
+
   in_order = links.sorted_by(ends => @links.get(ends) else panic("a feed has each approved link"))
-  for (from, to) in in_order { @unlink(from, to) }
+  for done, ends in in_order {
+    invariant every other: Ends {
+      (@links.row(other) is not none)
+        == ((old @links).row(other) is not none and not in_order[..done].has(other))
+    }
+
+    @unlink(ends.0, ends.1)
+  }
 }
 
 fn Feed.append(edit self, step: Step) -> Position {

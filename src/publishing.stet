@@ -102,7 +102,7 @@ fn unlink_all_but(edit feed: Feed, id: EntryId, targets: [EntryId]) {
   }
 }
 
-fn link_all(edit feed: Feed, links: [(EntryId, EntryId)]) {
+pub fn link_all(edit feed: Feed, links: [(EntryId, EntryId)]) {
   claim feed.safely_follows(old feed)
   claim if (old feed).is_valid() { feed.keeps_updates_of(old feed) }
   claim every other: EntryId { feed.has_entry(other) == (old feed).has_entry(other) }

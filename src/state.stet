@@ -5,8 +5,8 @@ import error
 import server/rules
 import server/saved_state
 import server/store
-import ./dictionary { Dictionary }
-import ./differences { Difference }
+import ./dictionary { are_distinct, Dictionary }
+import ./differences { Difference, publishing_catches_up }
 import ./entries { Audience, Edits, Entry, EntryId }
 import ./feed { empty_replica, Feed, Position, Replica }
 import ./marks { Marks }
@@ -207,6 +207,13 @@ data Plan { school: Difference, public: Difference, archive: Difference }
 
 // Makes a batch's edits to a dictionary. PREVIEW and COMMIT share this, so they can't disagree.
 fn plan_batch(edit dictionary: Dictionary, edits: Edits) -> Plan {
+  claim dictionary.revises(old dictionary)
+  claim if succeeds {
+    result.school.is_between(old dictionary, dictionary, :school)
+      and result.public.is_between(old dictionary, dictionary, :public)
+      and result.archive.is_between(old dictionary, dictionary, :archive)
+  }
+
   before = copy dictionary
   dictionary.edit_all(edits)
   edited = edits.map(change => change.id())
@@ -230,10 +237,50 @@ pub fn State.preview(self, edits: Edits, audience: Audience) -> Difference {
 }
 
 pub fn State.apply_batch(edit self, edits: Edits) {
+  // Each edit is from what was saved, and is stored as it was given. No other entry is touched.
+  claim if succeeds and are_distinct(edits) {
+    @dictionary.links_are_good_in(edits) and every change in edits {
+      (old @dictionary).can_make(change) and @dictionary.has_made(old @dictionary, change)
+    }
+  }
+
+  claim @dictionary.differs_only_in(old @dictionary, edits.map(change => change.id()))
+  claim @dictionary.revises(old @dictionary)
+  claim identical(@confirmed, old @confirmed) and identical(@marks, old @marks)
+  claim @school.safely_follows(old @school)
+  claim @public.safely_follows(old @public)
+  claim @archive.safely_follows(old @archive)
+  claim if succeeds and (old self).is_valid() { @is_valid() and @leads_on_from(old self) }
+
   plan = plan_batch(edit @dictionary, edits)
   plan.school.publish(edit @school)
   plan.public.publish(edit @public)
   plan.archive.publish(edit @archive)
+
+  proof publishing_catches_up(
+    plan.school,
+    old @school,
+    @school,
+    old @dictionary,
+    @dictionary,
+    :school,
+  )
+  proof publishing_catches_up(
+    plan.public,
+    old @public,
+    @public,
+    old @dictionary,
+    @dictionary,
+    :public,
+  )
+  proof publishing_catches_up(
+    plan.archive,
+    old @archive,
+    @archive,
+    old @dictionary,
+    @dictionary,
+    :archive,
+  )
 }
 
 // ## Saving
@@ -242,14 +289,30 @@ pub type Change<T: Copy + Owned> = pure fn(edit State) -> T fails Rejection uses
 
 // Runs `apply` on a draft of the State, and waits until its edits are on disk. If it fails, they're
 // discarded. Any steps that it adds are saved together with the key that marks them.
-pub fn save<T: Copy + Owned>(apply: Change<T>) -> T fails Rejection { commit(false, apply) }
+pub fn save<T: Copy + Owned>(apply: Change<T>) -> T fails Rejection { run_change(:save, apply) }
 
 // Like `save`, but it may use the store's reserve when the disk or memory is full.
-pub fn save_urgently<T: Copy + Owned>(apply: Change<T>) -> T fails Rejection { commit(true, apply) }
+pub fn save_urgently<T: Copy + Owned>(apply: Change<T>) -> T fails Rejection {
+  run_change(:save_urgently, apply)
+}
 
-fn commit<T: Copy + Owned>(is_urgent: Bool, apply: Change<T>) -> T fails Rejection {
+// Like `save`, but it saves nothing. Long work that's run this way takes its turn among the
+// changes, so it doesn't compete with a withdrawal for memory, and apps are sent their steps
+// meanwhile.
+pub fn try_out<T: Copy + Owned>(apply: Change<T>) -> T fails Rejection {
+  run_change(:discard, apply)
+}
+
+type Ending = save | save_urgently | discard
+
+fn run_change<T: Copy + Owned>(ending: Ending, apply: Change<T>) -> T fails Rejection {
   database.change(rules.no_caller(), (state, tx) => {
-    if is_urgent { tx.allow_when_full() }
+    match ending {
+      :save => {}
+      :save_urgently => tx.allow_when_full()
+      :discard => tx.rollback()
+    }
+
     answer = apply(edit state)
     state.cover_feeds(Random.bytes(marks.key_size))
     answer
@@ -263,17 +326,4 @@ fn commit<T: Copy + Owned>(is_urgent: Bool, apply: Change<T>) -> T fails Rejecti
 pub fn can_save() -> Bool {
   save(state => state.rewrite_keys()) catch _ { return false }
   true
-}
-
-// Runs long work on the State, and saves nothing. It takes its turn among the changes, so it never
-// competes with a withdrawal for memory, and apps are sent their steps meanwhile.
-pub fn try_out<T: Copy + Owned>(work: pure fn(State) -> T fails Rejection uses nothing) -> T
-    fails Rejection {
-  database.change(rules.no_caller(), (state, tx) => {
-    tx.rollback()
-    work(state)
-  }) catch error.Error(failure) {
-    Log.line("can't try out a change: {failure}")
-    fail Rejection.down
-  }
 }
