@@ -270,6 +270,13 @@ pub fn Difference.publish(self, edit feed: Feed) {
   link_all(edit feed, @linked)
 }
 
+// Returns the feed that `publish` would leave, for claims to compare with.
+pub fn Difference.published_to(self, feed: Feed) -> Feed {
+  var next = copy feed
+  @publish(edit next)
+  next
+}
+
 fn hide_all(edit feed: Feed, ids: [EntryId]) {
   claim feed.safely_follows(old feed)
   claim if (old feed).is_valid() { has_hidden(old feed, feed, ids) }

@@ -1,9 +1,11 @@
 // The proof that a feed gives no hint of what's hidden from its audience. It compares two worlds
 // that differ only in hidden entries, senses and links, and in other audiences' feeds. Nothing
 // calls this code.
+import ./as_previewed { preview_and_apply }
 import ./dictionary { Dictionary }
-import ./entries { Audience, Edit, EntryId }
-import ./feed { Feed, Position }
+import ./differences { Difference }
+import ./entries { Audience, Edit, Edits, EntryId }
+import ./feed { Ends, Feed, Position }
 import ./publishing { News, news_for, publish }
 import ./state { State }
 
@@ -128,4 +130,77 @@ proof fn same_news(
       (x, y) => x < y,
     )
   }
+}
+
+// ## Batches
+
+// Each world saves a batch of its own, with any edits in any order. If the audience may still see
+// the same of both, then it has the same feed in both, position for position.
+pub fn both_worlds_get_the_same_batch(
+  edit a: State,
+  edit b: State,
+  audience: Audience,
+  edits_of_a: Edits,
+  edits_of_b: Edits,
+) -> ProofOnly<Bool> fails nothing {
+  claim result
+
+  in_a = preview_and_apply(edit a, edits_of_a, audience) else return proof_only(true)
+  in_b = preview_and_apply(edit b, edits_of_b, audience) else return proof_only(true)
+  proof same_difference(
+    audience,
+    in_a,
+    (old a).dictionary,
+    a.dictionary,
+    in_b,
+    (old b).dictionary,
+    b.dictionary,
+  )
+  proof_only(
+    if match_for(old a, old b, audience) and look_alike(a.dictionary, b.dictionary, audience) {
+      match_for(a, b, audience)
+    } else {
+      true
+    }
+  )
+}
+
+proof fn same_difference(
+  audience: Audience,
+  one: Difference,
+  before: Dictionary,
+  after: Dictionary,
+  other: Difference,
+  other_before: Dictionary,
+  other_after: Dictionary,
+) {
+  require one.is_between(before, after, audience),
+    other.is_between(other_before, other_after, audience)
+  claim if look_alike(before, other_before, audience) and look_alike(after, other_after, audience) {
+    identical(one, other)
+  }
+
+  if look_alike(before, other_before, audience) and look_alike(after, other_after, audience) {
+    same_links(before, other_before, audience)
+    same_links(after, other_after, audience)
+    same_members_sorted(one.added, other.added, (x, y) => x < y)
+    same_members_sorted(one.changed, other.changed, (x, y) => x < y)
+    same_members_sorted(one.removed, other.removed, (x, y) => x < y)
+    same_sorted_links(one.linked, other.linked)
+    same_sorted_links(one.unlinked, other.unlinked)
+  }
+}
+
+proof fn same_sorted_links(a: [Ends], b: [Ends]) {
+  require a.strictly_sorted((x, y) => x < y), b.strictly_sorted((x, y) => x < y)
+  require every from: EntryId {
+    every to: EntryId { a.has((from, to)) == b.has((from, to)) }
+  }
+
+  claim identical(a, b)
+
+  prove every ends in a { a.has((ends.0, ends.1)) and b.has((ends.0, ends.1)) }
+  prove every ends in b { b.has((ends.0, ends.1)) and a.has((ends.0, ends.1)) }
+
+  same_members_sorted(a, b, (x, y) => x < y)
 }

@@ -205,6 +205,14 @@ fn State.edit_entry(
 // What a batch changes for each audience.
 data Plan { school: Difference, public: Difference, archive: Difference }
 
+fn Plan.difference(self, audience: Audience) -> read Difference {
+  match audience {
+    :school => @school
+    :public => @public
+    :archive => @archive
+  }
+}
+
 // Makes a batch's edits to a dictionary. PREVIEW and COMMIT share this, so they can't disagree.
 fn plan_batch(edit dictionary: Dictionary, edits: Edits) -> Plan {
   claim dictionary.revises(old dictionary)
@@ -228,12 +236,7 @@ pub fn State.preview(self, edits: Edits, audience: Audience) -> Difference {
   var draft = copy @dictionary
 
   // allow(lost-edit): a preview saves nothing.
-  plan = plan_batch(edit draft, edits)
-  match audience {
-    :school => plan.school
-    :public => plan.public
-    :archive => plan.archive
-  }
+  plan_batch(edit draft, edits).difference(audience)
 }
 
 pub fn State.apply_batch(edit self, edits: Edits) {
