@@ -286,7 +286,6 @@ fn Dictionary.make_all(edit self, edits: Edits) {
   }
 
   for done, change in edits {
-    invariant @revises(old self)
     invariant every id: EntryId {
       (any i in 0..done { edits[i].id() == id })
         or identical(@entries.row(id), (old @entries).row(id))
@@ -317,12 +316,7 @@ fn Dictionary.check_all_links(self, edits: Edits) {
   claim succeeds == @links_are_good_in(edits)
 
   var checked = Set<EntryId>()
-  for done, change in edits {
-    invariant every to in checked { @is_good_target(to) }
-    invariant every i in 0..done {
-      if edits[i] is :put(earlier) { @has_good_links(earlier) }
-    }
-
+  for change in edits {
     :put(entry) = change else continue
     @check_links(entry, edit checked) catch reason { fail Rejection.entry(entry.id, reason) }
   }
@@ -353,12 +347,7 @@ fn Dictionary.check_links(self, entry: Entry, edit checked: Set<EntryId>) {
   claim succeeds == @has_good_links(entry)
 
   var targets = Set<EntryId>()
-  for done, link in entry.links {
-    invariant every i in 0..done { @is_good_link(entry, i) }
-    invariant every to: EntryId {
-      targets.has(to) == any i in 0..done { entry.links[i].to == to }
-    }
-
+  for link in entry.links {
     if link.to == entry.id or not @entries.has(link.to) or not targets.add(link.to) {
       fail Rejection.bad_link(link.to)
     }

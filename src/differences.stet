@@ -112,10 +112,6 @@ pub fn between(
     are_entries_changed(difference.changed, before, after, audience)
   }
 
-  prove if after.differs_only_in(before, edited) {
-    are_entries_gained(difference.removed, after, before, audience)
-  }
-
   if difference.step_count() > max_steps { fail Rejection.too_big }
   difference
 }

@@ -181,8 +181,6 @@ proof fn same_difference(
   }
 
   if look_alike(before, other_before, audience) and look_alike(after, other_after, audience) {
-    same_links(before, other_before, audience)
-    same_links(after, other_after, audience)
     same_members_sorted(one.added, other.added, (x, y) => x < y)
     same_members_sorted(one.changed, other.changed, (x, y) => x < y)
     same_members_sorted(one.removed, other.removed, (x, y) => x < y)
@@ -202,5 +200,6 @@ proof fn same_sorted_links(a: [Ends], b: [Ends]) {
   prove every ends in a { a.has((ends.0, ends.1)) and b.has((ends.0, ends.1)) }
   prove every ends in b { b.has((ends.0, ends.1)) and a.has((ends.0, ends.1)) }
 
+  // The same members have only one rising order.
   same_members_sorted(a, b, (x, y) => x < y)
 }
