@@ -4,7 +4,7 @@ import ./differences { Difference }
 import ./entries { Audience, Edit, Edits, EntryId }
 import ./rejection { Rejection }
 import ./room
-import ./state { can_save, database, try_out }
+import ./state { can_save, database, save_urgently, try_out }
 
 const max_edits = 25_000
 const max_bytes = 20_000_000
@@ -67,16 +67,27 @@ pub fn Batch.commit(self) -> Size {
   @check_unspoiled()
   if @edits.is_empty() { return 0 }
   only_takes_away = @edits.all(change => database.state().dictionary.only_loses_by(change))
-
-  // The store would let a batch that removes anything use the disk's reserve, whatever else it
-  // adds.
-  has_disk = only_takes_away or can_save()
-  unless_stopped(() => room.save_edits(only_takes_away, state => {
-    state.apply_batch(@edits)
-    if not has_disk { fail Rejection.down }
-  }))
+  unless_stopped(() => {
+    if only_takes_away {
+      save_urgently(state => state.apply_batch(@edits))
+    } else {
+      save_if_room(@edits)
+    }
+  })
 
   @edits.size
+}
+
+// Saves a batch that adds something, unless that would use up what's kept for withdrawals. The
+// store alone would let it use the disk's reserve if it removed anything too.
+fn save_if_room(edits: Edits) {
+  has_disk = can_save()
+  most_steps = room.steps_that_fit(Audience.all.size * differences.max_steps)
+  room.save_addition(state => {
+    before = state.step_count()
+    state.apply_batch(edits)
+    if not has_disk or state.step_count() - before > most_steps { fail Rejection.down }
+  })
 }
 
 // A batch may take more memory to work out than there is. Its editor then still gets a reply.

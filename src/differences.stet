@@ -8,7 +8,7 @@ import ./publishing { leads_to, link_all, mirrors }
 import ./rejection { Rejection }
 
 // The most steps that one batch may add to a feed.
-const max_steps = 100_000
+pub const max_steps = 100_000
 
 // PREVIEW replies with this, and COMMIT adds a step for each item. Each list is in rising order.
 pub data Difference is Json {

@@ -71,9 +71,12 @@ fn respond(edit batch: Batch?, line: [u8], keyring: Keyring) -> Text {
 // Saves an edit by itself, and returns the entry's new revision.
 fn save_edit(change: Edit) -> Size {
   match change {
-    :put(entry) => {
-      room.save_edits(database.state().dictionary.only_loses_by(change), state => state.put(entry))
+    // A PUT that only takes something away is a withdrawal, and is as urgent as any other. If the
+    // entry changes before it's saved, it gets a conflict.
+    :put(entry) if database.state().dictionary.only_loses_by(change) => {
+      save_urgently(state => state.put(entry))
     }
+    :put(entry) => room.save_addition(state => state.put(entry))
     :withdraw(id, audiences) => save_urgently(state => state.withdraw(id, audiences))
   }
 }

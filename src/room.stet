@@ -1,7 +1,7 @@
 // Keeps enough memory free for withdrawals.
 import server/config
 import ./rejection { Rejection }
-import ./state { Change, save, save_urgently }
+import ./state { Change, save }
 
 // Once memory is nearly full, the runtime stops any task that needs much of it. So the dictionary
 // and the open batches stop growing this far short, which leaves room for the largest withdrawal
@@ -14,6 +14,9 @@ const lent_to_batches = 8 << 20
 // The runtime counts a held edit itself as long-lived memory, but not what its connection uses to
 // keep track of it, which is up to this many bytes.
 const overhead_per_edit = 128
+
+// About the most memory that a step takes once it's saved, with its link's rows.
+const bytes_per_step = 200
 
 // How many edits all of the open batches hold.
 type Tally { edits: Size = 0 }
@@ -43,11 +46,15 @@ pub fn can_hold_edits(only_take_away: Bool) -> Bool {
   has_spare(if only_take_away { spare_memory - lent_to_batches } else { spare_memory })
 }
 
-// Edits that only take things away are withdrawals, and may use the reserve. If an entry changes
-// between that being decided and its PUT being saved, the PUT gets a conflict.
-pub fn save_edits<T: Copy + Owned>(only_take_away: Bool, apply: Change<T>) -> T fails Rejection {
-  if only_take_away { return save_urgently(apply) }
+// Returns how many of this many new steps there's memory to keep, to within an eighth.
+pub fn steps_that_fit(most: Size) -> Size {
+  var steps = most
+  while steps > 0 and not has_spare(spare_memory + steps * bytes_per_step) { steps = steps * 7 / 8 }
+  steps
+}
 
+// Saves edits that add something, unless memory is full.
+pub fn save_addition<T: Copy + Owned>(apply: Change<T>) -> T fails Rejection {
   has_room = has_spare(spare_memory)
   if not has_room { Log.line("memory is full, so only withdrawals are accepted") }
   save(state => {

@@ -3,6 +3,7 @@
 # the largest withdrawals while those are open, previewed and committed.
 import json
 import shutil
+import socket
 
 from harness import (
     LARGEST, MAX_REFERRERS, Client, entry, fill_memory, in_parallel, put_line, ring, start_server,
@@ -46,12 +47,52 @@ def withdraw(hub, senses=1):
     assert editor().ask(f"WITHDRAW {hub} school public archive") == f"OK {senses + 2}"
 
 
+def withdraw_referrers(loader):
+    loader.begin([f"WITHDRAW {id} public" for id in REFERRERS[:1_000]])
+    assert loader.ask("COMMIT") == "OK 1000"
+
+
 def finish(holder):
     for reply in holder.ask_all(["PREVIEW school"] * 10 + ["COMMIT"]):
         assert reply in ["ERR down", "ERR entry 1 missing"] or reply.startswith("OK {"), reply
 
 
-for kind, edits in BATCHES.items():
+def check_open_batches(loader, kind):
+    holders = timed(f"filling memory with {kind}", lambda: open_until_full(BATCHES[kind]))
+    fill_memory(loader)
+    if kind != "withdrawals":
+        withdraw_referrers(loader)
+
+    holders += open_until_full(BATCHES["withdrawals"])
+    withdraw(HUBS[0])
+    loader.begin([f"WITHDRAW {HUBS[1]} school public archive"])
+    assert loader.ask("COMMIT") == "OK 1"
+
+    fill_memory(loader)
+    in_parallel(lambda work: work(), [lambda: finish(holders[0]), lambda: withdraw(HUBS[2], 10)])
+    assert loader.ask("GET 1") == "ERR missing"
+
+    # Their memory comes back when their connections end.
+    for holder in holders:
+        holder.socket.shutdown(socket.SHUT_WR)
+        assert holder.lines.read() == b""
+    loader.begin(ring(3_000))
+    assert loader.ask("COMMIT") == "OK 3000"
+
+
+def check_steps_that_do_not_fit(loader):
+    """There's room to hold this batch, but its 60,000 steps would take the withdrawals' room."""
+    holder, other = editor(), editor()
+    holder.begin([put_line(entry(id, "a", REFERRERS[id:id + 200])) for id in range(1, 101)])
+    other.begin(ring(1_000))
+    fill_memory(loader)
+    assert other.ask("ABORT") == "OK"
+    assert holder.ask("COMMIT") == "ERR down"
+    assert loader.put(entry(1, "wai")) == "OK 1"
+    withdraw_referrers(loader)
+
+
+def run(check, *arguments):
     server = start_server(STET_MEMORY="256M")
     try:
         loader = editor()
@@ -59,25 +100,13 @@ for kind, edits in BATCHES.items():
             assert loader.put(entry(hub, "tapu", senses=["\x01" * 4000] * 100)) == "OK 1"
         loader.begin([put_line(entry(id, "kōrero", HUBS)) for id in REFERRERS])
         assert loader.ask("COMMIT") == "OK 10000"
-
-        holders = timed(f"filling memory with {kind}", lambda: open_until_full(edits))
-        fill_memory(loader)
-        if kind != "withdrawals":
-            loader.begin([f"WITHDRAW {id} public" for id in REFERRERS[:1_000]])
-            assert loader.ask("COMMIT") == "OK 1000"
-
-        holders += open_until_full(BATCHES["withdrawals"])
-        withdraw(HUBS[0])
-        loader.begin([f"WITHDRAW {HUBS[1]} school public archive"])
-        assert loader.ask("COMMIT") == "OK 1"
-
-        fill_memory(loader)
-        in_parallel(lambda work: work(), [lambda: finish(holders[0]), lambda: withdraw(HUBS[2], 10)])
-        assert loader.ask("GET 1") == "ERR missing"
-
-        assert all(holder.ask("ABORT") == "OK" for holder in holders[1:])
-        assert loader.put(entry(1, "wai")) == "OK 1"
+        check(loader, *arguments)
     finally:
         server.kill()
         server.wait()
     shutil.rmtree("data")
+
+
+for kind in BATCHES:
+    run(check_open_batches, kind)
+run(check_steps_that_do_not_fit)
