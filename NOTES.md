@@ -42,6 +42,11 @@
 - A `PUT` counts as only taking something away if the senses that it keeps have the same text and order. One that changes nothing doesn't count.
 - When the disk is full, the store also lets through a `PUT` that takes a link or an entry out of a feed, even if it adds something else.
 - A connection is closed after 10 seconds of silence before `HELLO`, or 30 minutes after it, even if it has a batch open. One that's following a feed may be silent for ever. Any line has 60 seconds to arrive, from its first byte.
-- A `PREVIEW` that gets an error leaves its batch as it was.
+- A `PREVIEW` that gets an error leaves its batch as it was. That includes `ERR down`, when there's no memory to work it out.
+- `PREVIEW` doesn't say whether there's room to save the batch, so `COMMIT` may still get `ERR down`.
+- Other writes, withdrawals included, wait while a `PREVIEW` or a `COMMIT` is worked out. That's about two seconds for the largest. Apps are sent their steps meanwhile.
+- Held edits count toward full memory, so open batches can make another editor's addition get `ERR down`.
+- While memory is full, batches that only take things away may hold 8 MB more between them, which is about 20,000 `WITHDRAW`s. One of up to 8,000 bytes is always held. One that's too large to save in the reserve gets `ERR down`, and its edits can be sent in smaller batches or alone.
+- A batch that both removes and adds something gets `ERR down` if the disk is already full. If it's the write that fills the disk, the store may let it use the reserve.
 - Tokens are read at startup, and the server won't start if two roles share one.
 - The first start on data from before there were marks has to write to it, and exits with 1 if it can't, as on a full disk. Builds from before marks then refuse that data. Restoring a backup from before then makes every mark stale.

@@ -16,9 +16,12 @@ with commas between them. Only the first is required. Make real tokens from 16 r
 give each copy of the dictionary its own name. There's no TLS, so use a tunnel between machines.
 After the first start, set `DATA_THERE=1`, so that a missing data folder doesn't start new feeds.
 
-When the disk or memory is full, a `PUT` that adds data gets `ERR down`. A `WITHDRAW`, a `PUT` that
-only takes audiences, senses or links away, and a `CONFIRM` use a reserve.
+When the disk or memory is full, a `PUT` or a batch that adds data gets `ERR down`. A `WITHDRAW`, a
+`PUT` that only takes audiences, senses or links away, a batch of just those, and a `CONFIRM` use a
+reserve.
 - Allow the server at least 256 MB (`STET_MEMORY`). It counts as full at 70% of that less 48 MB.
+- **Allow at least 512 MB for large batches,** such as 20,000 entries. The largest take about 200 MB
+  while they're saved, and get `ERR down` if that isn't free.
 - The disk's reserve is about 1 MB in all. That's two of the largest entries, or one withdrawal of
   an entry with 10,000 links to it, and less than one if the ids are very long. Withdrawing senses
   can use only about 600 KB of it. So free some space soon.
@@ -53,10 +56,29 @@ The app is sent:
     PAUSE 5 5
     OK 5
 
+### Loading a file of entries
+
+Put one entry's JSON on each line of `entries.jsonl`, in any order, and send them as one batch:
+
+```bash
+exec 3<> /dev/tcp/127.0.0.1/7070
+{
+  printf 'HELLO editor example-editor-token\nBEGIN\n'
+  awk 'NF { print "PUT " $0 }' entries.jsonl
+  printf 'PREVIEW school\nCOMMIT\n'
+} >&3 &
+head -n $(($(awk NF entries.jsonl | wc -l) + 4)) <&3 > replies.txt
+grep -m 1 -B 1 '^ERR' replies.txt || tail -n 1 replies.txt
+```
+
+That prints `OK count`, or the first error and the reply before it. To check the file without saving
+it, send `ABORT` in place of `COMMIT`, and read the preview in `replies.txt`. The `&` lets replies be
+read while the file is sent, or both sides would end up waiting to write.
+
 ## The protocol
 
 Lines are UTF-8. The first is `HELLO role token`, where the role is `editor` or an audience. Each
-request gets one line in reply, `OK …` or `ERR …`, and a write is on disk before its `OK`.
+request gets one line in reply, `OK …`, `HELD n` or `ERR …`, and a write is on disk before its `OK`.
 
 ### Editors
 
@@ -75,6 +97,34 @@ if it sees both ends too.
 
 An entry may have a headword of 500 bytes, 100 senses of 4,000 bytes and 200 links, and 10,000
 entries may link to it.
+
+### Batches
+
+A batch is saved whole or not at all. Until then its edits change nothing, and lock nothing.
+
+| Request | Reply |
+|-|-|
+| `BEGIN` | `OK`. It opens a batch on this connection. |
+| `PUT` or `WITHDRAW` | `HELD n`, counting from 1. |
+| `PREVIEW audience` | `OK {…}`, with what `COMMIT` would now do for that audience. The batch stays open. |
+| `COMMIT` | `OK count`. It saves every edit, and raises each entry's revision by one. It ends the batch, whatever the reply. |
+| `ABORT` | `OK`. It discards the batch, as losing the connection does. |
+
+    OK {"added":[3],"changed":[2],"removed":[1],"linked":[[2,3]],"unlinked":[[2,1]]}
+
+`changed` has the entries that stay visible with a different headword or senses. Links are
+`[from,to]`, and include those from entries outside the batch. Each list is in rising order. The
+audience's feed gets one step for each item, with no other edit's between them: `unlink` by link
+number, `remove` by id, `entry` by id, and then `link` by `from` and `to`.
+
+A batch may have 25,000 edits, whose lines total 20,000,000 bytes. An edit that goes over that, is
+malformed or repeats an id gets `ERR invalid`, and one that there's no memory to hold gets
+`ERR down`. Either spoils the batch, so it's safe to send `COMMIT` without waiting for the replies.
+
+`COMMIT` and `PREVIEW` check each edit in order for `conflict` or `missing`, against what's saved.
+Then they check each `PUT` for `bad_link` or `crowded`, against what the whole batch would leave.
+Last, a batch may add at most 100,000 steps to each feed. If `COMMIT` gets `ERR down`, `GET` one of
+its entries to see whether the batch was saved.
 
 ### Apps
 
@@ -128,6 +178,10 @@ An app may have four connections, and signing in on a fifth closes the oldest.
 | `conflict revision` | The entry has changed since. `GET` it again. |
 | `bad_link id` | A link is to its own entry, to no entry, or is listed twice. |
 | `crowded id` | Too many entries link to that one. |
+| `entry id reason` | The batch's edit of that entry has one of the four errors above. Nothing is saved. |
+| `too_big` | The batch would add over 100,000 steps to one of the feeds. Nothing is saved. |
+| `batch` | `BEGIN` came inside a batch, or `PREVIEW`, `COMMIT` or `ABORT` outside one. Nothing changes. |
+| `spoiled` | One of the batch's edits was refused. End it, and start again. |
 | `position` | The feed hasn't got that far, or a `CONFIRM` goes back, is past what was sent, or is from before the app's latest `FOLLOW position`. |
 | `stale` | The mark is made up, is from another audience's feed or another dictionary's, or was sent when the feed had a step that a restore has since lost. Nothing changes, and the connection stays open. |
 | `down` | The write may or may not have been saved. Send it again. |
@@ -148,7 +202,7 @@ startup that saved data came about that way. An app's copy is taken to come from
 - **A withdrawal reaches an app that has the text.** Once such an app has read to the end, it has
   just the entries, senses and links that are approved for it now (src/up_to_date.stet). For this
   and the last, sending the steps in order, and resuming, are only tested.
-- **A feed gives no hint of what's hidden.** A `PUT` or a `WITHDRAW` adds a step just if the
+- **A feed gives no hint of what's hidden.** A lone `PUT` or `WITHDRAW` adds a step just if the
   audience can see a difference. The steps and their positions are the same whatever the hidden
   entries, senses and links are (src/no_hints.stet). That's about edits that were accepted, and says
   nothing of timing. That marks and the other lines on the connection give no hint is only tested.
@@ -163,6 +217,17 @@ startup that saved data came about that way. An app's copy is taken to come from
   away just the audiences that it names, and leaves the rest of the entry alone. Neither touches
   another entry. Each change to an entry raises its revision. Only the code that serves a signed-in
   editor can make these changes.
+- **Batches.** The rules above about feeds and marks hold through batches too. A batch that's
+  accepted has only `PUT`s from the latest revision, whose links are good once it's all applied.
+  Each edit is stored as it would be alone, one revision on, and no other entry or app's position is
+  touched. That takes its ids to be distinct, and refusing a repeat is only tested. So are the
+  limits, that a good batch within them is accepted, and which error comes first.
+- **A preview is exact.** Its lists have just what the audience would see differently, in rising
+  order. On the same data, and given a store that can save it, `COMMIT` is refused just as `PREVIEW`
+  was, or else makes its steps from those very lists (src/as_previewed.stet). Two accepted batches
+  that take an audience from the same view and feed to the same view give it the same steps,
+  whatever their order and whatever is hidden (src/no_hints.stet). That those steps come in the
+  order given above, and the preview's JSON, are only tested.
 - **Positions.** Saving a `CONFIRM` never moves an app's position back, and only the code for
   `FOLLOW position` can rewind it. Neither moves another app's, and no `PUT` or `WITHDRAW` moves
   any. Refusing a `CONFIRM` from before that `FOLLOW` is only tested.
@@ -176,8 +241,9 @@ survive crashes, power failures and a bad disk; that withdrawals and `CONFIRM` g
 disk or memory; and that one app can't take all of the connections or the disk's reserve. Random
 edits are also checked against a plain model, and against a second world that has nothing hidden.
 Random restores, crashes and changes of audience are checked against a model of who must start over.
-test/largest.py and test/full_memory.py run the built server at its limits, and test/restore.py
-puts a real backup back.
+That a batch is saved whole through a crash, isn't sent before then, and leaves room for withdrawals
+is only tested too. The scripts in test/ run the built server at its limits, fill its memory, kill
+it, and put a real backup back.
 
 A withdrawal can't call back what the network already holds, or the one line that's being written.
 The app gets those, and then the removal.
