@@ -1,9 +1,8 @@
 # Notes
 
 ## Open questions about the spec
-- Do a batch's 20,000,000 bytes include line endings? They're taken not to, as a line's own limit doesn't.
-- Is a `PUT` or a `WITHDRAW` with too few arguments a malformed edit? In a batch it's taken to be, so it gets `ERR invalid` and spoils the batch. A line that's no request at all, or is over 4 MiB, still closes the connection, which discards the batch.
-- Which error does `PREVIEW` of an unknown audience get outside a batch, or in a spoiled one? It's taken to be `ERR batch`, or `ERR spoiled`.
+- Should `UPDATED` tell of what's hidden from the app? Read word for word, the ticket has it date any change to an entry's senses, and give `ERR missing` only if no entry has the id. That would break rule 7, so it goes by what the app's audience may see. A hidden or withdrawn entry gets `ERR missing`, a change to a hidden sense doesn't count, and an entry or a sense counts as added when it's approved for that audience. So two audiences may have different times for one entry.
+- Is `UPDATED` with no id, or with two, a malformed id? It's taken to be no request at all, as for `GET` and `CONFIRM`, so it gets `ERR unknown` and closes the connection. So does a line that isn't UTF-8.
 
 ## Rules that must always hold
 1. An app is only sent what's approved for its audience now. Withdrawn text is never sent again, even on replay from an old position.
@@ -12,13 +11,15 @@
 4. Spelling, including macrons, arrives unchanged.
 5. An edit or a withdrawal that the server has acknowledged is never lost, and nor is a position that an app has confirmed. Once `FOLLOW position` has had its `OK`, the app never resumes past there, unless it has confirmed that since.
 6. Only editors change the dictionary, and one who is working from an old version can't undo a withdrawal by accident.
-7. What an app is sent, positions included, doesn't depend on what's hidden from its audience. So an edit that makes no difference to an audience adds no step to its feed. A mark gives no hint of hidden edits either, and can't be used to check a guess at withdrawn text.
+7. What an app is sent, positions included, doesn't depend on what's hidden from its audience. So an edit that makes no difference to an audience adds no step to its feed, and changes none of its replies to `UPDATED`. A mark gives no hint of hidden edits either, and can't be used to check a guess at withdrawn text.
 8. An app that uses marks, and starts over when it's told to, never has a broken link. Once it has read to the end, it has just what's approved for it, even after a restore or a change of audience.
 9. An app that gives its true position and mark is never made to start over, unless data was restored or it has moved to another feed.
 10. A batch is saved whole or not at all, even through a crash. Until it's saved, none of it reaches an app, and a feed's latest position is never inside it.
 11. A saved batch's steps for an audience don't depend on the order of its edits, or on anything hidden from that audience.
 12. If nothing changes in between, `COMMIT` does just what `PREVIEW` said.
 13. Open batches never leave too little memory for another editor's withdrawal.
+14. An entry's time is saved together with its change, and is the same after a restart or a crash.
+15. An edit that's refused, or a batch that isn't saved, changes no time.
 
 ## Other rules
 - No audience includes another. The archive gets only what's marked `archive`, and a school doesn't get what's only marked `public`.
@@ -42,11 +43,16 @@
 - A `PUT` counts as only taking something away if the senses that it keeps have the same text and order. One that changes nothing doesn't count.
 - When the disk is full, the store also lets through a `PUT` that takes a link or an entry out of a feed, even if it adds something else.
 - A connection is closed after 10 seconds of silence before `HELLO`, or 30 minutes after it, even if it has a batch open. One that's following a feed may be silent for ever. Any line has 60 seconds to arrive, from its first byte.
+- A batch's 20,000,000 bytes don't include line endings.
+- In a batch, a `PUT` or a `WITHDRAW` with too few arguments gets `ERR invalid` and spoils the batch. A line that's no request at all, or is over 4 MiB, still closes the connection, which discards the batch.
+- `PREVIEW` of an unknown audience gets `ERR batch` outside a batch, and `ERR spoiled` in a spoiled one.
 - A `PREVIEW` that gets an error leaves its batch as it was. That includes `ERR down`, when there's no memory to work it out.
 - `PREVIEW` doesn't say whether there's room to save the batch, so `COMMIT` may still get `ERR down`.
 - Other writes, withdrawals included, wait while a `PREVIEW` or a `COMMIT` is worked out. That's about two seconds for the largest. Apps are sent their steps meanwhile.
 - Held edits count toward full memory, so open batches can make another editor's addition get `ERR down`.
 - While memory is full, batches that only take things away may hold 8 MB more between them, which is about 20,000 `WITHDRAW`s. One of up to 8,000 bytes is always held. One that's too large to save in the reserve gets `ERR down`, and its edits can be sent in smaller batches or alone.
 - A batch that both removes and adds something gets `ERR down` if the disk is already full. If it's the write that fills the disk, the store may let it use the reserve.
+- An entry's time is read from the clock when its change gets its turn to be saved. If the clock has been set back, a later change may have an earlier time.
+- Putting an entry's senses in another order counts as updating it.
 - Tokens are read at startup, and the server won't start if two roles share one.
 - The first start on data from before there were marks has to write to it, and exits with 1 if it can't, as on a full disk. Builds from before marks then refuse that data. Restoring a backup from before then makes every mark stale.
