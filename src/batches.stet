@@ -59,7 +59,7 @@ fn Batch.add(edit self, take change: Edit, bytes: Size) {
 
 pub fn Batch.preview(self, audience: Audience) -> Difference {
   @check_unspoiled()
-  unless_stopped(() => try_out(state => state.preview(@edits, audience)))
+  unless_stopped(() => try_out((state, _) => state.preview(@edits, audience)))
 }
 
 // Saves all of the edits as one change, and returns how many there were.
@@ -69,7 +69,7 @@ pub fn Batch.commit(self) -> Size {
   only_takes_away = @edits.all(change => database.state().dictionary.only_loses_by(change))
   unless_stopped(() => {
     if only_takes_away {
-      save_urgently(state => state.apply_batch(@edits))
+      save_urgently((state, now) => state.apply_batch(@edits, now))
     } else {
       save_if_room(@edits)
     }
@@ -83,9 +83,9 @@ pub fn Batch.commit(self) -> Size {
 fn save_if_room(edits: Edits) {
   has_disk = can_save()
   most_steps = room.steps_that_fit(Audience.all.size * differences.max_steps)
-  room.save_addition(state => {
+  room.save_addition((state, now) => {
     before = state.step_count()
-    state.apply_batch(edits)
+    state.apply_batch(edits, now)
     if not has_disk or state.step_count() - before > most_steps { fail Rejection.down }
   })
 }

@@ -256,20 +256,20 @@ fn sources_of_new_links(
 }
 
 // Adds the steps for a difference. This isn't given the dictionary or the edits.
-pub fn Difference.publish(self, edit feed: Feed) {
+pub fn Difference.publish(self, edit feed: Feed, now: Moment) {
   claim feed.safely_follows(old feed)
   claim if (old feed).is_valid() { @was_published(old feed, feed) }
 
   feed.unlink_all(@unlinked)
   hide_all(edit feed, @removed)
-  show_all(edit feed, (@added + @changed).sorted())
+  show_all(edit feed, (@added + @changed).sorted(), now)
   link_all(edit feed, @linked)
 }
 
 // Returns the feed that `publish` would leave, for claims to compare with.
-pub fn Difference.published_to(self, feed: Feed) -> Feed {
+pub fn Difference.published_to(self, feed: Feed, now: Moment) -> Feed {
   var next = copy feed
-  @publish(edit next)
+  @publish(edit next, now)
   next
 }
 
@@ -298,7 +298,7 @@ spec fn has_hidden(was: Feed, now: Feed, ids: [EntryId]) -> Bool {
     }
 }
 
-fn show_all(edit feed: Feed, ids: [EntryId]) {
+fn show_all(edit feed: Feed, ids: [EntryId], now: Moment) {
   claim feed.safely_follows(old feed)
   claim if (old feed).is_valid() { has_shown(old feed, feed, ids) }
 
@@ -306,7 +306,7 @@ fn show_all(edit feed: Feed, ids: [EntryId]) {
     invariant feed.safely_follows(old feed)
     invariant if (old feed).is_valid() { has_shown(old feed, feed, ids[..done]) }
 
-    feed.show(id)
+    feed.show(id, now)
   }
 }
 

@@ -74,10 +74,10 @@ fn save_edit(change: Edit) -> Size {
     // A PUT that only takes something away is a withdrawal, and is as urgent as any other. If the
     // entry changes before it's saved, it gets a conflict.
     :put(entry) if database.state().dictionary.only_loses_by(change) => {
-      save_urgently(state => state.put(entry))
+      save_urgently((state, now) => state.put(entry, now))
     }
-    :put(entry) => room.save_addition(state => state.put(entry))
-    :withdraw(id, audiences) => save_urgently(state => state.withdraw(id, audiences))
+    :put(entry) => room.save_addition((state, now) => state.put(entry, now))
+    :withdraw(id, audiences) => save_urgently((state, now) => state.withdraw(id, audiences, now))
   }
 }
 

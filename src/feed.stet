@@ -5,6 +5,7 @@ part no_dangling
 import server/store
 import ./entries { Article, EntryId }
 import ./publishing { Message }
+import ./rejection { Rejection }
 
 // Steps count from 1, and an empty copy is at position 0.
 pub type Position = Size
@@ -17,7 +18,11 @@ pub type Step =
   | superseded(by: Position)  // A later step has undone or repeated what this one did.
 
 // The `entry` steps that an entry still has. Any between these two are superseded.
-data Showing { first: Position, last: Position }
+data Showing {
+  first: Position,
+  last: Position,
+  updated: Moment? = none,  // When the last was added, unless that was before times were kept.
+}
 
 // The entries that a link is from and to.
 pub type Ends = (EntryId, EntryId)
@@ -52,6 +57,11 @@ pub spec fn Feed.has_link(self, from: EntryId, to: EntryId) -> Bool {
 
 pub fn Feed.shows(self, id: EntryId) -> Bool { @shown.has(id) }
 
+// Returns when an entry was last added to this feed or given new text, if that's known.
+pub fn Feed.last_updated(self, id: EntryId) -> Moment? {
+  (@shown.get(id) else fail Rejection.missing).updated
+}
+
 pub fn Feed.targets_of(self, id: EntryId) -> List<EntryId> {
   claim every to: EntryId { result.has(to) == @has_link(id, to) }
 
@@ -65,18 +75,19 @@ pub fn Feed.step_at(self, position: Position) -> Step {
 }
 
 // Adds an entry, or announces that its text has changed.
-pub fn Feed.show(edit self, id: EntryId) {
+pub fn Feed.show(edit self, id: EntryId, now: Moment) {
   claim @safely_follows(old self)
   claim if (old self).is_valid() { @keeps_updates_of(old self) }
   claim if (old self).is_valid() { @will_update(id, old @latest) }
   claim @has_entry(id) and @shown.differs_only_at(old @shown, id) and identical(@links, old @links)
 
   position = @append(:entry(id))
-  earlier = @shown.get(id) else return @shown.put(id, Showing { first: position, last: position })
+  showing = Showing { first: position, last: position, updated: now }
+  earlier = @shown.get(id) else return @shown.put(id, showing)
 
   // The first step stays, since the steps after it count on the entry being there.
   if earlier.last != earlier.first { @steps.put(earlier.last, :superseded(position)) }
-  @shown.put(id, Showing { first: earlier.first, last: position })
+  @shown.put(id, Showing { ..showing, first: earlier.first })
 }
 
 // Removes the links to and from an entry, and then the entry, if it's shown.

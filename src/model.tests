@@ -101,11 +101,15 @@ fn random_edit_of(edit model: Map<Int, Entry>, id: EntryId, known: [Int]) -> Edi
 }
 
 // Makes an edit to both the server's state and the model, and returns the entry's id.
-pub fn make_random_edit(edit state: State, edit model: Map<Int, Entry>) -> EntryId {
+pub fn make_random_edit(
+  edit state: State,
+  edit model: Map<Int, Entry>,
+  now: Moment = Moment.epoch(),
+) -> EntryId {
   change = random_edit(edit model)
   revision = match change {
-    :put(entry) => state.put(entry)
-    :withdraw(id, audiences) => state.withdraw(id, audiences)
+    :put(entry) => state.put(entry, now)
+    :withdraw(id, audiences) => state.withdraw(id, audiences, now)
   }
 
   expect model.get(change.id())?.revision == revision
@@ -205,7 +209,7 @@ test "a batch's preview and its steps are just the difference that its audience 
     expected = listed(before, model, audience)
     expect json.encode(state.preview(edits, audience)) == json.encode(expected)
 
-    state.apply_batch(edits)
+    state.apply_batch(edits, Moment.epoch())
     count = state.feed(audience).latest - app.position
     expect List.filled_by(count, i => state.message_at(audience, app.position + i + 1))
       == expected.steps(app, approved_texts(model, audience))
@@ -214,4 +218,47 @@ test "a batch's preview and its steps are just the difference that its audience 
   }
 
   read_steps(edit slow, state.feed(audience).latest, state, model, audience)
+}
+
+// ## Times
+
+// When each entry that an audience may see was added for it, or last had its text changed.
+pub fn times_after(
+  times: Map<Int, Moment>,
+  before: Map<Int, Entry>,
+  after: Map<Int, Entry>,
+  audience: Audience,
+  now: Moment,
+) -> Map<Int, Moment> {
+  had = approved_texts(before, audience)
+  var next = Map<Int, Moment>()
+  for id, text in approved_texts(after, audience) {
+    next[id] = if had.get(id) == text { times[id] } else { now }
+  }
+
+  next
+}
+
+// The clock may stand still or go back.
+test "an entry's time is that of the last edit or batch that changed its audience's text" (
+  audience: Audience,
+) {
+  var state = State(), model = Map<Int, Entry>(), times = Map<Int, Moment>()
+  for _ in 0..30 {
+    (before, now) = (copy model, Moment.from_seconds(Sim.below(100)))
+    if Sim.below(3) == 0 {
+      state.apply_batch(random_batch(edit model), now)
+    } else {
+      _ = make_random_edit(edit state, edit model, now)
+    }
+
+    times = times_after(times, before, model, audience, now)
+    for id in 1..=entry_count {
+      if times.has(id) {
+        expect state.feed(audience).last_updated(id) == times[id]
+      } else {
+        expect state.feed(audience).last_updated(id) fails :missing
+      }
+    }
+  }
 }

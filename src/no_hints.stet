@@ -35,14 +35,14 @@ pub fn both_worlds_send_the_same(
   a.message_at(audience, position) == b.message_at(audience, position)
 }
 
-fn published(feed: Feed, id: EntryId, news: News) -> Feed {
+fn published(feed: Feed, id: EntryId, news: News, now: Moment) -> Feed {
   var next = copy feed
-  publish(edit next, id, news)
+  publish(edit next, id, news, now)
   next
 }
 
 // Returns whether the edit was accepted. The audience's feed then depends on nothing but its news.
-fn make(change: Edit, edit state: State, audience: Audience) -> Bool {
+fn make(change: Edit, edit state: State, audience: Audience, now: Moment) -> Bool {
   claim if result {
     identical(
       state.feed(audience),
@@ -50,13 +50,14 @@ fn make(change: Edit, edit state: State, audience: Audience) -> Bool {
         (old state).feed(audience),
         change.id(),
         news_for(audience, (old state).dictionary, state.dictionary, change.id()),
+        now,
       ),
     )
   }
 
   _ = match change {
-    :put(entry) => state.put(entry)
-    :withdraw(id, audiences) => state.withdraw(id, audiences)
+    :put(entry) => state.put(entry, now)
+    :withdraw(id, audiences) => state.withdraw(id, audiences, now)
   } catch _ {
     return false
   }
@@ -72,10 +73,11 @@ pub fn both_worlds_get_the_same_steps(
   audience: Audience,
   edit_of_a: Edit,
   edit_of_b: Edit,
+  now: Moment,
 ) -> ProofOnly<Bool> fails nothing {
   claim result
 
-  if not make(edit_of_a, edit a, audience) or not make(edit_of_b, edit b, audience) {
+  if not make(edit_of_a, edit a, audience, now) or not make(edit_of_b, edit b, audience, now) {
     return proof_only(true)
   }
 
@@ -142,11 +144,12 @@ pub fn both_worlds_get_the_same_batch(
   audience: Audience,
   edits_of_a: Edits,
   edits_of_b: Edits,
+  now: Moment,
 ) -> ProofOnly<Bool> fails nothing {
   claim result
 
-  in_a = preview_and_apply(edit a, edits_of_a, audience) else return proof_only(true)
-  in_b = preview_and_apply(edit b, edits_of_b, audience) else return proof_only(true)
+  in_a = preview_and_apply(edit a, edits_of_a, audience, now) else return proof_only(true)
+  in_b = preview_and_apply(edit b, edits_of_b, audience, now) else return proof_only(true)
   proof same_difference(
     audience,
     in_a,

@@ -42,7 +42,7 @@ pub fn start_at(app: App, position: Position) -> Start {
 
     // An app that goes back has lost what it confirmed, so a later FOLLOW mustn't resume past that.
     if position < confirmed_by(app) {
-      save_position(app, state => state.rewind(app.audience, app.name, position))
+      save_position(app, (state, _) => state.rewind(app.audience, app.name, position))
     }
 
     Start { round, position }
@@ -52,7 +52,7 @@ pub fn start_at(app: App, position: Position) -> Start {
 pub fn confirm(app: App, round: Round, position: Position) {
   in_turn(app, () => {
     if round != Rounds.current(app.key()) { fail Rejection.position }
-    save_position(app, state => state.confirm(app.audience, app.name, position))
+    save_position(app, (state, _) => state.confirm(app.audience, app.name, position))
   })
 }
 

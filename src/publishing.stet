@@ -57,7 +57,7 @@ spec fn News.is_known_to(self, feed: Feed, id: EntryId) -> Bool {
 
 // Adds the steps for some news. This isn't given the dictionary, so the steps and their positions
 // can't depend on what's hidden.
-pub fn publish(edit feed: Feed, id: EntryId, news: News) {
+pub fn publish(edit feed: Feed, id: EntryId, news: News, now: Moment) {
   claim feed.safely_follows(old feed)
   claim if (old feed).is_valid() { feed.keeps_updates_of(old feed) }
   claim feed.latest > (old feed).latest or identical(feed, old feed)
@@ -65,7 +65,7 @@ pub fn publish(edit feed: Feed, id: EntryId, news: News) {
 
   :visible(has_new_text, targets, referrers) = news else return feed.hide(id)
   unlink_all_but(edit feed, id, targets)
-  if has_new_text { feed.show(id) }
+  if has_new_text { feed.show(id, now) }
   link_all(edit feed, targets.map(to => (id, to)))
   link_all(edit feed, referrers.map(from => (from, id)))
 }
@@ -163,6 +163,7 @@ pub fn update(
   before: Dictionary,
   after: Dictionary,
   id: EntryId,
+  now: Moment,
 ) {
   claim feed.safely_follows(old feed)
   claim if (old feed).is_valid() { feed.keeps_updates_of(old feed) }
@@ -192,7 +193,7 @@ pub fn update(
     identical(feed, old feed)
   }
 
-  publish(edit feed, id, news_for(audience, before, after, id))
+  publish(edit feed, id, news_for(audience, before, after, id), now)
 }
 
 // Returns what to send for a step. Its text is what's approved now, however old the step is.

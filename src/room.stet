@@ -57,8 +57,9 @@ pub fn steps_that_fit(most: Size) -> Size {
 pub fn save_addition<T: Copy + Owned>(apply: Change<T>) -> T fails Rejection {
   has_room = has_spare(spare_memory)
   if not has_room { Log.line("memory is full, so only withdrawals are accepted") }
-  save(state => {
-    answer = apply(edit state)  // A conflict is reported first, since trying again wouldn't help.
+  save((state, now) => {
+    // A conflict is reported first, since trying again wouldn't help.
+    answer = apply(edit state, now)
     if not has_room { fail Rejection.down }
     answer
   })

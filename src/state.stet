@@ -119,7 +119,7 @@ fn State.rewrite_keys(edit self) {
 pub fn prepare_marks() fails Rejection {
   is_ready = Audience.all.all(audience => database.state().can_mark(audience))
   if not is_ready {
-    save_urgently(_ => {})
+    save_urgently((_, _) => {})
   }
 }
 
@@ -154,7 +154,7 @@ pub fn State.rewind(edit self, audience: Audience, app: Str, position: Position)
 // ## Editing
 
 // Saves an editor's entry, and returns its new revision.
-pub fn State.put(edit self, entry: Entry) -> Size {
+pub fn State.put(edit self, entry: Entry, now: Moment) -> Size {
   // An editor who started from before a withdrawal, or any other change, can't overwrite it.
   claim if succeeds {
     entry.revision == ((old @dictionary).entries.row(entry.id)?.revision else 0)
@@ -170,11 +170,11 @@ pub fn State.put(edit self, entry: Entry) -> Size {
   claim @dictionary.entries.differs_only_at((old @dictionary).entries, entry.id)
   claim identical(@confirmed, old @confirmed)
 
-  @edit_entry(entry.id, dictionary => dictionary.put(entry))
+  @edit_entry(entry.id, now, dictionary => dictionary.put(entry))
 }
 
 // Withdraws an entry from some audiences, and returns its new revision.
-pub fn State.withdraw(edit self, id: EntryId, audiences: [Audience]) -> Size {
+pub fn State.withdraw(edit self, id: EntryId, audiences: [Audience], now: Moment) -> Size {
   // Any entry can be withdrawn, and those audiences then may see neither it nor a link to it.
   claim succeeds == ((old @dictionary).entries.row(id) is not none)
   claim every audience in audiences { not @dictionary.allows_entry(id, audience) }
@@ -185,20 +185,21 @@ pub fn State.withdraw(edit self, id: EntryId, audiences: [Audience]) -> Size {
   claim if succeeds { @dictionary.entries.row(id)?.revision == result }
   claim identical(@confirmed, old @confirmed)
 
-  @edit_entry(id, dictionary => dictionary.withdraw(id, audiences))
+  @edit_entry(id, now, dictionary => dictionary.withdraw(id, audiences))
 }
 
 // Every edit outside a batch goes through here, so that it's saved together with its steps.
 fn State.edit_entry(
   edit self,
   id: EntryId,
+  now: Moment,
   make_edit: fn(edit Dictionary) fails Rejection,
 ) -> Size {
   before = copy @dictionary
   make_edit(edit @dictionary)
-  publishing.update(edit @school, :school, before, @dictionary, id)
-  publishing.update(edit @public, :public, before, @dictionary, id)
-  publishing.update(edit @archive, :archive, before, @dictionary, id)
+  publishing.update(edit @school, :school, before, @dictionary, id, now)
+  publishing.update(edit @public, :public, before, @dictionary, id, now)
+  publishing.update(edit @archive, :archive, before, @dictionary, id, now)
   @dictionary.revision(id)
 }
 
@@ -241,7 +242,7 @@ pub fn State.preview(self, edits: Edits, audience: Audience) -> Difference {
   plan_batch(edit draft, edits).difference(audience)
 }
 
-pub fn State.apply_batch(edit self, edits: Edits) {
+pub fn State.apply_batch(edit self, edits: Edits, now: Moment) {
   // Each edit is from what was saved, and is stored as it was given. No other entry is touched.
   claim if succeeds and are_distinct(edits) {
     @dictionary.links_are_good_in(edits) and every change in edits {
@@ -258,9 +259,9 @@ pub fn State.apply_batch(edit self, edits: Edits) {
   claim if succeeds and (old self).is_valid() { @is_valid() and @leads_on_from(old self) }
 
   plan = plan_batch(edit @dictionary, edits)
-  plan.school.publish(edit @school)
-  plan.public.publish(edit @public)
-  plan.archive.publish(edit @archive)
+  plan.school.publish(edit @school, now)
+  plan.public.publish(edit @public, now)
+  plan.archive.publish(edit @archive, now)
 
   proof publishing_catches_up(
     plan.school,
@@ -290,7 +291,8 @@ pub fn State.apply_batch(edit self, edits: Edits) {
 
 // ## Saving
 
-pub type Change<T: Copy + Owned> = pure fn(edit State) -> T fails Rejection uses nothing
+// A change is given the time at which it gets its turn.
+pub type Change<T: Copy + Owned> = pure fn(edit State, Moment) -> T fails Rejection uses nothing
 
 // Runs `apply` on a draft of the State, and waits until its edits are on disk. If it fails, they're
 // discarded. Any steps that it adds are saved together with the key that marks them.
@@ -318,7 +320,8 @@ fn run_change<T: Copy + Owned>(ending: Ending, apply: Change<T>) -> T fails Reje
       :discard => tx.rollback()
     }
 
-    answer = apply(edit state)
+    // After the clock is set back, `tx.now` repeats the last change's time, and that may be hidden.
+    answer = apply(edit state, Clock.now())
     state.cover_feeds(Random.bytes(marks.key_size))
     answer
   }) catch error.Error(failure) {
@@ -329,6 +332,6 @@ fn run_change<T: Copy + Owned>(ending: Ending, apply: Change<T>) -> T fails Reje
 
 // The store doesn't say whether its disk is full, so this tries a write that changes nothing.
 pub fn can_save() -> Bool {
-  save(state => state.rewrite_keys()) catch _ { return false }
+  save((state, _) => state.rewrite_keys()) catch _ { return false }
   true
 }

@@ -8,8 +8,8 @@ fn word(id: EntryId, headword: entries.Headword, audiences: List<Audience> = eve
 }
 
 // Saves an entry over whatever revision is there.
-fn State.overwrite(edit self, entry: Entry) {
-  _ = @put(Entry { ..entry, revision: @dictionary.revision(entry.id) })
+fn State.overwrite(edit self, entry: Entry, second: u8 = 0) {
+  _ = @put(Entry { ..entry, revision: @dictionary.revision(entry.id) }, Moment.from_seconds(second))
 }
 
 // Describes the steps that an app would now get after a position.
@@ -134,6 +134,36 @@ test "a link has to be to another entry, and be listed once" {
   expect state.overwrite(word(3, "wai").linked_to(3)) fails :bad_link(3)
   expect state.overwrite(word(4, "ahi").linked_to(9)) fails :bad_link(9)
   expect state.overwrite(word(5, "rā").linked_to(1).linked_to(1, [])) fails :bad_link(1)
+}
+
+// ## Times
+
+// Describes when an entry was last updated for school, public and archive, in seconds.
+fn State.times(self, id: EntryId) -> Text {
+  Audience.all
+    .map(audience => {
+      updated = @feed(audience).last_updated(id) catch :missing { return Text("missing") }
+      "{(updated else panic("it was saved with a time")).seconds()}"
+    })
+    .join(" ")
+}
+
+test "each audience's time is that of the last change that it could see" {
+  var state = State()
+  (sun, day) = (Sense { text: "sun", audiences: everyone }, Sense { text: "day", audiences: [] })
+  state.overwrite(word(1, "rā", [:archive]), second: 1)
+  expect state.times(1) == "missing missing 1"
+  state.overwrite(word(1, "rā"), second: 2)
+  expect state.times(1) == "2 2 1"
+  state.overwrite(Entry { ..word(1, "rā"), senses: [sun] }, second: 3)
+  state.overwrite(Entry { ..word(1, "rā"), senses: [day, sun] }, second: 4)
+  expect state.times(1) == "3 3 3"
+
+  approved = Sense { ..day, audiences: [:public] }
+  state.overwrite(Entry { ..word(1, "rā"), senses: [approved, sun] }, second: 5)
+  expect state.times(1) == "3 5 3"
+  state.overwrite(Entry { ..word(1, "rā"), senses: [sun, approved] }, second: 6)
+  expect state.times(1) == "3 6 3"
 }
 
 // ## The rules
