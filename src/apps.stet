@@ -1,8 +1,10 @@
 // An app's side of the protocol: it follows its feed, and confirms its position as it reads.
 import json
+import time
 import server/listener
 import ./access { App }
 import ./dictionary { Dictionary }
+import ./entries { EntryId }
 import ./feed { Position }
 import ./marks { Marks }
 import ./positions { Round, Start }
@@ -16,7 +18,11 @@ const max_line_size = 256
 // can't pile up unread, and leave both sides waiting to write.
 const window = 1_000
 
-type Request = follow(Position?) | follow_marked(Position, mark: Text) | confirm(Position)
+type Request =
+  | follow(Position?)
+  | follow_marked(Position, mark: Text)
+  | confirm(Position)
+  | updated(EntryId)
 
 // How far one connection has got through its feed.
 type Cursor {
@@ -123,6 +129,10 @@ fn respond(app: App, edit cursor: Cursor?, request: Request) -> Text {
       positions.confirm(app, following.round, position)
       "OK {position}"
     }
+    :updated(id) => {
+      updated = database.state().feed(app.audience).last_updated(id) else return "OK unknown"
+      "OK {time.Timestamp.of(updated.round_down(1s))}"
+    }
   }
 }
 
@@ -140,6 +150,7 @@ fn parse(line: [u8]) -> Request {
       :follow_marked(Position.of(wire.parse_number(position)) else fail Rejection.stale, mark)
     }
     ["CONFIRM", position] => :confirm(parse_position(position))
+    ["UPDATED", id] => :updated(wire.parse_id(id))
     else => fail Rejection.unknown
   }
 }

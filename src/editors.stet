@@ -8,7 +8,7 @@ import ./feed { Position }
 import ./rejection { Rejection }
 import ./room
 import ./state { database, save_urgently, State }
-import ./wire
+import ./wire { parse_id }
 
 // The largest entry fits in this, even if all of its text is written as `\u` escapes.
 const max_line_size = 4 << 20
@@ -137,10 +137,6 @@ fn parse(line: [u8]) -> Request {
 fn parse_entry(body: [u8]) -> Entry {
   // allow(mass-assignment): an editor sets every field, and the revision is only compared.
   json.decode_strict<Entry>(body) catch e { fail Rejection.invalid(e.public_message()) }
-}
-
-fn parse_id(word: Str) -> EntryId {
-  EntryId.of(wire.parse_number(word)) else fail Rejection.invalid("the id is out of range")
 }
 
 fn parse_audience(word: Str) -> Audience {

@@ -2,6 +2,7 @@
 import json
 import sim
 import tasks
+import time
 import server/scenarios {
   checkpoint, close, kill, main_host, power_loss, remove_file, send_sigterm, set_disk_fault, start,
   wait, write_bytes, write_bytes_until, write_file,
@@ -1456,6 +1457,161 @@ test "while the disk is full, a batch that adds anything leaves the reserve alon
     ])
     expect send("editor", "PREVIEW archive").contains(`"added":[2]`)
     expect send("editor", "COMMIT\nGET 2\nWITHDRAW 1 school") == "ERR down\nERR missing\nOK 2"
+  })
+}
+
+// ## When an entry was last updated
+
+// Moves the server's clock on to the start of a minute, and returns what UPDATED gives for that.
+// Each line that's sent then takes a tenth of a second.
+fn next_minute() -> Text {
+  now = Moment.from_ms(checkpoint().at)
+  next = (now + 2s).round_up(1m)
+  scenarios.move_clock(next - now)
+  "OK {time.format(next).replace(".000", "")}"
+}
+
+fn updated(id: entries.EntryId, connection: Str = "app") -> Text {
+  send(connection, "UPDATED {id}")
+}
+
+// This entry at another revision, with these senses and links for every audience.
+fn Entry.revised(
+  self,
+  revision: Size,
+  texts: [entries.SenseText] = [],
+  targets: [entries.EntryId] = [],
+) -> Entry {
+  senses = texts.map(text => Sense { text, audiences: everyone })
+  Entry { ..self, revision, senses, links: targets.map(to => Link { to, audiences: everyone }) }
+}
+
+test "an entry's time is the server's clock in UTC, rounded down to the second" {
+  with_app(() => {
+    late = time.Timestamp.parse("2027-01-07T09:05:00.900Z").moment()
+    scenarios.move_clock(late - Moment.from_ms(checkpoint().at))
+    expect put(word(1, "wai")) == "OK 1"
+    expect updated(1) == "OK 2027-01-07T09:05:00Z"
+  })
+}
+
+test "an entry is updated when it's added or respelled, and keeps that time through a restart" {
+  with_app(() => {
+    expect updated(1) == "ERR missing"
+    added = next_minute()
+    expect put(word(1, "keke")) == "OK 1"
+    _ = next_minute()
+    sign_in("site", "public", "site")
+    expect updated(1) == added and updated(1, "site") == added
+
+    respelled = next_minute()
+    expect put(word(1, "kēkē").revised(1)) == "OK 2"
+    expect updated(1) == respelled
+
+    _ = next_minute()
+    match each(0..3) {
+      0 => kill()
+      1 => power_loss()
+      else => send_sigterm()
+    }
+
+    restart()
+    reconnect_app()
+    expect updated(1) == respelled
+  })
+}
+
+test "a change to an entry's senses updates it, but not one to its links, or saving it as it was" {
+  with_app(() => {
+    (first, second) = (word(1, "hapū"), word(2, "whānau"))
+    added = next_minute()
+    expect put(first) == "OK 1" and put(second) == "OK 1"
+    _ = next_minute()
+    expect put(second.revised(1, [], [1])) == "OK 2" and put(first.revised(1)) == "OK 2"
+    expect updated(1) == added and updated(2) == added
+
+    extended = next_minute()
+    expect put(second.revised(2, ["family"], [1])) == "OK 3"
+    expect updated(2) == extended and updated(1) == added
+    shortened = next_minute()
+    expect put(second.revised(3, [], [1])) == "OK 4"
+    expect updated(2) == shortened
+  })
+}
+
+test "an edit that's refused, or a batch that isn't saved, changes no time" {
+  with_app(() => {
+    entry = word(1, "wai")
+    added = next_minute()
+    expect put(entry) == "OK 1"
+    _ = next_minute()
+    expect put(entry.revised(0, ["water"])) == "ERR conflict 1" and updated(1) == added
+    expect put(entry.revised(1, ["water"], [9])) == "ERR bad_link 9" and updated(1) == added
+
+    held = "PUT {json.encode(entry.revised(1, ["water"]))}"
+    begin([held])
+    expect send("editor", "PREVIEW school").contains(`"changed":[1]`) and updated(1) == added
+    expect send("editor", "ABORT") == "OK" and updated(1) == added
+    begin([held, "WITHDRAW 9 school"])
+    expect send("editor", "COMMIT") == "ERR entry 9 missing" and updated(1) == added
+  })
+}
+
+test "a batch's changes all have the time of its COMMIT" {
+  with_app(() => {
+    (first, second) = (word(1, "wai"), word(2, "awa"))
+    added = next_minute()
+    expect put(first) == "OK 1" and put(second) == "OK 1"
+    _ = next_minute()
+    held = [first.revised(1, ["water"]), second.revised(1, [], [3]), word(3, "moana")]
+    begin(held.map(entry => "PUT {json.encode(entry)}"))
+    expect updated(1) == added and updated(3) == "ERR missing"
+
+    committed = next_minute()
+    expect send("editor", "COMMIT") == "OK 3"
+    expect updated(1) == committed and updated(3) == committed and updated(2) == added
+  })
+}
+
+test "a withdrawn entry is missing, and is newly added when it's approved again" {
+  with_app(() => {
+    added = next_minute()
+    put_linked_pair()
+    _ = next_minute()
+    expect send("editor", "WITHDRAW 1 school public archive") == "OK 2"
+    expect updated(1) == "ERR missing"
+
+    approved = next_minute()
+    expect put(word(1, "tapu").revised(2)) == "OK 3"
+    expect updated(1) == approved and updated(2) == added
+  })
+}
+
+test "UPDATED moves no position, and a feed goes on even after a bad id" {
+  with_app(() => {
+    added = next_minute()
+    expect put(word(1, "wai")) == "OK 1"
+    expect follow_and_strip_marks("FOLLOW 0 -") == "OK 0\n{entry_step(1, 1, "wai")}\nPAUSE 1 1"
+    for id in ["0", "wai", "9007199254740992", "-1", "1.0", "9".repeat(30)] {
+      reply = send("app", "UPDATED {id}")
+      expect reply.starts_with("ERR invalid ") and reply.lines().size == 1
+    }
+
+    expect updated(9007199254740991) == "ERR missing" and updated(1) == added
+    expect send("editor", "STATUS").contains(`"app":"kura","confirmed":0,`)
+    expect put(word(2, "awa")) == "OK 1"
+    pushed = receive("app")
+    expect pushed.replace(",\"mark\":\"{marks_in(pushed)[0]}\"", "")
+      == "{entry_step(2, 2, "awa")}\nPAUSE 2 2"
+  })
+}
+
+test "UPDATED is a request only from an app, and with one id" {
+  with_app(() => {
+    save(1, "wai")
+    (connection, line) = each(("editor", "UPDATED 1"), ("app", "UPDATED"), ("app", "UPDATED 1 1"))
+    reply = write_bytes(connection, "{line}\n", 1s)
+    expect reply.bytes() == "ERR unknown\n" and reply.is_closed()
   })
 }
 

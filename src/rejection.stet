@@ -6,7 +6,7 @@ pub type Rejection =
   | busy  // The server has no room, or this address has tried too many wrong tokens.
   | unknown  // There's no such command, or it has the wrong number of arguments.
   | invalid(why: Text)  // An argument is malformed or out of range.
-  | missing  // There's no such entry.
+  | missing  // There's no such entry, or the app may not see it.
   | conflict(now: Size)  // The entry isn't at the revision that the editor started from.
   | bad_link(to: EntryId)  // A link is to its own entry, to no entry, or is listed twice.
   | crowded(to: EntryId)  // Too many entries already link to that one.

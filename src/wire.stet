@@ -1,5 +1,6 @@
 // Lines and words, as editors and apps both use them.
 import server/listener
+import ./entries { EntryId }
 import ./rejection { Rejection }
 
 // Sends a line at once, even if more requests are waiting.
@@ -12,4 +13,8 @@ pub fn words(line: [u8]) -> List<Str> { (line.utf8() else fail Rejection.unknown
 
 pub fn parse_number(word: Str) -> Int {
   word.parse_digits(10) else fail Rejection.invalid("expected a number")
+}
+
+pub fn parse_id(word: Str) -> EntryId {
+  EntryId.of(parse_number(word)) else fail Rejection.invalid("the id is out of range")
 }
