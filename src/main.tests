@@ -1615,6 +1615,112 @@ test "UPDATED is a request only from an app, and with one id" {
   })
 }
 
+test "an app gets the same times whatever is hidden from it" {
+  with_app(() => {
+    entry = Entry { ..word(1, "wai"), audiences: [:school, :archive] }
+    added = next_minute()
+    expect put(entry) == "OK 1"
+    hidden = next_minute()
+    senses: entries.Senses = [Sense { text: "ritual", audiences: [:archive] }]
+    expect put(Entry { ..entry, revision: 1, senses }) == "OK 2"
+    expect put(Entry { ..word(2, "tapu"), audiences: [:archive] }) == "OK 1"
+    expect updated(1) == added and updated(2) == "ERR missing" and updated(3) == "ERR missing"
+    sign_in("vault", "archive", "vault")
+    expect updated(1, "vault") == hidden and updated(2, "vault") == hidden
+
+    approved = next_minute()
+    expect send("editor", "WITHDRAW 1 archive") == "OK 3"
+    expect put(Entry { ..entry, revision: 3, senses }) == "OK 4"
+    expect put(word(2, "tapu").revised(1)) == "OK 2"
+    expect updated(1) == added and updated(2) == approved
+    expect updated(1, "vault") == approved and updated(2, "vault") == hidden
+  })
+}
+
+test "after the clock is set back, an entry doesn't get the time of a hidden edit" {
+  with_app(() => {
+    start_of_minute = next_minute()
+    scenarios.move_clock(30s)
+    expect put(Entry { ..word(1, "tapu"), audiences: [:archive] }) == "OK 1"
+    scenarios.move_clock(-30s)
+    save(2, "wai")
+    expect updated(2) == start_of_minute
+  })
+}
+
+test "times are given while the disk is full, and a sense that's withdrawn then is dated" {
+  with_app(() => {
+    entry = word(1, "wai")
+    added = next_minute()
+    expect put(entry.revised(0, ["ritual"])) == "OK 1"
+    fill_disk()
+    _ = next_minute()
+    expect put(entry.revised(1, ["ritual", "water"])) == "ERR down" and updated(1) == added
+    begin(["PUT {json.encode(entry.revised(1, ["water"]))}"])
+    expect send("editor", "COMMIT") == "ERR down" and updated(1) == added
+
+    withdrawn = next_minute()
+    expect put(entry.revised(1)) == "OK 2" and updated(1) == withdrawn
+    power_loss()
+    restart()
+    reconnect_app()
+    expect updated(1) == withdrawn
+
+    set_disk_fault(each(:full, :error))
+    expect send("editor", "WITHDRAW 1 school") == "ERR down" and updated(1) == withdrawn
+  })
+}
+
+test "whatever fails, an entry has a new time just if its change was saved" {
+  set_time_limit(120s)
+  with_app(() => {
+    added = next_minute()
+    expect put(word(1, "keke")) == "OK 1"
+    change = "PUT {json.encode(word(1, "kēkē").revised(1))}"
+    is_batch = each(true, false)
+    if is_batch { begin([change, "PUT {json.encode(word(2, "ringa"))}"]) }
+    _ = next_minute()
+    (reply, seen) = simulate(() => {
+      (send("editor", if is_batch { "COMMIT" } else { change }), updated(1))
+    })
+
+    power_loss()
+    restart()
+    reconnect_app()
+    is_saved = send("editor", "GET 1").contains("kēkē")
+    kept = updated(1)
+    expect is_saved or reply != "OK 2"
+    expect kept.starts_with("OK 2") and if is_saved { kept > added } else { kept == added }
+    expect updated(2) == if is_batch and is_saved { kept } else { "ERR missing" }
+    if seen.starts_with("OK ") and seen != added { expect seen == kept }
+  })
+}
+
+test "apps that ask while editors work get the old time or the new, and a batch's all at once" {
+  with_app(() => {
+    added = next_minute()
+    put_many(3)
+    begin([1, 2].map(id => "PUT {json.encode(word(id, "wai").revised(1))}"))
+    sign_in_editor("expert")
+    sign_in("site", "public", "site")
+    changed = next_minute()
+    (_, _, pair, third) = simulate(
+      only: [],
+      () => tasks.all(
+        () => send("editor", "COMMIT"),
+        () => send("expert", "WITHDRAW 3 public"),
+        () => send("app", "UPDATED 1\nUPDATED 2"),
+        () => updated(3, "site"),
+      ),
+    )
+
+    expect ["{added}\n{added}", "{added}\n{changed}", "{changed}\n{changed}"].has(pair)
+    expect third == added or third == "ERR missing"
+    expect [1, 2, 3].map(id => updated(id)) == [changed, changed, added]
+    expect updated(3, "site") == "ERR missing"
+  })
+}
+
 // ## Reports
 
 test "an editor can list the entries, even those that no audience sees" {
