@@ -56,3 +56,4 @@
 - Putting an entry's senses in another order counts as updating it.
 - Tokens are read at startup, and the server won't start if two roles share one.
 - The first start on data from before there were marks has to write to it, and exits with 1 if it can't, as on a full disk. Builds from before marks then refuse that data. Restoring a backup from before then makes every mark stale.
+- The first start on data from before there were times has to write a small record to its log. On a full disk that works if the log has room left, and otherwise the server exits with 1 and loses nothing. Builds from before times refuse the data once it has a time in it.

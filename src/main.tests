@@ -1721,6 +1721,99 @@ test "apps that ask while editors work get the old time or the new, and a batch'
   })
 }
 
+// ## Data from before there were times
+
+// That build saved 1 "wai" and 2 "awa" for every audience, and sent a school this mark for step 2.
+// The zeros at the end of its log are left out.
+const undated_files = embed "../test/before_times/"
+const undated_log_size = 69_632  // With those zeros.
+const undated_mark = "2x1baa5252d1f9f48400e7700bbf56391d"
+
+fn undated_backup() -> Backup {
+  Map.of(undated_files, file => ("data/{file.0}", copy file.1))
+}
+
+fn resume_undated() {
+  reconnect_app()
+  expect send("app", "FOLLOW 2 {undated_mark}") == "OK 2\nPAUSE 2 2"
+  expect updated(1) == "OK unknown" and updated(2) == "OK unknown"
+}
+
+test "old data keeps its marks, and an entry's time is unknown until it's next updated" {
+  with_app(() => {
+    restore(undated_backup())
+    resume_undated()
+    extended = next_minute()
+    expect put(word(1, "wai").revised(1, ["water"])) == "OK 2"
+    expect put(word(2, "awa").revised(1, [], [1])) == "OK 2"
+    expect receive("app").ends_with("PAUSE 4 4")
+    expect updated(1) == extended and updated(2) == "OK unknown"
+
+    power_loss()
+    restart()
+    reconnect_app()
+    expect updated(1) == extended and updated(2) == "OK unknown" and updated(3) == "ERR missing"
+    expect marks_from("FOLLOW 2 {undated_mark}").size == 2
+  })
+}
+
+test "an old entry's time stays unknown to an audience that can't see its update" {
+  with_app(() => {
+    restore(undated_backup())
+    extended = next_minute()
+    senses: entries.Senses = [Sense { text: "ritual", audiences: [:archive] }]
+    expect put(Entry { ..word(1, "wai"), revision: 1, senses }) == "OK 2"
+    resume_undated()
+    sign_in("vault", "archive", "vault")
+    expect updated(1, "vault") == extended
+  })
+}
+
+test "data from before there were marks has unknown times too" {
+  with_app(() => {
+    restore(old_backup())
+    reconnect_app()
+    expect updated(1) == "OK unknown"
+  })
+}
+
+test "data from before there were times opens on a full disk, if its log has room" {
+  with_app(() => {
+    var files = undated_backup()
+    files["data/state.1"].grow_to(undated_log_size, 0)
+    put_back(files)
+    main_host().edit_disk(disk => { disk.free_bytes = 0 })
+    start([])
+    resume_undated()
+  })
+}
+
+// The store has to record that its rows have a new field.
+test "data from before there were times isn't served until it can be written to" {
+  with_app(() => {
+    put_back(undated_backup())
+    set_disk_fault(:full)
+    since = checkpoint()
+    start([])
+    expect since.exit_codes() == [1]
+
+    set_disk_fault(:ok)
+    start([])
+    resume_undated()
+  })
+}
+
+test "whatever fails as data from before times is first opened, it keeps its entries and marks" {
+  set_time_limit(120s)
+  with_app(() => {
+    put_back(undated_backup())
+    simulate(() => start([]))
+    power_loss()
+    restart()
+    resume_undated()
+  })
+}
+
 // ## Reports
 
 test "an editor can list the entries, even those that no audience sees" {

@@ -1,0 +1,2 @@
+
+804340772 4123 7 2 3254
