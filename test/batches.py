@@ -4,7 +4,9 @@ import json
 import shutil
 import time
 
-from harness import MAX_REFERRERS, App, Client, entry, put_line, ring, start_server, timed
+from harness import (
+    MAX_REFERRERS, App, Client, clock_reply, entry, put_line, ring, start_server, timed, updated,
+)
 
 
 def restart(is_empty=False):
@@ -32,10 +34,12 @@ def check_loading(editor):
     lines = ring(20_000)
     timed("holding 20,000 entries", lambda: editor.begin(lines))
     preview = json.loads(timed("previewing them", lambda: editor.ask("PREVIEW school"))[3:])
-    began = time.monotonic()
+    earliest, began = clock_reply(), time.monotonic()
     assert timed("saving them", lambda: editor.ask("COMMIT")) == "OK 20000"
     took = time.monotonic() - began
     assert took < 10 and editor.feed_ends() == [80_000] * 3
+    [committed] = updated([1])
+    assert earliest <= committed <= clock_reply()
 
     app = App("school", "tohu", "-")
     app.catch_up(stop_at=500)
@@ -43,6 +47,7 @@ def check_loading(editor):
     app.catch_up()
     assert len(app.entries) == 20_000 and list(app.entries) == preview["added"]
     assert len(app.links) == 60_000 and list(map(list, app.links.values())) == preview["linked"]
+    assert timed("asking for their times", lambda: updated(app.entries)) == [committed] * 20_000
 
     editor = Client("editor", "hine")
     editor.begin([f"WITHDRAW {id} school public archive" for id in app.entries])
@@ -56,6 +61,8 @@ def check_loading(editor):
         time.sleep(took * part)
         editor = restart()
         assert editor.feed_ends() == [0 if editor.ask("LIST") == "OK []" else 80_000] * 3
+        [reply] = set(updated([1, 20_000]))
+        assert (reply == "ERR missing") == (editor.feed_ends()[0] == 0)
 
 
 def check_most_edits_and_bytes(editor):

@@ -5,8 +5,8 @@
 import json
 
 from harness import (
-    LARGEST, MAX_REFERRERS, App, Client, entry, fill_memory, in_parallel, leak_connections,
-    start_server, timed,
+    LARGEST, MAX_REFERRERS, App, Client, clock_reply, entry, fill_memory, in_parallel,
+    leak_connections, start_server, timed, updated,
 )
 
 # Every id has 16 digits, and a control character takes six bytes in JSON.
@@ -53,7 +53,9 @@ try:
         stalled = leak_connections(20)
         assert len(json.loads(editor().ask("LIST")[3:])) == 1000
 
+        earliest = clock_reply()
         withdraw_sense(hub)
+        assert earliest <= updated([hub])[0] <= clock_reply()
         catch_up(apps)
         assert school.entries[hub] == marked.entries[hub] == ("tapu", SENSES[1:])
         assert archive.entries[hub] == ("tapu", SENSES)
@@ -61,7 +63,7 @@ try:
         withdrawal = f"WITHDRAW {hub} school public archive"
         assert timed("withdrawing", lambda: editor().ask(withdrawal)) == "OK 3"
         catch_up(apps)
-        assert all(hub not in app.entries for app in apps)
+        assert all(hub not in app.entries for app in apps) and updated([hub]) == ["ERR missing"]
 
         server.kill()
         server.wait()

@@ -140,6 +140,16 @@ def ring(count):
     ]
 
 
+def updated(ids):
+    """A school app's replies to UPDATED."""
+    return Client("school", "kura7").ask_all([f"UPDATED {id}" for id in ids])
+
+
+def clock_reply():
+    """What UPDATED gives for a change that's made now. These replies sort in order of time."""
+    return time.strftime("OK %Y-%m-%dT%H:%M:%SZ", time.gmtime(time.time()))
+
+
 def in_parallel(work, items):
     with ThreadPoolExecutor(len(items)) as pool:
         list(pool.map(work, items))
