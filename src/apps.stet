@@ -38,9 +38,10 @@ fn Cursor.can_send(self, latest: Position) -> Bool {
 }
 
 pub fn serve(edit connection: listener.Connection, app: App) {
-  // An app's steps are only ever prepared for the audience that it signed in as.
+  // An app's steps and times only ever come from the audience that it signed in as.
   claim before State.message_at(_, audience, _) { audience == app.audience }
   claim before State.mark_at(_, audience, _) { audience == app.audience }
+  claim before State.last_updated(_, audience, _) { audience == app.audience }
 
   // The dictionary's text isn't looked up for it in any other way.
   claim never uses Dictionary.article except [State.message_at]
@@ -130,7 +131,7 @@ fn respond(app: App, edit cursor: Cursor?, request: Request) -> Text {
       "OK {position}"
     }
     :updated(id) => {
-      updated = database.state().feed(app.audience).last_updated(id) else return "OK unknown"
+      updated = database.state().last_updated(app.audience, id) else return "OK unknown"
       "OK {time.Timestamp.of(updated.round_down(1s))}"
     }
   }

@@ -259,10 +259,17 @@ fn sources_of_new_links(
 pub fn Difference.publish(self, edit feed: Feed, now: Moment) {
   claim feed.safely_follows(old feed)
   claim if (old feed).is_valid() { @was_published(old feed, feed) }
+  claim if (old feed).is_valid() { feed.has_dated(old feed, @added + @changed, now) }
 
   feed.unlink_all(@unlinked)
   hide_all(edit feed, @removed)
+  prove every id: EntryId {
+    if feed.has_entry(id) { feed.time_of(id) == (old feed).time_of(id) }
+  }
+
+  spec emptied = feed
   show_all(edit feed, (@added + @changed).sorted(), now)
+  prove feed.has_dated(emptied, @added + @changed, now)
   link_all(edit feed, @linked)
 }
 
@@ -276,6 +283,9 @@ pub fn Difference.published_to(self, feed: Feed, now: Moment) -> Feed {
 fn hide_all(edit feed: Feed, ids: [EntryId]) {
   claim feed.safely_follows(old feed)
   claim if (old feed).is_valid() { has_hidden(old feed, feed, ids) }
+  claim every id: EntryId {
+    if feed.has_entry(id) { feed.time_of(id) == (old feed).time_of(id) }
+  }
 
   for done, id in ids {
     invariant feed.safely_follows(old feed)
@@ -301,10 +311,12 @@ spec fn has_hidden(was: Feed, now: Feed, ids: [EntryId]) -> Bool {
 fn show_all(edit feed: Feed, ids: [EntryId], now: Moment) {
   claim feed.safely_follows(old feed)
   claim if (old feed).is_valid() { has_shown(old feed, feed, ids) }
+  claim feed.has_dated(old feed, ids, now)
 
   for done, id in ids {
     invariant feed.safely_follows(old feed)
     invariant if (old feed).is_valid() { has_shown(old feed, feed, ids[..done]) }
+    invariant feed.has_dated(old feed, ids[..done], now)
 
     feed.show(id, now)
   }

@@ -55,10 +55,30 @@ pub spec fn Feed.has_link(self, from: EntryId, to: EntryId) -> Bool {
   @links.row((from, to)) is not none
 }
 
+pub spec fn Feed.time_of(self, id: EntryId) -> Moment? { (try @shown.row(id)).updated }
+
+pub spec fn Feed.keeps_times_of(self, before: Feed) -> Bool {
+  every id: EntryId { @time_of(id) == before.time_of(id) }
+}
+
+// The entries `ids` have the time `now`. Any other that's still shown has the time that it had.
+pub spec fn Feed.has_dated(self, before: Feed, ids: [EntryId], now: Moment) -> Bool {
+  every id: EntryId {
+    if ids.has(id) {
+      @time_of(id) == now
+    } else {
+      not @has_entry(id) or @time_of(id) == before.time_of(id)
+    }
+  }
+}
+
 pub fn Feed.shows(self, id: EntryId) -> Bool { @shown.has(id) }
 
 // Returns when an entry was last added to this feed or given new text, if that's known.
 pub fn Feed.last_updated(self, id: EntryId) -> Moment? {
+  claim succeeds == @has_entry(id)
+  claim if succeeds { result == @time_of(id) }
+
   (@shown.get(id) else fail Rejection.missing).updated
 }
 
@@ -80,6 +100,7 @@ pub fn Feed.show(edit self, id: EntryId, now: Moment) {
   claim if (old self).is_valid() { @keeps_updates_of(old self) }
   claim if (old self).is_valid() { @will_update(id, old @latest) }
   claim @has_entry(id) and @shown.differs_only_at(old @shown, id) and identical(@links, old @links)
+  claim @time_of(id) == now
 
   position = @append(:entry(id))
   showing = Showing { first: position, last: position, updated: now }
@@ -159,6 +180,7 @@ pub fn Feed.unlink_all(edit self, links: [Ends]) {
   claim @safely_follows(old self)
   claim if (old self).is_valid() { @keeps_updates_of(old self) }
   claim every id: EntryId { @has_entry(id) == (old self).has_entry(id) }
+  claim @keeps_times_of(old self)
   claim every from: EntryId {
     every to: EntryId {
       @has_link(from, to) == ((old self).has_link(from, to) and not links.has((from, to)))

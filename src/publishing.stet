@@ -62,6 +62,11 @@ pub fn publish(edit feed: Feed, id: EntryId, news: News, now: Moment) {
   claim if (old feed).is_valid() { feed.keeps_updates_of(old feed) }
   claim feed.latest > (old feed).latest or identical(feed, old feed)
   claim if news.is_known_to(old feed, id) { identical(feed, old feed) }
+  claim if news is :visible(true, _, _) {
+    feed.has_dated(old feed, [id], now)
+  } else {
+    feed.has_dated(old feed, [], now)
+  }
 
   :visible(has_new_text, targets, referrers) = news else return feed.hide(id)
   unlink_all_but(edit feed, id, targets)
@@ -72,6 +77,7 @@ pub fn publish(edit feed: Feed, id: EntryId, news: News, now: Moment) {
 
 // Removes an entry's links to anything but these targets.
 fn unlink_all_but(edit feed: Feed, id: EntryId, targets: [EntryId]) {
+  claim feed.keeps_times_of(old feed)
   claim feed.safely_follows(old feed)
   claim if (old feed).is_valid() { feed.keeps_updates_of(old feed) }
   claim every other: EntryId { feed.has_entry(other) == (old feed).has_entry(other) }
@@ -103,6 +109,7 @@ fn unlink_all_but(edit feed: Feed, id: EntryId, targets: [EntryId]) {
 }
 
 pub fn link_all(edit feed: Feed, links: [(EntryId, EntryId)]) {
+  claim feed.keeps_times_of(old feed)
   claim feed.safely_follows(old feed)
   claim if (old feed).is_valid() { feed.keeps_updates_of(old feed) }
   claim every other: EntryId { feed.has_entry(other) == (old feed).has_entry(other) }
@@ -142,6 +149,27 @@ pub spec fn leads_to(
   feed.suits(replica) and every id: EntryId {
     feed.will_update(id, replica.position)
       or replica.articles.get(id) == dictionary.approved_article(id, audience)
+  }
+}
+
+// Each entry that the audience may see `after` has the time `now` if it's new to them or its text
+// is, and otherwise has the time that it had.
+pub spec fn dates_changes(
+  was: Feed,
+  feed: Feed,
+  before: Dictionary,
+  after: Dictionary,
+  audience: Audience,
+  now: Moment,
+) -> Bool {
+  every id: EntryId {
+    if after.allows_entry(id, audience) {
+      if before.approved_article(id, audience) == after.approved_article(id, audience) {
+        feed.time_of(id) == was.time_of(id)
+      } else {
+        feed.time_of(id) == now
+      }
+    }
   }
 }
 
@@ -191,6 +219,11 @@ pub fn update(
       and before.approved_article(id, audience) == after.approved_article(id, audience)
       and has_same_links(before, after, id, audience) {
     identical(feed, old feed)
+  }
+
+  claim if mirrors(old feed, before, audience)
+      and after.entries.differs_only_at(before.entries, id) {
+    dates_changes(old feed, feed, before, after, audience, now)
   }
 
   publish(edit feed, id, news_for(audience, before, after, id), now)

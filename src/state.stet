@@ -10,7 +10,7 @@ import ./differences { Difference, publishing_catches_up }
 import ./entries { Audience, Edits, Entry, EntryId }
 import ./feed { empty_replica, Feed, Position, Replica }
 import ./marks { Marks }
-import ./publishing { leads_to, Message, mirrors }
+import ./publishing { dates_changes, leads_to, Message, mirrors }
 import ./rejection { Rejection }
 
 // The apps of one audience all read the same feed.
@@ -60,6 +60,9 @@ pub State is saved_state.Stored {
       // **An app can always catch up,** wherever it has read to.
       proved require if before.is_valid() { after.is_valid() and after.leads_on_from(before) }
 
+      // **No change moves a time, unless its audience sees the entry differently.**
+      proved require if before.is_valid() { after.keeps_times_of(before) }
+
       // **Every step can be marked, and no change makes a mark stale.**
       proved require every audience: Audience { after.can_mark(audience) }
       proved require after.marks.keeps_keys_of(before.marks)
@@ -91,6 +94,35 @@ pub fn State.message_at(self, audience: Audience, position: Position) -> Message
   }
 
   publishing.message_at(@feed(audience), audience, @dictionary, position)
+}
+
+// ## Times
+
+// Returns when an entry was last updated, as far as an audience can tell, if that's known.
+pub fn State.last_updated(self, audience: Audience, id: EntryId) -> Moment? {
+  // A hidden entry can't be told from one that doesn't exist.
+  claim if @is_valid() { succeeds == @dictionary.allows_entry(id, audience) }
+  claim if fails { fails Rejection.missing }
+  claim if succeeds { result == @feed(audience).time_of(id) }
+
+  @feed(audience).last_updated(id)
+}
+
+spec fn State.dates_changes_since(self, before: State, now: Moment) -> Bool {
+  dates_changes(before.school, @school, before.dictionary, @dictionary, :school, now)
+    and dates_changes(before.public, @public, before.dictionary, @dictionary, :public, now)
+    and dates_changes(before.archive, @archive, before.dictionary, @dictionary, :archive, now)
+}
+
+spec fn State.keeps_times_of(self, before: State) -> Bool {
+  every audience: Audience {
+    every id: EntryId {
+      if @dictionary.approved_article(id, audience)
+          == before.dictionary.approved_article(id, audience) {
+        @feed(audience).time_of(id) == before.feed(audience).time_of(id)
+      }
+    }
+  }
 }
 
 // ## Marks
@@ -169,6 +201,7 @@ pub fn State.put(edit self, entry: Entry, now: Moment) -> Size {
 
   claim @dictionary.entries.differs_only_at((old @dictionary).entries, entry.id)
   claim identical(@confirmed, old @confirmed)
+  claim if succeeds and (old self).is_valid() { @dates_changes_since(old self, now) }
 
   @edit_entry(entry.id, now, dictionary => dictionary.put(entry))
 }
@@ -184,6 +217,7 @@ pub fn State.withdraw(edit self, id: EntryId, audiences: [Audience], now: Moment
   claim @dictionary.entries.differs_only_at((old @dictionary).entries, id)
   claim if succeeds { @dictionary.entries.row(id)?.revision == result }
   claim identical(@confirmed, old @confirmed)
+  claim if succeeds and (old self).is_valid() { @dates_changes_since(old self, now) }
 
   @edit_entry(id, now, dictionary => dictionary.withdraw(id, audiences))
 }
@@ -257,6 +291,7 @@ pub fn State.apply_batch(edit self, edits: Edits, now: Moment) {
   claim @public.safely_follows(old @public)
   claim @archive.safely_follows(old @archive)
   claim if succeeds and (old self).is_valid() { @is_valid() and @leads_on_from(old self) }
+  claim if succeeds and (old self).is_valid() { @dates_changes_since(old self, now) }
 
   plan = plan_batch(edit @dictionary, edits)
   plan.school.publish(edit @school, now)
