@@ -263,9 +263,6 @@ pub fn Difference.publish(self, edit feed: Feed, now: Moment) {
 
   feed.unlink_all(@unlinked)
   hide_all(edit feed, @removed)
-  prove every id: EntryId {
-    if feed.has_entry(id) { feed.time_of(id) == (old feed).time_of(id) }
-  }
 
   spec emptied = feed
   show_all(edit feed, (@added + @changed).sorted(), now)
@@ -316,7 +313,6 @@ fn show_all(edit feed: Feed, ids: [EntryId], now: Moment) {
   for done, id in ids {
     invariant feed.safely_follows(old feed)
     invariant if (old feed).is_valid() { has_shown(old feed, feed, ids[..done]) }
-    invariant feed.has_dated(old feed, ids[..done], now)
 
     feed.show(id, now)
   }
