@@ -134,6 +134,7 @@ its entries to see whether the batch was saved.
 | `FOLLOW position` | The same, without marks. |
 | `FOLLOW` | The same, without marks, from the position that this app last confirmed. |
 | `CONFIRM position` | `OK position`. It says that the app has stored every step up to there. |
+| `UPDATED id` | `OK time`, as in `OK 2027-01-07T09:05:00Z`, or `OK unknown`. It says when the entry was last updated. |
 
 Steps come as `STEP position json`, numbered without gaps, and new ones are pushed as they're saved.
 They may arrive before the reply to a request. `PAUSE position latest` says that the server has
@@ -169,12 +170,24 @@ it's behind that position, or if the app has sent `FOLLOW position` on another c
 one's `FOLLOW`. The feed goes on either way, and a new `FOLLOW` lets that connection confirm again.
 An app may have four connections, and signing in on a fifth closes the oldest.
 
+`UPDATED` gives the server's clock, in UTC and rounded down to the second, when the entry was added
+or its headword or senses last changed. It goes by what the app's audience may see:
+- An entry that's hidden from the audience, or withdrawn, gets `ERR missing`, as an unused id does.
+- An entry counts as added each time that it becomes approved for the audience. Approving or
+  withdrawing one of its senses for the audience counts as a change.
+- Changing only links or hidden senses doesn't count, and nor does saving an entry as it was.
+- A batch's changes all have the time of its `COMMIT`.
+- An entry that was last updated before the server kept times gets `OK unknown`.
+
+It works before or after `FOLLOW`, and on a full disk, and moves no position. The time is for what's
+saved now, so an app that's behind its feed may have older text. Ask again after an `entry` step.
+
 ### Errors
 
 | `ERR …` | Meaning |
 |-|-|
 | `invalid why` | An argument is malformed or over a limit, or the entry has an unknown field. |
-| `missing` | There's no such entry. |
+| `missing` | There's no such entry, or the app may not see it. |
 | `conflict revision` | The entry has changed since. `GET` it again. |
 | `bad_link id` | A link is to its own entry, to no entry, or is listed twice. |
 | `crowded id` | Too many entries link to that one. |
@@ -204,8 +217,9 @@ startup that saved data came about that way. An app's copy is taken to come from
   and the last, sending the steps in order, and resuming, are only tested.
 - **A feed gives no hint of what's hidden.** A lone `PUT` or `WITHDRAW` adds a step just if the
   audience can see a difference. The steps and their positions are the same whatever the hidden
-  entries, senses and links are (src/no_hints.stet). That's about edits that were accepted, and says
-  nothing of timing. That marks and the other lines on the connection give no hint is only tested.
+  entries, senses and links are (src/no_hints.stet). So are the entries' stored times. That's about
+  edits that were accepted at the same time by the clock, and says nothing of how long they take.
+  That marks and the other lines on the connection give no hint is only tested.
 - **A mark stays good.** Every step can be given a mark, which its feed accepts at that position,
   and no change that the server can make stops that. Past position 0, a `FOLLOW` with a mark starts
   only if one of the keys for the app's audience gives that mark for that very position
@@ -228,6 +242,12 @@ startup that saved data came about that way. An app's copy is taken to come from
   that take an audience from the same view and feed to the same view give it the same steps,
   whatever their order and whatever is hidden (src/no_hints.stet). That those steps come in the
   order given above, and the preview's JSON, are only tested.
+- **Times.** A `PUT`, a `WITHDRAW` or a batch gives its one time to each entry that it adds for an
+  audience, or whose headword or senses it changes for them. No change that the server can make
+  moves the time of an entry that the audience sees as before. An app's time is looked up for its
+  own audience, and is missing just if that audience may not see the entry. Reading the clock,
+  writing the reply, and `OK unknown` for old data are only tested. So are that a refused edit or an
+  unsaved batch changes no time, and that times survive a crash.
 - **Positions.** Saving a `CONFIRM` never moves an app's position back, and only the code for
   `FOLLOW position` can rewind it. Neither moves another app's, and no `PUT` or `WITHDRAW` moves
   any. Refusing a `CONFIRM` from before that `FOLLOW` is only tested.
