@@ -202,9 +202,14 @@ saved now, so an app that's behind its feed may have older text. Ask again after
 
 ## What's proved
 
-The proofs take the store's word for its tables, and assume that memory doesn't run out. Those about
-feeds start from an empty store and cover every change that the server can make. Nothing checks at
-startup that saved data came about that way. An app's copy is taken to come from that same feed.
+The proofs cover every change that the server can make, starting from empty data. They assume that:
+- the store works, and saved data came about that way, which nothing checks at startup
+- an app's copy was built from the feed that it's reading, which may be untrue after a restore or a
+  change of audience unless the app uses marks
+- there's memory and disk for each change. So they say what a withdrawal does once it's saved, and
+  not that it can always be saved.
+
+These rules are proved:
 - **Nothing leaks.** A step that's prepared for an app has only text and links that are approved for
   its audience at that moment, however old the position is. It has the entry's exact headword and
   its approved senses in order, and they read back from the step's JSON unchanged. Preparing a step
@@ -214,7 +219,7 @@ startup that saved data came about that way. An app's copy is taken to come from
   without both of its ends, whatever editors do meanwhile (src/no_dangling.stet).
 - **A withdrawal reaches an app that has the text.** Once such an app has read to the end, it has
   just the entries, senses and links that are approved for it now (src/up_to_date.stet). For this
-  and the last, sending the steps in order, and resuming, are only tested.
+  rule and the one before, sending the steps in order, and resuming, are only tested.
 - **A feed gives no hint of what's hidden.** A lone `PUT` or `WITHDRAW` adds a step just if the
   audience can see a difference. The steps and their positions are the same whatever the hidden
   entries, senses and links are (src/no_hints.stet). So are the entries' stored times. That's about
@@ -226,22 +231,22 @@ startup that saved data came about that way. An app's copy is taken to come from
   (src/marks.stet). That a restore or another feed makes a mark stale rests on those keys being
   random and on HMAC-SHA-256, and is only tested. So are sending each step with its own mark, and
   giving keys to data from before there were marks.
-- **Edits.** Given a store that can save it, a `PUT` is accepted just if it's from the latest
-  revision and its links are good, and is then stored exactly as it was parsed. A `WITHDRAW` takes
-  away just the audiences that it names, and leaves the rest of the entry alone. Neither touches
-  another entry. Each change to an entry raises its revision. Only the code that serves a signed-in
-  editor can make these changes.
-- **Batches.** The rules above about feeds and marks hold through batches too. A batch that's
-  accepted has only `PUT`s from the latest revision, whose links are good once it's all applied.
-  Each edit is stored as it would be alone, one revision on, and no other entry or app's position is
-  touched. That takes its ids to be distinct, and refusing a repeat is only tested. So are the
-  limits, that a good batch within them is accepted, and which error comes first.
+- **Edits.** A `PUT` is accepted just if it's from the latest revision and its links are good, and
+  is then stored exactly as it was parsed. A `WITHDRAW` takes away just the audiences that it names,
+  and leaves the rest of the entry alone. Neither touches another entry. Each change to an entry
+  raises its revision. Only the code that serves a signed-in editor can make these changes.
+- **Batches.** The rules above about feeds and marks hold through batches too. A batch is
+  accepted only if each `PUT` in it is from the latest revision, and has good links once the whole
+  batch is applied. Each edit is stored as it would be alone, one revision on, and no other entry or
+  app's position is touched. That assumes that no entry is edited twice, and refusing a batch that
+  does so is only tested. So are the limits, that a good batch within them is accepted, and which
+  error comes first.
 - **A preview is exact.** Its lists have just what the audience would see differently, in rising
-  order. On the same data, and given a store that can save it, `COMMIT` is refused just as `PREVIEW`
-  was, or else makes its steps from those very lists (src/as_previewed.stet). Two accepted batches
-  that take an audience from the same view and feed to the same view give it the same steps,
-  whatever their order and whatever is hidden (src/no_hints.stet). That those steps come in the
-  order given above, and the preview's JSON, are only tested.
+  order. If nothing changes in between, `COMMIT` is refused just as `PREVIEW` was, or else makes its
+  steps from those very lists (src/as_previewed.stet). An audience's steps depend only on its feed
+  and on what it sees before and after the batch, and not on the order of the edits or on anything
+  hidden (src/no_hints.stet). That there's one step for each item, in the order given above, is only
+  tested. So is the preview's JSON.
 - **Times.** A `PUT`, a `WITHDRAW` or a batch gives its one time to each entry that it adds for an
   audience, or whose headword or senses it changes for them. No change that the server can make
   moves the time of an entry that the audience sees as before. An app's time is looked up for its
@@ -265,5 +270,10 @@ That a batch is saved whole through a crash, isn't sent before then, and leaves 
 is only tested too. The scripts in test/ run the built server at its limits, fill its memory, kill
 it, and put a real backup back.
 
-A withdrawal can't call back what the network already holds, or the one line that's being written.
-The app gets those, and then the removal.
+**The tests of full memory miss a case that fails.** When memory is nearly full, of entries or of
+open batches, withdrawing an entry with about 10,000 links to it can close the connection and save
+nothing (REVIEWS.md). An entry isn't withdrawn until you get `OK`, so try one audience at a time.
+
+A withdrawal can't call back steps that have already been written to an app's connection, or the one
+that's being written. If the app has stopped reading, that may be hundreds of steps. It gets those,
+and then the removal.
