@@ -1,8 +1,7 @@
 # Notes
 
 ## Open questions about the spec
-- Should `UPDATED` tell of what's hidden from the app? Read word for word, the ticket has it date any change to an entry's senses, and give `ERR missing` only if no entry has the id. That would break rule 7, so it goes by what the app's audience may see. A hidden or withdrawn entry gets `ERR missing`, a change to a hidden sense doesn't count, and an entry or a sense counts as added when it's approved for that audience. So two audiences may have different times for one entry.
-- Is `UPDATED` with no id, or with two, a malformed id? It's taken to be no request at all, as for `GET` and `CONFIRM`, so it gets `ERR unknown` and closes the connection. So does a line that isn't UTF-8.
+None.
 
 ## Rules that must always hold
 1. An app is only sent what's approved for its audience now. Withdrawn text is never sent again, even on replay from an old position.
@@ -52,6 +51,8 @@
 - Held edits count toward full memory, so open batches can make another editor's addition get `ERR down`.
 - While memory is full, batches that only take things away may hold 8 MB more between them, which is about 20,000 `WITHDRAW`s. One of up to 8,000 bytes is always held. One that's too large to save in the reserve gets `ERR down`, and its edits can be sent in smaller batches or alone.
 - A batch that both removes and adds something gets `ERR down` if the disk is already full. If it's the write that fills the disk, the store may let it use the reserve.
+- `UPDATED` goes by what the app's audience may see, so two audiences may have different times for one entry.
+- `UPDATED` with no id, or with two, is no request at all, as for `GET` and `CONFIRM`. It gets `ERR unknown` and closes the connection, and so does a line that isn't UTF-8.
 - An entry's time is read from the clock when its change gets its turn to be saved. If the clock has been set back, a later change may have an earlier time.
 - Putting an entry's senses in another order counts as updating it.
 - Tokens are read at startup, and the server won't start if two roles share one.
