@@ -6,7 +6,7 @@ import shutil
 import socket
 
 from harness import (
-    LARGEST, MAX_REFERRERS, Client, entry, fill_memory, in_parallel, put_line, ring, start_server,
+    LARGEST, MAX_REFERRERS, editor, entry, fill_memory, in_parallel, put_line, ring, start_server,
     timed,
 )
 
@@ -18,10 +18,6 @@ BATCHES = {
     "senses": [put_line({**entry(id, "a"), "senses": SHORT_SENSES}) for id in range(1, 25_001)],
     "withdrawals": [f"WITHDRAW {id} school" for id in range(1, 25_001)],
 }
-
-
-def editor():
-    return Client("editor", "hine")
 
 
 def open_until_full(edits):

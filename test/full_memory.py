@@ -5,7 +5,7 @@
 import json
 
 from harness import (
-    LARGEST, MAX_REFERRERS, App, Client, clock_reply, entry, fill_memory, in_parallel,
+    LARGEST, MAX_REFERRERS, App, Client, clock_reply, editor, entry, fill_memory, in_parallel,
     leak_connections, start_server, timed, updated,
 )
 
@@ -23,10 +23,6 @@ def put_all(entries):
             assert editor.put(each) == "OK 1"
 
     in_parallel(put_share, range(16))
-
-
-def editor():
-    return Client("editor", "hine")
 
 
 def catch_up(apps):

@@ -1,16 +1,21 @@
 # What the scripts share: the built server, and its clients. The test runner sets PROGRAM and PORT.
+import itertools
 import json
 import os
+import shutil
 import socket
 import subprocess
+import threading
 import time
 from concurrent.futures import ThreadPoolExecutor
+from contextlib import contextmanager, suppress
 
 PORT = int(os.environ["PORT"])
 EVERYONE = ["school", "public", "archive"]
 MAX_REFERRERS = 10_000
 HUB, LARGEST = 1, 2**53 - 1
 SCHOOL_APPS = [f"kura{n}" for n in range(8)]
+PUBLIC_APPS = [f"app{n}" for n in range(600)]
 FILLER_IDS = iter(range(30_000, 60_000))
 
 
@@ -25,7 +30,7 @@ def start_server(**settings):
             **os.environ,
             "EDITOR_TOKENS": tokens(["hine"]),
             "SCHOOL_TOKENS": tokens([*SCHOOL_APPS, "tohu"]),
-            "PUBLIC_TOKENS": tokens(["site"]),
+            "PUBLIC_TOKENS": tokens(["site", *PUBLIC_APPS]),
             "ARCHIVE_TOKENS": tokens(["vault"]),
             **settings,
         },
@@ -33,6 +38,24 @@ def start_server(**settings):
     )
     assert server.stdout.readline().startswith(b"listening on ")
     return server
+
+
+@contextmanager
+def running(**settings):
+    """Runs the server on the data that's there, and then kills it."""
+    server = start_server(**settings)
+    try:
+        yield server
+    finally:
+        server.kill()
+        server.wait()
+
+
+@contextmanager
+def fresh_server(**settings):
+    shutil.rmtree("data", ignore_errors=True)
+    with running(**settings) as server:
+        yield server
 
 
 class Client:
@@ -140,6 +163,17 @@ def ring(count):
     ]
 
 
+def long_entries(ids):
+    return (put_line(entry(id, "tapu", senses=["a" * 4000] * 100)) for id in ids)
+
+
+def linked_entries(first=1):
+    """PUTs without end. The entries 1 to 4 each get just under 10,000 links, from all over."""
+    for id in itertools.count(first):
+        hub = [id % 16] if 1 <= id % 16 <= 4 and id <= 160_000 else []
+        yield put_line(entry(id, "kupu", [id - 1, id // 2 + 3, *hub] if id > 10 else []))
+
+
 def updated(ids):
     """A school app's replies to UPDATED."""
     return Client("school", "kura7").ask_all([f"UPDATED {id}" for id in ids])
@@ -178,3 +212,57 @@ def leak_connections(count):
         leaked.append(Client("public", "site"))
         leaked[-1].send("FOLLOW")
     return leaked
+
+
+def editor():
+    return Client("editor", "hine")
+
+
+def load(loader, lines, size):
+    """Saves PUTs in batches of this size until memory is full, and returns how many were saved."""
+    lines, saved = iter(lines), 0
+    while batch := list(itertools.islice(lines, size)):
+        replies = loader.ask_all(["BEGIN", *batch, "COMMIT"])
+        if replies[-1] != f"OK {len(batch)}":
+            assert "ERR down" in replies, replies[-1]
+            break
+        saved += len(batch)
+    return saved
+
+
+def hold_until_full(edits, counts):
+    """Opens batches of each size in turn, until one is refused. Returns their connections."""
+    holders = []
+    for count in counts:
+        while True:
+            holder = editor()
+            replies = holder.ask_all(["BEGIN", *edits[:count]])
+            if replies[-1] != f"HELD {count}":
+                assert "ERR down" in replies, replies[-1]
+                break
+            holders.append(holder)
+    return holders
+
+
+@contextmanager
+def slow_apps(count):
+    """Has public apps follow from the start, and read 30 KB a second. Gives what each has read."""
+    clients = [Client("public", name) for name in PUBLIC_APPS[:count]]
+    received, is_over = {client: bytearray() for client in clients}, threading.Event()
+
+    def read_slowly():
+        while not is_over.wait(1):
+            for client in clients:
+                with suppress(BlockingIOError, ConnectionError):
+                    received[client] += client.socket.recv(30_000)
+
+    for client in clients:
+        client.send("FOLLOW 0 -")
+        client.socket.setblocking(False)
+    reader = threading.Thread(target=read_slowly)
+    reader.start()
+    try:
+        yield received
+    finally:
+        is_over.set()
+        reader.join()
