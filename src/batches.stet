@@ -1,5 +1,4 @@
 // A batch that an editor has open. It belongs to one connection, and ends with it.
-import tasks
 import ./differences { Difference }
 import ./entries { Audience, Edit, Edits, EntryId }
 import ./rejection { Rejection }
@@ -59,7 +58,7 @@ fn Batch.add(edit self, take change: Edit, bytes: Size) {
 
 pub fn Batch.preview(self, audience: Audience) -> Difference {
   @check_unspoiled()
-  unless_stopped(() => try_out((state, _) => state.preview(@edits, audience)))
+  room.unless_stopped(() => try_out((state, _) => state.preview(@edits, audience)))
 }
 
 // Saves all of the edits as one change, and returns how many there were.
@@ -67,7 +66,7 @@ pub fn Batch.commit(self) -> Size {
   @check_unspoiled()
   if @edits.is_empty() { return 0 }
   only_takes_away = @edits.all(change => database.state().dictionary.only_loses_by(change))
-  unless_stopped(() => {
+  room.unless_stopped(() => {
     if only_takes_away {
       save_urgently((state, now) => state.apply_batch(@edits, now))
     } else {
@@ -88,12 +87,4 @@ fn save_if_room(edits: Edits) {
     state.apply_batch(edits, now)
     if not has_disk or state.step_count() - before > most_steps { fail Rejection.down }
   })
-}
-
-// A batch may take more memory to work out than there is. Its editor then still gets a reply.
-fn unless_stopped<T: Copy + Owned>(work: concurrent fn() -> T fails Rejection) -> T {
-  tasks.isolated(work) catch tasks.StopReport(report) {
-    Log.line("can't work out a batch: {report}")
-    fail Rejection.down
-  }
 }

@@ -12,6 +12,7 @@ import ./dictionary { Dictionary }
 import ./editors
 import ./no_hints  // so that it's proved
 import ./positions
+import ./room
 import ./state { database, State }
 import ./talk
 
@@ -20,6 +21,11 @@ claim never uses Dictionary.put except [editors.serve]
 claim never uses Dictionary.withdraw except [editors.serve]
 claim never uses Dictionary.edit_all except [editors.serve]
 claim never uses State.rewind except [positions.start_at]
+
+// An edit that runs out of memory can't take its editor's connection with it.
+claim before Dictionary.put(_, _) inside room.unless_stopped { true }
+claim before Dictionary.withdraw(_, _, _) inside room.unless_stopped { true }
+claim before Dictionary.edit_all(_, _) inside room.unless_stopped { true }
 
 data Options is cli.Cli {
   listen: net.Address,  // where editors and apps connect

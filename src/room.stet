@@ -1,4 +1,5 @@
 // Keeps enough memory free for withdrawals.
+import tasks
 import server/config
 import ./rejection { Rejection }
 import ./state { Change, save }
@@ -63,4 +64,12 @@ pub fn save_addition<T: Copy + Owned>(apply: Change<T>) -> T fails Rejection {
     if not has_room { fail Rejection.down }
     answer
   })
+}
+
+// An edit may take more memory to work out than there is. Its editor then still gets a reply.
+pub fn unless_stopped<T: Copy + Owned>(work: concurrent fn() -> T fails Rejection) -> T {
+  tasks.isolated(work) catch tasks.StopReport(report) {
+    Log.line("can't work out an edit: {report}")
+    fail Rejection.down
+  }
 }
