@@ -45,7 +45,7 @@ pub fn serve(edit connection: listener.Connection, _editor: Editor, keyring: Key
 
 fn respond(edit batch: Batch?, line: [u8], keyring: Keyring) -> Text {
   if is_edit(line) {
-    edit open = batch else return "OK {save_edit(parse_edit(line))}"
+    edit open = batch else return "OK {room.unless_stopped(() => save_edit(parse_edit(line)))}"
     return "HELD {open.hold(line, parse_held_edit)}"
   }
 
