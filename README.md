@@ -19,7 +19,8 @@ After the first start, set `DATA_THERE=1`, so that a missing data folder doesn't
 When the disk or memory is full, a `PUT` or a batch that adds data gets `ERR down`. A `WITHDRAW`, a
 `PUT` that only takes audiences, senses or links away, a batch of just those, and a `CONFIRM` use a
 reserve.
-- Allow the server at least 256 MB (`STET_MEMORY`). It counts as full at 70% of that less 48 MB.
+- Allow the server at least 256 MB (`STET_MEMORY`). It counts as full at 70% of that, less 48 MB
+  and 20 bytes for each link in each feed.
 - **Allow at least 512 MB for large batches,** such as 20,000 entries. The largest take about 200 MB
   while they're saved, and get `ERR down` if that isn't free.
 - The disk's reserve is about 1 MB in all. That's two of the largest entries, or one withdrawal of

@@ -13,7 +13,7 @@ pub type Position = Size
 pub type Step =
   | entry(id: EntryId)  // Adds the entry, or replaces its text.
   | remove(id: EntryId)
-  | link(from: EntryId, to: EntryId)
+  | link(from: EntryId, to: EntryId)  // Counts only while it's in force.
   | unlink(link: Position)  // Names a link by its step, which doesn't tell a replay what it joined.
   | superseded(by: Position)  // A later step has undone or repeated what this one did.
 
@@ -27,13 +27,11 @@ data Showing {
 // The entries that a link is from and to.
 pub type Ends = (EntryId, EntryId)
 
-data LinkIndexes { end: store.Index<EntryId> }
+// The table's own order finds the links from an entry.
+data LinkIndexes { target: store.Index<EntryId> }
 
 LinkIndexes is store.Indexes<Ends, Position> {
-  fn add_keys(edit self, ends: Ends, _step: Position) {
-    @end.add(ends.0)
-    @end.add(ends.1)
-  }
+  fn add_keys(edit self, ends: Ends, _step: Position) { @target.add(ends.1) }
 }
 
 // `shown` and `links` are what an app has once it has read to the end.
@@ -88,6 +86,20 @@ pub fn Feed.targets_of(self, id: EntryId) -> List<EntryId> {
   @links.all().under(id).keys().map(ends => ends.1)
 }
 
+// Returns the links to and from an entry, in rising order.
+fn Feed.links_touching(self, id: EntryId) -> List<Ends> {
+  claim every ends: Ends {
+    result.has(ends) == (@links.row(ends) is not none and (ends.0 == id or ends.1 == id))
+  }
+
+  (@links.all_with_key(it => it.target, id).keys() + @links.all().under(id).keys()).sorted()
+}
+
+// Whether the link that this step added has yet to be removed.
+pub fn Feed.is_in_force(self, link: Position, ends: Ends) -> Bool { @links.get(ends) == link }
+
+pub fn Feed.link_count(self) -> Size { @links.size() }
+
 pub fn Feed.step_at(self, position: Position) -> Step {
   require 1 <= position <= @latest
 
@@ -126,7 +138,7 @@ pub fn Feed.hide(edit self, id: EntryId) {
   }
 
   showing = @shown.get(id) else return
-  touching = @links.all_with_key(it => it.end, id).keys()
+  touching = @links_touching(id)
   for done, ends in touching {
     invariant @safely_follows(old self) and identical(@shown, old @shown)
     invariant if (old self).is_valid() { @keeps_updates_of(old self) }
@@ -162,7 +174,8 @@ pub fn Feed.link(edit self, from: EntryId, to: EntryId) {
   @links.put((from, to), position)
 }
 
-// Removes a link, if it's there.
+// Removes a link, if it's there. Its step is left as it is. The store copies the rows around each
+// one that's changed, and a withdrawal may end 10,000 links from all over the feed.
 pub fn Feed.unlink(edit self, from: EntryId, to: EntryId) {
   claim @safely_follows(old self)
   claim if (old self).is_valid() { @keeps_updates_of(old self) }
@@ -170,8 +183,7 @@ pub fn Feed.unlink(edit self, from: EntryId, to: EntryId) {
   claim identical(@shown, old @shown)
 
   link = @links.get((from, to)) else return
-  position = @append(:unlink(link))
-  @steps.put(link, :superseded(position))
+  _ = @append(:unlink(link))
   @links.remove((from, to))
 }
 

@@ -1814,6 +1814,46 @@ test "whatever fails as data from before times is first opened, it keeps its ent
   })
 }
 
+// ## Data from before there were stamps
+
+// That build saved 1 "tapu", 2 "noa" and 3 "wai" for every audience, with links from 2 and 3 to 1,
+// and one from 3 to 2 that it then removed. It sent a school this mark for step 7, the last.
+// The zeros at the end of its log are left out.
+const unstamped_files = embed "../test/before_stamps/"
+const unstamped_mark = "7xbe1066723107aded292411e154b81c73"
+
+fn unstamped_backup() -> Backup {
+  Map.of(unstamped_files, file => ("data/{file.0}", copy file.1))
+}
+
+test "old data keeps its marks, and its links are removed and repaired like any others" {
+  with_app(() => {
+    restore(unstamped_backup())
+    var device = Device {}
+    _ = device.read()
+    expect device.stored.links.values() == [(2, 1), (3, 1)] and device.mark == unstamped_mark
+
+    expect send("editor", "WITHDRAW 1 school") == "OK 2"
+    expect put(word(3, "wai").revised(2, [], [1, 2])) == "OK 3"
+    var readers = [device, Device {}]
+    for edit reader in readers {
+      expect not reader.read()
+      expect reader.stored.texts.keys().sorted() == [2, 3]
+        and reader.stored.links.values() == [(3, 2)]
+    }
+  })
+}
+
+test "data from before there were stamps opens on a full disk" {
+  with_app(() => {
+    put_back(unstamped_backup())
+    set_disk_fault(:full)
+    start([])
+    reconnect_app()
+    expect send("app", "FOLLOW 7 {unstamped_mark}") == "OK 7\nPAUSE 7 7"
+  })
+}
+
 // ## Reports
 
 test "an editor can list the entries, even those that no audience sees" {

@@ -33,10 +33,10 @@ pub spec fn Feed.is_told_by(self, position: Position, message: Message) -> Bool 
   match @steps.row(position) {
     some(:entry(id)) => message is :entry(sent) and sent.id == id
     some(:remove(id)) => message is :remove(sent) and sent.id == id
-    some(:link(from, to)) =>
+    some(:link(from, to)) if @is_in_force(position, (from, to)) =>
       message is :link(sent) and sent.link == position and sent.from == from and sent.to == to
     some(:unlink(link)) => message is :unlink(sent) and sent.link == link
-    some(:superseded(_)) => message is :skip
+    some(:link(_, _)) | some(:superseded(_)) => message is :skip
     none => false
   }
 }
@@ -69,36 +69,31 @@ pub spec fn Feed.is_valid(self) -> Bool {
       }
     })
     and (every ends: Ends {
-      if @links.row(ends) is some(position) { @steps.row(position) == Step.link(ends.0, ends.1) }
-    })
-    and (every position: Position {
-      if @steps.row(position) is some(:link(from, to)) {
-        @links.row((from, to)) == position
-          and @is_shown_before(from, position)
-          and @is_shown_before(to, position)
+      if @links.row(ends) is some(position) {
+        @steps.row(position) == Step.link(ends.0, ends.1)
+          and @is_shown_before(ends.0, position)
+          and @is_shown_before(ends.1, position)
       }
     })
     and (every position: Position {
       if @steps.row(position) is some(:remove(id)) { not @is_shown_before(id, position) }
     })
     and (every position: Position {
-      if @steps.row(position) is some(:unlink(link)) { @steps.row(link) is some(:superseded(_)) }
+      if @steps.row(position) is some(:unlink(link)) {
+        link < position and every ends: Ends { @links.row(ends) != link }
+      }
     })
 }
 
 // A link that an app holds is still in force, or else its `unlink` is ahead of the app, and comes
 // before the removal of either end.
 spec fn Feed.accounts_for(self, link: Position, ends: Ends, reached: Int) -> Bool {
-  match @steps.row(link) {
-    some(:link(from, to)) => from == ends.0 and to == ends.1
-    some(:superseded(by)) => reached < by
-      and @steps.row(by) == Step.unlink(link)
-      and every position: Position {
-        if reached < position < by and @steps.row(position) is some(:remove(id)) {
-          id != ends.0 and id != ends.1
-        }
+  @links.row(ends) == link or any by: Position {
+    reached < by and @steps.row(by) == Step.unlink(link) and every position: Position {
+      if reached < position < by and @steps.row(position) is some(:remove(id)) {
+        id != ends.0 and id != ends.1
       }
-    else => false
+    }
   }
 }
 
@@ -115,9 +110,9 @@ pub spec fn Feed.suits(self, replica: Replica) -> Bool {
         link <= replica.position and @accounts_for(link, ends, replica.position)
       }
     })
-    and (every link: Position {
-      if link <= replica.position and @steps.row(link) is some(:link(from, to)) {
-        replica.links.get(link) == (from, to)
+    and (every ends: Ends {
+      if @links.row(ends) is some(link) and link <= replica.position {
+        replica.links.get(link) == ends
       }
     })
 }

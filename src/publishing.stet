@@ -240,9 +240,10 @@ pub fn message_at(
   claim match feed.steps.row(position) {
     some(:entry(id)) => result is :entry(sent) and dictionary.entries.row(id)?.id == sent.id
     some(:remove(id)) => result is :remove(sent) and sent.id == id
-    some(:link(from, to)) => result == :link(NewLink { link: position, from, to })
+    some(:link(from, to)) if feed.is_in_force(position, (from, to)) =>
+      result == :link(NewLink { link: position, from, to })
     some(:unlink(link)) => result is :unlink(sent) and sent.link == link
-    some(:superseded(_)) => result is :skip
+    some(:link(_, _)) | some(:superseded(_)) => result is :skip
     none => false
   }
 
@@ -253,10 +254,8 @@ pub fn message_at(
     )
     :remove(id) => :remove(Removal { id })
     :link(from, to) => {
-      if not dictionary.shows_link(from, to, audience) {
-        panic("a withdrawn link's step is superseded")
-      }
-
+      if not feed.is_in_force(position, (from, to)) { return :skip }
+      if not dictionary.shows_link(from, to, audience) { panic("a withdrawn link isn't in force") }
       :link(NewLink { link: position, from, to })
     }
     :unlink(link) => :unlink(EndedLink { link })

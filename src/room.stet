@@ -2,15 +2,18 @@
 import tasks
 import server/config
 import ./rejection { Rejection }
-import ./state { Change, save }
+import ./state { Change, database, save }
 
 // Once memory is nearly full, the runtime stops any task that needs much of it. So the dictionary
 // and the open batches stop growing this far short, which leaves room for the largest withdrawal
 // and the longest lines.
 const spare_memory = 48 << 20
 
+// A withdrawal may copy much of each feed's table of links, so there's this much more for each row.
+const spare_per_link = 20
+
 // Batches that only take things away may hold this much of the spare memory, between them.
-const lent_to_batches = 8 << 20
+const lent_to_batches = 12 << 20
 
 // The runtime counts a held edit itself as long-lived memory, but not what its connection uses to
 // keep track of it, which is up to this many bytes.
@@ -40,7 +43,8 @@ pub fn take_share() -> Share {
 fn give_back() { Held.add(-1) }
 
 fn has_spare(bytes: Size) -> Bool {
-  config.has_memory_for_growth(bytes + Held.count() * overhead_per_edit)
+  for_links = database.state().link_count() * spare_per_link
+  config.has_memory_for_growth(bytes + for_links + Held.count() * overhead_per_edit)
 }
 
 pub fn can_hold_edits(only_take_away: Bool) -> Bool {

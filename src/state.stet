@@ -82,6 +82,10 @@ pub fn State.feed(self, audience: Audience) -> read Feed {
 
 pub fn State.step_count(self) -> Int { @school.latest + @public.latest + @archive.latest }
 
+pub fn State.link_count(self) -> Int {
+  @school.link_count() + @public.link_count() + @archive.link_count()
+}
+
 pub fn State.message_at(self, audience: Audience, position: Position) -> Message {
   // **Nothing leaks.** Whatever the feed holds, and however old the position is, an audience is
   // only given what's approved for it now.

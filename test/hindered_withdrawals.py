@@ -51,7 +51,7 @@ def check_too_little_memory():
         load(expert, (put_line(entry(id, "kupu", [1, 2])) for id in range(100, 10_100)), 2_000)
         load(expert, long_entries(range(3, 100)), 10)
 
-    with running(STET_MEMORY="72M"):
+    with running(STET_MEMORY="64M"):
         expert = editor()
         for edit in [
             "WITHDRAW 1 school public archive",
