@@ -152,6 +152,10 @@ stopped, because the app has caught up or has 1,000 steps unconfirmed. Answer it
 Store the position together with the copy, and never apply a step to a copy that's already past it.
 A replay isn't a history: an old step has the text that's approved now, or has become a `skip`.
 
+**If a connection ends partway through a line, drop that part and resume.** While slow apps are
+holding many long steps, the server sends others a sense at a time. If the app's text for that entry
+changes before the line is finished, the server resets the connection.
+
 **Use marks.** An app without them isn't protected: after a restore or a change of audience, it may
 get broken links, miss entries and keep text that it shouldn't have. A mark is one more field of a
 step, and has 1 to 64 ASCII letters and digits:

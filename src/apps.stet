@@ -4,11 +4,13 @@ import time
 import server/listener
 import ./access { App }
 import ./dictionary { Dictionary }
-import ./entries { EntryId }
+import ./entries { Article, EntryId }
 import ./feed { Position }
 import ./marks { Marks }
 import ./positions { Round, Start }
+import ./publishing { Message }
 import ./rejection { Rejection }
+import ./room
 import ./state { database, State }
 import ./wire
 
@@ -17,6 +19,12 @@ const max_line_size = 256
 // The feed stops this many steps after the last one that was confirmed. So an app's confirmations
 // can't pile up unread, and leave both sides waiting to write.
 const window = 1_000
+
+// Any connection may hold a line of this size while its app reads. A longer one needs a loan, so
+// that slow apps can't take the memory that withdrawals need.
+const short_line_size = 4 << 10
+
+const after_senses = "]}"
 
 type Request =
   | follow(Position?)
@@ -37,9 +45,16 @@ fn Cursor.can_send(self, latest: Position) -> Bool {
   @sent < latest and @sent - @confirmed < window
 }
 
+// The next line of a feed. A long step is only outlined if there's no room to hold it.
+type Line = short(Text) | long(Text, room.Loan) | outlined(Outline)
+
+// An `entry` step without its senses. `opening` is its line up to the first of them.
+data Outline { id: EntryId, last_step: Position?, opening: Text, sense_count: Size }
+
 pub fn serve(edit connection: listener.Connection, app: App) {
   // An app's steps and times only ever come from the audience that it signed in as.
   claim before State.message_at(_, audience, _) { audience == app.audience }
+  claim before Dictionary.sense(_, _, audience, _) { audience == app.audience }
   claim before State.mark_at(_, audience, _) { audience == app.audience }
   claim before State.last_updated(_, audience, _) { audience == app.audience }
 
@@ -72,26 +87,70 @@ pub fn serve(edit connection: listener.Connection, app: App) {
 }
 
 fn send_steps(edit connection: listener.Connection, app: App, edit cursor: Cursor) {
-  while next_line(app, edit cursor) is some(line) { wire.send_line(edit connection, line) }
+  while next_line(app, edit cursor) is some(line) {
+    match line {
+      :short(text) | :long(text, _) => wire.send_line(edit connection, text)
+      :outlined(outline) => send_by_senses(edit connection, app, outline)
+    }
+  }
 }
 
 // Each line comes from the latest saved state, and none is prepared ahead. A slow app can hold up a
 // send for a long time, and what editors withdraw meanwhile mustn't be waiting behind it.
-fn next_line(app: App, edit cursor: Cursor) -> Text? {
+fn next_line(app: App, edit cursor: Cursor) -> Line? {
   state = database.state()
   latest = state.feed(app.audience).latest
   if cursor.can_send(latest) {
     cursor.sent += 1
     cursor.has_paused = false
-    message = state.message_at(app.audience, cursor.sent)
-    if not cursor.wants_marks { return "STEP {cursor.sent} {json.encode(message)}" }
-    mark = state.mark_at(app.audience, cursor.sent)
-    return "STEP {cursor.sent} {json.encode(message.with_mark(mark))}"
+    text = step_line(state, app, cursor, state.message_at(app.audience, cursor.sent))
+    if text.size <= short_line_size { return :short(text) }
+
+    // Sending a line makes a copy of it.
+    loan =
+      room.borrow(:long_lines, 2 * text.size) else return :outlined(outline_of(state, app, cursor))
+    return :long(text, loan)
   }
 
   if cursor.has_paused { return none }
   cursor.has_paused = true
-  "PAUSE {cursor.sent} {latest}"
+  :short("PAUSE {cursor.sent} {latest}")
+}
+
+fn step_line(state: State, app: App, cursor: Cursor, take message: Message) -> Text {
+  if not cursor.wants_marks { return "STEP {cursor.sent} {json.encode(message)}" }
+  mark = state.mark_at(app.audience, cursor.sent)
+  "STEP {cursor.sent} {json.encode(message.with_mark(mark))}"
+}
+
+fn outline_of(state: State, app: App, cursor: Cursor) -> Outline {
+  :entry(article) = state.message_at(app.audience, cursor.sent) else panic("only text is long")
+  bare = step_line(state, app, cursor, :entry(Article { ..article, senses: [] }))
+  Outline {
+    id: article.id,
+    last_step: state.feed(app.audience).last_step_of(article.id),
+    opening: bare.strip_suffix(after_senses) else panic("a step's senses come last"),
+    sense_count: article.senses.size,
+  }
+}
+
+// Sends a long step while holding just one of its senses at a time. If the app's text for the entry
+// changes meanwhile, the line can't be finished, and the app has to reconnect.
+fn send_by_senses(edit connection: listener.Connection, app: App, outline: Outline) {
+  wire.send_now(edit connection, outline.opening)
+  for index in 0..outline.sense_count {
+    wire.send_now(edit connection, outline.piece(app, index) else fail listener.EndReason.aborted)
+  }
+
+  wire.send_line(edit connection, after_senses)
+}
+
+// Returns the JSON that a sense adds to the line, or none if the entry's text has changed.
+fn Outline.piece(self, app: App, index: Size) -> Text? {
+  state = database.state()
+  if state.feed(app.audience).last_step_of(@id) != @last_step { return none }
+  sense = state.dictionary.sense(@id, app.audience, index) else panic("new text gets a new step")
+  if index == 0 { json.encode(sense) } else { ",{json.encode(sense)}" }
 }
 
 // Returns none if there may be a step to send before a line has come.

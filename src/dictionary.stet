@@ -55,6 +55,17 @@ pub fn Dictionary.article(self, id: EntryId, audience: Audience) -> Article? {
   (try @entries.get(id)).article_for(audience)
 }
 
+pub fn Dictionary.sense(self, id: EntryId, audience: Audience, index: Size) -> Text? {
+  claim result
+    == if @approved_article(id, audience) is some(article) {
+      article.senses.get(index)
+    } else {
+      none
+    }
+
+  try @entries.read(id, entry => entry.sense_for(audience, index))
+}
+
 pub spec fn Dictionary.allows_entry(self, id: EntryId, audience: Audience) -> Bool {
   @entries.row(id) is some(entry) and entry.audiences.has(audience)
 }

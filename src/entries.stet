@@ -96,6 +96,24 @@ pub fn Entry.article_for(self, audience: Audience) -> Article? {
   Article { id: @id, headword: @headword, senses }
 }
 
+// Returns one of an article's senses, without copying the others.
+pub fn Entry.sense_for(self, audience: Audience, index: Size) -> Text? {
+  claim result == if @audiences.has(audience) { @senses_for(audience).get(index) } else { none }
+
+  if not @audiences.has(audience) { return none }
+  var passed = 0
+  for done, sense in @senses {
+    invariant passed == @senses[..done].filter(each => each.audiences.has(audience)).size
+    invariant passed <= index
+
+    if not sense.audiences.has(audience) { continue }
+    if passed == index { return Text(sense.text) }
+    passed += 1
+  }
+
+  none
+}
+
 // Whether this is `earlier` with some audiences, senses or links taken away, and nothing added.
 pub fn Entry.only_takes_from(self, earlier: Entry) -> Bool {
   @is_part_of(earlier) and not earlier.is_part_of(self)

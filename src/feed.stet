@@ -72,6 +72,9 @@ pub spec fn Feed.has_dated(self, before: Feed, ids: [EntryId], now: Moment) -> B
 
 pub fn Feed.shows(self, id: EntryId) -> Bool { @shown.has(id) }
 
+// Returns the step that last gave an entry new text, if it's shown.
+pub fn Feed.last_step_of(self, id: EntryId) -> Position? { @shown.get(id)?.last }
+
 // Returns when an entry was last added to this feed or given new text, if that's known.
 pub fn Feed.last_updated(self, id: EntryId) -> Moment? {
   claim succeeds == @has_entry(id)

@@ -42,6 +42,32 @@ pub fn take_share() -> Share {
 
 fn give_back() { Held.add(-1) }
 
+// What else the spare memory is lent for, and the most that all connections may have for that.
+pub table Purpose | most: Size {
+  long_lines      | 6 << 20
+}
+
+type Ledger { lent: Map<Purpose, Size> = Map() }
+
+shared port Loans = Ledger { lend, repay }
+default Loans = Ledger {}
+
+fn Ledger.lend(edit self, purpose: Purpose, bytes: Size) -> Bool {
+  edit lent = @lent.get_or_insert(purpose, 0)
+  if bytes > purpose.most - lent { return false }
+  lent += bytes
+  true
+}
+
+fn Ledger.repay(edit self, purpose: Purpose, bytes: Size) { @lent[purpose] -= bytes }
+
+// It's repaid however its connection ends.
+pub unique type Loan { purpose: Purpose, bytes: Size } cleanup Loans.repay(purpose, bytes)
+
+pub fn borrow(purpose: Purpose, bytes: Size) -> Loan? {
+  if Loans.lend(purpose, bytes) { Loan { purpose, bytes } } else { none }
+}
+
 fn has_spare(bytes: Size) -> Bool {
   for_links = database.state().link_count() * spare_per_link
   config.has_memory_for_growth(bytes + for_links + Held.count() * overhead_per_edit)

@@ -3,10 +3,14 @@ import server/listener
 import ./entries { EntryId }
 import ./rejection { Rejection }
 
-// Sends a line at once, even if more requests are waiting.
-pub fn send_line(edit connection: listener.Connection, line: Str) {
-  connection.send("{line}\n")
+// Sends text at once, even if more requests are waiting.
+pub fn send_now(edit connection: listener.Connection, text: Str) {
+  connection.send(text)
   connection.flush()
+}
+
+pub fn send_line(edit connection: listener.Connection, line: Str) {
+  send_now(edit connection, "{line}\n")
 }
 
 pub fn words(line: [u8]) -> List<Str> { (line.utf8() else fail Rejection.unknown).words().list() }
