@@ -50,7 +50,7 @@ None.
 - `PREVIEW` doesn't say whether there's room to save the batch, so `COMMIT` may still get `ERR down`.
 - Other writes, withdrawals included, wait while a `PREVIEW` or a `COMMIT` is worked out. That's about two seconds for the largest. Apps are sent their steps meanwhile.
 - Held edits count toward full memory, so open batches can make another editor's addition get `ERR down`.
-- While memory is full, batches that only take things away may hold 12 MB more between them, which is about 20,000 `WITHDRAW`s. One of up to 8,000 bytes is always held. One that's too large to save in the reserve gets `ERR down`, and its edits can be sent in smaller batches or alone.
+- While memory is full, batches that only take things away may hold 12 MB more between them, which is about 20,000 `WITHDRAW`s. Beyond that, twelve of up to 8,000 bytes are held at once, and any number of up to 200 bytes. One that's too large to save in the reserve gets `ERR down`, and its edits can be sent in smaller batches or alone.
 - A batch that both removes and adds something gets `ERR down` if the disk is already full. If it's the write that fills the disk, the store may let it use the reserve.
 - `UPDATED` goes by what the app's audience may see, so two audiences may have different times for one entry.
 - `UPDATED` with no id, or with two, is no request at all, as for `GET` and `CONFIRM`. It gets `ERR unknown` and closes the connection, and so does a line that isn't UTF-8.

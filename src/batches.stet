@@ -8,8 +8,13 @@ import ./state { can_save, database, save_urgently, try_out }
 const max_edits = 25_000
 const max_bytes = 20_000_000
 
-// A batch of up to this many bytes fits in the memory that the listener allows each connection.
+// A batch that only takes things away, in up to this many bytes, may be held on a loan when there's
+// no other room for it. That's enough for the most edits that it could have.
 const small_batch_bytes = 8_000
+const small_batch_loan = 256 << 10
+
+// One of up to this many bytes takes less memory than its connection does, so it needs no loan.
+const tiny_batch_bytes = 200
 
 pub type Batch {
   edits: Edits = [],
@@ -17,6 +22,7 @@ pub type Batch {
   bytes: Size = 0,                   // The size of the edits' lines, without their endings.
   only_takes_away: Bool = true,      // As of when each edit was held.
   is_spoiled: Bool = false,
+  loan: room.Loan? = none,
 }
 
 pub fn Batch.new() -> Batch { Batch { shares: Map() } }
@@ -49,11 +55,19 @@ fn Batch.add(edit self, take change: Edit, bytes: Size) {
   @shares[change.id()] = room.take_share()
   @edits.push(Frozen.of(change))
 
-  is_small_withdrawal = @only_takes_away and @bytes <= small_batch_bytes
-  if not is_small_withdrawal and not room.can_hold_edits(@only_takes_away) {
+  if not @find_room() {
     Log.line("memory is full, so a batch is spoiled")
     fail Rejection.down
   }
+}
+
+// Returns whether there's room for all that the batch now holds.
+fn Batch.find_room(edit self) -> Bool {
+  if room.can_hold_edits(@only_takes_away) { return true }
+  if not @only_takes_away or @bytes > small_batch_bytes { return false }
+  if @bytes <= tiny_batch_bytes { return true }
+  if @loan is none { @loan = room.borrow(:small_batches, small_batch_loan) }
+  @loan is not none
 }
 
 pub fn Batch.preview(self, audience: Audience) -> Difference {

@@ -45,6 +45,7 @@ fn give_back() { Held.add(-1) }
 // What else the spare memory is lent for, and the most that all connections may have for that.
 pub table Purpose | most: Size {
   long_lines      | 6 << 20
+  small_batches   | 3 << 20
 }
 
 type Ledger { lent: Map<Purpose, Size> = Map() }
