@@ -22,7 +22,7 @@ None.
 
 ## Other rules
 - No audience includes another. The archive gets only what's marked `archive`, and a school doesn't get what's only marked `public`.
-- Steps of over 4 KB that are waiting for apps to read them may total 3 MB. Beyond that, a step is sent a sense at a time. No app waits for another.
+- Steps of over 4 KB that are waiting for apps to read them may total 3 MB. Beyond that, a step is sent in pieces. No app waits for another.
 - A complete feed step is one line of the feed. An app may stop after any line.
 - A withdrawn entry's cross-references come back if it's approved again, since their own approval was never taken away.
 - An app may be on up to four connections, which are all for one copy. So the latest `FOLLOW position` says where that copy is.

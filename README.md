@@ -19,8 +19,8 @@ After the first start, set `DATA_THERE=1`, so that a missing data folder doesn't
 When the disk or memory is full, a `PUT` or a batch that adds data gets `ERR down`. A `WITHDRAW`, a
 `PUT` that only takes audiences, senses or links away, a batch of just those, and a `CONFIRM` use a
 reserve.
-- Allow the server at least 256 MB (`STET_MEMORY`). It counts as full at 70% of that, less 48 MB
-  and 20 bytes for each link in each feed.
+- Allow the server at least 256 MB (`STET_MEMORY`). It counts as full at 70% of that, less 56 MB
+  and 14 bytes for each link in each feed.
 - **Allow at least 512 MB for large batches,** such as 20,000 entries. The largest take about 200 MB
   while they're saved, and get `ERR down` if that isn't free.
 - The disk's reserve is about 1 MB in all. That's two of the largest entries, or one withdrawal of
@@ -153,7 +153,7 @@ Store the position together with the copy, and never apply a step to a copy that
 A replay isn't a history: an old step has the text that's approved now, or has become a `skip`.
 
 **If a connection ends partway through a line, drop that part and resume.** While slow apps are
-holding many long steps, the server sends others a sense at a time. If the app's text for that entry
+holding many long steps, the server sends others in pieces. If the app's text for that entry
 changes before the line is finished, the server resets the connection.
 
 **Use marks.** An app without them isn't protected: after a restore or a change of audience, it may

@@ -134,23 +134,31 @@ fn outline_of(state: State, app: App, cursor: Cursor) -> Outline {
   }
 }
 
-// Sends a long step while holding just one of its senses at a time. If the app's text for the entry
-// changes meanwhile, the line can't be finished, and the app has to reconnect.
+// Sends a long step in short pieces, each of which is looked up when the app is ready for it. If
+// the app's text for the entry changes meanwhile, the line can't be finished, and it has to
+// reconnect.
 fn send_by_senses(edit connection: listener.Connection, app: App, outline: Outline) {
   wire.send_now(edit connection, outline.opening)
   for index in 0..outline.sense_count {
-    wire.send_now(edit connection, outline.piece(app, index) else fail listener.EndReason.aborted)
+    var sent = 0
+    loop {
+      piece = outline.piece(app, index, sent) else fail listener.EndReason.aborted
+      wire.send_now(edit connection, piece)
+      if piece.size < short_line_size { break }
+      sent += piece.size
+    }
   }
 
   wire.send_line(edit connection, after_senses)
 }
 
-// Returns the JSON that a sense adds to the line, or none if the entry's text has changed.
-fn Outline.piece(self, app: App, index: Size) -> Text? {
+// Returns the next part of what a sense adds to the line, or none if the entry's text has changed.
+fn Outline.piece(self, app: App, index: Size, sent: Size) -> List<u8>? {
   state = database.state()
   if state.feed(app.audience).last_step_of(@id) != @last_step { return none }
   sense = state.dictionary.sense(@id, app.audience, index) else panic("new text gets a new step")
-  if index == 0 { json.encode(sense) } else { ",{json.encode(sense)}" }
+  text = if index == 0 { json.encode(sense) } else { ",{json.encode(sense)}" }
+  copy text.bytes[sent..].first_items(short_line_size)
 }
 
 // Returns none if there may be a step to send before a line has come.

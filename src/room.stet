@@ -5,12 +5,12 @@ import ./rejection { Rejection }
 import ./state { Change, database, save }
 
 // Once memory is nearly full, the runtime stops any task that needs much of it. So the dictionary
-// and the open batches stop growing this far short, which leaves room for the largest withdrawal
-// and the longest lines.
-const spare_memory = 48 << 20
+// and the open batches stop growing this far short, which leaves room for the largest withdrawal,
+// every connection, and all that's lent below.
+const spare_memory = 56 << 20
 
 // A withdrawal may copy much of each feed's table of links, so there's this much more for each row.
-const spare_per_link = 20
+const spare_per_link = 14
 
 // Batches that only take things away may hold this much of the spare memory, between them.
 const lent_to_batches = 12 << 20

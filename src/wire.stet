@@ -3,9 +3,9 @@ import server/listener
 import ./entries { EntryId }
 import ./rejection { Rejection }
 
-// Sends text at once, even if more requests are waiting.
-pub fn send_now(edit connection: listener.Connection, text: Str) {
-  connection.send(text)
+// Sends bytes at once, even if more requests are waiting.
+pub fn send_now(edit connection: listener.Connection, bytes: [u8]) {
+  connection.send(bytes)
   connection.flush()
 }
 
