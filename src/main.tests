@@ -960,6 +960,54 @@ test "whatever is restored, an app gets just what's approved, and starts over ju
   })
 }
 
+// ## Edits that are made from a reply to GET
+
+// Returns the JSON in the reply to GET.
+fn keep_reply(id: entries.EntryId) -> Text {
+  send("editor", "GET {id}").strip_prefix("OK ") else panic("the entry is there")
+}
+
+test "after a restore, an edit from before a withdrawal doesn't undo it" {
+  with_server(() => {
+    expect put(word(1, "tapu").revised(0, ["sacred"])) == "OK 1"
+    backup = take_backup()
+    expect put(word(1, "tapu").revised(1, ["restricted"])) == "OK 2"
+    kept = keep_reply(1)
+    expect send("editor", "WITHDRAW 1 school public") == "OK 3"
+
+    restore(backup)
+    expect send("editor", "WITHDRAW 1 school public") == "OK 2"
+    expect send("editor", "PUT {kept}") == "ERR conflict 2"
+    begin(["PUT {kept}"])
+    for request in ["PREVIEW school", "COMMIT"] {
+      expect send("editor", request) == "ERR entry 1 conflict 2"
+    }
+
+    var device = Device {}
+    _ = device.read()
+    expect device.stored.texts.is_empty()
+    approved = keep_reply(1).replace(`["archive"]`, `["school","archive"]`)
+    expect send("editor", "PUT {approved}") == "OK 3"
+  })
+}
+
+test "a reply to GET outlasts a crash, and with another id or revision it's like any other PUT" {
+  with_server(() => {
+    expect put(word(1, "wai").revised(0, ["water"])) == "OK 1"
+    kept = "PUT {keep_reply(1)}"
+    kill()
+    restart()
+    expect send("editor", kept.replace("water", "river")) == "OK 2"
+    expect send("editor", kept) == "ERR conflict 2"
+
+    expect send("editor", kept.replace("water", "juice").replace(`"revision":1`, `"revision":2`))
+      == "OK 3"
+    expect send("editor", kept.replace(`"id":1,"revision":1`, `"id":2,"revision":0`)) == "OK 1"
+    expect send("editor", kept.replace(`"id":1`, `"id":2`)) == "OK 2"
+    expect put(word(1, "wai").revised(3)) == "OK 4"
+  })
+}
+
 // ## Marks
 
 // Like `with_server`, with the app "kura" also signed in on the connection "app".
