@@ -1008,6 +1008,53 @@ test "a reply to GET outlasts a crash, and with another id or revision it's like
   })
 }
 
+// Sends back a reply to GET, alone or in a batch. It has to be saved just if `records` has the
+// entry as that reply showed it.
+fn put_back_reply(kept: Str, shown: Entry, edit records: Map<Int, Entry>) {
+  is_current = records.get(shown.id) == shown
+  conflict = "conflict {records.get(shown.id)?.revision else 0}"
+  if Sim.below(2) == 0 {
+    expect send("editor", "PUT {kept}")
+      == if is_current { "OK {shown.revision + 1}" } else { "ERR {conflict}" }
+  } else {
+    begin(["PUT {kept}"])
+    refusal = "ERR entry {shown.id} {conflict}"
+    expect send("editor", "PREVIEW school") == if is_current { no_difference } else { refusal }
+    expect send("editor", "COMMIT") == if is_current { "OK 1" } else { refusal }
+  }
+
+  if is_current { records[shown.id].revision += 1 }
+}
+
+test "whatever is restored, a reply to GET is taken back just if it still shows what's saved" (
+  _draw: u8,
+) {
+  set_time_limit(120s)
+  with_server(() => {
+    var records = Map<Int, Entry>(), replies = List<(Text, Entry)>()
+    var backups: List<(Backup, Map<Int, Entry>)> = [(take_backup(), records)]
+    for _ in 0..40 {
+      match Sim.below(10) {
+        0..=4 => {
+          id = send_random_edit(edit records)
+          replies.push((keep_reply(id), records[id]))
+        }
+        5 => backups.push((take_backup(), records))
+        6 => {
+          (files, earlier) = backups[Sim.below(backups.size)]
+          restore(files)
+          records = earlier
+        }
+        7..=8 if not replies.is_empty() => {
+          (kept, shown) = replies[Sim.below(replies.size)]
+          put_back_reply(kept, shown, edit records)
+        }
+        else => restart()
+      }
+    }
+  })
+}
+
 // ## Marks
 
 // Like `with_server`, with the app "kura" also signed in on the connection "app".
