@@ -9,7 +9,7 @@ None.
 3. An app that has read to the end of its feed has all that's approved for its audience, and nothing else. Without marks, this and rule 2 hold only for a copy that was built from that feed.
 4. Spelling, including macrons, arrives unchanged.
 5. An edit or a withdrawal that the server has acknowledged is never lost, and nor is a position that an app has confirmed. Once `FOLLOW position` has had its `OK`, the app never resumes past there, unless it has confirmed that since.
-6. Only editors change the dictionary, and one who is working from an old version can't undo a withdrawal by accident.
+6. Only editors change the dictionary, and one who is working from an old version can't undo a withdrawal by accident. One who sends back an old reply to `GET` can't, even after a restore.
 7. What an app is sent, positions included, doesn't depend on what's hidden from its audience. So an edit that makes no difference to an audience adds no step to its feed, and changes none of its replies to `UPDATED`. A mark gives no hint of hidden edits either, and can't be used to check a guess at withdrawn text.
 8. An app that uses marks, and starts over when it's told to, never has a broken link. Once it has read to the end, it has just what's approved for it, even after a restore or a change of audience.
 9. An app that gives its true position and mark is never made to start over, unless data was restored or it has moved to another feed.
@@ -34,6 +34,8 @@ None.
 - Spellings aren't normalized, so `ā` and `a` with a combining macron stay distinct. Two entries may share a headword.
 - Entries are never deleted. One that's withdrawn from every audience stays in the editors' records.
 - `WITHDRAW` raises the revision even if those audiences couldn't see the entry.
+- A stamp goes by what the entry holds. So a reply from before a restore is still good if the entry has come to be exactly the same again, revision included.
+- A `stamp` that's null counts as left out, and one that isn't in the form that `GET` gives gets `ERR invalid`.
 - A feed never drops a position, so an app can resume after any absence, and feeds only grow.
 - `FOLLOW` from before the confirmed position moves that position back, and nothing else does. If that can't be saved, it gets `ERR down` and doesn't start. Any other `FOLLOW` works even while the disk is bad.
 - A mark is good only at the position that it was sent for, and for any app of that audience. One step may come with different marks as its feed grows, and each stays good.

@@ -30,6 +30,7 @@ reserve.
 Restoring a backup undoes the withdrawals that were made since it was taken. **Editors must make
 them again before apps connect,** so first start the server on a port that apps don't use. Apps with
 marks are then told to start over if they need to. Any other app has to be emptied by hand.
+Editors should `GET` any entry again that they hold without its `stamp`.
 
 To try it in bash, an editor saves two entries and withdraws one while the school app follows:
 
@@ -95,6 +96,12 @@ Editors choose ids, from 1 to 2^53 − 1. `revision` is the one that the edit st
 new entry, so sending a `PUT` twice is safe. To withdraw a sense or a link, `PUT` the entry with
 that audience taken off it. An audience sees a sense only if it sees the entry too, and a link only
 if it sees both ends too.
+
+`GET` adds one field, `stamp`, which says just what it showed. **Leave it in when you `PUT` the entry
+back.** You then get `conflict` if the saved entry is no longer that one, even where a restore has
+led to the same revision again. A restart makes no difference to it. A `PUT` without a stamp, or
+whose `id` or `revision` you've changed, lacks this protection. It's judged by its revision alone, so
+after a restore it can undo a withdrawal.
 
 An entry may have a headword of 500 bytes, 100 senses of 4,000 bytes and 200 links, and 10,000
 entries may link to it.
@@ -236,13 +243,15 @@ These rules are proved:
   (src/marks.stet). That a restore or another feed makes a mark stale rests on those keys being
   random and on HMAC-SHA-256, and is only tested. So are sending each step with its own mark, and
   giving keys to data from before there were marks.
-- **Edits.** A `PUT` is accepted just if it's from the latest revision and its links are good, and
-  is then stored exactly as it was parsed. A `WITHDRAW` takes away just the audiences that it names,
+- **Edits.** A `PUT` is accepted just if it's from the latest revision, its links are good, and any
+  stamp for that id and revision is the saved entry's. It's then stored exactly as it was parsed.
+  That different entries have different stamps rests on SHA-256, and is only tested, as is that
+  `GET` gives the right one. A `WITHDRAW` takes away just the audiences that it names,
   and leaves the rest of the entry alone. Neither touches another entry. Each change to an entry
   raises its revision. Only the code that serves a signed-in editor can make these changes.
 - **Batches.** The rules above about feeds and marks hold through batches too. A batch is
-  accepted only if each `PUT` in it is from the latest revision, and has good links once the whole
-  batch is applied. Each edit is stored as it would be alone, one revision on, and no other entry or
+  accepted only if each `PUT` in it passes those checks of its revision and stamp, and has good
+  links once the whole batch is applied. Each edit is stored as it would be alone, one revision on, and no other entry or
   app's position is touched. That assumes that no entry is edited twice, and refusing a batch that
   does so is only tested. So are the limits, that a good batch within them is accepted, and which
   error comes first.

@@ -9,7 +9,7 @@ pub type BareWorld { audience: Audience, state: State }
 
 pub fn BareWorld.new(audience: Audience) -> BareWorld {
   var state = State()
-  for id in 1..=model.entry_count { _ = state.put(placeholder(id), Moment.epoch()) }
+  for id in 1..=model.entry_count { _ = state.put(placeholder(id), none, Moment.epoch()) }
   BareWorld { audience, state }
 }
 
@@ -53,7 +53,7 @@ pub fn BareWorld.follow(edit self, records: Map<Int, Entry>, edited: EntryId) {
 fn BareWorld.copy_entry(edit self, records: Map<Int, Entry>, id: EntryId) {
   stored = @state.dictionary.entry(id)
   wanted = Entry { ..visible_part(records, id, @audience), revision: stored.revision }
-  if wanted != stored { _ = @state.put(wanted, Moment.epoch()) }
+  if wanted != stored { _ = @state.put(wanted, none, Moment.epoch()) }
 }
 
 pub fn BareWorld.latest(self) -> Size { @state.feed(@audience).latest }

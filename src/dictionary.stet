@@ -2,6 +2,7 @@
 import server/store
 import ./entries { Article, Audience, Edit, Edits, Entry, EntryId }
 import ./rejection { Rejection }
+import ./stamps { Stamp, stamp_of }
 
 // A withdrawal removes every link to an entry in one change, so this keeps that change small enough
 // to save.
@@ -153,17 +154,26 @@ pub fn Dictionary.all_referrers(self, id: EntryId) -> List<EntryId> {
 
 // Whether this edit would only take something away.
 pub fn Dictionary.only_loses_by(self, change: Edit) -> Bool {
-  :put(entry) = change else return true
+  :put(entry, _) = change else return true
   @entries.read(entry.id, stored => entry.only_takes_from(stored)) == true
+}
+
+// A PUT is from the latest revision. If it was made from a reply to GET, and still has that reply's
+// id and revision, then what's saved has that reply's stamp.
+pub spec fn Dictionary.is_start_of(self, entry: Entry, stamp: Stamp?) -> Bool {
+  entry.revision == (@entries.row(entry.id)?.revision else 0)
+    and if stamp is some(given) and given.id == entry.id and given.revision == entry.revision {
+      @entries.row(entry.id) is some(saved) and stamp_of(saved) == given
+    } else {
+      true
+    }
 }
 
 // Adds or replaces an entry, whose `revision` is the one that its editor started from. If this
 // fails, discard the dictionary, which may have been changed.
-pub fn Dictionary.put(edit self, entry: Entry) {
-  // An edit that started from any other revision is refused.
-  claim if succeeds {
-    entry.revision == ((old @entries).row(entry.id)?.revision else 0)
-  }
+pub fn Dictionary.put(edit self, entry: Entry, stamp: Stamp?) {
+  // An edit that started from any other version is refused.
+  claim if succeeds { (old self).is_start_of(entry, stamp) }
 
   // The entry is stored exactly as it was given, and no other is touched.
   claim if succeeds {
@@ -174,20 +184,24 @@ pub fn Dictionary.put(edit self, entry: Entry) {
 
   claim @entries.differs_only_at(old @entries, entry.id)
 
-  // An edit from the latest revision is accepted, unless something is wrong with its links.
-  claim if entry.revision == ((old @entries).row(entry.id)?.revision else 0) {
-    succeeds == @has_good_links(entry)
-  }
+  // An edit from the latest version is accepted, unless something is wrong with its links.
+  claim if (old self).is_start_of(entry, stamp) { succeeds == @has_good_links(entry) }
 
-  @put_unchecked(entry)
+  @put_unchecked(entry, stamp)
   var checked = Set<EntryId>()
   @check_links(entry, edit checked)
 }
 
 // Like `put`, but it leaves the links for its caller to check.
-fn Dictionary.put_unchecked(edit self, entry: Entry) {
+fn Dictionary.put_unchecked(edit self, entry: Entry, stamp: Stamp?) {
   current = @revision(entry.id)
   if entry.revision != current { fail Rejection.conflict(current) }
+  if stamp is some(given)
+      and given.applies_to(entry)
+      and @entries.read(entry.id, stamp_of) != given {
+    fail Rejection.conflict(current)
+  }
+
   @entries.put(entry.id, Entry { ..entry, revision: current + 1 })
 }
 
@@ -262,10 +276,10 @@ pub spec fn Dictionary.revises(self, before: Dictionary) -> Bool {
   }
 }
 
-// A PUT is from the latest revision, or a WITHDRAW is of an entry that exists.
+// A PUT is from the latest version, or a WITHDRAW is of an entry that exists.
 pub spec fn Dictionary.can_make(self, change: Edit) -> Bool {
   match change {
-    :put(entry) => entry.revision == (@entries.row(entry.id)?.revision else 0)
+    :put(entry, stamp) => @is_start_of(entry, stamp)
     :withdraw(id, _) => @entries.row(id) is not none
   }
 }
@@ -274,14 +288,14 @@ pub spec fn Dictionary.can_make(self, change: Edit) -> Bool {
 pub spec fn Dictionary.has_made(self, before: Dictionary, change: Edit) -> Bool {
   stored = @entries.row(change.id()) else return false
   stored.revision == (before.entries.row(change.id())?.revision else 0) + 1 and match change {
-    :put(entry) => Entry { ..stored, revision: entry.revision } == entry
+    :put(entry, _) => Entry { ..stored, revision: entry.revision } == entry
     :withdraw(id, audiences) => @has_withdrawn(before, id, audiences)
   }
 }
 
 pub spec fn Dictionary.links_are_good_in(self, edits: Edits) -> Bool {
   every change in edits {
-    if change is :put(entry) { @has_good_links(entry) }
+    if change is :put(entry, _) { @has_good_links(entry) }
   }
 }
 
@@ -318,7 +332,7 @@ fn Dictionary.make(edit self, change: Edit) {
   claim if succeeds { @has_made(old self, change) }
 
   match change {
-    :put(entry) => @put_unchecked(entry)
+    :put(entry, stamp) => @put_unchecked(entry, stamp)
     :withdraw(id, audiences) => @withdraw(id, audiences)
   }
 }
@@ -328,7 +342,7 @@ fn Dictionary.check_all_links(self, edits: Edits) {
 
   var checked = Set<EntryId>()
   for change in edits {
-    :put(entry) = change else continue
+    :put(entry, _) = change else continue
     @check_links(entry, edit checked) catch reason { fail Rejection.entry(entry.id, reason) }
   }
 }

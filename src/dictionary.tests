@@ -3,13 +3,16 @@ import ./entries { Link }
 
 fn put(id: EntryId, targets: [EntryId] = [], revision: Size = 0) -> Edit {
   links = targets.map(to => Link { to, audiences: [] })
-  :put(Entry { id, revision, headword: "kupu", audiences: [:school], senses: [], links })
+  :put(Entry { id, revision, headword: "kupu", audiences: [:school], senses: [], links }, none)
 }
 
 // Makes these edits to a dictionary that has just the entry 1.
 fn edited(edits: [Edit]) -> Dictionary {
   var dictionary = Dictionary()
-  dictionary.put(Entry { id: 1, revision: 0, headword: "wai", audiences: [:school], senses: [] })
+  dictionary.put(
+    Entry { id: 1, revision: 0, headword: "wai", audiences: [:school], senses: [] },
+    none,
+  )
   dictionary.edit_all(edits.map(change => Frozen.of(change)))
   dictionary
 }

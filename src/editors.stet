@@ -3,10 +3,11 @@ import json { Json }
 import server/listener
 import ./access { Editor, Keyring }
 import ./batches { Batch }
-import ./entries { Audience, Edit, Entry, EntryId }
+import ./entries { Audience, Edit, EntryId }
 import ./feed { Position }
 import ./rejection { Rejection }
 import ./room
+import ./stamps { stamped, StampedEntry }
 import ./state { database, save_urgently, State }
 import ./wire { parse_id }
 
@@ -50,7 +51,7 @@ fn respond(edit batch: Batch?, line: [u8], keyring: Keyring) -> Text {
   }
 
   match parse(line) {
-    :get(id) => "OK {json.encode(database.state().dictionary.entry(id))}"
+    :get(id) => "OK {json.encode(stamped(database.state().dictionary.entry(id)))}"
     :list(after) => "OK {json.encode(list_entries(database.state(), after))}"
     :status => "OK {json.encode(progress_of_apps(database.state(), keyring))}"
     :begin => {
@@ -73,10 +74,10 @@ fn save_edit(change: Edit) -> Size {
   match change {
     // A PUT that only takes something away is a withdrawal, and is as urgent as any other. If the
     // entry changes before it's saved, it gets a conflict.
-    :put(entry) if database.state().dictionary.only_loses_by(change) => {
-      save_urgently((state, now) => state.put(entry, now))
+    :put(entry, stamp) if database.state().dictionary.only_loses_by(change) => {
+      save_urgently((state, now) => state.put(entry, stamp, now))
     }
-    :put(entry) => room.save_addition((state, now) => state.put(entry, now))
+    :put(entry, stamp) => room.save_addition((state, now) => state.put(entry, stamp, now))
     :withdraw(id, audiences) => save_urgently((state, now) => state.withdraw(id, audiences, now))
   }
 }
@@ -103,7 +104,7 @@ fn is_edit(line: [u8]) -> Bool {
 }
 
 fn parse_edit(line: [u8]) -> Edit {
-  if line.strip_prefix("PUT ") is some(body) { return :put(parse_entry(body)) }
+  if line.strip_prefix("PUT ") is some(body) { return parse_put(body) }
 
   words = wire.words(line)
   match words {
@@ -134,9 +135,13 @@ fn parse(line: [u8]) -> Request {
 }
 
 // An unknown field is refused, since it may be a misspelled restriction.
-fn parse_entry(body: [u8]) -> Entry {
+fn parse_put(body: [u8]) -> Edit {
   // allow(mass-assignment): an editor sets every field, and the revision is only compared.
-  json.decode_strict<Entry>(body) catch e { fail Rejection.invalid(e.public_message()) }
+  given = json.decode_strict<StampedEntry>(body) catch e {
+    fail Rejection.invalid(e.public_message())
+  }
+
+  :put(given.entry.value, given.stamp)
 }
 
 fn parse_audience(word: Str) -> Audience {

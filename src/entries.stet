@@ -1,6 +1,7 @@
 // A dictionary entry as editors write it. Its text is kept exactly as it was given: nothing trims
 // it or normalizes it.
 import json { Json }
+import ./stamps { Stamp }
 
 // The largest integer that JavaScript reads exactly.
 const max_json_integer = (1 << 53) - 1
@@ -44,7 +45,7 @@ pub data Entry is Json {
 }
 
 // A PUT or a WITHDRAW.
-pub type Edit = put(Entry) | withdraw(id: EntryId, audiences: List<Audience>)
+pub type Edit = put(Entry, Stamp?) | withdraw(id: EntryId, audiences: List<Audience>)
 
 // A batch's edits, in the order sent. They're frozen so that they count as the store's data does
 // when the server asks whether memory is full.
@@ -52,7 +53,7 @@ pub type Edits = List<Frozen<Edit>>
 
 pub fn Edit.id(self) -> EntryId {
   match self {
-    :put(entry) => entry.id
+    :put(entry, _) => entry.id
     :withdraw(id, _) => id
   }
 }

@@ -23,7 +23,7 @@ claim never uses Dictionary.edit_all except [editors.serve]
 claim never uses State.rewind except [positions.start_at]
 
 // An edit that runs out of memory can't take its editor's connection with it.
-claim before Dictionary.put(_, _) inside room.unless_stopped { true }
+claim before Dictionary.put(_, _, _) inside room.unless_stopped { true }
 claim before Dictionary.withdraw(_, _, _) inside room.unless_stopped { true }
 claim before Dictionary.edit_all(_, _) inside room.unless_stopped { true }
 

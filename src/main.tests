@@ -57,6 +57,13 @@ fn put(entry: Entry, connection: Str = "editor") -> Text {
   send(connection, "PUT {json.encode(entry)}")
 }
 
+// Returns the reply to GET, which has to end with a stamp, without that field.
+fn get_without_stamp(id: entries.EntryId) -> Text {
+  (reply, stamp) = send("editor", "GET {id}").cut_text(`,"stamp":"`)
+  expect stamp is some(rest) and rest.count(`"`) == 1 and rest.ends_with(`"}`)
+  reply + "}"
+}
+
 // ## Editing
 
 test "an entry reads back as it was written, even after a power failure" {
@@ -70,7 +77,7 @@ test "an entry reads back as it was written, even after a power failure" {
     start([])
     close("editor")
     sign_in_editor("editor")
-    expect send("editor", "GET 1") == "OK {json.encode(Entry { ..entry, revision: 1 })}"
+    expect get_without_stamp(1) == "OK {json.encode(Entry { ..entry, revision: 1 })}"
   })
 }
 
@@ -95,6 +102,8 @@ test "a malformed entry is refused in one line, and the connection stays open" {
       good.replace(`"school"`, `"school","school"`),
       good.replace(`"senses"`, `"hidden\nOK":true,"senses"`),
       good.replace(`"senses"`, `"audiences":[],"senses"`),
+      good.replace(`"senses"`, `"stamp":"1x0x00","senses"`),
+      good.replace(`"senses"`, `"stamp":1,"senses"`),
       good.replace("wai", " "),
       good.replace("wai", "a".repeat(501)),
       good.replace("wai", `\ud800`),
@@ -489,7 +498,7 @@ test "a long step that's sent in pieces is cut off just if its audience's text c
 fn send_random_edit(edit records: Map<Int, Entry>) -> entries.EntryId {
   change = model.random_edit(edit records)
   reply = match change {
-    :put(entry) => put(entry)
+    :put(entry, _) => put(entry)
     :withdraw(id, []) => put(Entry { ..records[id], revision: records[id].revision - 1 })
     :withdraw(id, audiences) => {
       send("editor", "WITHDRAW {id} {audiences.map(each => each.name).join(" ")}")
@@ -548,7 +557,7 @@ test "a mistaken withdrawal is refused whole" {
     expect put(word(1, "tapu")) == "OK 1"
     expect send("editor", "WITHDRAW 2 school") == "ERR missing"
     expect send("editor", "WITHDRAW 1 school everyone").starts_with("ERR invalid ")
-    expect send("editor", "GET 1") == "OK {json.encode(Entry { ..word(1, "tapu"), revision: 1 })}"
+    expect get_without_stamp(1) == "OK {json.encode(Entry { ..word(1, "tapu"), revision: 1 })}"
   })
 }
 
@@ -711,7 +720,7 @@ test "while the disk is full, any PUT that only takes something away is saved" (
     fill_disk()
     for _ in 0..=Int(steps) % 3 { take_something(edit entry) }
     expect put(entry) == "OK 2"
-    expect send("editor", "GET 4") == "OK {json.encode(Entry { ..entry, revision: 2 })}"
+    expect get_without_stamp(4) == "OK {json.encode(Entry { ..entry, revision: 2 })}"
   })
 }
 
@@ -1427,8 +1436,8 @@ test "a batch's entries may link to each other, and nobody sees them until it's 
         link_step(4, 2, 1),
         "PAUSE 4 4",
       ].join("\n")
-    expect send("editor", "GET 1") == put_line(1, "hapū", [2], 1).replace("PUT", "OK")
-    expect send("editor", "GET 2") == put_line(2, "whānau", [1], 1).replace("PUT", "OK")
+    expect get_without_stamp(1) == put_line(1, "hapū", [2], 1).replace("PUT", "OK")
+    expect get_without_stamp(2) == put_line(2, "whānau", [1], 1).replace("PUT", "OK")
   })
 }
 

@@ -97,7 +97,7 @@ fn random_edit_of(edit model: Map<Int, Entry>, id: EntryId, known: [Int]) -> Edi
 
   entry = random_entry(model, id, known)
   model[entry.id] = Entry { ..entry, revision: entry.revision + 1 }
-  :put(entry)
+  :put(entry, none)
 }
 
 // Makes an edit to both the server's state and the model, and returns the entry's id.
@@ -108,7 +108,7 @@ pub fn make_random_edit(
 ) -> EntryId {
   change = random_edit(edit model)
   revision = match change {
-    :put(entry) => state.put(entry, now)
+    :put(entry, stamp) => state.put(entry, stamp, now)
     :withdraw(id, audiences) => state.withdraw(id, audiences, now)
   }
 

@@ -56,7 +56,7 @@ fn make(change: Edit, edit state: State, audience: Audience, now: Moment) -> Boo
   }
 
   _ = match change {
-    :put(entry) => state.put(entry, now)
+    :put(entry, stamp) => state.put(entry, stamp, now)
     :withdraw(id, audiences) => state.withdraw(id, audiences, now)
   } catch _ {
     return false

@@ -12,6 +12,7 @@ import ./feed { empty_replica, Feed, Position, Replica }
 import ./marks { Marks }
 import ./publishing { dates_changes, leads_to, Message, mirrors }
 import ./rejection { Rejection }
+import ./stamps { Stamp }
 
 // The apps of one audience all read the same feed.
 pub type State {
@@ -190,16 +191,16 @@ pub fn State.rewind(edit self, audience: Audience, app: Str, position: Position)
 // ## Editing
 
 // Saves an editor's entry, and returns its new revision.
-pub fn State.put(edit self, entry: Entry, now: Moment) -> Size {
+pub fn State.put(edit self, entry: Entry, stamp: Stamp?, now: Moment) -> Size {
   // An editor who started from before a withdrawal, or any other change, can't overwrite it.
   claim if succeeds {
-    entry.revision == ((old @dictionary).entries.row(entry.id)?.revision else 0)
+    (old @dictionary).is_start_of(entry, stamp)
       and result == entry.revision + 1
       and @dictionary.entries.row(entry.id) is some(stored)
       and Entry { ..stored, revision: entry.revision } == entry
   }
 
-  claim if entry.revision == ((old @dictionary).entries.row(entry.id)?.revision else 0) {
+  claim if (old @dictionary).is_start_of(entry, stamp) {
     succeeds == @dictionary.has_good_links(entry)
   }
 
@@ -207,7 +208,7 @@ pub fn State.put(edit self, entry: Entry, now: Moment) -> Size {
   claim identical(@confirmed, old @confirmed)
   claim if succeeds and (old self).is_valid() { @dates_changes_since(old self, now) }
 
-  @edit_entry(entry.id, now, dictionary => dictionary.put(entry))
+  @edit_entry(entry.id, now, dictionary => dictionary.put(entry, stamp))
 }
 
 // Withdraws an entry from some audiences, and returns its new revision.

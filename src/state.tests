@@ -9,7 +9,11 @@ fn word(id: EntryId, headword: entries.Headword, audiences: List<Audience> = eve
 
 // Saves an entry over whatever revision is there.
 fn State.overwrite(edit self, entry: Entry, second: u8 = 0) {
-  _ = @put(Entry { ..entry, revision: @dictionary.revision(entry.id) }, Moment.from_seconds(second))
+  _ = @put(
+    Entry { ..entry, revision: @dictionary.revision(entry.id) },
+    none,
+    Moment.from_seconds(second),
+  )
 }
 
 // Describes the steps that an app would now get after a position.
@@ -181,5 +185,5 @@ fn is_allowed(make_edit: fn(edit State) fails Rejection) -> Bool {
 test "an entry can't be withdrawn without its feeds being told" {
   withdrawn = Entry { ..word(2, "tapu", []), revision: 1 }
   expect is_allowed(state => state.overwrite(withdrawn))
-  expect not is_allowed(state => state.dictionary.put(withdrawn))
+  expect not is_allowed(state => state.dictionary.put(withdrawn, none))
 }

@@ -42,7 +42,8 @@ try:
     # A control character takes six bytes in JSON, so no entry has a longer line than this one.
     largest = entry(LARGEST, "ā" * 250, range(2, 202), ["\x01" * 4000] * 100)
     assert timed("saving the largest entry", lambda: editor.put(largest)) == "OK 1"
-    assert json.loads(editor.ask(f"GET {LARGEST}")[3:]) == {**largest, "revision": 1}
+    stored = json.loads(editor.ask(f"GET {LARGEST}")[3:])
+    assert stored == {**largest, "revision": 1, "stamp": stored["stamp"]}
     for field in ["senses", "links"]:
         too_many = {**largest, "revision": 1, field: largest[field] + largest[field][:1]}
         assert editor.put(too_many).startswith("ERR invalid ")
