@@ -1,9 +1,16 @@
 #!/usr/bin/env python3
 # Has more apps sign in than there's room for, all from the editors' own address.
 import json
+import random
 import socket
+import threading
+import time
+from contextlib import suppress
+from functools import partial
 
-from harness import PORT, PUBLIC_APPS, editor, entry, fresh_server
+from harness import PORT, PUBLIC_APPS, editor, entry, fresh_server, in_parallel
+
+APPS_THAT_FIT = 480
 
 
 def sign_in(name):
@@ -33,4 +40,44 @@ def check_editors_get_in():
             assert json.loads(each.ask("GET 1")[3:])["revision"] == 2
 
 
+def check_whatever_apps_do(seed):
+    """Apps come, go and reconnect at random, and those that were refused keep trying."""
+    draw, held = random.Random(seed), {name: [] for name in PUBLIC_APPS[:150]}
+    with fresh_server(STET_MEMORY="256M"):
+        assert editor().put(entry(1, "tapu")) == "OK 1"
+        for _ in range(3_000):
+            name = draw.choice(list(held))
+            own, total = held[name], sum(map(len, held.values()))
+            if own and draw.random() < 0.01:
+                own.pop().close()
+                time.sleep(0.05)  # The server has to notice.
+                continue
+
+            connection = sign_in(name)
+            assert (connection is not None) == (total < APPS_THAT_FIT or len(own) == 4)
+            own += [connection] if connection else []
+            if len(own) > 4:
+                assert own.pop(0).read() == b""
+
+        is_over = threading.Event()
+
+        def keep_trying(name):
+            while not is_over.is_set():
+                with suppress(ConnectionError):  # In a flood, some are refused with no reply.
+                    held.setdefault(name, []).append(sign_in(name))
+
+        def edit():
+            try:
+                for revision in range(2, 22):
+                    time.sleep(0.05)
+                    editors = [editor() for _ in range(8)]
+                    assert editors[-1].ask("WITHDRAW 1 school") == f"OK {revision}"
+            finally:
+                is_over.set()
+
+        retries = [partial(keep_trying, name) for name in PUBLIC_APPS[500:]]
+        in_parallel(lambda work: work(), [edit, *retries])
+
+
 check_editors_get_in()
+check_whatever_apps_do(seed=1)
