@@ -16,7 +16,7 @@ None.
 10. A batch is saved whole or not at all, even through a crash. Until it's saved, none of it reaches an app, and a feed's latest position is never inside it.
 11. A saved batch's steps for an audience don't depend on the order of its edits, or on anything hidden from that audience.
 12. If nothing changes in between, `COMMIT` does just what `PREVIEW` said.
-13. Open batches never leave too little memory for another editor's withdrawal.
+13. Given 256 MB and a working disk with room, apps can't keep editors from signing in, and neither apps nor open batches can stop a withdrawal.
 14. An entry's time is saved together with its change, and is the same after a restart or a crash.
 15. An edit that's refused, or a batch that isn't saved, changes no time.
 
@@ -26,6 +26,7 @@ None.
 - A complete feed step is one line of the feed. An app may stop after any line.
 - A withdrawn entry's cross-references come back if it's approved again, since their own approval was never taken away.
 - An app may be on up to four connections, which are all for one copy. So the latest `FOLLOW position` says where that copy is.
+- Every address shares the same room for connections, as behind a tunnel. In 256 MB that's about 800 in all, so over 300 clients that have yet to be answered can make an editor try again.
 - A feed goes on when a withdrawal gets `ERR down`. The text is still sent until the editor tries again and gets `OK`.
 - The very largest withdrawal needn't fit on a full disk. With 10,000 links to an entry and 16-digit ids, it can be withdrawn from two audiences, one at a time, but not from the third.
 - The apps of one audience share its feed, and each has its own confirmed position.

@@ -27,6 +27,11 @@ reserve.
   an entry with 10,000 links to it, and less than one if the ids are very long. Withdrawing senses
   can use only about 600 KB of it. So free some space soon.
 
+**In 256 MB, 480 apps fit,** or fewer if some have several connections. The limit is two connections
+for each MB, less 32. If the process may open few files, it's three quarters of those, less 32. Past
+that, an app gets `ERR busy` at `HELLO`, unless it has four connections and so replaces its oldest.
+That always leaves room for at least eight editors' connections.
+
 Restoring a backup undoes the withdrawals that were made since it was taken. **Editors must make
 them again before apps connect,** so first start the server on a port that apps don't use. Apps with
 marks are then told to start over if they need to. Any other app has to be emptied by hand.

@@ -1,25 +1,51 @@
-// Keeps one app from taking every connection that the server has room for. One that's following may
-// be silent for ever, so nothing else would end those that an app has leaked.
+// Keeps apps from taking the connections that editors need. One that's following may be
+// silent for ever, so nothing else would end those that an app has leaked.
 import net
+import server/listener
 import ./access { App }
 
 const max_per_app = 4
 
-// Each app's connections, oldest first.
-type SocketTable { sockets: Map<Text, List<net.ConnId>> = Map() }
+// Apps' connections are counted at this size, which is more than the listener allows for one. So it
+// has slots to spare for a flood of apps that are being turned away.
+const memory_per_app = 256 << 10
 
-shared port Sockets = SocketTable { add }
+// They also leave this many slots where it's file descriptors that run out first.
+const kept_from_apps = 32
+
+// Each app's connections, oldest first, and how many there are in all.
+type SocketTable { sockets: Map<Text, List<net.ConnId>> = Map(), count: Size = 0 }
+
+shared port Sockets = SocketTable { add, remove }
 default Sockets = SocketTable {}
 
-// Returns the connection that this one replaces, if the app has too many.
-fn SocketTable.add(edit self, app: Str, socket: net.ConnId) -> net.ConnId? {
+// A connection's place in the table. It's given up however that connection ends.
+pub unique type Seat { app: Text, socket: net.ConnId } cleanup Sockets.remove(app, socket)
+
+// Closes the app's oldest connection if it has too many. Returns none if there's no room.
+fn SocketTable.add(edit self, app: Str, socket: net.ConnId, most: Int) -> Seat? {
   edit open = @sockets.get_or_insert(app, [])
-  open.retain(earlier => Net.is_open(earlier))
+  if open.size >= max_per_app {
+    Net.close(open.remove(0))
+  } else if @count < most {
+    @count += 1
+  } else {
+    return none
+  }
+
   open.push(socket)
-  if open.size > max_per_app { open.remove(0) } else { none }
+  Seat { app, socket }
 }
 
-// The newest connection is always let in, so that dead ones can't keep an app from its feed.
-pub fn admit(app: App, socket: net.ConnId) {
-  if Sockets.add(app.key(), socket) is some(oldest) { Net.close(oldest) }
+// One that was replaced has gone already.
+fn SocketTable.remove(edit self, app: Str, socket: net.ConnId) {
+  edit open = @sockets[app]
+  _ = open.remove(open.find(socket) else return)
+  @count -= 1
+}
+
+// An app's fifth connection is always let in, so that dead ones can't keep it from its feed.
+pub fn admit(app: App, socket: net.ConnId, options: listener.Options) -> Seat? {
+  for_apps = listener.Options { ..options, memory_per_connection: memory_per_app }
+  Sockets.add(app.key(), socket, for_apps.effective_max_connections() - kept_from_apps)
 }

@@ -6,6 +6,7 @@ import ./access { Keyring }
 import ./apps
 import ./connections
 import ./editors
+import ./rejection { Rejection }
 import ./wire
 
 const max_hello_size = 1_024
@@ -19,8 +20,9 @@ pub const options: listener.Options = listener.Options {
   read_timeout: 60s,
   request_read_timeout: 60s,
   shutdown_timeout: 4s,
+  behind_proxy: true,  // Or apps could use up the share of an address that editors have too.
   files_per_connection: 0,
-  memory_per_connection: 256 << 10,
+  memory_per_connection: 160 << 10,
   limits: tasks.Limits { cpu: :per_slice(10s), memory: max_memory },
 }
 
@@ -32,7 +34,14 @@ pub fn handle_connection(edit connection: listener.Connection, keyring: Keyring)
     return wire.send_line(edit connection, rejection.reply())
   }
 
-  if client is :app(app) { connections.admit(app, connection.socket) }
+  var seat: connections.Seat? = none
+  if client is :app(app) {
+    seat = connections.admit(app, connection.socket, options)
+    if seat is none {
+      return wire.send_line(edit connection, Rejection.busy.reply())
+    }
+  }
+
   connection.idle_timeout = options.idle_timeout
   wire.send_line(edit connection, "OK")
   match client {

@@ -12,7 +12,7 @@ from harness import (
     slow_apps, updated,
 )
 
-HUB_COUNT, LONG_COUNT, CONNECTIONS = 8, 12, 450
+HUB_COUNT, LONG_COUNT, CONNECTIONS = 8, 12, 750
 
 
 def check(seed):
@@ -20,7 +20,7 @@ def check(seed):
     first = draw.choice([1, 2**52])
     link_count, sense_size = draw.choice([(2, 10), (10, 10), (30, 10), (1, 1000), (0, 4000)])
     letter = draw.choice(["a", "\x01"])  # A control character takes six bytes in JSON.
-    app_count = draw.choice([50, 250, 440])
+    app_count = draw.choice([50, 250, 478])
     print(f"seed {seed}:", first, link_count, sense_size, repr(letter), app_count, flush=True)
 
     hubs = range(first, first + HUB_COUNT)
