@@ -1,8 +1,13 @@
 #!/usr/bin/env python3
 # Commits short batches that rewrite a great deal, with plenty of memory.
 import json
+import random
 
-from harness import editor, entry, fresh_server, load, long_entries, put_line, running, timed, updated
+from harness import (
+    editor, entry, fresh_server, load, long_entries, put_line, running, timed, updated,
+)
+
+MAX_SIZE, BYTES_PER_LINK = 100_000_000, 50
 
 
 def check_long_withdrawals():
@@ -22,4 +27,39 @@ def check_long_withdrawals():
         assert expert.ask("COMMIT") == "OK 200"
 
 
+def check_at_the_limit(seed):
+    """A batch of any make is saved at README.md's limit, and is too big one byte over."""
+    draw = random.Random(seed)
+    letter, sense_count = draw.choice(["a", "ā", "\n", "\0"]), draw.choice([2, 20, 100])
+    text = "a" + letter * (draw.randrange(3_000, 3_900) // len(letter.encode()))
+    entry_size, link_count = len("kupu") + sense_count * len(text.encode()), draw.randrange(201)
+    print(f"seed {seed}:", repr(letter), sense_count, link_count, flush=True)
+
+    # The PUT replaces an entry that has links, and its text makes up what the withdrawals lack.
+    count, rest = divmod(MAX_SIZE - len("kupu") - link_count * BYTES_PER_LINK, entry_size)
+    ids, last = range(1, count + 1), count + 1
+    senses = ["a" * min(4_000, rest - at) for at in range(0, rest, 4_000)]
+    withdrawals = [f"WITHDRAW {id} school" for id in ids]
+
+    with fresh_server(STET_MEMORY="8G"):
+        expert = editor()
+        lines = (put_line(entry(id, "kupu", senses=[text] * sense_count)) for id in ids)
+        assert load(expert, lines, 500 // sense_count) == count
+        assert expert.put(entry(last, "kupu", ids[:link_count])) == "OK 1"
+
+        ends = expert.feed_ends()
+        expert.begin([*withdrawals, put_line({**entry(last, "kupua", [], senses), "revision": 1})])
+        assert expert.ask_all(["PREVIEW public", "COMMIT"]) == ["ERR too_big"] * 2
+        assert expert.feed_ends() == ends
+
+        expert.begin([*withdrawals, put_line({**entry(last, "kupu", [], senses), "revision": 1})])
+        assert json.loads(expert.ask("PREVIEW school")[3:])["removed"] == list(ids)
+        assert timed("saving the most text", lambda: expert.ask("COMMIT")) == f"OK {last}"
+
+    with running(STET_MEMORY="8G"):
+        assert set(updated(ids)) == {"ERR missing"}
+
+
 check_long_withdrawals()
+for seed in range(3):
+    check_at_the_limit(seed)
