@@ -51,7 +51,7 @@ None.
 - `PREVIEW` of an unknown audience gets `ERR batch` outside a batch, and `ERR spoiled` in a spoiled one.
 - A `PREVIEW` that gets an error leaves its batch as it was. That includes `ERR down`, when there's no memory to work it out.
 - `PREVIEW` doesn't say whether there's room to save the batch, so `COMMIT` may still get `ERR down`.
-- Other writes, withdrawals included, wait while a `PREVIEW` or a `COMMIT` is worked out. That's about two seconds for the largest. Apps are sent their steps meanwhile.
+- Other writes, withdrawals included, wait while a `PREVIEW` or a `COMMIT` is worked out. That's about two seconds for 20,000 new entries, and over half a minute for a batch that replaces two million links. Apps are sent their steps meanwhile.
 - Held edits count toward full memory, so open batches can make another editor's addition get `ERR down`.
 - While memory is full, batches that only take things away may hold 12 MB more between them, which is about 20,000 `WITHDRAW`s. Beyond that, twelve of up to 8,000 bytes are held at once, and any number of up to 200 bytes. One that's too large to save in the reserve gets `ERR down`, and its edits can be sent in smaller batches or alone.
 - A batch that both removes and adds something gets `ERR down` if the disk is already full. If it's the write that fills the disk, the store may let it use the reserve.

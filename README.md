@@ -21,8 +21,9 @@ When the disk or memory is full, a `PUT` or a batch that adds data gets `ERR dow
 reserve.
 - Allow the server at least 256 MB (`STET_MEMORY`). It counts as full at 70% of that, less 56 MB
   and 14 bytes for each link in each feed.
-- **Allow at least 512 MB for large batches,** such as 20,000 entries. The largest take about 200 MB
-  while they're saved, and get `ERR down` if that isn't free.
+- **Allow at least 512 MB for large batches,** such as 20,000 short entries, which take about 200 MB
+  while they're saved. Withdrawing 20,000 of 3.6 KB needs 640 MB in all, and the very largest batch
+  takes over 1 GB. One gets `ERR down` if that isn't free, so split it or allow more.
 - The disk's reserve is about 1 MB in all. That's two of the largest entries, or one withdrawal of
   an entry with 10,000 links to it, and less than one if the ids are very long. Withdrawing senses
   can use only about 600 KB of it. So free some space soon.
@@ -134,7 +135,11 @@ A batch may have 25,000 edits, whose lines total 20,000,000 bytes. An edit that 
 malformed or repeats an id gets `ERR invalid`, and one that there's no memory to hold gets
 `ERR down`. Either spoils the batch, so it's safe to send `COMMIT` without waiting for the replies.
 
-`COMMIT` and `PREVIEW` check each edit in order for `conflict` or `missing`, against what's saved.
+**A batch may rewrite 100,000,000 bytes.** Each entry that it edits, even by `WITHDRAW`, counts as the
+bytes of its headword and senses, as the batch would leave them. A `PUT` adds 50 for each link that
+its entry has now. Past that, `COMMIT` and `PREVIEW` both get `ERR too_big`, so split the batch.
+
+They check that first, and then each edit in order for `conflict` or `missing`, against what's saved.
 Then they check each `PUT` for `bad_link` or `crowded`, against what the whole batch would leave.
 Last, a batch may add at most 100,000 steps to each feed. If `COMMIT` gets `ERR down`, `GET` one of
 its entries to see whether the batch was saved.
@@ -209,7 +214,7 @@ saved now, so an app that's behind its feed may have older text. Ask again after
 | `bad_link id` | A link is to its own entry, to no entry, or is listed twice. |
 | `crowded id` | Too many entries link to that one. |
 | `entry id reason` | The batch's edit of that entry has one of the four errors above. Nothing is saved. |
-| `too_big` | The batch would add over 100,000 steps to one of the feeds. Nothing is saved. |
+| `too_big` | The batch would rewrite over 100,000,000 bytes, or add over 100,000 steps to one of the feeds. Nothing is saved. |
 | `batch` | `BEGIN` came inside a batch, or `PREVIEW`, `COMMIT` or `ABORT` outside one. Nothing changes. |
 | `spoiled` | One of the batch's edits was refused. End it, and start again. |
 | `position` | The feed hasn't got that far, or a `CONFIRM` goes back, is past what was sent, or is from before the app's latest `FOLLOW position`. |

@@ -8,6 +8,10 @@ import ./stamps { Stamp, stamp_of }
 // to save.
 const max_referrers = 10_000
 
+// What a saved link adds to the size of a PUT that replaces it, as it's slow to take out of the
+// index.
+const replaced_link_size = 50
+
 pub data EntryIndexes { target: store.Index<EntryId> }
 
 pub EntryIndexes is store.Indexes<EntryId, Entry> {
@@ -150,6 +154,17 @@ pub fn Dictionary.all_referrers(self, id: EntryId) -> List<EntryId> {
   claim result.strictly_sorted((a, b) => a < b)
 
   @entries.all_with_key(it => it.target, id).keys()
+}
+
+// How much an edit rewrites, in bytes. Even a WITHDRAW saves all of its entry again.
+pub fn Dictionary.size_of(self, change: Edit) -> Size {
+  match change {
+    :put(entry, _) => {
+      replaced = @entries.read(entry.id, stored => stored.links.size) else 0
+      entry.text_size() + replaced * replaced_link_size
+    }
+    :withdraw(id, _) => @entries.read(id, stored => stored.text_size()) else 0
+  }
 }
 
 // Whether this edit would only take something away.

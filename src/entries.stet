@@ -58,6 +58,8 @@ pub fn Edit.id(self) -> EntryId {
   }
 }
 
+pub fn Entry.text_size(self) -> Size { @headword.size + @senses.sum(sense => sense.text.size) }
+
 // What one audience may read of an entry.
 pub data Article is Json { id: EntryId, headword: Text, senses: List<Text> }
 

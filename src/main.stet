@@ -51,7 +51,7 @@ fn main() {
   options = cli.read<Options>("feeds")
   keyring = access.read_keyring()
   data: Path = options.data?.path() else "data"
-  with saved_state.Store = database.open_in(data) {
+  with saved_state.Store = database.open_in(data, state.store_options) {
     state.prepare_marks()
     database.upkeep().run(() => run_listener(options.listen, keyring))
   }

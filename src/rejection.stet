@@ -11,7 +11,7 @@ pub type Rejection =
   | bad_link(to: EntryId)  // A link is to its own entry, to no entry, or is listed twice.
   | crowded(to: EntryId)  // Too many entries already link to that one.
   | entry(id: EntryId, reason: Rejection)  // One of a batch's edits has one of the four above.
-  | too_big  // A batch would add too many steps to a feed.
+  | too_big  // A batch would rewrite too much, or add too many steps to a feed.
   | batch  // A batch is already open, or isn't open.
   | spoiled  // One of the batch's edits couldn't be held.
   | position  // The app can't have read that far, or has since said that it's somewhere else.

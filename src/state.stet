@@ -2,6 +2,7 @@
 part up_to_date
 
 import error
+import system
 import server/rules
 import server/saved_state
 import server/store
@@ -27,6 +28,11 @@ pub type State {
 pub State is store.Tables
 
 pub const database = saved_state.Database<State>.new()
+
+// A batch has limits of its own, which PREVIEW can check too.
+pub const store_options: saved_state.Options = saved_state.Options {
+  max_change_bytes: system.no_limit,
+}
 
 pub fn State.new() -> State { State {} }
 
@@ -244,6 +250,9 @@ fn State.edit_entry(
 
 // ## Batches
 
+// The most that a batch may rewrite. With the limits on edits and steps, this bounds its change.
+const max_batch_size = 100_000_000
+
 // What a batch changes for each audience.
 data Plan { school: Difference, public: Difference, archive: Difference }
 
@@ -263,6 +272,9 @@ fn plan_batch(edit dictionary: Dictionary, edits: Edits) -> Plan {
       and result.public.is_between(old dictionary, dictionary, :public)
       and result.archive.is_between(old dictionary, dictionary, :archive)
   }
+
+  // This comes first, since a batch that's too big may not even fit in memory.
+  if edits.sum(change => dictionary.size_of(change)) > max_batch_size { fail Rejection.too_big }
 
   before = copy dictionary
   dictionary.edit_all(edits)

@@ -13,7 +13,7 @@ const max_hello_size = 1_024
 const hello_timeout = 10s
 
 // About twice what a connection needs to save the largest batch.
-const max_memory = 512 << 20
+const max_memory = 2 << 30
 
 pub const options: listener.Options = listener.Options {
   idle_timeout: 30m,
