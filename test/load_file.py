@@ -1,0 +1,57 @@
+#!/usr/bin/env python3
+# Runs README.md's script for loading a file against the built server.
+import json
+import socket
+import subprocess
+import threading
+from pathlib import Path
+
+from harness import PORT, editor, entry, fresh_server
+
+README = (Path(__file__).parent.parent / "README.md").read_text()
+SCRIPT = README.split("### Loading a file")[1].split("```bash\n")[1].split("```")[0]
+ENDED = (1, "The connection ended, so the batch may not be saved.\n")
+
+
+def write_file(entries):
+    Path("entries.jsonl").write_text("".join(json.dumps(each) + "\n\n" for each in entries))
+
+
+def run(port=PORT, ending="COMMIT", token="secret-token-of-hine"):
+    """Returns the script's exit code, and what it printed."""
+    script = SCRIPT.replace("7070", str(port)).replace("example-editor-token", token)
+    script = script.replace("COMMIT\\n", f"{ending}\\n")
+    result = subprocess.run(["bash", "-c", script], capture_output=True, text=True, timeout=60)
+    return result.returncode, result.stdout
+
+
+def run_with_replies(replies):
+    """Runs the script against a server that reads the whole batch, sends just this, and closes."""
+    with socket.create_server(("127.0.0.1", 0)) as listener:
+        def serve():
+            connection, _ = listener.accept()
+            with connection, connection.makefile("rb") as lines:
+                while lines.readline() not in [b"COMMIT\n", b"ABORT\n", b""]:
+                    pass
+                connection.sendall(replies.encode())
+
+        threading.Thread(target=serve, daemon=True).start()
+        return run(listener.getsockname()[1])
+
+
+def check_loading():
+    write_file(entry(id, "kupu") for id in range(1, 20_001))
+    with fresh_server():
+        assert run(ending="ABORT") == (0, "OK\n") and editor().ask("LIST") == "OK []"
+        assert '"added":[1,2,' in Path("replies.txt").read_text()
+        assert run() == (0, "OK 20000\n")
+        assert run() == run(ending="ABORT") == (1, "ERR entry 1 conflict 1\n")
+
+
+def check_end_after_preview():
+    write_file([entry(1, "wai")])
+    assert run_with_replies('OK\nOK\nHELD 1\nOK {"added":[1]}\n') == ENDED
+
+
+check_end_after_preview()
+check_loading()
