@@ -53,5 +53,32 @@ def check_end_after_preview():
     assert run_with_replies('OK\nOK\nHELD 1\nOK {"added":[1]}\n') == ENDED
 
 
+def check_every_ending():
+    """Only the whole of COMMIT's OK is a success, wherever the connection ends."""
+    write_file(entry(id, "kupu") for id in range(1, 11))
+    held = "OK\nOK\n" + "".join(f"HELD {n}\n" for n in range(1, 11))
+    saved = held + 'OK {"added":[1]}\nOK 10\n'
+    for size in range(len(saved)):
+        assert run_with_replies(saved[:size]) == ENDED, saved[:size]
+
+    assert run_with_replies(held + 'OK {"added":[1]}\nERR down\n') == (1, "ERR down\n")
+    assert run_with_replies(held + "ERR too_big\n") == (1, "ERR too_big\n")
+    assert run_with_replies(held + "ERR down\nOK 10\n") == run_with_replies(saved) == (0, "OK 10\n")
+
+    # No server is running, and replies.txt is still there from that success.
+    assert run() == ENDED
+
+
+def check_mistakes():
+    with fresh_server():
+        write_file([entry(1, "wai"), entry(1, "awa")])
+        assert run() == (1, "ERR invalid the batch already edits 1\n")
+        assert run(token="secret-token-of-site") == (1, "ERR denied\n")
+        Path("entries.jsonl").unlink()
+        assert run() == (1, "")
+
+
 check_end_after_preview()
 check_loading()
+check_every_ending()
+check_mistakes()
