@@ -66,22 +66,36 @@ The app is sent:
 
 ### Loading a file of entries
 
-Put one entry's JSON on each line of `entries.jsonl`, in any order, and send them as one batch:
+Put one entry's JSON on each line of `entries.jsonl`, in any order. This bash script sends them as
+one batch:
 
 ```bash
+[ -r entries.jsonl ] || { echo "Can't read entries.jsonl." >&2; exit 1; }
+expected=$(($(awk NF entries.jsonl | wc -l) + 4))
 exec 3<> /dev/tcp/127.0.0.1/7070
 {
   printf 'HELLO editor example-editor-token\nBEGIN\n'
   awk 'NF { print "PUT " $0 }' entries.jsonl
   printf 'PREVIEW school\nCOMMIT\n'
 } >&3 &
-head -n $(($(awk NF entries.jsonl | wc -l) + 4)) <&3 > replies.txt
-grep -m 1 -B 1 '^ERR' replies.txt || tail -n 1 replies.txt
+head -n "$expected" > replies.txt <&3
+
+# The last reply counts only if every reply arrived whole.
+last=$([ "$(wc -l < replies.txt)" -eq "$expected" ] && tail -n 1 replies.txt)
+if [[ $last == 'OK '* ]]; then echo "$last"; exit 0; fi
+if grep -m 1 '^ERR' replies.txt; then exit 1; fi
+if [[ $last == OK ]]; then echo OK; exit 0; fi  # That's the reply to ABORT.
+echo 'The connection ended, so the batch may not be saved.'
+exit 1
 ```
 
-That prints `OK count`, or the first error and the reply before it. To check the file without saving
-it, send `ABORT` in place of `COMMIT`, and read the preview in `replies.txt`. The `&` lets replies be
-read while the file is sent, or both sides would end up waiting to write.
+If the batch was saved, that prints `OK count` and exits with 0. Otherwise it prints the first error,
+or that the connection ended, and exits with 1. In `replies.txt`, a `HELD n` before the error says how
+many entries were taken.
+
+To check the file without saving it, send `ABORT` in place of `COMMIT`. A good file then prints just
+`OK`, and its preview is in `replies.txt`. The `&` lets replies be read while the file is sent, or
+both sides would end up waiting to write.
 
 ## The protocol
 
