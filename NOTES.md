@@ -28,7 +28,7 @@ None.
 - An app may be on up to four connections, which are all for one copy. So the latest `FOLLOW position` says where that copy is.
 - Every address shares the same room for connections, as behind a tunnel. In 256 MB that's about 800 in all, so over 300 clients that have yet to be answered can make an editor try again.
 - A feed goes on when a withdrawal gets `ERR down`. The text is still sent until the editor tries again and gets `OK`.
-- The very largest withdrawal needn't fit on a full disk. With 10,000 links to an entry and 16-digit ids, it can be withdrawn from two audiences, one at a time, but not from the third.
+- The very largest withdrawal needn't fit on a full disk. With 10,000 links to an entry and 16-digit ids, it takes nearly all of the reserve.
 - The apps of one audience share its feed, and each has its own confirmed position.
 - An entry with no senses for an audience is still sent to it, as a headword alone.
 - An app can tell that something was withdrawn, and a withdrawn entry's id, but not its text or what a withdrawn link joined.
@@ -62,3 +62,4 @@ None.
 - Tokens are read at startup, and the server won't start if two roles share one.
 - The first start on data from before there were marks has to write to it, and exits with 1 if it can't, as on a full disk. Builds from before marks then refuse that data. Restoring a backup from before then makes every mark stale.
 - The first start on data from before there were times has to write a small record to its log. On a full disk that works if the log has room left, and otherwise the server exits with 1 and loses nothing. Builds from before times refuse the data once it has a time in it.
+- Don't go back to a build from before there were stamps once a link has been removed. It opens the data, but can't replay that link's step.

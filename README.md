@@ -25,8 +25,8 @@ reserve.
   while they're saved. Withdrawing 20,000 of 3.6 KB needs 640 MB in all, and the very largest batch
   takes over 1 GB. One gets `ERR down` if that isn't free, so split it or allow more.
 - The disk's reserve is about 1 MB in all. That's two of the largest entries, or one withdrawal of
-  an entry with 10,000 links to it, and less than one if the ids are very long. Withdrawing senses
-  can use only about 600 KB of it. So free some space soon.
+  an entry with 10,000 links to it, which takes up to 900 KB. Withdrawing senses can use only about
+  600 KB of it. So free some space soon.
 
 **In 256 MB, 480 apps fit,** or fewer if some have several connections. The limit is two connections
 for each MB, less 32. If the process may open few files, it's three quarters of those, less 32. Past
@@ -35,8 +35,8 @@ That always leaves room for at least eight editors' connections.
 
 Restoring a backup undoes the withdrawals that were made since it was taken. **Editors must make
 them again before apps connect,** so first start the server on a port that apps don't use. Apps with
-marks are then told to start over if they need to. Any other app has to be emptied by hand.
-Editors should `GET` any entry again that they hold without its `stamp`.
+marks are then told to start over if they need to. Any other app has to be emptied by hand. Editors
+should `GET` any entry again that they hold without its `stamp`.
 
 To try it in bash, an editor saves two entries and withdraws one while the school app follows:
 
@@ -89,9 +89,9 @@ echo 'The connection ended, so the batch may not be saved.'
 exit 1
 ```
 
-If the batch was saved, that prints `OK count` and exits with 0. Otherwise it prints the first error,
-or that the connection ended, and exits with 1. In `replies.txt`, a `HELD n` before the error says how
-many entries were taken.
+If the batch was saved, that prints `OK count` and exits with 0. Otherwise it prints the first
+error, or that the connection ended, and exits with 1. In `replies.txt`, a `HELD n` before the error
+says how many entries were taken.
 
 To check the file without saving it, send `ABORT` in place of `COMMIT`. A good file then prints just
 `OK`, and its preview is in `replies.txt`. The `&` lets replies be read while the file is sent, or
@@ -117,11 +117,11 @@ new entry, so sending a `PUT` twice is safe. To withdraw a sense or a link, `PUT
 that audience taken off it. An audience sees a sense only if it sees the entry too, and a link only
 if it sees both ends too.
 
-`GET` adds one field, `stamp`, which says just what it showed. **Leave it in when you `PUT` the entry
-back.** You then get `conflict` if the saved entry is no longer that one, even where a restore has
-led to the same revision again. A restart makes no difference to it. A `PUT` without a stamp, or
-whose `id` or `revision` you've changed, lacks this protection. It's judged by its revision alone, so
-after a restore it can undo a withdrawal.
+`GET` adds one field, `stamp`, which says just what it showed. **Leave it in when you `PUT` the
+entry back.** You then get `conflict` if the saved entry is no longer that one, even where a restore
+has led to the same revision again. A restart makes no difference to it. A `PUT` without a stamp, or
+whose `id` or `revision` you've changed, lacks this protection. It's judged by its revision alone,
+so after a restore it can undo a withdrawal.
 
 An entry may have a headword of 500 bytes, 100 senses of 4,000 bytes and 200 links, and 10,000
 entries may link to it.
@@ -149,14 +149,15 @@ A batch may have 25,000 edits, whose lines total 20,000,000 bytes. An edit that 
 malformed or repeats an id gets `ERR invalid`, and one that there's no memory to hold gets
 `ERR down`. Either spoils the batch, so it's safe to send `COMMIT` without waiting for the replies.
 
-**A batch may rewrite 100,000,000 bytes.** Each entry that it edits, even by `WITHDRAW`, counts as the
-bytes of its headword and senses, as the batch would leave them. A `PUT` adds 50 for each link that
-its entry has now. Past that, `COMMIT` and `PREVIEW` both get `ERR too_big`, so split the batch.
+**A batch may rewrite 100,000,000 bytes.** Each entry that it edits, even by `WITHDRAW`, counts as
+the bytes of its headword and senses, as the batch would leave them. A `PUT` adds 50 for each link
+that its entry has now. Past that, `COMMIT` and `PREVIEW` both get `ERR too_big`, so split the
+batch.
 
-They check that first, and then each edit in order for `conflict` or `missing`, against what's saved.
-Then they check each `PUT` for `bad_link` or `crowded`, against what the whole batch would leave.
-Last, a batch may add at most 100,000 steps to each feed. If `COMMIT` gets `ERR down`, `GET` one of
-its entries to see whether the batch was saved.
+They check that first, and then each edit in order for `conflict` or `missing`, against what's
+saved. Then they check each `PUT` for `bad_link` or `crowded`, against what the whole batch would
+leave. Last, a batch may add at most 100,000 steps to each feed. If `COMMIT` gets `ERR down`, `GET`
+one of its entries to see whether the batch was saved.
 
 ### Apps
 
@@ -184,8 +185,8 @@ Store the position together with the copy, and never apply a step to a copy that
 A replay isn't a history: an old step has the text that's approved now, or has become a `skip`.
 
 **If a connection ends partway through a line, drop that part and resume.** While slow apps are
-holding many long steps, the server sends others in pieces. If the app's text for that entry
-changes before the line is finished, the server resets the connection.
+holding many long steps, the server sends others in pieces. If the app's text for that entry changes
+before the line is finished, the server resets the connection.
 
 **Use marks.** An app without them isn't protected: after a restore or a change of audience, it may
 get broken links, miss entries and keep text that it shouldn't have. A mark is one more field of a
@@ -250,7 +251,9 @@ These rules are proved:
   its audience at that moment, however old the position is. It has the entry's exact headword and
   its approved senses in order, and they read back from the step's JSON unchanged. Preparing a step
   never panics. That it's prepared from the latest data and written as it is, and that its JSON
-  still reads back with a mark in it, are only tested.
+  still reads back with a mark in it, are only tested. Where a long step is sent in pieces, each
+  sense is proved to be the approved one for its place. Putting those together, and noticing that
+  the text has changed, are only tested.
 - **No link is broken.** An app that starts empty and applies its steps in order never has a link
   without both of its ends, whatever editors do meanwhile (src/no_dangling.stet).
 - **A withdrawal reaches an app that has the text.** Once such an app has read to the end, it has
@@ -270,15 +273,15 @@ These rules are proved:
 - **Edits.** A `PUT` is accepted just if it's from the latest revision, its links are good, and any
   stamp for that id and revision is the saved entry's. It's then stored exactly as it was parsed.
   That different entries have different stamps rests on SHA-256, and is only tested, as is that
-  `GET` gives the right one. A `WITHDRAW` takes away just the audiences that it names,
-  and leaves the rest of the entry alone. Neither touches another entry. Each change to an entry
-  raises its revision. Only the code that serves a signed-in editor can make these changes.
-- **Batches.** The rules above about feeds and marks hold through batches too. A batch is
-  accepted only if each `PUT` in it passes those checks of its revision and stamp, and has good
-  links once the whole batch is applied. Each edit is stored as it would be alone, one revision on, and no other entry or
-  app's position is touched. That assumes that no entry is edited twice, and refusing a batch that
-  does so is only tested. So are the limits, that a good batch within them is accepted, and which
-  error comes first.
+  `GET` gives the right one. A `WITHDRAW` takes away just the audiences that it names, and leaves
+  the rest of the entry alone. Neither touches another entry. Each change to an entry raises its
+  revision. Only the code that serves a signed-in editor can make these changes.
+- **Batches.** The rules above about feeds and marks hold through batches too. A batch is accepted
+  only if each `PUT` in it passes those checks of its revision and stamp, and has good links once
+  the whole batch is applied. Each edit is stored as it would be alone, one revision on, and no
+  other entry or app's position is touched. That assumes that no entry is edited twice, and refusing
+  a batch that does so is only tested. So are the limits, that a good batch within them is accepted,
+  and which error comes first.
 - **A preview is exact.** Its lists have just what the audience would see differently, in rising
   order. If nothing changes in between, `COMMIT` is refused just as `PREVIEW` was, or else makes its
   steps from those very lists (src/as_previewed.stet). An audience's steps depend only on its feed
@@ -308,9 +311,11 @@ That a batch is saved whole through a crash, isn't sent before then, and leaves 
 is only tested too. The scripts in test/ run the built server at its limits, fill its memory, kill
 it, and put a real backup back.
 
-**The tests of full memory miss a case that fails.** When memory is nearly full, of entries or of
-open batches, withdrawing an entry with about 10,000 links to it can close the connection and save
-nothing (REVIEWS.md). An entry isn't withdrawn until you get `OK`, so try one audience at a time.
+**Room for withdrawals and editors is only tested,** by scripts that draw full dictionaries, slow
+apps, open batches and floods of sign-ins in 256 MB. It doesn't allow for editors who leave many
+long lines unfinished or long replies unread, or for feeds that have grown past what memory holds.
+An entry isn't withdrawn until you get `OK`. The scripts also run the one above for loading a file,
+and slow/ has the batches that take minutes to test.
 
 A withdrawal can't call back steps that have already been written to an app's connection, or the one
 that's being written. If the app has stopped reading, that may be hundreds of steps. It gets those,
