@@ -1,5 +1,5 @@
-// Keeps apps from taking the connections that editors need. One that's following may be
-// silent for ever, so nothing else would end those that an app has leaked.
+// Keeps apps from taking the connections that editors need. One that's following may be silent for
+// ever, so nothing else would end those that an app has leaked.
 import net
 import server/listener
 import ./access { App }
