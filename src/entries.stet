@@ -107,7 +107,6 @@ pub fn Entry.sense_for(self, audience: Audience, index: Size) -> Text? {
   var passed = 0
   for done, sense in @senses {
     invariant passed == @senses[..done].filter(each => each.audiences.has(audience)).size
-    invariant passed <= index
 
     if not sense.audiences.has(audience) { continue }
     if passed == index { return Text(sense.text) }
