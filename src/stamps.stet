@@ -1,6 +1,5 @@
 // A stamp says which version of an entry a reply to GET showed. Its revision alone can't, since the
 // same ones are given out again after a restore.
-import arrays
 import codec
 import format
 import json { Json }
@@ -11,12 +10,12 @@ const digest_size = 16
 
 // The id and the revision are here so that the server can tell if an editor has changed the
 // entry's.
-pub data Stamp { id: EntryId, revision: Size, digest: [u8; digest_size] }
+pub data Stamp { id: EntryId, revision: Size, digest: List<u8> }
 
 // It depends on nothing but the entry, so a restart doesn't change it.
 pub fn stamp_of(entry: Entry) -> Stamp {
   hash = sha256.sha256(json.encode(entry))
-  Stamp { id: entry.id, revision: entry.revision, digest: arrays.filled_by(i => hash[i]) }
+  Stamp { id: entry.id, revision: entry.revision, digest: copy hash[..digest_size] }
 }
 
 // Whether a PUT has the id and the revision of the reply that this stamp came with.
@@ -38,7 +37,7 @@ pub Stamp is FromText {
     Stamp {
       id: try EntryId.of(try id.parse_digits(10)),
       revision: try Size.of(try revision.parse_digits(10)),
-      digest: arrays.filled_by(i => digest[i]),
+      digest,
     }
   }
 }
