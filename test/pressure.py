@@ -66,5 +66,5 @@ def check(seed):
             assert list(app.entries.values()) == [("tapu", [letter * 4000] * 100)] * LONG_COUNT
 
 
-for seed in map(int, sys.argv[1:] or [1, 2]):
+for seed in map(int, sys.argv[1:] or [1, 2, 11]):
     check(seed)
