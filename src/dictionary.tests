@@ -1,18 +1,16 @@
 // Which batches the dictionary accepts.
 import ./entries { Link }
+import ./samples { word }
 
 fn put(id: EntryId, targets: [EntryId] = [], revision: Size = 0) -> Edit {
   links = targets.map(to => Link { to, audiences: [] })
-  :put(Entry { id, revision, headword: "kupu", audiences: [:school], senses: [], links }, none)
+  :put(Entry { ..word(id, "kupu", [:school], revision), links }, none)
 }
 
 // Makes these edits to a dictionary that has just the entry 1.
 fn edited(edits: [Edit]) -> Dictionary {
   var dictionary = Dictionary()
-  dictionary.put(
-    Entry { id: 1, revision: 0, headword: "wai", audiences: [:school], senses: [] },
-    none,
-  )
+  dictionary.put(word(1, "wai", [:school]), none)
   dictionary.edit_all(edits.map(change => Frozen.of(change)))
   dictionary
 }

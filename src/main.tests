@@ -11,10 +11,9 @@ import ./entries { Audience, Entry, Link, Sense }
 import ./bare_world { BareWorld }
 import ./model { AppCopy, approved_links, approved_texts }
 import ./publishing { Message }
+import ./samples { everyone, word }
 
 with scenarios
-
-const everyone: List<Audience> = [:school, :public, :archive]
 
 const server_settings: List<Text> = [
   "--listen",
@@ -48,14 +47,9 @@ fn receive(connection: Str) -> Text {
   write_bytes(connection, "", 1s).bytes().utf8_lossy().trim_end()
 }
 
-// A new entry that every audience may see.
-fn word(id: entries.EntryId, headword: entries.Headword) -> Entry {
-  Entry { id, revision: 0, headword, audiences: everyone, senses: [] }
-}
+fn put_line(entry: Entry) -> Text { "PUT {json.encode(entry)}" }
 
-fn put(entry: Entry, connection: Str = "editor") -> Text {
-  send(connection, "PUT {json.encode(entry)}")
-}
+fn put(entry: Entry, connection: Str = "editor") -> Text { send(connection, put_line(entry)) }
 
 // Returns the reply to GET, which has to end with a stamp, without that field.
 fn get_without_stamp(id: entries.EntryId) -> Text {
@@ -86,7 +80,7 @@ test "when two editors change an entry at once, one is told of the conflict" {
     expect put(word(1, "keke")) == "OK 1"
     for i in 0..2 { sign_in_editor("editor-{i}") }
     replies = simulate(only: [], () => {
-      tasks.map_index(2, i => put(Entry { ..word(1, "kēkē"), revision: 1 }, "editor-{i}"))
+      tasks.map_index(2, i => put(word(1, "kēkē", revision: 1), "editor-{i}"))
     })
 
     expect replies.sorted() == ["ERR conflict 2", "OK 2"]
@@ -95,7 +89,7 @@ test "when two editors change an entry at once, one is told of the conflict" {
 
 test "a malformed entry is refused in one line, and the connection stays open" {
   with_server(() => {
-    good = json.encode(word(1, "wai"))
+    good = put_line(word(1, "wai"))
     for bad in [
       good.replace(`"audiences":["school","public","archive"],`, ""),
       good.replace("school", "schools"),
@@ -110,13 +104,13 @@ test "a malformed entry is refused in one line, and the connection stays open" {
       good.replace(`"id":1`, `"id":0`),
       good.replace(`"id":1`, `"id":9007199254740992`),
     ] {
-      reply = send("editor", "PUT {bad}")
+      reply = send("editor", bad)
       expect reply.starts_with("ERR invalid ") and reply.lines().size == 1
     }
 
     // A macron in a legacy encoding isn't turned into some other character.
     (before, after) = good.cut_text("wai")
-    latin4 = concat(["PUT {before}w", [0xe0], "{after else panic("it has wai")}\n"])
+    latin4 = concat(["{before}w", [0xe0], "{after else panic("it has wai")}\n"])
     expect write_bytes("editor", latin4, 1s).bytes().starts_with("ERR invalid ")
     expect send("editor", "GET 1") == "ERR missing"
   })
@@ -150,7 +144,7 @@ fn entry_step(position: Int, id: Int, headword: Str) -> Text {
 // Saves the entries 1 to `count` in one burst.
 fn put_many(count: Int, senses: entries.Senses = []) {
   lines = List.filled_by(count, i => {
-    "PUT {json.encode(Entry { ..word(i + 1, "kupu-{i + 1}"), senses })}\n"
+    "{put_line(Entry { ..word(i + 1, "kupu-{i + 1}"), senses })}\n"
   })
 
   expected = "OK 1\n".repeat(count)
@@ -167,9 +161,9 @@ test "an app gets what's stored, and then each change as it's saved" {
     wait(2h)
     close("editor")
     sign_in_editor("editor")
-    expect put(Entry { ..word(2, "ahi"), audiences: [:public, :archive] }) == "OK 1"
+    expect put(word(2, "ahi", [:public, :archive])) == "OK 1"
     expect receive("app") == ""
-    expect put(Entry { ..word(1, "wai"), revision: 1, audiences: [:archive] }) == "OK 2"
+    expect put(word(1, "wai", [:archive], revision: 1)) == "OK 2"
     expect receive("app") == `STEP 2 {"type":"remove","id":1}` + "\nPAUSE 2 2"
   })
 }
@@ -180,13 +174,13 @@ test "spelling arrives unchanged, however it's composed and wherever TCP splits 
     sign_in("app", "public", "site")
     _ = send("app", "FOLLOW")
     for i, spelling in spellings {
-      line = "PUT {json.encode(word(i + 1, spelling))}\n"
+      line = "{put_line(word(i + 1, spelling))}\n"
       for byte in line.bytes[..line.size - 1] { _ = write_bytes("editor", [byte], 1ms) }
       expect send("editor", "") == "OK 1"
       expect receive("app").lines()[0] == entry_step(i + 1, i + 1, spelling)
     }
 
-    expect send("editor", "PUT " + json.encode(word(9, "kōrero")).replace("ō", `\u014d`)) == "OK 1"
+    expect send("editor", put_line(word(9, "kōrero")).replace("ō", `\u014d`)) == "OK 1"
     expect receive("app").lines()[0] == entry_step(8, 9, "kōrero")
   })
 }
@@ -197,8 +191,7 @@ test "any text arrives unchanged and in one line, even if it looks like a step" 
 ) {
   with_server(() => {
     texts: List<entries.SenseText> = [text, "ā\r\nSTEP 2 " + `{"type":"remove","id":1}` + "\u{0}\\"]
-    senses = texts.map(each => Sense { text: each, audiences: everyone })
-    expect put(Entry { ..word(1, headword), senses }) == "OK 1"
+    expect put(word(1, headword, senses: texts)) == "OK 1"
     sign_in("app", "school", "kura")
     feed = send("app", "FOLLOW")
     expect feed.lines().size == 3 and not feed.contains("\r")
@@ -427,7 +420,7 @@ test "text that's withdrawn while a slow app is behind isn't sent" {
 
     // The app isn't reading, so the server's send has to wait long before the last of these.
     put_many(40, [Sense { text: "a".repeat(4000), audiences: everyone }])
-    expect put(Entry { ..word(40, "kupu-40"), revision: 1, audiences: [] }) == "OK 2"
+    expect put(word(40, "kupu-40", [], revision: 1)) == "OK 2"
 
     feed = receive("app")
     expect feed.contains("kupu-39") and not feed.contains("kupu-40")
@@ -531,7 +524,7 @@ test "an app is sent the same bytes as if nothing were hidden from it" (audience
 // Saves the entries 1 and 2, and a link from 2 to 1.
 fn put_linked_pair() {
   expect put(word(1, "tapu")) == "OK 1"
-  expect put(Entry { ..word(2, "noa"), links: [Link { to: 1, audiences: everyone }] }) == "OK 1"
+  expect put(word(2, "noa", links: [1])) == "OK 1"
 }
 
 test "a withdrawal removes the links and then the entry, for just the audiences that it names" {
@@ -557,18 +550,18 @@ test "a mistaken withdrawal is refused whole" {
     expect put(word(1, "tapu")) == "OK 1"
     expect send("editor", "WITHDRAW 2 school") == "ERR missing"
     expect send("editor", "WITHDRAW 1 school everyone").starts_with("ERR invalid ")
-    expect get_without_stamp(1) == "OK {json.encode(Entry { ..word(1, "tapu"), revision: 1 })}"
+    expect get_without_stamp(1) == "OK {json.encode(word(1, "tapu", revision: 1))}"
   })
 }
 
 test "a withdrawal wins over an edit that's made at the same time" {
   with_server(() => {
-    expect put(Entry { ..word(1, "tapu"), audiences: each(everyone, []) }) == "OK 1"
+    expect put(word(1, "tapu", each(everyone, []))) == "OK 1"
     sign_in_editor("expert")
     (_, reply) = simulate(
       only: [],
       () => tasks.all(
-        () => put(Entry { ..word(1, "tapu"), revision: 1 }),
+        () => put(word(1, "tapu", revision: 1)),
         () => send("expert", "WITHDRAW 1 public"),
       ),
     )
@@ -593,7 +586,7 @@ test "a link that's added while its target is withdrawn never dangles" {
     put_many(2)
     sign_in_editor("expert")
     sign_in("site", "public", "site")
-    linked = Entry { ..word(2, "noa"), revision: 1, links: [Link { to: 1, audiences: everyone }] }
+    linked = word(2, "noa", revision: 1, links: [1])
     (put_reply, withdraw_reply, lines) = simulate(
       only: [],
       () => tasks.all(
@@ -636,9 +629,8 @@ test "whatever fails, a withdrawal happens whole or not at all, and an acknowled
 // filled its own files too. `set_disk_fault(:full)` would also fail a write to the store's reserve.
 fn fill_disk() {
   main_host().edit_disk(disk => { disk.free_bytes = 0 })
-  senses: entries.Senses = [Sense { text: "a".repeat(4000), audiences: [] }]
   for id in 1_000..2_000 {
-    reply = put(Entry { ..word(id, "kupu"), audiences: [], senses })
+    reply = put(word(id, "kupu", [], senses: ["a".repeat(4000)]))
     if reply == "ERR down" { return }
     expect reply == "OK 1"
   }
@@ -674,13 +666,12 @@ test "while the disk is full, a withdrawal and its confirmation are saved, thoug
 test "while the disk is full, a PUT can withdraw a link, an entry or a sense" {
   with_server(() => {
     put_linked_pair()
-    expect put(Entry { ..word(3, "wai"), senses: [Sense { text: "ritual", audiences: everyone }] })
-      == "OK 1"
+    expect put(word(3, "wai", senses: ["ritual"])) == "OK 1"
 
     fill_disk()
-    expect put(Entry { ..word(2, "noa"), revision: 1 }) == "OK 2"
-    expect put(Entry { ..word(1, "tapu"), revision: 1, audiences: [] }) == "OK 2"
-    expect put(Entry { ..word(3, "wai"), revision: 1 }) == "OK 2"
+    expect put(word(2, "noa", revision: 1)) == "OK 2"
+    expect put(word(1, "tapu", [], revision: 1)) == "OK 2"
+    expect put(word(3, "wai", revision: 1)) == "OK 2"
     sign_in("app", "school", "kura")
     feed = send("app", "FOLLOW")
     expect feed.contains("wai") and not feed.contains("ritual")
@@ -704,16 +695,9 @@ fn take_something(edit entry: Entry) {
 test "while the disk is full, any PUT that only takes something away is saved" (steps: u8) {
   with_server(() => {
     expect put(word(1, "tapu")) == "OK 1"
-    for id in 2..=3 {
-      expect put(Entry { ..word(id, "huna"), audiences: [] }) == "OK 1"
-    }
+    for id in 2..=3 { expect put(word(id, "huna", [])) == "OK 1" }
 
-    var entry = Entry {
-      ..word(4, "rā"),
-      senses: ["sun", "day", "sun", "sail"].map(text => Sense { text, audiences: everyone }),
-      links: [1, 2, 3].map(to => Link { to, audiences: everyone }),
-    }
-
+    var entry = word(4, "rā", senses: ["sun", "day", "sun", "sail"], links: [1, 2, 3])
     expect put(entry) == "OK 1"
     entry.revision = 1
 
@@ -829,12 +813,6 @@ fn restore(backup: Backup) {
   restart()
 }
 
-// Saves a new entry, and its links, for schools only.
-fn save(id: entries.EntryId, headword: entries.Headword, targets: [entries.EntryId] = []) {
-  links = targets.map(to => Link { to, audiences: [:school] })
-  expect put(Entry { ..word(id, headword), audiences: [:school], links }) == "OK 1"
-}
-
 fn mark_of(step: Str) -> Text {
   mark = json.parse(step[step.find_or_end('{')..]).at("mark").text()
   expect 1 <= mark.size <= 64 and mark.bytes.all(byte => byte.is_letter() or byte.is_digit())
@@ -869,14 +847,14 @@ fn Device.read(edit self, most: Size = 1_000) -> Bool {
 test "an app that read steps which a restore has lost gets no broken link, and keeps no lost text" {
   with_server(() => {
     var device = Device {}
-    save(1, "wai")
+    expect put(word(1, "wai", [:school])) == "OK 1"
     backup = take_backup()
-    save(2, "karakia")
+    expect put(word(2, "karakia", [:school])) == "OK 1"
     _ = device.read()
 
     restore(backup)
-    save(3, "awa")
-    save(4, "moana", [3])
+    expect put(word(3, "awa", [:school])) == "OK 1"
+    expect put(word(4, "moana", [:school], links: [3])) == "OK 1"
     _ = device.read()
     expect device.stored.texts.keys() == [1, 3, 4] and device.stored.links.values() == [(4, 3)]
   })
@@ -885,9 +863,9 @@ test "an app that read steps which a restore has lost gets no broken link, and k
 test "an archive app that's given a school token doesn't keep its restricted text" {
   with_server(() => {
     var device = Device { audience: :archive }
-    expect put(Entry { ..word(1, "tapu"), audiences: [:archive] }) == "OK 1"
-    save(2, "awa")
-    save(3, "moana")
+    expect put(word(1, "tapu", [:archive])) == "OK 1"
+    expect put(word(2, "awa", [:school])) == "OK 1"
+    expect put(word(3, "moana", [:school])) == "OK 1"
     _ = device.read()
 
     device.audience = :school
@@ -971,23 +949,23 @@ test "whatever is restored, an app gets just what's approved, and starts over ju
 
 // ## Edits that are made from a reply to GET
 
-// Returns the JSON in the reply to GET.
+// Returns the PUT that sends back the reply to GET, stamp and all.
 fn keep_reply(id: entries.EntryId) -> Text {
-  send("editor", "GET {id}").strip_prefix("OK ") else panic("the entry is there")
+  "PUT " + (send("editor", "GET {id}").strip_prefix("OK ") else panic("the entry is there"))
 }
 
 test "after a restore, an edit from before a withdrawal doesn't undo it" {
   with_server(() => {
-    expect put(word(1, "tapu").revised(0, ["sacred"])) == "OK 1"
+    expect put(word(1, "tapu", senses: ["sacred"])) == "OK 1"
     backup = take_backup()
-    expect put(word(1, "tapu").revised(1, ["restricted"])) == "OK 2"
+    expect put(word(1, "tapu", revision: 1, senses: ["restricted"])) == "OK 2"
     kept = keep_reply(1)
     expect send("editor", "WITHDRAW 1 school public") == "OK 3"
 
     restore(backup)
     expect send("editor", "WITHDRAW 1 school public") == "OK 2"
-    expect send("editor", "PUT {kept}") == "ERR conflict 2"
-    begin(["PUT {kept}"])
+    expect send("editor", kept) == "ERR conflict 2"
+    begin([kept])
     for request in ["PREVIEW school", "COMMIT"] {
       expect send("editor", request) == "ERR entry 1 conflict 2"
     }
@@ -996,14 +974,14 @@ test "after a restore, an edit from before a withdrawal doesn't undo it" {
     _ = device.read()
     expect device.stored.texts.is_empty()
     approved = keep_reply(1).replace(`["archive"]`, `["school","archive"]`)
-    expect send("editor", "PUT {approved}") == "OK 3"
+    expect send("editor", approved) == "OK 3"
   })
 }
 
 test "a reply to GET outlasts a crash, and with another id or revision it's like any other PUT" {
   with_server(() => {
-    expect put(word(1, "wai").revised(0, ["water"])) == "OK 1"
-    kept = "PUT {keep_reply(1)}"
+    expect put(word(1, "wai", senses: ["water"])) == "OK 1"
+    kept = keep_reply(1)
     kill()
     restart()
     expect send("editor", kept.replace("water", "river")) == "OK 2"
@@ -1013,7 +991,7 @@ test "a reply to GET outlasts a crash, and with another id or revision it's like
       == "OK 3"
     expect send("editor", kept.replace(`"id":1,"revision":1`, `"id":2,"revision":0`)) == "OK 1"
     expect send("editor", kept.replace(`"id":1`, `"id":2`)) == "OK 2"
-    expect put(word(1, "wai").revised(3)) == "OK 4"
+    expect put(word(1, "wai", revision: 3)) == "OK 4"
   })
 }
 
@@ -1023,10 +1001,10 @@ fn put_back_reply(kept: Str, shown: Entry, edit records: Map<Int, Entry>) {
   is_current = records.get(shown.id) == shown
   conflict = "conflict {records.get(shown.id)?.revision else 0}"
   if Sim.below(2) == 0 {
-    expect send("editor", "PUT {kept}")
+    expect send("editor", kept)
       == if is_current { "OK {shown.revision + 1}" } else { "ERR {conflict}" }
   } else {
-    begin(["PUT {kept}"])
+    begin([kept])
     refusal = "ERR entry {shown.id} {conflict}"
     expect send("editor", "PREVIEW school") == if is_current { no_difference } else { refusal }
     expect send("editor", "COMMIT") == if is_current { "OK 1" } else { refusal }
@@ -1098,13 +1076,13 @@ fn follow_and_strip_marks(request: Str) -> Text {
 
 test "a restore makes a mark stale if it was sent after a lost step, and not if before the backup" {
   with_app(() => {
-    save(1, "wai")
+    expect put(word(1, "wai", [:school])) == "OK 1"
     early = marks_from("FOLLOW 0 -")[0]
     is_stopped = each(true, false)
     if is_stopped { send_sigterm() }
     backup = take_backup()
     if is_stopped { restart() }
-    save(2, "karakia")
+    expect put(word(2, "karakia", [:school])) == "OK 1"
     late = marks_from("FOLLOW 0 -")[1]
 
     restore(backup)
@@ -1112,8 +1090,8 @@ test "a restore makes a mark stale if it was sent after a lost step, and not if 
     expect send("app", "FOLLOW 2 {late}") == "ERR stale"
     expect send("app", "FOLLOW 1 {early}") == "OK 1\nPAUSE 1 1"
 
-    save(3, "awa")
-    save(4, "moana", [3])
+    expect put(word(3, "awa", [:school])) == "OK 1"
+    expect put(word(4, "moana", [:school], links: [3])) == "OK 1"
     reconnect_app()
     expect send("app", "FOLLOW 2 {late}") == "ERR stale"
     link = `STEP 4 {"type":"link","link":4,"from":4,"to":3}`
@@ -1125,8 +1103,8 @@ test "a restore makes a mark stale if it was sent after a lost step, and not if 
 
 test "the mark of a step that was skipped for a withdrawal is stale once that withdrawal is lost" {
   with_app(() => {
-    save(1, "wai")
-    save(2, "awa")
+    expect put(word(1, "wai", [:school])) == "OK 1"
+    expect put(word(2, "awa", [:school])) == "OK 1"
     backup = take_backup()
     expect send("editor", "WITHDRAW 1 school") == "OK 2"
     skipped = marks_from("FOLLOW 0 -")[0]
@@ -1145,13 +1123,13 @@ test "the mark of a step that was skipped for a withdrawal is stale once that wi
 test "a mark from another audience's feed or another dictionary's is stale" {
   with_app(() => {
     empty = take_backup()
-    save(1, "maunga")
+    expect put(word(1, "maunga", [:school])) == "OK 1"
     foreign = marks_from("FOLLOW 0 -")[0]
 
     restore(empty)
-    expect put(Entry { ..word(1, "tapu"), audiences: each([:archive], everyone) }) == "OK 1"
-    save(2, "awa")
-    save(3, "moana")
+    expect put(word(1, "tapu", each([:archive], everyone))) == "OK 1"
+    expect put(word(2, "awa", [:school])) == "OK 1"
+    expect put(word(3, "moana", [:school])) == "OK 1"
     var archive = Device { audience: :archive }
     _ = archive.read()
 
@@ -1162,8 +1140,8 @@ test "a mark from another audience's feed or another dictionary's is stale" {
 
 test "a mark outlasts a crash, a withdrawal, a restart and a long absence" {
   with_app(() => {
-    save(1, "wai")
-    save(2, "awa")
+    expect put(word(1, "wai", [:school])) == "OK 1"
+    expect put(word(2, "awa", [:school])) == "OK 1"
     mark = marks_from("FOLLOW 0 -")[1]
 
     if each(true, false) { kill() } else { power_loss() }
@@ -1180,7 +1158,7 @@ test "a mark outlasts a crash, a withdrawal, a restart and a long absence" {
 test "whatever fails, a mark that has been sent is still good after a power failure" {
   set_time_limit(120s)
   with_app(() => {
-    save(1, "wai")
+    expect put(word(1, "wai", [:school])) == "OK 1"
     early = marks_from("FOLLOW 0 -")[0]
     (_, pushed) = simulate(() => (send("editor", "WITHDRAW 1 school"), receive("app")))
 
@@ -1196,7 +1174,7 @@ test "whatever fails, a mark that has been sent is still good after a power fail
 
 test "marks are sent and accepted while the disk is full, or bad" {
   with_app(() => {
-    save(1, "wai")
+    expect put(word(1, "wai", [:school])) == "OK 1"
     early = marks_from("FOLLOW 0 -")[0]
     fill_disk()
     expect send("editor", "WITHDRAW 1 school") == "OK 2"
@@ -1216,7 +1194,7 @@ test "marks are sent and accepted while the disk is full, or bad" {
 
 test "an app that follows while editors work can resume from each step that it was sent" {
   with_app(() => {
-    save(1, "wai")
+    expect put(word(1, "wai", [:school])) == "OK 1"
     sign_in_editor("expert")
     (_, _, lines) = simulate(
       only: [],
@@ -1237,20 +1215,20 @@ test "an app that follows while editors work can resume from each step that it w
 
 test "hidden edits make no difference to marks" {
   with_app(() => {
-    save(1, "wai")
+    expect put(word(1, "wai", [:school])) == "OK 1"
     before = send("app", "FOLLOW 0 -")
 
     senses: entries.Senses = [Sense { text: "ritual", audiences: [:archive] }]
     expect put(Entry { ..word(1, "wai"), revision: 1, audiences: [:school], senses }) == "OK 2"
-    expect put(Entry { ..word(2, "tapu"), audiences: [:archive] }) == "OK 1"
+    expect put(word(2, "tapu", [:archive])) == "OK 1"
     expect send("app", "FOLLOW 0 -") == before
   })
 }
 
 test "a stale mark changes nothing" {
   with_app(() => {
-    save(1, "wai")
-    save(2, "awa")
+    expect put(word(1, "wai", [:school])) == "OK 1"
+    expect put(word(2, "awa", [:school])) == "OK 1"
     _ = marks_from("FOLLOW 0 -")
     expect send("app", "CONFIRM 2") == "OK 2"
     sign_in("again", "school", "kura")
@@ -1262,7 +1240,7 @@ test "a stale mark changes nothing" {
     expect send("again", "FOLLOW") == "OK 2\nPAUSE 2 2"
 
     // Each connection's feed goes on as it asked, and may still be confirmed.
-    save(3, "moana")
+    expect put(word(3, "moana", [:school])) == "OK 1"
     expect receive("again") == "{entry_step(3, 3, "moana")}\nPAUSE 3 3"
     expect marks_in(receive("app")).size == 1
     expect send("app", "CONFIRM 3") == "OK 3"
@@ -1326,7 +1304,7 @@ test "old data is served as it was, and gets marks that outlast a restart" {
     restart()
     reconnect_app()
     expect send("app", "FOLLOW 2 {mark}") == "OK 2\nPAUSE 2 2"
-    save(3, "moana")
+    expect put(word(3, "moana", [:school])) == "OK 1"
     expect marks_from("FOLLOW 2 {mark}").size == 1
   })
 }
@@ -1382,19 +1360,6 @@ test "whatever fails as old data is first opened, it gets marks that last" {
 
 // ## Batches
 
-// A PUT of an entry whose senses and links are all for schools only.
-fn put_line(
-  id: entries.EntryId,
-  headword: entries.Headword,
-  targets: [entries.EntryId] = [],
-  revision: Size = 0,
-  texts: [entries.SenseText] = [],
-) -> Text {
-  senses = texts.map(text => Sense { text, audiences: [:school] })
-  links = targets.map(to => Link { to, audiences: [:school] })
-  "PUT {json.encode(Entry { id, revision, headword, audiences: [:school], senses, links })}"
-}
-
 // Opens a batch, and holds these edits in it.
 fn begin(edits: [Text], connection: Str = "editor") {
   expect send(connection, "BEGIN") == "OK"
@@ -1418,7 +1383,10 @@ const no_difference = `OK {"added":[],"changed":[],"removed":[],"linked":[],"unl
 test "a batch's entries may link to each other, and nobody sees them until it's saved" {
   with_follower(() => {
     status = send("editor", "STATUS")
-    begin([put_line(2, "whānau", [1]), put_line(1, "hapū", [2])])
+    begin([
+      put_line(word(2, "whānau", [:school], links: [1])),
+      put_line(word(1, "hapū", [:school], links: [2])),
+    ])
     expect send("editor", "PREVIEW schools").starts_with("ERR invalid ")
     expect send("editor", "PREVIEW school")
       == `OK {"added":[1,2],"changed":[],"removed":[],"linked":[[1,2],[2,1]],"unlinked":[]}`
@@ -1436,17 +1404,23 @@ test "a batch's entries may link to each other, and nobody sees them until it's 
         link_step(4, 2, 1),
         "PAUSE 4 4",
       ].join("\n")
-    expect get_without_stamp(1) == put_line(1, "hapū", [2], 1).replace("PUT", "OK")
-    expect get_without_stamp(2) == put_line(2, "whānau", [1], 1).replace("PUT", "OK")
+    expect get_without_stamp(1)
+      == "OK {json.encode(word(1, "hapū", [:school], revision: 1, links: [2]))}"
+    expect get_without_stamp(2)
+      == "OK {json.encode(word(2, "whānau", [:school], revision: 1, links: [1]))}"
   })
 }
 
 test "a batch's steps unlink, remove, give entries and then link" {
   with_follower(() => {
-    save(1, "keke")
-    save(2, "ringa", [1])
+    expect put(word(1, "keke", [:school])) == "OK 1"
+    expect put(word(2, "ringa", [:school], links: [1])) == "OK 1"
     expect receive("app").ends_with("PAUSE 3 3")
-    begin([put_line(3, "kēkē"), put_line(2, "ringa", [3], 1, ["arm"]), "WITHDRAW 1 school"])
+    begin([
+      put_line(word(3, "kēkē", [:school])),
+      put_line(word(2, "ringa", [:school], revision: 1, senses: ["arm"], links: [3])),
+      "WITHDRAW 1 school",
+    ])
     expect send("editor", "PREVIEW school")
       == `OK {"added":[3],"changed":[2],"removed":[1],"linked":[[2,3]],"unlinked":[[2,1]]}`
     expect send("editor", "COMMIT") == "OK 3"
@@ -1464,17 +1438,17 @@ test "a batch's steps unlink, remove, give entries and then link" {
 
 test "a batch's steps don't depend on the order of its edits, or on hidden ones" {
   with_follower(() => {
-    save(1, "tapu")
+    expect put(word(1, "tapu", [:school])) == "OK 1"
     _ = receive("app")
-    var edits: List<Text> = [put_line(2, "noa", [1]), "WITHDRAW 1 school"]
-    if each(true, false) { edits.push(put_line(3, "huna").replace("school", "archive")) }
+    var edits: List<Text> = [put_line(word(2, "noa", [:school], links: [1])), "WITHDRAW 1 school"]
+    if each(true, false) { edits.push(put_line(word(3, "huna", [:archive]))) }
     if each(true, false) { edits.reverse() }
     begin(edits)
     expect send("editor", "COMMIT") == "OK {edits.size}"
     expect receive("app")
       == `STEP 2 {"type":"remove","id":1}` + "\n{entry_step(3, 2, "noa")}\nPAUSE 3 3"
 
-    begin([put_line(1, "tapu", revision: 2)])
+    begin([put_line(word(1, "tapu", [:school], revision: 2))])
     expect send("editor", "PREVIEW school")
       == `OK {"added":[1],"changed":[],"removed":[],"linked":[[2,1]],"unlinked":[]}`
   })
@@ -1482,9 +1456,12 @@ test "a batch's steps don't depend on the order of its edits, or on hidden ones"
 
 test "a batch doesn't hold up a withdrawal, and is refused whole for its first failure" {
   with_follower(() => {
-    save(1, "karakia")
+    expect put(word(1, "karakia", [:school])) == "OK 1"
     _ = receive("app")
-    begin([put_line(2, "wai", [9]), put_line(1, "karakia", [], 1, ["chant"])])
+    begin([
+      put_line(word(2, "wai", [:school], links: [9])),
+      put_line(word(1, "karakia", [:school], revision: 1, senses: ["chant"])),
+    ])
     sign_in_editor("expert")
     expect send("expert", "WITHDRAW 1 school") == "OK 2"
     expect receive("app") == `STEP 2 {"type":"remove","id":1}` + "\nPAUSE 2 2"
@@ -1493,7 +1470,7 @@ test "a batch doesn't hold up a withdrawal, and is refused whole for its first f
     }
 
     expect send("editor", "GET 2\nCOMMIT") == "ERR missing\nERR batch"
-    begin([put_line(2, "wai", [9])])
+    begin([put_line(word(2, "wai", [:school], links: [9]))])
     expect send("editor", "COMMIT") == "ERR entry 2 bad_link 9"
     begin(["WITHDRAW 9 school"])
     expect send("editor", "COMMIT") == "ERR entry 9 missing"
@@ -1503,9 +1480,10 @@ test "a batch doesn't hold up a withdrawal, and is refused whole for its first f
 
 test "an edit that's malformed or repeats an id spoils its batch" {
   with_server(() => {
-    bad = each(put_line(2, "ahi").replace("ahi", ""), "WITHDRAW 1 school", "WITHDRAW 2", "PUT")
-    replies =
-      send("editor", "BEGIN\n{put_line(1, "wai")}\n{bad}\n{put_line(3, "awa")}\nCOMMIT\nLIST")
+    no_headword = put_line(word(2, "ahi", [:school])).replace("ahi", "")
+    bad = each(no_headword, "WITHDRAW 1 school", "WITHDRAW 2", "PUT")
+    (first, last) = (put_line(word(1, "wai", [:school])), put_line(word(3, "awa", [:school])))
+    replies = send("editor", "BEGIN\n{first}\n{bad}\n{last}\nCOMMIT\nLIST")
     expect replies.lines() is ["OK", "HELD 1", refusal, "ERR spoiled", "ERR spoiled", "OK []"]
       and refusal.starts_with("ERR invalid ")
   })
@@ -1522,15 +1500,15 @@ test "a spoiled batch stays open until it's ended, and doesn't spoil the next" {
 
     (request, reply) = each(("ABORT", "OK"), ("COMMIT", "ERR spoiled"))
     expect send("editor", request) == reply
-    begin([put_line(1, "wai")])
+    begin([put_line(word(1, "wai", [:school]))])
     expect send("editor", "COMMIT") == "OK 1"
   })
 }
 
 test "a batch is discarded by ABORT, a lost connection or a restart" {
   with_follower(() => {
-    begin([put_line(1, "wai")])
-    expect send("editor", "BEGIN\n{put_line(2, "awa")}") == "ERR batch\nHELD 2"
+    begin([put_line(word(1, "wai", [:school]))])
+    expect send("editor", "BEGIN\n{put_line(word(2, "awa", [:school]))}") == "ERR batch\nHELD 2"
     match each(0..3) {
       0 => expect send("editor", "ABORT") == "OK"
       1 => {
@@ -1556,7 +1534,7 @@ test "whatever fails, a batch is saved whole or not at all, and isn't sent unles
   with_app(() => {
     put_linked_pair()
     mark = marks_from("FOLLOW 0 -")[2]
-    begin(["PUT {json.encode(word(3, "wai"))}", "WITHDRAW 1 school public archive"])
+    begin([put_line(word(3, "wai")), "WITHDRAW 1 school public archive"])
     (reply, pushed) = simulate(() => (send("editor", "COMMIT"), receive("app")))
 
     power_loss()
@@ -1576,18 +1554,18 @@ test "when editors commit at once, one of two that clash is refused whole, and n
     batches: List<List<entries.EntryId>> = [[1, 5], [2, 5], [3, 6]]
     for i, ids in batches {
       sign_in_editor("editor-{i}")
-      begin(ids.map(id => put_line(id, "kupu")), "editor-{i}")
+      begin(ids.map(id => put_line(word(id, "kupu", [:school]))), "editor-{i}")
     }
 
-    (replies, _) = simulate(
+    (replies, lone) = simulate(
       only: [],
       () => tasks.all(
         () => tasks.map_index(3, i => send("editor-{i}", "COMMIT")),
-        () => save(4, "wai"),
+        () => put(word(4, "wai", [:school])),
       ),
     )
     winner = if replies[0] == "OK 2" { 0 } else { 1 }
-    expect replies[winner] == "OK 2" and replies[2] == "OK 2"
+    expect replies[winner] == "OK 2" and replies[2] == "OK 2" and lone == "OK 1"
     expect replies[1 - winner] == "ERR entry 5 conflict 1"
 
     var app = AppCopy {}
@@ -1599,10 +1577,13 @@ test "when editors commit at once, one of two that clash is refused whole, and n
 
 test "while the disk is full, a batch that only takes things away is saved" {
   with_follower(() => {
-    save(1, "tapu")
-    expect send("editor", put_line(2, "wai", texts: ["ritual"])) == "OK 1"
+    expect put(word(1, "tapu", [:school])) == "OK 1"
+    expect put(word(2, "wai", [:school], senses: ["ritual"])) == "OK 1"
     fill_disk()
-    begin([put_line(2, "wai", revision: 1), "WITHDRAW 1 {each("school", "public")}"])
+    begin([
+      put_line(word(2, "wai", [:school], revision: 1)),
+      "WITHDRAW 1 {each("school", "public")}",
+    ])
     expect send("editor", "PREVIEW school").contains(`"changed":[2]`)
     expect send("editor", "COMMIT") == "OK 2"
     _ = receive("app")
@@ -1612,12 +1593,9 @@ test "while the disk is full, a batch that only takes things away is saved" {
 
 test "while the disk is full, a batch that adds anything leaves the reserve alone" {
   with_server(() => {
-    save(1, "tapu")
+    expect put(word(1, "tapu", [:school])) == "OK 1"
     fill_disk()
-    begin([
-      "WITHDRAW 1 {each("public", "school")}",
-      put_line(2, "wai").replace("school", "archive"),
-    ])
+    begin(["WITHDRAW 1 {each("public", "school")}", put_line(word(2, "wai", [:archive]))])
     expect send("editor", "PREVIEW archive").contains(`"added":[2]`)
     expect send("editor", "COMMIT\nGET 2\nWITHDRAW 1 school") == "ERR down\nERR missing\nOK 2"
   })
@@ -1636,17 +1614,6 @@ fn next_minute() -> Text {
 
 fn updated(id: entries.EntryId, connection: Str = "app") -> Text {
   send(connection, "UPDATED {id}")
-}
-
-// This entry at another revision, with these senses and links for every audience.
-fn Entry.revised(
-  self,
-  revision: Size,
-  texts: [entries.SenseText] = [],
-  targets: [entries.EntryId] = [],
-) -> Entry {
-  senses = texts.map(text => Sense { text, audiences: everyone })
-  Entry { ..self, revision, senses, links: targets.map(to => Link { to, audiences: everyone }) }
 }
 
 test "an entry's time is the server's clock in UTC, rounded down to the second" {
@@ -1668,7 +1635,7 @@ test "an entry is updated when it's added or respelled, and keeps that time thro
     expect updated(1) == added and updated(1, "site") == added
 
     respelled = next_minute()
-    expect put(word(1, "kēkē").revised(1)) == "OK 2"
+    expect put(word(1, "kēkē", revision: 1)) == "OK 2"
     expect updated(1) == respelled
 
     _ = next_minute()
@@ -1686,32 +1653,32 @@ test "an entry is updated when it's added or respelled, and keeps that time thro
 
 test "a change to an entry's senses updates it, but not one to its links, or saving it as it was" {
   with_app(() => {
-    (first, second) = (word(1, "hapū"), word(2, "whānau"))
     added = next_minute()
-    expect put(first) == "OK 1" and put(second) == "OK 1"
+    expect put(word(1, "hapū")) == "OK 1" and put(word(2, "whānau")) == "OK 1"
     _ = next_minute()
-    expect put(second.revised(1, [], [1])) == "OK 2" and put(first.revised(1)) == "OK 2"
+    expect put(word(2, "whānau", revision: 1, links: [1])) == "OK 2"
+      and put(word(1, "hapū", revision: 1)) == "OK 2"
     expect updated(1) == added and updated(2) == added
 
     extended = next_minute()
-    expect put(second.revised(2, ["family"], [1])) == "OK 3"
+    expect put(word(2, "whānau", revision: 2, senses: ["family"], links: [1])) == "OK 3"
     expect updated(2) == extended and updated(1) == added
     shortened = next_minute()
-    expect put(second.revised(3, [], [1])) == "OK 4"
+    expect put(word(2, "whānau", revision: 3, links: [1])) == "OK 4"
     expect updated(2) == shortened
   })
 }
 
 test "an edit that's refused, or a batch that isn't saved, changes no time" {
   with_app(() => {
-    entry = word(1, "wai")
     added = next_minute()
-    expect put(entry) == "OK 1"
+    expect put(word(1, "wai")) == "OK 1"
     _ = next_minute()
-    expect put(entry.revised(0, ["water"])) == "ERR conflict 1" and updated(1) == added
-    expect put(entry.revised(1, ["water"], [9])) == "ERR bad_link 9" and updated(1) == added
+    expect put(word(1, "wai", senses: ["water"])) == "ERR conflict 1" and updated(1) == added
+    expect put(word(1, "wai", revision: 1, senses: ["water"], links: [9])) == "ERR bad_link 9"
+      and updated(1) == added
 
-    held = "PUT {json.encode(entry.revised(1, ["water"]))}"
+    held = put_line(word(1, "wai", revision: 1, senses: ["water"]))
     begin([held])
     expect send("editor", "PREVIEW school").contains(`"changed":[1]`) and updated(1) == added
     expect send("editor", "ABORT") == "OK" and updated(1) == added
@@ -1722,12 +1689,15 @@ test "an edit that's refused, or a batch that isn't saved, changes no time" {
 
 test "a batch's changes all have the time of its COMMIT" {
   with_app(() => {
-    (first, second) = (word(1, "wai"), word(2, "awa"))
     added = next_minute()
-    expect put(first) == "OK 1" and put(second) == "OK 1"
+    expect put(word(1, "wai")) == "OK 1" and put(word(2, "awa")) == "OK 1"
     _ = next_minute()
-    held = [first.revised(1, ["water"]), second.revised(1, [], [3]), word(3, "moana")]
-    begin(held.map(entry => "PUT {json.encode(entry)}"))
+    held = [
+      word(1, "wai", revision: 1, senses: ["water"]),
+      word(2, "awa", revision: 1, links: [3]),
+      word(3, "moana"),
+    ]
+    begin(held.map(put_line))
     expect updated(1) == added and updated(3) == "ERR missing"
 
     committed = next_minute()
@@ -1745,7 +1715,7 @@ test "a withdrawn entry is missing, and is newly added when it's approved again"
     expect updated(1) == "ERR missing"
 
     approved = next_minute()
-    expect put(word(1, "tapu").revised(2)) == "OK 3"
+    expect put(word(1, "tapu", revision: 2)) == "OK 3"
     expect updated(1) == approved and updated(2) == added
   })
 }
@@ -1771,7 +1741,7 @@ test "UPDATED moves no position, and a feed goes on even after a bad id" {
 
 test "UPDATED is a request only from an app, and with one id" {
   with_app(() => {
-    save(1, "wai")
+    expect put(word(1, "wai", [:school])) == "OK 1"
     (connection, line) = each(("editor", "UPDATED 1"), ("app", "UPDATED"), ("app", "UPDATED 1 1"))
     reply = write_bytes(connection, "{line}\n", 1s)
     expect reply.bytes() == "ERR unknown\n" and reply.is_closed()
@@ -1780,13 +1750,13 @@ test "UPDATED is a request only from an app, and with one id" {
 
 test "an app gets the same times whatever is hidden from it" {
   with_app(() => {
-    entry = Entry { ..word(1, "wai"), audiences: [:school, :archive] }
+    entry = word(1, "wai", [:school, :archive])
     added = next_minute()
     expect put(entry) == "OK 1"
     hidden = next_minute()
     senses: entries.Senses = [Sense { text: "ritual", audiences: [:archive] }]
     expect put(Entry { ..entry, revision: 1, senses }) == "OK 2"
-    expect put(Entry { ..word(2, "tapu"), audiences: [:archive] }) == "OK 1"
+    expect put(word(2, "tapu", [:archive])) == "OK 1"
     expect updated(1) == added and updated(2) == "ERR missing" and updated(3) == "ERR missing"
     sign_in("vault", "archive", "vault")
     expect updated(1, "vault") == hidden and updated(2, "vault") == hidden
@@ -1794,7 +1764,7 @@ test "an app gets the same times whatever is hidden from it" {
     approved = next_minute()
     expect send("editor", "WITHDRAW 1 archive") == "OK 3"
     expect put(Entry { ..entry, revision: 3, senses }) == "OK 4"
-    expect put(word(2, "tapu").revised(1)) == "OK 2"
+    expect put(word(2, "tapu", revision: 1)) == "OK 2"
     expect updated(1) == added and updated(2) == approved
     expect updated(1, "vault") == approved and updated(2, "vault") == hidden
   })
@@ -1804,26 +1774,26 @@ test "after the clock is set back, an entry doesn't get the time of a hidden edi
   with_app(() => {
     start_of_minute = next_minute()
     scenarios.move_clock(30s)
-    expect put(Entry { ..word(1, "tapu"), audiences: [:archive] }) == "OK 1"
+    expect put(word(1, "tapu", [:archive])) == "OK 1"
     scenarios.move_clock(-30s)
-    save(2, "wai")
+    expect put(word(2, "wai", [:school])) == "OK 1"
     expect updated(2) == start_of_minute
   })
 }
 
 test "times are given while the disk is full, and a sense that's withdrawn then is dated" {
   with_app(() => {
-    entry = word(1, "wai")
     added = next_minute()
-    expect put(entry.revised(0, ["ritual"])) == "OK 1"
+    expect put(word(1, "wai", senses: ["ritual"])) == "OK 1"
     fill_disk()
     _ = next_minute()
-    expect put(entry.revised(1, ["ritual", "water"])) == "ERR down" and updated(1) == added
-    begin(["PUT {json.encode(entry.revised(1, ["water"]))}"])
+    expect put(word(1, "wai", revision: 1, senses: ["ritual", "water"])) == "ERR down"
+      and updated(1) == added
+    begin([put_line(word(1, "wai", revision: 1, senses: ["water"]))])
     expect send("editor", "COMMIT") == "ERR down" and updated(1) == added
 
     withdrawn = next_minute()
-    expect put(entry.revised(1)) == "OK 2" and updated(1) == withdrawn
+    expect put(word(1, "wai", revision: 1)) == "OK 2" and updated(1) == withdrawn
     power_loss()
     restart()
     reconnect_app()
@@ -1839,9 +1809,9 @@ test "whatever fails, an entry has a new time just if its change was saved" {
   with_app(() => {
     added = next_minute()
     expect put(word(1, "keke")) == "OK 1"
-    change = "PUT {json.encode(word(1, "kēkē").revised(1))}"
+    change = put_line(word(1, "kēkē", revision: 1))
     is_batch = each(true, false)
-    if is_batch { begin([change, "PUT {json.encode(word(2, "ringa"))}"]) }
+    if is_batch { begin([change, put_line(word(2, "ringa"))]) }
     _ = next_minute()
     (reply, seen) = simulate(() => {
       (send("editor", if is_batch { "COMMIT" } else { change }), updated(1))
@@ -1863,7 +1833,7 @@ test "apps that ask while editors work get the old time or the new, and a batch'
   with_app(() => {
     added = next_minute()
     put_many(3)
-    begin([1, 2].map(id => "PUT {json.encode(word(id, "wai").revised(1))}"))
+    begin([1, 2].map(id => put_line(word(id, "wai", revision: 1))))
     sign_in_editor("expert")
     sign_in("site", "public", "site")
     changed = next_minute()
@@ -1907,8 +1877,8 @@ test "old data keeps its marks, and an entry's time is unknown until it's next u
     restore(undated_backup())
     resume_undated()
     extended = next_minute()
-    expect put(word(1, "wai").revised(1, ["water"])) == "OK 2"
-    expect put(word(2, "awa").revised(1, [], [1])) == "OK 2"
+    expect put(word(1, "wai", revision: 1, senses: ["water"])) == "OK 2"
+    expect put(word(2, "awa", revision: 1, links: [1])) == "OK 2"
     expect receive("app").ends_with("PAUSE 4 4")
     expect updated(1) == extended and updated(2) == "OK unknown"
 
@@ -1997,7 +1967,7 @@ test "old data keeps its marks, and its links are removed and repaired like any 
     expect device.stored.links.values() == [(2, 1), (3, 1)] and device.mark == unstamped_mark
 
     expect send("editor", "WITHDRAW 1 school") == "OK 2"
-    expect put(word(3, "wai").revised(2, [], [1, 2])) == "OK 3"
+    expect put(word(3, "wai", revision: 2, links: [1, 2])) == "OK 3"
     var readers = [device, Device {}]
     for edit reader in readers {
       expect not reader.read()
@@ -2061,7 +2031,7 @@ test "a token works only for its own role, and nothing runs without one" {
       "HELLO public secret-token-of-hine",
       "HELLO everyone secret-token-of-site",
     ] {
-      reply = write_bytes(first_line, "{first_line}\nPUT {json.encode(word(1, "wai"))}\n", 1s)
+      reply = write_bytes(first_line, "{first_line}\n{put_line(word(1, "wai"))}\n", 1s)
       expect reply.bytes() == "ERR denied\n" and reply.is_closed()
     }
 
@@ -2093,7 +2063,7 @@ test "an app can't use an editor's commands" {
       "COMMIT",
       "ABORT",
       "WITHDRAW 1 school",
-      "PUT {json.encode(word(2, "ahi"))}",
+      put_line(word(2, "ahi")),
     ] {
       sign_in(command, "archive", "vault")
       expect send(command, command) == "ERR unknown"
@@ -2122,7 +2092,7 @@ test "a client that never signs in is dropped" {
 
 test "a line that isn't a command closes the connection, and the lines after it aren't run" {
   with_server(() => {
-    reply = write_bytes("editor", "DANCE\nPUT {json.encode(word(1, "haka"))}\n", 1s)
+    reply = write_bytes("editor", "DANCE\n{put_line(word(1, "haka"))}\n", 1s)
     expect reply.bytes() == "ERR unknown\n" and reply.is_closed()
     sign_in_editor("other")
     expect send("other", "GET 1") == "ERR missing"

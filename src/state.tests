@@ -1,11 +1,6 @@
 // What editors' changes put in each feed.
 import ./entries { Link, Sense }
-
-const everyone: List<Audience> = [:school, :public, :archive]
-
-fn word(id: EntryId, headword: entries.Headword, audiences: List<Audience> = everyone) -> Entry {
-  Entry { id, revision: 0, headword, audiences, senses: [] }
-}
+import ./samples { everyone, word }
 
 // Saves an entry over whatever revision is there.
 fn State.overwrite(edit self, entry: Entry, second: u8 = 0) {
@@ -73,8 +68,7 @@ test "a withdrawn entry is removed, and a replay skips it" {
 
 test "a replay has no sense that was withdrawn, and no spelling that was corrected" {
   var state = State()
-  senses: entries.Senses = [Sense { text: "secret", audiences: everyone }]
-  state.overwrite(Entry { ..word(1, "keke"), senses })
+  state.overwrite(word(1, "keke", senses: ["secret"]))
   state.overwrite(word(1, "keke"))
   state.overwrite(word(1, "kēkē"))
   expect state.replay(:school) == "kēkē; skip; kēkē"
@@ -183,7 +177,7 @@ fn is_allowed(make_edit: fn(edit State) fails Rejection) -> Bool {
 }
 
 test "an entry can't be withdrawn without its feeds being told" {
-  withdrawn = Entry { ..word(2, "tapu", []), revision: 1 }
+  withdrawn = word(2, "tapu", [], revision: 1)
   expect is_allowed(state => state.overwrite(withdrawn))
   expect not is_allowed(state => state.dictionary.put(withdrawn, none))
 }
