@@ -154,7 +154,7 @@ test "an app is sent only what's approved, never has a broken link, and ends up 
 
 // ## Batches
 
-// What the ticket says that PREVIEW lists.
+// What README.md says that PREVIEW lists.
 data Listed is Json {
   added: List<Int>,
   changed: List<Int>,
@@ -175,7 +175,7 @@ fn listed(before: Map<Int, Entry>, after: Map<Int, Entry>, audience: Audience) -
   }
 }
 
-// The steps that the ticket gives an app which had read to the end before the batch.
+// The steps that README.md gives an app which had read to the end before the batch.
 fn Listed.steps(self, app: AppCopy, texts: Map<Int, List<Text>>) -> List<Message> {
   var steps = List<Message>()
   for link in app.links.keys().sorted() {
