@@ -4,14 +4,25 @@ import sim
 import tasks
 import time
 import server/scenarios {
-  checkpoint, close, kill, main_host, power_loss, remove_file, send_sigterm, set_disk_fault, start,
-  wait, write_bytes, write_bytes_until, write_file,
+  checkpoint, close, kill, main_host, power_loss, send_sigterm, set_disk_fault, start, wait,
+  write_bytes, write_bytes_until,
 }
-import ./entries { Audience, Entry, Link, Sense }
 import ./bare_world { BareWorld }
+import ./entries { Audience, Entry, EntryId, Link, Sense }
 import ./model { AppCopy, approved_links, approved_texts }
-import ./publishing { Message }
 import ./samples { everyone, word }
+import ./scenes/helpers/as_app {
+  apply_steps, Device, entry_step, follow_and_strip_marks, follow_twice, link_step, mark_of,
+  marks_from, marks_in, reconnect_app, resume, updated,
+}
+import ./scenes/helpers/as_editor {
+  begin, get_without_stamp, no_difference, put, put_line, put_linked_pair, put_many,
+  send_random_edit, sign_in_editor,
+}
+import ./scenes/helpers/connection { receive, send, sign_in }
+import ./scenes/helpers/machine {
+  Backup, fill_disk, next_minute, put_back, restart, restore, take_backup,
+}
 
 with scenarios
 
@@ -25,37 +36,27 @@ const server_settings: List<Text> = [
 ]
 
 // Starts the server, with an editor signed in on the connection "editor".
-fn with_server(scenario: fn()) {
+pub fn with_server(scenario: fn()) {
   scenarios.run(main, settings: server_settings, () => {
     sign_in_editor("editor")
     scenario()
   })
 }
 
-fn sign_in(connection: Str, role: Str, name: Str) {
-  expect send(connection, "HELLO {role} secret-token-of-{name}") == "OK"
+// Like `with_server`, with the app "kura" also signed in on the connection "app".
+pub fn with_app(scenario: fn()) {
+  with_server(() => {
+    sign_in("app", "school", "kura")
+    scenario()
+  })
 }
 
-fn sign_in_editor(connection: Str) { sign_in(connection, "editor", "hine") }
-
-// Sends a line on the named connection, which stays open, and returns the lines that come back.
-fn send(connection: Str, line: Str) -> Text {
-  write_bytes(connection, "{line}\n", 5s).bytes().utf8_lossy().trim_end()
-}
-
-fn receive(connection: Str) -> Text {
-  write_bytes(connection, "", 1s).bytes().utf8_lossy().trim_end()
-}
-
-fn put_line(entry: Entry) -> Text { "PUT {json.encode(entry)}" }
-
-fn put(entry: Entry, connection: Str = "editor") -> Text { send(connection, put_line(entry)) }
-
-// Returns the reply to GET, which has to end with a stamp, without that field.
-fn get_without_stamp(id: entries.EntryId) -> Text {
-  (reply, stamp) = send("editor", "GET {id}").cut_text(`,"stamp":"`)
-  expect stamp is some(rest) and rest.count(`"`) == 1 and rest.ends_with(`"}`)
-  reply + "}"
+// Like `with_app`, with the app following its feed.
+pub fn with_follower(scenario: fn()) {
+  with_app(() => {
+    expect send("app", "FOLLOW") == "OK 0\nPAUSE 0 0"
+    scenario()
+  })
 }
 
 // ## Editing
@@ -137,21 +138,6 @@ test "an edit that can't be saved isn't acknowledged or shown" {
 
 // ## Following
 
-fn entry_step(position: Int, id: Int, headword: Str) -> Text {
-  "STEP {position} " + `{"type":"entry","id":` + "{id},\"headword\":\"{headword}\",\"senses\":[]}"
-}
-
-// Saves the entries 1 to `count` in one burst.
-fn put_many(count: Int, senses: entries.Senses = []) {
-  lines = List.filled_by(count, i => {
-    "{put_line(Entry { ..word(i + 1, "kupu-{i + 1}"), senses })}\n"
-  })
-
-  expected = "OK 1\n".repeat(count)
-  reply = write_bytes_until("editor", lines.join(""), 60s, got => got.bytes().size >= expected.size)
-  expect reply.bytes() == expected
-}
-
 test "an app gets what's stored, and then each change as it's saved" {
   with_server(() => {
     expect put(word(1, "wai")) == "OK 1"
@@ -229,24 +215,6 @@ test "an app that starts over doesn't later resume from its old position" {
     sign_in("again", "school", "kura")
     expect send("again", "FOLLOW").starts_with("OK 0\nSTEP 1 ")
   })
-}
-
-// The app "kura" follows a feed of five steps on the connections "old" and "new", as it may after a
-// reconnect.
-fn follow_twice() {
-  put_many(5)
-  for connection in ["old", "new"] {
-    sign_in(connection, "school", "kura")
-    expect send(connection, "FOLLOW").ends_with("PAUSE 5 5")
-  }
-}
-
-// Returns the reply that the app "kura" gets to FOLLOW on another connection.
-fn resume() -> Text {
-  sign_in("later", "school", "kura")
-  reply = Text(send("later", "FOLLOW").lines()[0])
-  close("later")
-  reply
 }
 
 test "a confirmation doesn't go back behind one from the app's other connection" {
@@ -487,21 +455,6 @@ test "a long step that's sent in pieces is cut off just if its audience's text c
   })
 }
 
-// Makes an edit to both the server and the model, and returns the entry's id.
-fn send_random_edit(edit records: Map<Int, Entry>) -> entries.EntryId {
-  change = model.random_edit(edit records)
-  reply = match change {
-    :put(entry, _) => put(entry)
-    :withdraw(id, []) => put(Entry { ..records[id], revision: records[id].revision - 1 })
-    :withdraw(id, audiences) => {
-      send("editor", "WITHDRAW {id} {audiences.map(each => each.name).join(" ")}")
-    }
-  }
-
-  expect reply == "OK {records[change.id()].revision}"
-  change.id()
-}
-
 test "an app is sent the same bytes as if nothing were hidden from it" (audience: Audience) {
   with_server(() => {
     sign_in("app", audience.name, ["kura", "site", "vault"][Int(audience)])
@@ -520,12 +473,6 @@ test "an app is sent the same bytes as if nothing were hidden from it" (audience
 }
 
 // ## Withdrawing
-
-// Saves the entries 1 and 2, and a link from 2 to 1.
-fn put_linked_pair() {
-  expect put(word(1, "tapu")) == "OK 1"
-  expect put(word(2, "noa", links: [1])) == "OK 1"
-}
 
 test "a withdrawal removes the links and then the entry, for just the audiences that it names" {
   with_server(() => {
@@ -572,15 +519,6 @@ test "a withdrawal wins over an edit that's made at the same time" {
   })
 }
 
-// Applies the steps among these lines, which checks the app's links after each one.
-fn apply_steps(edit app: AppCopy, lines: Str) {
-  for line in lines.lines() {
-    if not line.starts_with("STEP ") { continue }
-    body = line.strip_prefix("STEP {app.position + 1} ") else panic("a step is out of order")
-    app.apply(json.decode<Message>(body))
-  }
-}
-
 test "a link that's added while its target is withdrawn never dangles" {
   with_server(() => {
     put_many(2)
@@ -623,19 +561,6 @@ test "whatever fails, a withdrawal happens whole or not at all, and an acknowled
     was_dropped = feed.ends_with("PAUSE 3 3") and feed.contains("tapu")
     expect was_saved or (was_dropped and reply != "OK 2" and pushed == "")
   })
-}
-
-// Takes all of the disk's free space, and saves entries that no audience sees until the store has
-// filled its own files too. `set_disk_fault(:full)` would also fail a write to the store's reserve.
-fn fill_disk() {
-  main_host().edit_disk(disk => { disk.free_bytes = 0 })
-  for id in 1_000..2_000 {
-    reply = put(word(id, "kupu", [], senses: ["a".repeat(4000)]))
-    if reply == "ERR down" { return }
-    expect reply == "OK 1"
-  }
-
-  panic("the disk never filled")
 }
 
 test "while the disk is full, a withdrawal and its confirmation are saved, though a PUT isn't" {
@@ -785,65 +710,6 @@ test "whatever an app asks for while the disk is full, editors and other apps ke
 
 // ## Restoring
 
-type Backup = Map<Text, List<u8>>
-
-// Copies the data folder, whether or not the server is running.
-fn take_backup() -> Backup {
-  var files = main_host().edit_disk(disk => disk.files)
-  files.retain((path, _) => path.starts_with("data/"))
-  files
-}
-
-// Starts the server again, and signs the editor back in.
-fn restart() {
-  start([])
-  close("editor")
-  sign_in_editor("editor")
-}
-
-// Stops the server, and replaces its data.
-fn put_back(backup: Backup) {
-  send_sigterm()
-  for path in take_backup().keys() { remove_file(path) }
-  for path, contents in backup { write_file(path, contents) }
-}
-
-fn restore(backup: Backup) {
-  put_back(backup)
-  restart()
-}
-
-fn mark_of(step: Str) -> Text {
-  mark = json.parse(step[step.find_or_end('{')..]).at("mark").text()
-  expect 1 <= mark.size <= 64 and mark.bytes.all(byte => byte.is_letter() or byte.is_digit())
-  mark
-}
-
-// An app that keeps its copy between connections, and does as README.md says.
-type Device { audience: Audience = :school, stored: AppCopy = AppCopy {}, mark: Text = "-" }
-
-fn Device.follow(self) -> Text { send("device", "FOLLOW {@stored.position} {@mark}") }
-
-// Connects, applies at most this many steps, and returns whether it had to start over.
-fn Device.read(edit self, most: Size = 1_000) -> Bool {
-  sign_in("device", @audience.name, ["kura", "site", "vault"][Int(@audience)])
-  var feed = @follow()
-  is_refused = feed == "ERR stale"
-  if is_refused {
-    self = Device { audience: @audience }
-    feed = @follow()
-  }
-
-  expect feed.starts_with("OK {@stored.position}\n")
-  for line in feed.lines().filter(line => line.starts_with("STEP ")).first_items(most) {
-    apply_steps(edit @stored, line)
-    @mark = mark_of(line)
-  }
-
-  close("device")
-  is_refused
-}
-
 test "an app that read steps which a restore has lost gets no broken link, and keeps no lost text" {
   with_server(() => {
     var device = Device {}
@@ -950,7 +816,7 @@ test "whatever is restored, an app gets just what's approved, and starts over ju
 // ## Edits that are made from a reply to GET
 
 // Returns the PUT that sends back the reply to GET, stamp and all.
-fn keep_reply(id: entries.EntryId) -> Text {
+fn keep_reply(id: EntryId) -> Text {
   "PUT " + (send("editor", "GET {id}").strip_prefix("OK ") else panic("the entry is there"))
 }
 
@@ -1043,36 +909,6 @@ test "whatever is restored, a reply to GET is taken back just if it still shows 
 }
 
 // ## Marks
-
-// Like `with_server`, with the app "kura" also signed in on the connection "app".
-fn with_app(scenario: fn()) {
-  with_server(() => {
-    sign_in("app", "school", "kura")
-    scenario()
-  })
-}
-
-fn reconnect_app() {
-  close("app")
-  sign_in("app", "school", "kura")
-}
-
-fn marks_in(feed: Str) -> List<Text> {
-  feed.lines().filter(line => line.starts_with("STEP ")).map(mark_of)
-}
-
-// Sends a FOLLOW on a new connection "app", and returns the marks that come back.
-fn marks_from(request: Str) -> List<Text> {
-  reconnect_app()
-  marks_in(send("app", request))
-}
-
-// Sends a FOLLOW on the connection "app". Each step has to have a mark, which is then left out.
-fn follow_and_strip_marks(request: Str) -> Text {
-  var feed = send("app", request)
-  for mark in marks_in(feed) { feed = feed.replace(",\"mark\":\"{mark}\"", "") }
-  feed
-}
 
 test "a restore makes a mark stale if it was sent after a lost step, and not if before the backup" {
   with_app(() => {
@@ -1360,26 +1196,6 @@ test "whatever fails as old data is first opened, it gets marks that last" {
 
 // ## Batches
 
-// Opens a batch, and holds these edits in it.
-fn begin(edits: [Text], connection: Str = "editor") {
-  expect send(connection, "BEGIN") == "OK"
-  for i, line in edits { expect send(connection, line) == "HELD {i + 1}" }
-}
-
-// Like `with_app`, with the app following its feed.
-fn with_follower(scenario: fn()) {
-  with_app(() => {
-    expect send("app", "FOLLOW") == "OK 0\nPAUSE 0 0"
-    scenario()
-  })
-}
-
-fn link_step(position: Int, from: Int, to: Int) -> Text {
-  "STEP {position} " + `{"type":"link","link":` + "{position},\"from\":{from},\"to\":{to}}"
-}
-
-const no_difference = `OK {"added":[],"changed":[],"removed":[],"linked":[],"unlinked":[]}`
-
 test "a batch's entries may link to each other, and nobody sees them until it's saved" {
   with_follower(() => {
     status = send("editor", "STATUS")
@@ -1551,7 +1367,7 @@ test "whatever fails, a batch is saved whole or not at all, and isn't sent unles
 
 test "when editors commit at once, one of two that clash is refused whole, and no steps are mixed" {
   with_follower(() => {
-    batches: List<List<entries.EntryId>> = [[1, 5], [2, 5], [3, 6]]
+    batches: List<List<EntryId>> = [[1, 5], [2, 5], [3, 6]]
     for i, ids in batches {
       sign_in_editor("editor-{i}")
       begin(ids.map(id => put_line(word(id, "kupu", [:school]))), "editor-{i}")
@@ -1602,19 +1418,6 @@ test "while the disk is full, a batch that adds anything leaves the reserve alon
 }
 
 // ## When an entry was last updated
-
-// Moves the server's clock on to the start of a minute, and returns what UPDATED gives for that.
-// Each line that's sent then takes a tenth of a second.
-fn next_minute() -> Text {
-  now = Moment.from_ms(checkpoint().at)
-  next = (now + 2s).round_up(1m)
-  scenarios.move_clock(next - now)
-  "OK {time.format(next).replace(".000", "")}"
-}
-
-fn updated(id: entries.EntryId, connection: Str = "app") -> Text {
-  send(connection, "UPDATED {id}")
-}
 
 test "an entry's time is the server's clock in UTC, rounded down to the second" {
   with_app(() => {
