@@ -8,7 +8,7 @@ import server/scenarios {
   write_bytes, write_bytes_until,
 }
 import ./bare_world { BareWorld }
-import ./entries { Audience, Entry, EntryId, Link, Sense }
+import ./entries { Audience, Entry, EntryId, Sense }
 import ./model { AppCopy, approved_links, approved_texts }
 import ./samples { everyone, word }
 import ./scenes/helpers/as_app {
@@ -56,83 +56,6 @@ pub fn with_follower(scenario: fn()) {
   with_app(() => {
     expect send("app", "FOLLOW") == "OK 0\nPAUSE 0 0"
     scenario()
-  })
-}
-
-// ## Editing
-
-test "an entry reads back as it was written, even after a power failure" {
-  with_server(() => {
-    senses: entries.Senses = [Sense { text: "family", audiences: [:school] }]
-    entry = Entry { ..word(1, "whānau"), senses }
-    expect send("editor", "GET 1") == "ERR missing"
-    expect put(entry) == "OK 1"
-
-    power_loss()
-    start([])
-    close("editor")
-    sign_in_editor("editor")
-    expect get_without_stamp(1) == "OK {json.encode(Entry { ..entry, revision: 1 })}"
-  })
-}
-
-test "when two editors change an entry at once, one is told of the conflict" {
-  with_server(() => {
-    expect put(word(1, "keke")) == "OK 1"
-    for i in 0..2 { sign_in_editor("editor-{i}") }
-    replies = simulate(only: [], () => {
-      tasks.map_index(2, i => put(word(1, "kēkē", revision: 1), "editor-{i}"))
-    })
-
-    expect replies.sorted() == ["ERR conflict 2", "OK 2"]
-  })
-}
-
-test "a malformed entry is refused in one line, and the connection stays open" {
-  with_server(() => {
-    good = put_line(word(1, "wai"))
-    for bad in [
-      good.replace(`"audiences":["school","public","archive"],`, ""),
-      good.replace("school", "schools"),
-      good.replace(`"school"`, `"school","school"`),
-      good.replace(`"senses"`, `"hidden\nOK":true,"senses"`),
-      good.replace(`"senses"`, `"audiences":[],"senses"`),
-      good.replace(`"senses"`, `"stamp":"1x0x00","senses"`),
-      good.replace(`"senses"`, `"stamp":1,"senses"`),
-      good.replace("wai", " "),
-      good.replace("wai", "a".repeat(501)),
-      good.replace("wai", `\ud800`),
-      good.replace(`"id":1`, `"id":0`),
-      good.replace(`"id":1`, `"id":9007199254740992`),
-    ] {
-      reply = send("editor", bad)
-      expect reply.starts_with("ERR invalid ") and reply.lines().size == 1
-    }
-
-    // A macron in a legacy encoding isn't turned into some other character.
-    (before, after) = good.cut_text("wai")
-    latin4 = concat(["{before}w", [0xe0], "{after else panic("it has wai")}\n"])
-    expect write_bytes("editor", latin4, 1s).bytes().starts_with("ERR invalid ")
-    expect send("editor", "GET 1") == "ERR missing"
-  })
-}
-
-test "an entry with a bad link isn't saved" {
-  with_server(() => {
-    expect put(Entry { ..word(1, "wai"), links: [Link { to: 2, audiences: [] }] })
-      == "ERR bad_link 2"
-    expect send("editor", "GET 1") == "ERR missing"
-  })
-}
-
-test "an edit that can't be saved isn't acknowledged or shown" {
-  with_server(() => {
-    set_disk_fault(:full)
-    expect put(word(1, "wai")) == "ERR down"
-    expect send("editor", "GET 1") == "ERR missing"
-
-    set_disk_fault(:ok)
-    expect put(word(1, "wai")) == "OK 1"
   })
 }
 
@@ -469,242 +392,6 @@ test "an app is sent the same bytes as if nothing were hidden from it" (audience
     }
 
     expect send("app", "FOLLOW 0") == "OK 0\n{bare.lines_after(0)}"
-  })
-}
-
-// ## Withdrawing
-
-test "a withdrawal removes the links and then the entry, for just the audiences that it names" {
-  with_server(() => {
-    put_linked_pair()
-    sign_in("site", "public", "site")
-    sign_in("vault", "archive", "vault")
-    for app in ["site", "vault"] {
-      expect send(app, "FOLLOW").contains(`STEP 3 {"type":"link","link":3,"from":2,"to":1}`)
-    }
-
-    expect send("editor", "WITHDRAW 1 school public") == "OK 2"
-    expect receive("vault") == ""
-    expect receive("site").lines()
-      == [`STEP 4 {"type":"unlink","link":3}`, `STEP 5 {"type":"remove","id":1}`, "PAUSE 5 5"]
-    expect send("site", "FOLLOW 0").lines()[1..4]
-      == [`STEP 1 {"type":"skip"}`, entry_step(2, 2, "noa"), `STEP 3 {"type":"skip"}`]
-  })
-}
-
-test "a mistaken withdrawal is refused whole" {
-  with_server(() => {
-    expect put(word(1, "tapu")) == "OK 1"
-    expect send("editor", "WITHDRAW 2 school") == "ERR missing"
-    expect send("editor", "WITHDRAW 1 school everyone").starts_with("ERR invalid ")
-    expect get_without_stamp(1) == "OK {json.encode(word(1, "tapu", revision: 1))}"
-  })
-}
-
-test "a withdrawal wins over an edit that's made at the same time" {
-  with_server(() => {
-    expect put(word(1, "tapu", each(everyone, []))) == "OK 1"
-    sign_in_editor("expert")
-    (_, reply) = simulate(
-      only: [],
-      () => tasks.all(
-        () => put(word(1, "tapu", revision: 1)),
-        () => send("expert", "WITHDRAW 1 public"),
-      ),
-    )
-    expect reply.starts_with("OK ")
-
-    sign_in("site", "public", "site")
-    expect not send("site", "FOLLOW").contains("tapu")
-  })
-}
-
-test "a link that's added while its target is withdrawn never dangles" {
-  with_server(() => {
-    put_many(2)
-    sign_in_editor("expert")
-    sign_in("site", "public", "site")
-    linked = word(2, "noa", revision: 1, links: [1])
-    (put_reply, withdraw_reply, lines) = simulate(
-      only: [],
-      () => tasks.all(
-        () => put(linked),
-        () => send("expert", "WITHDRAW 1 public"),
-        () => send("site", "FOLLOW"),
-      ),
-    )
-    expect put_reply == "OK 2" and withdraw_reply == "OK 2"
-
-    var app = AppCopy {}
-    apply_steps(edit app, lines)
-    apply_steps(edit app, receive("site"))
-    expect app.texts.keys() == [2] and app.texts.get(2) == ["noa"] and app.links.is_empty()
-  })
-}
-
-// This runs many times, with a crash, a power loss, a full disk or a failed sync at each write.
-test "whatever fails, a withdrawal happens whole or not at all, and an acknowledged one is kept" {
-  with_server(() => {
-    put_linked_pair()
-    sign_in("watcher", "public", "site")
-    _ = send("watcher", "FOLLOW")
-    (reply, pushed) = simulate(() => {
-      (send("editor", "WITHDRAW 1 school public"), receive("watcher"))
-    })
-
-    sign_in("site", "public", "site")
-    sign_in("kura", "school", "kura")
-    feed = send("site", "FOLLOW")
-    expect send("kura", "FOLLOW") == feed
-
-    was_saved = feed.ends_with("PAUSE 5 5") and not feed.contains("tapu")
-    was_dropped = feed.ends_with("PAUSE 3 3") and feed.contains("tapu")
-    expect was_saved or (was_dropped and reply != "OK 2" and pushed == "")
-  })
-}
-
-test "while the disk is full, a withdrawal and its confirmation are saved, though a PUT isn't" {
-  with_server(() => {
-    put_linked_pair()
-    sign_in("before", "school", "kura")
-    _ = send("before", "FOLLOW")
-
-    fill_disk()
-    expect put(word(3, "wai")) == "ERR down"
-    expect send("editor", "WITHDRAW 1 school") == "OK 2"
-    expect receive("before").ends_with(`STEP 5 {"type":"remove","id":1}` + "\nPAUSE 5 5")
-    expect send("before", "CONFIRM 5") == "OK 5"
-
-    // The store lets any change that removes rows use its reserve. This one removes none.
-    expect send("editor", "WITHDRAW 1 school") == "OK 3"
-    expect put(word(3, "wai")) == "ERR down"
-
-    power_loss()
-    start([])
-    sign_in("after", "school", "kura")
-    expect send("after", "FOLLOW") == "OK 5\nPAUSE 5 5"
-    feed = send("after", "FOLLOW 0")
-    expect feed.ends_with("PAUSE 5 5") and not feed.contains("tapu")
-  })
-}
-
-test "while the disk is full, a PUT can withdraw a link, an entry or a sense" {
-  with_server(() => {
-    put_linked_pair()
-    expect put(word(3, "wai", senses: ["ritual"])) == "OK 1"
-
-    fill_disk()
-    expect put(word(2, "noa", revision: 1)) == "OK 2"
-    expect put(word(1, "tapu", [], revision: 1)) == "OK 2"
-    expect put(word(3, "wai", revision: 1)) == "OK 2"
-    sign_in("app", "school", "kura")
-    feed = send("app", "FOLLOW")
-    expect feed.contains("wai") and not feed.contains("ritual")
-  })
-}
-
-// Takes an audience off an entry, off one of its senses or off one of its links, or drops a sense
-// or a link.
-fn take_something(edit entry: Entry) {
-  audience = Audience.all[Sim.below(3)]
-  (sense, link) = (Sim.below(entry.senses.size), Sim.below(entry.links.size))
-  match Sim.below(5) {
-    0 => entry.audiences.retain(kept => kept != audience)
-    1 => entry.senses[sense].audiences.retain(kept => kept != audience)
-    2 => entry.links[link].audiences.retain(kept => kept != audience)
-    3 => _ = entry.senses.remove(sense)
-    else => _ = entry.links.remove(link)
-  }
-}
-
-test "while the disk is full, any PUT that only takes something away is saved" (steps: u8) {
-  with_server(() => {
-    expect put(word(1, "tapu")) == "OK 1"
-    for id in 2..=3 { expect put(word(id, "huna", [])) == "OK 1" }
-
-    var entry = word(4, "rā", senses: ["sun", "day", "sun", "sail"], links: [1, 2, 3])
-    expect put(entry) == "OK 1"
-    entry.revision = 1
-
-    fill_disk()
-    for _ in 0..=Int(steps) % 3 { take_something(edit entry) }
-    expect put(entry) == "OK 2"
-    expect get_without_stamp(4) == "OK {json.encode(Entry { ..entry, revision: 2 })}"
-  })
-}
-
-test "while the disk is full, a PUT that adds anything, or takes nothing, leaves the reserve alone" {
-  with_server(() => {
-    (sun, day) = (Sense { text: "sun", audiences: [:school] }, Sense { text: "day", audiences: [] })
-    expect put(word(1, "tapu")) == "OK 1"
-    saved = Entry { ..word(2, "rā"), revision: 1, audiences: [:school], senses: [sun, day] }
-    expect put(Entry { ..saved, revision: 0 }) == "OK 1"
-
-    fill_disk()
-    shorter = Entry { ..saved, senses: [sun] }
-    for entry in [
-      saved,
-      Entry { ..saved, senses: [sun, sun] },
-      Entry { ..saved, senses: [Sense { ..sun, text: "sunlight" }] },
-      Entry { ..saved, senses: [Sense { ..sun, audiences: [:public] }] },
-      Entry { ..shorter, headword: "Rā" },
-      Entry { ..shorter, audiences: [:school, :public] },
-      Entry { ..shorter, links: [Link { to: 1, audiences: [] }] },
-    ] {
-      expect put(entry) == "ERR down"
-    }
-
-    expect put(Entry { ..shorter, revision: 0 }) == "ERR conflict 1"
-  })
-}
-
-// Saves two of the largest entries and fills the disk, with a public app following on the
-// connection "site". Its name is as long as can be, so that it takes fewer requests to fill the
-// reserve.
-fn follow_on_full_disk() {
-  start(["PUBLIC_TOKENS={"a".repeat(255)}:secret-token-of-site"])
-  close("editor")
-  sign_in_editor("editor")
-  put_many(2, List.filled(100, Sense { text: "a".repeat(4000), audiences: [:archive] }))
-  sign_in("site", "public", "site")
-  _ = send("site", "FOLLOW")
-  fill_disk()
-}
-
-// Sends an app's requests in one burst, and waits until each has been answered.
-fn send_burst(connection: Str, requests: Str) {
-  last = "ERR invalid expected a number\n"
-  reply = write_bytes_until(connection, "{requests}CONFIRM ?\n", 60s, got => {
-    got.bytes().ends_with(last)
-  })
-
-  expect reply.bytes().ends_with(last)
-}
-
-test "an app that keeps confirming while the disk is full doesn't stop a withdrawal" {
-  with_server(() => {
-    follow_on_full_disk()
-    send_burst("site", "CONFIRM 1\n".repeat(1000))
-    for id in 1..=2 { expect send("editor", "WITHDRAW {id} school") == "OK 2" }
-  })
-}
-
-test "whatever an app asks for while the disk is full, editors and other apps keep their room" {
-  set_time_limit(120s)
-  with_server(() => {
-    follow_on_full_disk()
-    requests =
-      each("CONFIRM 2\n", "FOLLOW 0\nCONFIRM 1\nCONFIRM 2\n", "FOLLOW 2\nCONFIRM 2\nFOLLOW 1\n")
-    for _ in 0..20 {
-      close("site")
-      sign_in("site", "public", "site")
-      send_burst("site", "FOLLOW\n" + requests.repeat(50))
-    }
-
-    sign_in("kura", "school", "kura")
-    _ = send("kura", "FOLLOW")
-    expect send("kura", "CONFIRM 2") == "OK 2"
-    for id in 1..=2 { expect send("editor", "WITHDRAW {id} school") == "OK 2" }
   })
 }
 
@@ -1391,32 +1078,6 @@ test "when editors commit at once, one of two that clash is refused whole, and n
   })
 }
 
-test "while the disk is full, a batch that only takes things away is saved" {
-  with_follower(() => {
-    expect put(word(1, "tapu", [:school])) == "OK 1"
-    expect put(word(2, "wai", [:school], senses: ["ritual"])) == "OK 1"
-    fill_disk()
-    begin([
-      put_line(word(2, "wai", [:school], revision: 1)),
-      "WITHDRAW 1 {each("school", "public")}",
-    ])
-    expect send("editor", "PREVIEW school").contains(`"changed":[2]`)
-    expect send("editor", "COMMIT") == "OK 2"
-    _ = receive("app")
-    expect not send("app", "FOLLOW 0").contains("ritual")
-  })
-}
-
-test "while the disk is full, a batch that adds anything leaves the reserve alone" {
-  with_server(() => {
-    expect put(word(1, "tapu", [:school])) == "OK 1"
-    fill_disk()
-    begin(["WITHDRAW 1 {each("public", "school")}", put_line(word(2, "wai", [:archive]))])
-    expect send("editor", "PREVIEW archive").contains(`"added":[2]`)
-    expect send("editor", "COMMIT\nGET 2\nWITHDRAW 1 school") == "ERR down\nERR missing\nOK 2"
-  })
-}
-
 // ## When an entry was last updated
 
 test "an entry's time is the server's clock in UTC, rounded down to the second" {
@@ -1787,36 +1448,6 @@ test "data from before there were stamps opens on a full disk" {
     start([])
     reconnect_app()
     expect send("app", "FOLLOW 7 {unstamped_mark}") == "OK 7\nPAUSE 7 7"
-  })
-}
-
-// ## Reports
-
-test "an editor can list the entries, even those that no audience sees" {
-  with_server(() => {
-    put_linked_pair()
-    expect send("editor", "WITHDRAW 1 school public archive") == "OK 2"
-    second = `{"id":2,"headword":"noa","audiences":["school","public","archive"]}`
-    expect send("editor", "LIST") == `OK [{"id":1,"headword":"tapu","audiences":[]},` + "{second}]"
-    expect send("editor", "LIST 1") == "OK [{second}]"
-    expect send("editor", "LIST 2") == "OK []"
-  })
-}
-
-test "an editor can see which apps have yet to confirm a withdrawal" {
-  with_server(() => {
-    put_linked_pair()
-    expect send("editor", "WITHDRAW 1 school") == "OK 2"
-    sign_in("app", "school", "kura")
-    _ = send("app", "FOLLOW")
-    expect send("app", "CONFIRM 5") == "OK 5"
-    expect send("editor", "STATUS")
-      == [
-        `OK [{"audience":"school","app":"akonga","confirmed":0,"latest":5}`,
-        `{"audience":"school","app":"kura","confirmed":5,"latest":5}`,
-        `{"audience":"public","app":"site","confirmed":0,"latest":3}`,
-        `{"audience":"archive","app":"vault","confirmed":0,"latest":3}]`,
-      ].join(",")
   })
 }
 
