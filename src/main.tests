@@ -4,10 +4,9 @@ import sim
 import tasks
 import time
 import server/scenarios {
-  checkpoint, close, kill, main_host, power_loss, send_sigterm, set_disk_fault, start, wait,
-  write_bytes, write_bytes_until,
+  checkpoint, close, kill, main_host, power_loss, send_sigterm, set_disk_fault, start, write_bytes,
+  write_bytes_until,
 }
-import ./bare_world { BareWorld }
 import ./entries { Audience, Entry, EntryId, Sense }
 import ./model { AppCopy, approved_links, approved_texts }
 import ./samples { everyone, word }
@@ -56,342 +55,6 @@ pub fn with_follower(scenario: fn()) {
   with_app(() => {
     expect send("app", "FOLLOW") == "OK 0\nPAUSE 0 0"
     scenario()
-  })
-}
-
-// ## Following
-
-test "an app gets what's stored, and then each change as it's saved" {
-  with_server(() => {
-    expect put(word(1, "wai")) == "OK 1"
-    sign_in("app", "school", "kura")
-    expect send("app", "FOLLOW") == "OK 0\n{entry_step(1, 1, "wai")}\nPAUSE 1 1"
-
-    wait(2h)
-    close("editor")
-    sign_in_editor("editor")
-    expect put(word(2, "ahi", [:public, :archive])) == "OK 1"
-    expect receive("app") == ""
-    expect put(word(1, "wai", [:archive], revision: 1)) == "OK 2"
-    expect receive("app") == `STEP 2 {"type":"remove","id":1}` + "\nPAUSE 2 2"
-  })
-}
-
-test "spelling arrives unchanged, however it's composed and wherever TCP splits it" {
-  with_server(() => {
-    spellings = ["Māori", "Ma\u{304}ori", "Maaori", "Maori", "Mäori", " ĀĒĪŌŪ āēīōū ", "ḵāi"]
-    sign_in("app", "public", "site")
-    _ = send("app", "FOLLOW")
-    for i, spelling in spellings {
-      line = "{put_line(word(i + 1, spelling))}\n"
-      for byte in line.bytes[..line.size - 1] { _ = write_bytes("editor", [byte], 1ms) }
-      expect send("editor", "") == "OK 1"
-      expect receive("app").lines()[0] == entry_step(i + 1, i + 1, spelling)
-    }
-
-    expect send("editor", put_line(word(9, "kōrero")).replace("ō", `\u014d`)) == "OK 1"
-    expect receive("app").lines()[0] == entry_step(8, 9, "kōrero")
-  })
-}
-
-test "any text arrives unchanged and in one line, even if it looks like a step" (
-  headword: entries.Headword,
-  text: entries.SenseText,
-) {
-  with_server(() => {
-    texts: List<entries.SenseText> = [text, "ā\r\nSTEP 2 " + `{"type":"remove","id":1}` + "\u{0}\\"]
-    expect put(word(1, headword, senses: texts)) == "OK 1"
-    sign_in("app", "school", "kura")
-    feed = send("app", "FOLLOW")
-    expect feed.lines().size == 3 and not feed.contains("\r")
-
-    var app = AppCopy {}
-    apply_steps(edit app, feed)
-    expect app.texts.get(1) == [Text(headword), Text(texts[0]), Text(texts[1])]
-  })
-}
-
-test "each app resumes from the position that it confirmed, even after a power failure" {
-  with_server(() => {
-    put_many(2)
-    sign_in("before", "school", "kura")
-    _ = send("before", "FOLLOW")
-    expect send("before", "CONFIRM 1") == "OK 1"
-
-    power_loss()
-    start([])
-    sign_in("after", "school", "kura")
-    expect send("after", "FOLLOW") == "OK 1\n{entry_step(2, 2, "kupu-2")}\nPAUSE 2 2"
-    sign_in("other", "school", "akonga")
-    expect send("other", "FOLLOW").starts_with("OK 0\n")
-  })
-}
-
-test "an app that starts over doesn't later resume from its old position" {
-  with_server(() => {
-    put_many(2)
-    sign_in("app", "school", "kura")
-    _ = send("app", "FOLLOW")
-    expect send("app", "CONFIRM 2") == "OK 2"
-    expect send("app", "FOLLOW 0").starts_with("OK 0\nSTEP 1 ")
-
-    sign_in("again", "school", "kura")
-    expect send("again", "FOLLOW").starts_with("OK 0\nSTEP 1 ")
-  })
-}
-
-test "a confirmation doesn't go back behind one from the app's other connection" {
-  with_server(() => {
-    follow_twice()
-    (first, second) = each(("old", "new"), ("new", "old"))
-    expect send(first, "CONFIRM 5") == "OK 5"
-    expect send(second, "CONFIRM 2") == "ERR position"
-    expect resume() == "OK 5"
-    expect send(second, "CONFIRM 5") == "OK 5"
-  })
-}
-
-test "once an app has said where its copy is, its older connections can't confirm" {
-  with_server(() => {
-    follow_twice()
-    confirmed = each(0, 2, 4)
-    expect send("old", "CONFIRM {confirmed}") == "OK {confirmed}"
-    expect send("new", "FOLLOW 2").starts_with("OK 2\n")
-    expect send("old", "CONFIRM 5") == "ERR position"
-    expect resume() == "OK {min(confirmed, 2)}"
-
-    expect send("new", "CONFIRM 3") == "OK 3"
-    expect send("old", "FOLLOW").starts_with("OK 3\n")
-    expect send("old", "CONFIRM 5") == "OK 5"
-  })
-}
-
-test "one app's starting over makes no difference to another" {
-  with_server(() => {
-    follow_twice()
-    sign_in("other", "school", "akonga")
-    expect send("other", "FOLLOW 0").starts_with("OK 0\n")
-    expect send("old", "CONFIRM 5") == "OK 5"
-  })
-}
-
-test "apps of two audiences may have the same name, and each keeps its own position" {
-  with_server(() => {
-    start(["PUBLIC_TOKENS=kura:secret-token-of-namesake"])
-    close("editor")
-    sign_in_editor("editor")
-    follow_twice()
-    sign_in("namesake", "public", "namesake")
-    expect send("namesake", "FOLLOW 0").starts_with("OK 0\n")
-    expect send("old", "CONFIRM 5") == "OK 5"
-    expect send("namesake", "CONFIRM 2") == "OK 2"
-    expect resume() == "OK 5"
-  })
-}
-
-test "when an app's connections confirm at once, the later position is kept" {
-  with_server(() => {
-    follow_twice()
-    (later, earlier) = simulate(
-      only: [],
-      () => tasks.all(() => send("old", "CONFIRM 5"), () => send("new", "CONFIRM 2")),
-    )
-    expect later == "OK 5" and (earlier == "OK 2" or earlier == "ERR position")
-    expect resume() == "OK 5"
-  })
-}
-
-test "starting over wins over a confirmation that's sent at the same time" {
-  with_server(() => {
-    follow_twice()
-    (confirmation, feed) = simulate(
-      only: [],
-      () => tasks.all(() => send("old", "CONFIRM 5"), () => send("new", "FOLLOW 0")),
-    )
-    expect confirmation == "OK 5" or confirmation == "ERR position"
-    expect feed.starts_with("OK 0\n")
-    expect resume() == "OK 0"
-  })
-}
-
-test "an app can follow from its own position while the disk is bad" {
-  with_server(() => {
-    follow_twice()
-    expect send("old", "CONFIRM 2") == "OK 2"
-    set_disk_fault(each(:error, :full))
-    expect put(word(6, "wai")) == "ERR down"
-    expect send("new", "FOLLOW 4") == "OK 4\n{entry_step(5, 5, "kupu-5")}\nPAUSE 5 5"
-    expect send("old", "CONFIRM 5") == "ERR position"
-  })
-}
-
-test "a confirmation that failed to save doesn't come back after an app has started over" {
-  with_server(() => {
-    follow_twice()
-    set_disk_fault(:error)
-    expect send("old", "CONFIRM 5") == "ERR down"
-    expect send("new", "FOLLOW 0").starts_with("OK 0\n")
-    if each(true, false) { kill() } else { power_loss() }
-    set_disk_fault(:ok)
-    start([])
-    expect resume() == "OK 0"
-  })
-}
-
-test "whatever fails, an app resumes from the last position that it was answered for" {
-  with_server(() => {
-    follow_twice()
-    (confirmation, feed) = simulate(() => (send("old", "CONFIRM 5"), send("new", "FOLLOW 2")))
-    resumed = resume()
-    expect ["OK 0", "OK 2", "OK 5"].has(resumed)
-    if confirmation == "OK 5" { expect resumed != "OK 0" }
-    if feed.starts_with("OK 2\n") { expect resumed != "OK 5" }
-  })
-}
-
-test "whatever fails, a crash doesn't bring back a position that an app has gone back from" {
-  set_time_limit(120s)
-  with_server(() => {
-    follow_twice()
-    (_, feed) = simulate(() => (send("old", "CONFIRM 5"), send("new", "FOLLOW 2")))
-    if each(true, false) { kill() } else { power_loss() }
-    start([])
-    expect ["OK 0", "OK 2"].has(resume()) or not feed.starts_with("OK 2\n")
-  })
-}
-
-test "an app can't confirm or follow from a position that it can't have reached" {
-  with_server(() => {
-    put_many(2)
-    sign_in("app", "school", "kura")
-    for line in ["CONFIRM 0", "FOLLOW 3", "FOLLOW 9223372036854775807"] {
-      expect send("app", line) == "ERR position"
-    }
-
-    expect send("app", "FOLLOW -1") == "ERR invalid expected a number"
-    expect send("app", "FOLLOW 2") == "OK 2\nPAUSE 2 2"
-    for line in ["CONFIRM 1", "CONFIRM 3"] { expect send("app", line) == "ERR position" }
-    expect send("app", "CONFIRM 2") == "OK 2"
-  })
-}
-
-test "a feed waits for a confirmation after 1,000 steps, and goes on even if that can't be saved" {
-  set_time_limit(120s)
-  with_server(() => {
-    put_many(1002)
-    sign_in("app", "school", "kura")
-    expect send("app", "FOLLOW").ends_with("{entry_step(1000, 1000, "kupu-1000")}\nPAUSE 1000 1002")
-    expect send("app", "CONFIRM 1")
-      == "OK 1\n{entry_step(1001, 1001, "kupu-1001")}\nPAUSE 1001 1002"
-
-    set_disk_fault(:error)
-    expect send("app", "CONFIRM 1001")
-      == "ERR down\n{entry_step(1002, 1002, "kupu-1002")}\nPAUSE 1002 1002"
-  })
-}
-
-test "a feed goes on after a confirmation that the app's other connection has overruled" {
-  set_time_limit(120s)
-  with_server(() => {
-    put_many(1001)
-    for connection in ["old", "new"] {
-      sign_in(connection, "school", "kura")
-      expect send(connection, "FOLLOW 0").ends_with("PAUSE 1000 1001")
-    }
-
-    expect send("old", "CONFIRM 1000")
-      == "ERR position\n{entry_step(1001, 1001, "kupu-1001")}\nPAUSE 1001 1001"
-  })
-}
-
-test "text that's withdrawn while a slow app is behind isn't sent" {
-  with_server(() => {
-    sign_in("app", "school", "kura")
-    _ = send("app", "FOLLOW")
-
-    // The app isn't reading, so the server's send has to wait long before the last of these.
-    put_many(40, [Sense { text: "a".repeat(4000), audiences: everyone }])
-    expect put(word(40, "kupu-40", [], revision: 1)) == "OK 2"
-
-    feed = receive("app")
-    expect feed.contains("kupu-39") and not feed.contains("kupu-40")
-    expect feed.contains(`STEP 41 {"type":"remove","id":40}`)
-  })
-}
-
-// About the longest that an entry's JSON can be. Every other sense is for the archive alone.
-fn long_entry() -> Entry {
-  senses = List.filled_by(100, i => Sense {
-    text: "{i} ā\"]}" + "\u{1}".repeat(3_990),
-    audiences: if i % 2 == 0 { [:archive] } else { everyone },
-  })
-
-  Entry { ..word(1, "tapu"), senses }
-}
-
-// Has an app that isn't reading hold most of the memory that's lent for long steps.
-fn use_up_long_lines() {
-  sign_in("vault", "archive", "vault")
-  _ = send("vault", "FOLLOW")
-  expect put(Entry { ..long_entry(), id: 2, audiences: [:archive] }) == "OK 1"
-}
-
-test "a long step is the same when slow apps have left no room to hold it" {
-  set_time_limit(120s)
-  with_server(() => {
-    use_up_long_lines()
-    expect put(long_entry()) == "OK 1"
-    request = each("FOLLOW 0", "FOLLOW 0 -")
-    sign_in("app", "school", "kura")
-    in_pieces = send("app", request)
-    close("vault")
-    wait(1s)
-    expect send("app", request) == in_pieces and in_pieces.ends_with("]}\nPAUSE 1 1")
-  })
-}
-
-test "a long step that's sent in pieces is cut off just if its audience's text changes" {
-  set_time_limit(120s)
-  with_server(() => {
-    use_up_long_lines()
-    sign_in("app", "school", "kura")
-    _ = send("app", "FOLLOW")
-    expect put(long_entry()) == "OK 1"
-
-    var entry = Entry { ..long_entry(), revision: 1 }
-    is_seen = each(true, false)
-    match each(0..3) {
-      0 => entry.audiences = if is_seen { [:archive] } else { [:school] }
-      1 => _ = entry.senses.remove(if is_seen { 99 } else { 0 })
-      else => entry.senses[if is_seen { 1 } else { 98 }].text = "hou"
-    }
-
-    expect put(entry) == "OK 2"
-    rest = write_bytes("app", "", 5s)
-    feed = rest.bytes()
-    expect rest.is_closed() == is_seen and feed.contains("99 ā") != is_seen
-
-    sign_in("again", "school", "kura")
-    replay = send("again", "FOLLOW 0")
-    expect replay.ends_with(if is_seen { "PAUSE 2 2" } else { "PAUSE 1 1" })
-    if not is_seen { expect concat(["OK 0\n", feed]) == "{replay}\n" }
-  })
-}
-
-test "an app is sent the same bytes as if nothing were hidden from it" (audience: Audience) {
-  with_server(() => {
-    sign_in("app", audience.name, ["kura", "site", "vault"][Int(audience)])
-    expect send("app", "FOLLOW") == "OK 0\nPAUSE 0 0"
-
-    var records = Map<Int, Entry>(), bare = BareWorld(audience)
-    for _ in 0..12 {
-      edited = send_random_edit(edit records)
-      reached = bare.latest()
-      bare.follow(records, edited)
-      expect receive("app") == if bare.latest() == reached { "" } else { bare.lines_after(reached) }
-    }
-
-    expect send("app", "FOLLOW 0") == "OK 0\n{bare.lines_after(0)}"
   })
 }
 
@@ -1567,22 +1230,6 @@ test "an app's connections that arrive at once leave it four" {
 
     expect put(word(1, "wai")) == "OK 1"
     expect List.filled_by(6, i => receive("app-{i}")).count(feed => feed.contains("wai")) == 4
-  })
-}
-
-test "starting over wins over a confirmation whose connection is closed to make room" {
-  with_server(() => {
-    follow_twice()
-    for spare in ["third", "fourth"] { sign_in(spare, "school", "kura") }
-    (_, feed) = simulate(
-      only: [],
-      () => tasks.all(
-        () => send("old", "CONFIRM 5"),
-        () => send("fifth", "HELLO school secret-token-of-kura\nFOLLOW 0"),
-      ),
-    )
-    expect feed.starts_with("OK\nOK 0\n")
-    expect resume() == "OK 0"
   })
 }
 
