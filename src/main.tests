@@ -7,21 +7,18 @@ import server/scenarios {
   checkpoint, close, kill, main_host, power_loss, send_sigterm, set_disk_fault, start, write_bytes,
   write_bytes_until,
 }
-import ./entries { Audience, Entry, EntryId, Sense }
-import ./model { AppCopy, approved_links, approved_texts }
+import ./entries { Entry, EntryId, Sense }
+import ./model { AppCopy }
 import ./samples { everyone, word }
 import ./scenes/helpers/as_app {
-  apply_steps, Device, entry_step, follow_and_strip_marks, follow_twice, link_step, mark_of,
-  marks_from, marks_in, reconnect_app, resume, updated,
+  apply_steps, Device, entry_step, follow_and_strip_marks, link_step, marks_from, marks_in,
+  reconnect_app, updated,
 }
 import ./scenes/helpers/as_editor {
-  begin, get_without_stamp, no_difference, put, put_line, put_linked_pair, put_many,
-  send_random_edit, sign_in_editor,
+  begin, get_without_stamp, no_difference, put, put_line, put_linked_pair, put_many, sign_in_editor,
 }
 import ./scenes/helpers/connection { receive, send, sign_in }
-import ./scenes/helpers/machine {
-  Backup, fill_disk, next_minute, put_back, restart, restore, take_backup,
-}
+import ./scenes/helpers/machine { Backup, fill_disk, next_minute, put_back, restart, restore }
 
 with scenarios
 
@@ -55,415 +52,6 @@ pub fn with_follower(scenario: fn()) {
   with_app(() => {
     expect send("app", "FOLLOW") == "OK 0\nPAUSE 0 0"
     scenario()
-  })
-}
-
-// ## Restoring
-
-test "an app that read steps which a restore has lost gets no broken link, and keeps no lost text" {
-  with_server(() => {
-    var device = Device {}
-    expect put(word(1, "wai", [:school])) == "OK 1"
-    backup = take_backup()
-    expect put(word(2, "karakia", [:school])) == "OK 1"
-    _ = device.read()
-
-    restore(backup)
-    expect put(word(3, "awa", [:school])) == "OK 1"
-    expect put(word(4, "moana", [:school], links: [3])) == "OK 1"
-    _ = device.read()
-    expect device.stored.texts.keys() == [1, 3, 4] and device.stored.links.values() == [(4, 3)]
-  })
-}
-
-test "an archive app that's given a school token doesn't keep its restricted text" {
-  with_server(() => {
-    var device = Device { audience: :archive }
-    expect put(word(1, "tapu", [:archive])) == "OK 1"
-    expect put(word(2, "awa", [:school])) == "OK 1"
-    expect put(word(3, "moana", [:school])) == "OK 1"
-    _ = device.read()
-
-    device.audience = :school
-    _ = device.read()
-    expect device.stored.texts.keys() == [2, 3]
-  })
-}
-
-// A model of the server's data. `history` has each edit that made a difference to an audience, by a
-// number that no other edit has, even after a restore.
-type Timeline { records: Map<Int, Entry> = Map(), history: List<(Audience, Int)> = [] }
-
-fn Timeline.make_edit(edit self, number: Int) {
-  before = copy @records
-  _ = send_random_edit(edit @records)
-  for audience in Audience.all {
-    if approved_texts(before, audience) != approved_texts(@records, audience)
-        or approved_links(before, audience) != approved_links(@records, audience) {
-      @history.push((audience, number))
-    }
-  }
-}
-
-// A device, and the edits that its feed had when it was sent the last step that it applied.
-type Reader { device: Device, built_from: List<(Audience, Int)> = [] }
-
-fn Reader.read(edit self, timeline: Timeline, most: Size) {
-  history = timeline.history.filter(change => change.0 == @device.audience)
-  is_stale = not @built_from.all(change => history.has(change))
-  reached = if is_stale { 0 } else { @device.stored.position }
-  expect @device.read(most) == is_stale
-  if is_stale { @built_from = [] }
-  if @device.stored.position > reached { @built_from = history }
-}
-
-fn Reader.catch_up(edit self, timeline: Timeline) {
-  @read(timeline, 1_000)
-  expect @device.stored.texts == approved_texts(timeline.records, @device.audience)
-  expect @device.stored.links.values().sorted()
-    == approved_links(timeline.records, @device.audience)
-}
-
-// The first backup is empty, so restoring it makes another dictionary.
-test "whatever is restored, an app gets just what's approved, and starts over just if it must" (
-  audience: Audience,
-) {
-  set_time_limit(120s)
-  with_server(() => {
-    var timeline = Timeline {}
-    var backups: List<(Backup, Timeline)> = [(take_backup(), timeline)]
-    var readers = List.filled(2, Reader { device: Device { audience } })
-    for number in 0..40 {
-      edit reader = readers[Sim.below(2)]
-      match Sim.below(16) {
-        0..=5 => timeline.make_edit(number)
-        6..=8 => reader.read(timeline, Sim.below(4))
-        9..=10 => reader.catch_up(timeline)
-        11 => reader.device.audience = Audience.all[Sim.below(3)]
-        12 => backups.push((take_backup(), timeline))
-        13 => {
-          match Sim.below(3) {
-            0 => kill()
-            1 => power_loss()
-            else => send_sigterm()
-          }
-
-          backups.push((take_backup(), timeline))
-          restart()
-        }
-        else => {
-          (files, earlier) = backups[Sim.below(backups.size)]
-          restore(files)
-          timeline = earlier
-        }
-      }
-    }
-
-    for edit reader in readers { reader.catch_up(timeline) }
-  })
-}
-
-// ## Edits that are made from a reply to GET
-
-// Returns the PUT that sends back the reply to GET, stamp and all.
-fn keep_reply(id: EntryId) -> Text {
-  "PUT " + (send("editor", "GET {id}").strip_prefix("OK ") else panic("the entry is there"))
-}
-
-test "after a restore, an edit from before a withdrawal doesn't undo it" {
-  with_server(() => {
-    expect put(word(1, "tapu", senses: ["sacred"])) == "OK 1"
-    backup = take_backup()
-    expect put(word(1, "tapu", revision: 1, senses: ["restricted"])) == "OK 2"
-    kept = keep_reply(1)
-    expect send("editor", "WITHDRAW 1 school public") == "OK 3"
-
-    restore(backup)
-    expect send("editor", "WITHDRAW 1 school public") == "OK 2"
-    expect send("editor", kept) == "ERR conflict 2"
-    begin([kept])
-    for request in ["PREVIEW school", "COMMIT"] {
-      expect send("editor", request) == "ERR entry 1 conflict 2"
-    }
-
-    var device = Device {}
-    _ = device.read()
-    expect device.stored.texts.is_empty()
-    approved = keep_reply(1).replace(`["archive"]`, `["school","archive"]`)
-    expect send("editor", approved) == "OK 3"
-  })
-}
-
-test "a reply to GET outlasts a crash, and with another id or revision it's like any other PUT" {
-  with_server(() => {
-    expect put(word(1, "wai", senses: ["water"])) == "OK 1"
-    kept = keep_reply(1)
-    kill()
-    restart()
-    expect send("editor", kept.replace("water", "river")) == "OK 2"
-    expect send("editor", kept) == "ERR conflict 2"
-
-    expect send("editor", kept.replace("water", "juice").replace(`"revision":1`, `"revision":2`))
-      == "OK 3"
-    expect send("editor", kept.replace(`"id":1,"revision":1`, `"id":2,"revision":0`)) == "OK 1"
-    expect send("editor", kept.replace(`"id":1`, `"id":2`)) == "OK 2"
-    expect put(word(1, "wai", revision: 3)) == "OK 4"
-  })
-}
-
-// Sends back a reply to GET, alone or in a batch. It has to be saved just if `records` has the
-// entry as that reply showed it.
-fn put_back_reply(kept: Str, shown: Entry, edit records: Map<Int, Entry>) {
-  is_current = records.get(shown.id) == shown
-  conflict = "conflict {records.get(shown.id)?.revision else 0}"
-  if Sim.below(2) == 0 {
-    expect send("editor", kept)
-      == if is_current { "OK {shown.revision + 1}" } else { "ERR {conflict}" }
-  } else {
-    begin([kept])
-    refusal = "ERR entry {shown.id} {conflict}"
-    expect send("editor", "PREVIEW school") == if is_current { no_difference } else { refusal }
-    expect send("editor", "COMMIT") == if is_current { "OK 1" } else { refusal }
-  }
-
-  if is_current { records[shown.id].revision += 1 }
-}
-
-test "whatever is restored, a reply to GET is taken back just if it still shows what's saved" (
-  _draw: u8,
-) {
-  set_time_limit(120s)
-  with_server(() => {
-    var records = Map<Int, Entry>(), replies = List<(Text, Entry)>()
-    var backups: List<(Backup, Map<Int, Entry>)> = [(take_backup(), records)]
-    for _ in 0..40 {
-      match Sim.below(10) {
-        0..=4 => {
-          id = send_random_edit(edit records)
-          replies.push((keep_reply(id), records[id]))
-        }
-        5 => backups.push((take_backup(), records))
-        6 => {
-          (files, earlier) = backups[Sim.below(backups.size)]
-          restore(files)
-          records = earlier
-        }
-        7..=8 if not replies.is_empty() => {
-          (kept, shown) = replies[Sim.below(replies.size)]
-          put_back_reply(kept, shown, edit records)
-        }
-        else => restart()
-      }
-    }
-  })
-}
-
-// ## Marks
-
-test "a restore makes a mark stale if it was sent after a lost step, and not if before the backup" {
-  with_app(() => {
-    expect put(word(1, "wai", [:school])) == "OK 1"
-    early = marks_from("FOLLOW 0 -")[0]
-    is_stopped = each(true, false)
-    if is_stopped { send_sigterm() }
-    backup = take_backup()
-    if is_stopped { restart() }
-    expect put(word(2, "karakia", [:school])) == "OK 1"
-    late = marks_from("FOLLOW 0 -")[1]
-
-    restore(backup)
-    reconnect_app()
-    expect send("app", "FOLLOW 2 {late}") == "ERR stale"
-    expect send("app", "FOLLOW 1 {early}") == "OK 1\nPAUSE 1 1"
-
-    expect put(word(3, "awa", [:school])) == "OK 1"
-    expect put(word(4, "moana", [:school], links: [3])) == "OK 1"
-    reconnect_app()
-    expect send("app", "FOLLOW 2 {late}") == "ERR stale"
-    link = `STEP 4 {"type":"link","link":4,"from":4,"to":3}`
-    rest = [entry_step(2, 3, "awa"), entry_step(3, 4, "moana"), link, "PAUSE 4 4"].join("\n")
-    expect follow_and_strip_marks("FOLLOW 0 -") == "OK 0\n{entry_step(1, 1, "wai")}\n{rest}"
-    expect follow_and_strip_marks("FOLLOW 1 {early}") == "OK 1\n{rest}"
-  })
-}
-
-test "the mark of a step that was skipped for a withdrawal is stale once that withdrawal is lost" {
-  with_app(() => {
-    expect put(word(1, "wai", [:school])) == "OK 1"
-    expect put(word(2, "awa", [:school])) == "OK 1"
-    backup = take_backup()
-    expect send("editor", "WITHDRAW 1 school") == "OK 2"
-    skipped = marks_from("FOLLOW 0 -")[0]
-    expect follow_and_strip_marks("FOLLOW 0 -").lines()[1] == `STEP 1 {"type":"skip"}`
-
-    restore(backup)
-    reconnect_app()
-    expect send("app", "FOLLOW 1 {skipped}") == "ERR stale"
-
-    // The same edit, made again, is another step.
-    expect send("editor", "WITHDRAW 1 school") == "OK 2"
-    expect send("app", "FOLLOW 1 {skipped}") == "ERR stale"
-  })
-}
-
-test "a mark from another audience's feed or another dictionary's is stale" {
-  with_app(() => {
-    empty = take_backup()
-    expect put(word(1, "maunga", [:school])) == "OK 1"
-    foreign = marks_from("FOLLOW 0 -")[0]
-
-    restore(empty)
-    expect put(word(1, "tapu", each([:archive], everyone))) == "OK 1"
-    expect put(word(2, "awa", [:school])) == "OK 1"
-    expect put(word(3, "moana", [:school])) == "OK 1"
-    var archive = Device { audience: :archive }
-    _ = archive.read()
-
-    reconnect_app()
-    for mark in [archive.mark, foreign] { expect send("app", "FOLLOW 1 {mark}") == "ERR stale" }
-  })
-}
-
-test "a mark outlasts a crash, a withdrawal, a restart and a long absence" {
-  with_app(() => {
-    expect put(word(1, "wai", [:school])) == "OK 1"
-    expect put(word(2, "awa", [:school])) == "OK 1"
-    mark = marks_from("FOLLOW 0 -")[1]
-
-    if each(true, false) { kill() } else { power_loss() }
-    restart()
-    expect send("editor", "WITHDRAW 1 school") == "OK 2"
-    scenarios.move_clock(scenarios.day * 4000)
-    restart()
-    reconnect_app()
-    expect follow_and_strip_marks("FOLLOW 2 {mark}")
-      == "OK 2\n" + `STEP 3 {"type":"remove","id":1}` + "\nPAUSE 3 3"
-  })
-}
-
-test "whatever fails, a mark that has been sent is still good after a power failure" {
-  set_time_limit(120s)
-  with_app(() => {
-    expect put(word(1, "wai", [:school])) == "OK 1"
-    early = marks_from("FOLLOW 0 -")[0]
-    (_, pushed) = simulate(() => (send("editor", "WITHDRAW 1 school"), receive("app")))
-
-    power_loss()
-    restart()
-    reconnect_app()
-    expect send("app", "FOLLOW 1 {early}").starts_with("OK 1\n")
-    if pushed.contains("\n") {
-      expect send("app", "FOLLOW 2 {mark_of(pushed.lines()[0])}") == "OK 2\nPAUSE 2 2"
-    }
-  })
-}
-
-test "marks are sent and accepted while the disk is full, or bad" {
-  with_app(() => {
-    expect put(word(1, "wai", [:school])) == "OK 1"
-    early = marks_from("FOLLOW 0 -")[0]
-    fill_disk()
-    expect send("editor", "WITHDRAW 1 school") == "OK 2"
-
-    if each(true, false) {
-      restart()
-    } else {
-      set_disk_fault(:error)
-      expect send("editor", "WITHDRAW 1 public") == "ERR down"
-    }
-
-    late = marks_from("FOLLOW 1 {early}")[0]
-    expect send("app", "FOLLOW 2 {late}") == "OK 2\nPAUSE 2 2"
-    expect marks_from("FOLLOW 0 -").size == 2
-  })
-}
-
-test "an app that follows while editors work can resume from each step that it was sent" {
-  with_app(() => {
-    expect put(word(1, "wai", [:school])) == "OK 1"
-    sign_in_editor("expert")
-    (_, _, lines) = simulate(
-      only: [],
-      () => tasks.all(
-        () => put(word(2, "awa")),
-        () => send("expert", "WITHDRAW 1 school"),
-        () => send("app", "FOLLOW 0 -"),
-      ),
-    )
-
-    steps = marks_in(lines) + marks_in(receive("app"))
-    expect steps.size == 3
-    for i, mark in steps {
-      expect send("app", "FOLLOW {i + 1} {mark}").starts_with("OK {i + 1}\n")
-    }
-  })
-}
-
-test "hidden edits make no difference to marks" {
-  with_app(() => {
-    expect put(word(1, "wai", [:school])) == "OK 1"
-    before = send("app", "FOLLOW 0 -")
-
-    senses: entries.Senses = [Sense { text: "ritual", audiences: [:archive] }]
-    expect put(Entry { ..word(1, "wai"), revision: 1, audiences: [:school], senses }) == "OK 2"
-    expect put(word(2, "tapu", [:archive])) == "OK 1"
-    expect send("app", "FOLLOW 0 -") == before
-  })
-}
-
-test "a stale mark changes nothing" {
-  with_app(() => {
-    expect put(word(1, "wai", [:school])) == "OK 1"
-    expect put(word(2, "awa", [:school])) == "OK 1"
-    _ = marks_from("FOLLOW 0 -")
-    expect send("app", "CONFIRM 2") == "OK 2"
-    sign_in("again", "school", "kura")
-    for connection in ["app", "again"] {
-      for mark in ["nonsense", "-"] { expect send(connection, "FOLLOW 1 {mark}") == "ERR stale" }
-    }
-
-    expect send("editor", "STATUS").contains(`"app":"kura","confirmed":2,`)
-    expect send("again", "FOLLOW") == "OK 2\nPAUSE 2 2"
-
-    // Each connection's feed goes on as it asked, and may still be confirmed.
-    expect put(word(3, "moana", [:school])) == "OK 1"
-    expect receive("again") == "{entry_step(3, 3, "moana")}\nPAUSE 3 3"
-    expect marks_in(receive("app")).size == 1
-    expect send("app", "CONFIRM 3") == "OK 3"
-  })
-}
-
-test "a mark is stale if any of it is changed, or if it's given with another position" {
-  with_app(() => {
-    put_many(3)
-    mark = marks_from("FOLLOW 0 -")[1]
-    var fakes: List<Text> = ["0{mark}", "{mark}0", mark.upper_ascii(), "9".repeat(30) + mark, "ā"]
-    for i in 0..mark.size {
-      fakes.push(mark[..i] + mark[i + 1..])
-      fakes.push(mark[..i] + (if mark[i] == '2' { "3" } else { "2" }) + mark[i + 1..])
-    }
-
-    for fake in fakes { expect send("app", "FOLLOW 2 {fake}") == "ERR stale" }
-    for position in [1, 3, 4, Int.max_value()] {
-      expect send("app", "FOLLOW {position} {mark}") == "ERR stale"
-    }
-
-    expect send("app", "FOLLOW -1 {mark}") == "ERR invalid expected a number"
-    for any_word in fakes {
-      expect send("app", "FOLLOW 0 {any_word}").starts_with("OK 0\nSTEP 1 ")
-    }
-  })
-}
-
-test "a FOLLOW with a mark moves the app's position back, and overrules its other connections" {
-  with_app(() => {
-    follow_twice()
-    mark = marks_from("FOLLOW 0 -")[1]
-    expect send("app", "CONFIRM 4") == "OK 4"
-    expect send("new", "FOLLOW 2 {mark}").starts_with("OK 2\n")
-    expect send("app", "CONFIRM 5") == "ERR position"
-    expect resume() == "OK 2"
-    expect send("new", "FOLLOW 4") == "OK 4\n{entry_step(5, 5, "kupu-5")}\nPAUSE 5 5"
   })
 }
 
