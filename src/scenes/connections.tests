@@ -1,12 +1,13 @@
 // Who may sign in, and what closes a connection.
 import sim
 import tasks
-import server/scenarios { close, write_bytes, write_bytes_until }
+import server/scenarios { close, wait, write_bytes, write_bytes_until }
 import /src/entries { Sense }
 import /src/main { with_server }
 import /src/samples { everyone, word }
-import ./helpers/as_editor { put, put_line, put_many, sign_in_editor }
+import ./helpers/as_editor { begin, put, put_line, put_many, sign_in_editor }
 import ./helpers/connection { receive, send, sign_in }
+import ./helpers/machine { next_minute }
 
 with scenarios
 
@@ -64,11 +65,13 @@ test "an app can't use an editor's commands" {
   })
 }
 
-test "a client that never signs in is dropped" {
-  with_server(() => { expect write_bytes("stranger", "", 11s).is_closed() })
-}
+// ## Lines
 
-// ## Closing
+// Sends a line that has to get just this reply, and close its connection.
+fn expect_closed_by(connection: Str, line: [u8], reply: Str) {
+  got = write_bytes(connection, concat([line, "\n"]), 1s)
+  expect got.bytes() == "{reply}\n" and got.is_closed()
+}
 
 test "a line that isn't a command closes the connection, and the lines after it aren't run" {
   with_server(() => {
@@ -78,6 +81,50 @@ test "a line that isn't a command closes the connection, and the lines after it 
     expect send("other", "GET 1") == "ERR missing"
   })
 }
+
+test "a line may end with CR LF or be padded, but not be too long or other than UTF-8" {
+  with_server(() => {
+    added = next_minute()
+    lines: List<Text> = [
+      "HELLO editor secret-token-of-hine",
+      "BEGIN",
+      put_line(word(1, "wai")),
+      "COMMIT",
+      "WITHDRAW 1 school",
+    ]
+    expect lines.map(line => send("expert", "{line}\r")) == ["OK", "OK", "HELD 1", "OK 1", "OK 2"]
+
+    for connection in ["padded", "garbled"] { sign_in(connection, "public", "site") }
+    expect send("padded", "UPDATED 1".pad_end(200)) == added
+    expect_closed_by("padded", "UPDATED 1".pad_end(300), "ERR too_long")
+    expect_closed_by("garbled", concat(["UPDATED ", [0xff]]), "ERR unknown")
+    expect_closed_by("stranger", lines[0].pad_end(2_000), "ERR too_long")
+  })
+}
+
+// ## Silence
+
+test "a client that never signs in is dropped" {
+  with_server(() => { expect write_bytes("stranger", "", 11s).is_closed() })
+}
+
+test "an editor may be silent for 30 minutes, even in a batch, and a line has 60 seconds to arrive" {
+  with_server(() => {
+    begin([put_line(word(1, "wai"))])
+    wait(29m)
+    expect put(word(2, "awa")) == "HELD 2"
+    wait(31m)
+    expect write_bytes("editor", "", 1s).is_closed()
+
+    sign_in_editor("other")
+    expect send("other", "LIST") == "OK []"
+    expect not write_bytes("other", "LI", 40s).is_closed()
+    expect not write_bytes("other", "S", 1s).is_closed()
+    expect write_bytes("other", "", 24s).is_closed()
+  })
+}
+
+// ## An app's four connections
 
 test "an app keeps just its four newest connections, whatever they're doing" (extra: u8) {
   with_server(() => {

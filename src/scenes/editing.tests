@@ -4,10 +4,10 @@ import sim
 import tasks
 import server/scenarios { close, power_loss, set_disk_fault, start, write_bytes }
 import /src/entries { Entry, Link, Sense }
-import /src/main { with_server }
+import /src/main { with_app, with_server }
 import /src/samples { word }
 import ./helpers/as_editor { get_without_stamp, put, put_line, put_linked_pair, sign_in_editor }
-import ./helpers/connection { send, sign_in }
+import ./helpers/connection { receive, send, sign_in }
 
 with scenarios
 
@@ -74,6 +74,19 @@ test "an entry with a bad link isn't saved" {
     expect put(Entry { ..word(1, "wai"), links: [Link { to: 2, audiences: [] }] })
       == "ERR bad_link 2"
     expect send("editor", "GET 1") == "ERR missing"
+  })
+}
+
+test "a PUT that leaves out its links removes them, and one whose links are null is refused" {
+  with_app(() => {
+    expect put(word(1, "hapū")) == "OK 1" and put(word(2, "whānau", links: [1])) == "OK 1"
+    expect send("app", "FOLLOW 3") == "OK 3\nPAUSE 3 3"
+
+    line = put_line(word(2, "whānau", revision: 1))
+    expect line.contains(`,"links":[]`)
+    expect send("editor", line.replace(`"links":[]`, `"links":null`)).starts_with("ERR invalid ")
+    expect send("editor", line.replace(`,"links":[]`, "")) == "OK 2"
+    expect receive("app") == `STEP 4 {"type":"unlink","link":3}` + "\nPAUSE 4 4"
   })
 }
 

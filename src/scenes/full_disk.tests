@@ -3,7 +3,7 @@ import json
 import sim
 import server/scenarios { close, power_loss, start, write_bytes_until }
 import /src/entries { Audience, Entry, Link, Sense }
-import /src/main { with_follower, with_server }
+import /src/main { with_app, with_follower, with_server }
 import /src/samples { word }
 import ./helpers/as_editor {
   begin, get_without_stamp, put, put_line, put_linked_pair, put_many, sign_in_editor,
@@ -161,6 +161,19 @@ fn send_burst(connection: Str, requests: Str) {
   })
 
   expect reply.bytes().ends_with(last)
+}
+
+test "while the disk is full, an app can save its position 100 times, and its feed then goes on" {
+  with_app(() => {
+    put_many(101)
+    expect send("app", "FOLLOW").ends_with("PAUSE 101 101")
+    fill_disk()
+    for position in 1..=100 { expect send("app", "CONFIRM {position}") == "OK {position}" }
+    expect send("app", "CONFIRM 101") == "ERR down"
+
+    expect send("editor", "WITHDRAW 1 school") == "OK 2"
+    expect receive("app") == `STEP 102 {"type":"remove","id":1}` + "\nPAUSE 102 102"
+  })
 }
 
 test "an app that keeps confirming while the disk is full doesn't stop a withdrawal" {

@@ -1,7 +1,7 @@
 // Which marks a feed accepts, and which are stale.
 import sim
 import tasks
-import server/scenarios { kill, power_loss, send_sigterm, set_disk_fault }
+import server/scenarios { close, kill, power_loss, send_sigterm, set_disk_fault }
 import /src/entries { Entry, Sense }
 import /src/main { with_app }
 import /src/samples { everyone, word }
@@ -76,6 +76,19 @@ test "a mark from another audience's feed or another dictionary's is stale" {
 
     reconnect_app()
     for mark in [archive.mark, foreign] { expect send("app", "FOLLOW 1 {mark}") == "ERR stale" }
+  })
+}
+
+test "a mark is good for any app of its audience, and for no other" {
+  with_app(() => {
+    expect put(word(1, "wai")) == "OK 1" and put(word(2, "awa")) == "OK 1"
+    request = "FOLLOW 1 {marks_from("FOLLOW 0 -")[0]}"
+
+    close("app")
+    sign_in("app", "school", "akonga")
+    expect follow_and_strip_marks(request) == "OK 1\n{entry_step(2, 2, "awa")}\nPAUSE 2 2"
+    sign_in("site", "public", "site")
+    expect send("site", request) == "ERR stale"
   })
 }
 

@@ -16,6 +16,20 @@ fn keep_reply(id: EntryId) -> Text {
   "PUT " + (send("editor", "GET {id}").strip_prefix("OK ") else panic("the entry is there"))
 }
 
+test "a stamp is always the same for one entry, and a null one counts as left out" {
+  with_server(() => {
+    wai = `PUT {"id":1,"revision":0,"headword":"wai","audiences":["school","public","archive"],"senses":[]}`
+    expect send("editor", wai) == "OK 1"
+    (kept, stamp) = (keep_reply(1), `"1x1xf4a0b2d39763985098808ac3ecc8a23c"`)
+    expect kept.ends_with(`,"stamp":` + stamp + "}")
+    expect send("editor", kept) == "OK 2"
+
+    unstamped = kept.replace(stamp, "null")
+    expect send("editor", unstamped) == "ERR conflict 2"
+    expect send("editor", unstamped.replace(`"revision":1`, `"revision":2`)) == "OK 3"
+  })
+}
+
 test "after a restore, an edit from before a withdrawal doesn't undo it" {
   with_server(() => {
     expect put(word(1, "tapu", senses: ["sacred"])) == "OK 1"
