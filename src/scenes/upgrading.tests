@@ -5,9 +5,9 @@ import /src/entries { Entry, Sense }
 import /src/main { with_app }
 import /src/samples { word }
 import ./helpers/as_app {
-  Device, entry_step, follow_and_strip_marks, marks_from, reconnect_app, updated,
+  Device, entry_step, follow_and_strip_marks, link_step, marks_from, reconnect_app, updated,
 }
-import ./helpers/as_editor { put }
+import ./helpers/as_editor { put, put_line }
 import ./helpers/connection { receive, send, sign_in }
 import ./helpers/machine { Backup, next_minute, put_back, restart, restore }
 
@@ -213,5 +213,35 @@ test "data from before stamps opens on a full disk" {
     start([])
     reconnect_app()
     expect send("app", "FOLLOW 7 {mark_before_stamps}") == "OK 7\nPAUSE 7 7"
+  })
+}
+
+// ## Data with stamps
+
+// That build opened the data above, and removed the link from 2 to 1. So a removed link is there in
+// each of its two shapes. It sent a school this mark for step 8, the last, and gave this stamp
+// for the entry 3.
+const with_stamps = embed "../../test/with_stamps/"
+const mark_with_stamps = "8x48493e5debcc2d910f89914bf184d178"
+const stamp_of_wai = "3x2x22a99d5267b80e075624dd31a592ef31"
+
+test "data with stamps keeps them and its marks, and a replay skips each link that was removed" {
+  with_app(() => {
+    restore(data_from(with_stamps))
+    expect marks_from("FOLLOW 0 -").last() == Text(mark_with_stamps)
+    expect send("app", "FOLLOW 8 {mark_with_stamps}") == "OK 8\nPAUSE 8 8"
+    expect follow_and_strip_marks("FOLLOW 0 -").lines()[3..] == [
+      `STEP 3 {"type":"skip"}`,
+      entry_step(4, 3, "wai"),
+      link_step(5, 3, 1),
+      `STEP 6 {"type":"skip"}`,
+      `STEP 7 {"type":"unlink","link":6}`,
+      `STEP 8 {"type":"unlink","link":3}`,
+      "PAUSE 8 8",
+    ]
+
+    line = put_line(word(3, "wai", revision: 2))
+    expect send("editor", line.replace(`"senses"`, "\"stamp\":\"{stamp_of_wai}\",\"senses\""))
+      == "OK 3"
   })
 }

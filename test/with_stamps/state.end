@@ -1,0 +1,2 @@
+
+4014674803 4902 6 3 4484
