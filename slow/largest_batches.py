@@ -6,7 +6,7 @@ import sys
 from pathlib import Path
 
 sys.path.append(str(Path(__file__).parent.parent / "test"))
-from harness import editor, entry, fresh_server, load, put_line, running, timed, updated
+from harness import Server, editor, entry, load, put_line, timed, updated
 
 IDS = range(2**52, 2**52 + 25_000)
 
@@ -25,7 +25,7 @@ def patient_editor():
 
 def check_most_memory():
     """Each entry has the most senses and links, and the text is almost at the limit."""
-    with fresh_server(STET_MEMORY="8G"):
+    with Server("8G") as server:
         expert = patient_editor()
         load(expert, (put_line(linked(id, 0, 0)) for id in IDS), 5_000)
         full = (
@@ -41,12 +41,12 @@ def check_most_memory():
         replies = timed("refusing", lambda: expert.ask_all(["PREVIEW school", "COMMIT"]))
         assert replies == ["ERR too_big"] * 2
 
-    with running(STET_MEMORY="8G"):
+        server.restart()
         assert set(updated(IDS)) == {"ERR missing"}
 
 
 def check_most_links_replaced():
-    with fresh_server(STET_MEMORY="8G"):
+    with Server("8G"):
         expert = patient_editor()
         for revision, link_count in enumerate([0, 79]):
             load(expert, (put_line(linked(id, revision, link_count)) for id in IDS), 2_500)

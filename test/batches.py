@@ -1,127 +1,130 @@
 #!/usr/bin/env python3
 # Runs batches at each of their limits through the built server, and kills it as it saves one.
 import json
-import shutil
 import time
 
 from harness import (
-    MAX_REFERRERS, App, Client, clock_reply, entry, put_line, ring, start_server, timed, updated,
+    MAX_REFERRERS, App, Client, Server, clock_reply, entry, put_line, ring, timed, updated,
 )
 
 
-def restart(is_empty=False):
-    global server
-    server.kill()
-    server.wait()
-    if is_empty:
-        shutil.rmtree("data")
-    server = start_server()
-    return Client("editor", "hine")
+def check_crowding():
+    with Server():
+        editor = Client("editor", "hine")
+        referrers = [entry(id, "kupu", [1]) for id in range(2, MAX_REFERRERS + 2)]
+        editor.begin([put_line(each) for each in [entry(1, "wai"), *referrers]])
+        assert editor.ask("COMMIT") == "OK 10001"
+        one_more = put_line(entry(20_000, "kupu", [1]))
+        editor.begin([one_more])
+        assert editor.ask_all(["PREVIEW school", "COMMIT"]) == ["ERR entry 20000 crowded 1"] * 2
+        editor.begin([one_more, put_line({**entry(2, "kupu"), "revision": 1})])
+        assert editor.ask("COMMIT") == "OK 2"
 
 
-def check_crowding(editor):
-    referrers = [entry(id, "kupu", [1]) for id in range(2, MAX_REFERRERS + 2)]
-    editor.begin([put_line(each) for each in [entry(1, "wai"), *referrers]])
-    assert editor.ask("COMMIT") == "OK 10001"
-    one_more = put_line(entry(20_000, "kupu", [1]))
-    editor.begin([one_more])
-    assert editor.ask_all(["PREVIEW school", "COMMIT"]) == ["ERR entry 20000 crowded 1"] * 2
-    editor.begin([one_more, put_line({**entry(2, "kupu"), "revision": 1})])
-    assert editor.ask("COMMIT") == "OK 2"
+def check_loading():
+    """Returns how long its COMMIT took."""
+    with Server() as server:
+        editor = Client("editor", "hine")
+        lines = ring(20_000)
+        timed("holding 20,000 entries", lambda: editor.begin(lines))
+        preview = json.loads(timed("previewing them", lambda: editor.ask("PREVIEW school"))[3:])
+        earliest, began = clock_reply(), time.monotonic()
+        assert timed("saving them", lambda: editor.ask("COMMIT")) == "OK 20000"
+        took = time.monotonic() - began
+        assert took < 10 and editor.feed_ends() == [80_000] * 3
+        [committed] = updated([1])
+        assert earliest <= committed <= clock_reply()
+
+        app = App("school", "tohu", "-")
+        app.catch_up(stop_at=500)
+        server.restart()
+        app.catch_up()
+        assert len(app.entries) == 20_000 and list(app.entries) == preview["added"]
+        assert len(app.links) == 60_000 and list(map(list, app.links.values())) == preview["linked"]
+        assert timed("asking for their times", lambda: updated(app.entries)) == [committed] * 20_000
+
+        editor = Client("editor", "hine")
+        editor.begin([f"WITHDRAW {id} school public archive" for id in app.entries])
+        assert timed("withdrawing them", lambda: editor.ask("COMMIT")) == "OK 20000"
+        assert editor.feed_ends() == [160_000] * 3
+        return took
 
 
-def check_loading(editor):
-    lines = ring(20_000)
-    timed("holding 20,000 entries", lambda: editor.begin(lines))
-    preview = json.loads(timed("previewing them", lambda: editor.ask("PREVIEW school"))[3:])
-    earliest, began = clock_reply(), time.monotonic()
-    assert timed("saving them", lambda: editor.ask("COMMIT")) == "OK 20000"
-    took = time.monotonic() - began
-    assert took < 10 and editor.feed_ends() == [80_000] * 3
-    [committed] = updated([1])
-    assert earliest <= committed <= clock_reply()
-
-    app = App("school", "tohu", "-")
-    app.catch_up(stop_at=500)
-    restart()
-    app.catch_up()
-    assert len(app.entries) == 20_000 and list(app.entries) == preview["added"]
-    assert len(app.links) == 60_000 and list(map(list, app.links.values())) == preview["linked"]
-    assert timed("asking for their times", lambda: updated(app.entries)) == [committed] * 20_000
-
-    editor = Client("editor", "hine")
-    editor.begin([f"WITHDRAW {id} school public archive" for id in app.entries])
-    assert timed("withdrawing them", lambda: editor.ask("COMMIT")) == "OK 20000"
-    assert editor.feed_ends() == [160_000] * 3
-
-    for part in [0.5, 0.9, 1]:
-        editor = restart(is_empty=True)
-        editor.begin(lines)
+def check_kill_while_saving(delay):
+    with Server() as server:
+        editor = Client("editor", "hine")
+        editor.begin(ring(20_000))
         editor.send("COMMIT")
-        time.sleep(took * part)
-        editor = restart()
+        time.sleep(delay)
+        server.restart()
+        editor = Client("editor", "hine")
         assert editor.feed_ends() == [0 if editor.ask("LIST") == "OK []" else 80_000] * 3
         [reply] = set(updated([1, 20_000]))
         assert (reply == "ERR missing") == (editor.feed_ends()[0] == 0)
 
 
-def check_most_edits_and_bytes(editor):
+def check_most_edits_and_bytes():
     # Short senses take the most memory for the size of their line.
     senses = [{"text": "a", "audiences": []}] * 24
     lines = [put_line({**entry(id, "a"), "senses": senses}).ljust(800) for id in range(1, 25_001)]
     withdrawals = [f"WITHDRAW {id} school" for id in range(1, 25_002)]
-    for *held, refused in [[*lines[:-1], lines[-1] + " "], withdrawals]:
-        editor.begin(held)
-        assert editor.ask(refused).startswith("ERR invalid ")
-        assert editor.ask("COMMIT") == "ERR spoiled"
+    with Server():
+        editor = Client("editor", "hine")
+        for *held, refused in [[*lines[:-1], lines[-1] + " "], withdrawals]:
+            editor.begin(held)
+            assert editor.ask(refused).startswith("ERR invalid ")
+            assert editor.ask("COMMIT") == "ERR spoiled"
 
-    for edits in [lines, withdrawals[:-1]]:
-        editor.begin(edits)
-        assert timed("saving the most edits", lambda: editor.ask("COMMIT")) == "OK 25000"
+        for edits in [lines, withdrawals[:-1]]:
+            editor.begin(edits)
+            assert timed("saving the most edits", lambda: editor.ask("COMMIT")) == "OK 25000"
 
 
-def check_most_steps(editor):
+def check_most_steps():
     def for_archive(id, targets):
         return put_line({**entry(id, "kupu", targets), "audiences": ["archive"]})
 
     # That's 500 entries and 99,500 links.
     lines = [for_archive(id, [(id + n) % 500 + 1 for n in range(199)]) for id in range(1, 501)]
-    editor.begin([*lines, for_archive(501, [])])
-    assert editor.ask_all(["PREVIEW school", "COMMIT", "LIST"]) == ["ERR too_big"] * 2 + ["OK []"]
-    editor.begin([*lines, for_archive(501, [502])])
-    assert editor.ask("COMMIT") == "ERR entry 501 bad_link 502"
-    editor.begin(lines)
-    assert editor.ask("COMMIT") == "OK 500" and editor.feed_ends() == [0, 0, 100_000]
+    with Server():
+        editor = Client("editor", "hine")
+        editor.begin([*lines, for_archive(501, [])])
+        replies = editor.ask_all(["PREVIEW school", "COMMIT", "LIST"])
+        assert replies == ["ERR too_big", "ERR too_big", "OK []"]
+        editor.begin([*lines, for_archive(501, [502])])
+        assert editor.ask("COMMIT") == "ERR entry 501 bad_link 502"
+        editor.begin(lines)
+        assert editor.ask("COMMIT") == "OK 500" and editor.feed_ends() == [0, 0, 100_000]
 
-    # Links from outside the batch count too.
-    assert editor.ask(for_archive(501, [1])) == "OK 1"
-    editor.begin([f"WITHDRAW {id} archive" for id in range(1, 501)])
-    assert editor.ask("COMMIT") == "ERR too_big"
+        # Links from outside the batch count too.
+        assert editor.ask(for_archive(501, [1])) == "OK 1"
+        editor.begin([f"WITHDRAW {id} archive" for id in range(1, 501)])
+        assert editor.ask("COMMIT") == "ERR too_big"
 
 
-def check_most_links(editor):
+def check_most_links():
     def linked(id, audiences):
         targets = [(id + n) % 999 + 1 for n in range(200)]
         return {**entry(id, "a"), "links": [{"to": to, "audiences": audiences} for to in targets]}
 
-    editor.begin([put_line(linked(id, ["archive"])) for id in range(1, 2_701)])
-    assert editor.ask("COMMIT") == "ERR too_big"
+    with Server():
+        editor = Client("editor", "hine")
+        editor.begin([put_line(linked(id, ["archive"])) for id in range(1, 2_701)])
+        assert editor.ask("COMMIT") == "ERR too_big"
 
-    # Links that nobody sees add no steps, so only their bytes limit them.
-    ids = range(1, 3_701)
-    puts = [put_line(linked(id, [])) for id in ids]
-    for edits in [puts, [f"WITHDRAW {id} school public archive" for id in ids]]:
-        editor.begin(edits)
-        assert editor.ask("PREVIEW school").endswith('"linked":[],"unlinked":[]}')
-        assert timed("saving the most links", lambda: editor.ask("COMMIT")) == "OK 3700"
+        # Links that nobody sees add no steps, so only their bytes limit them.
+        ids = range(1, 3_701)
+        puts = [put_line(linked(id, [])) for id in ids]
+        for edits in [puts, [f"WITHDRAW {id} school public archive" for id in ids]]:
+            editor.begin(edits)
+            assert editor.ask("PREVIEW school").endswith('"linked":[],"unlinked":[]}')
+            assert timed("saving the most links", lambda: editor.ask("COMMIT")) == "OK 3700"
 
 
-server = start_server()
-try:
-    for check in [
-        check_crowding, check_loading, check_most_edits_and_bytes, check_most_steps,
-        check_most_links,
-    ]:
-        check(restart(is_empty=True))
-finally:
-    server.kill()
+check_crowding()
+took = check_loading()
+for part in [0.5, 0.9, 1]:
+    check_kill_while_saving(took * part)
+check_most_edits_and_bytes()
+check_most_steps()
+check_most_links()

@@ -5,8 +5,8 @@
 import json
 
 from harness import (
-    LARGEST, MAX_REFERRERS, App, Client, clock_reply, editor, entry, fill_memory, in_parallel,
-    leak_connections, start_server, timed, updated,
+    LARGEST, LEAST_MEMORY, MAX_REFERRERS, App, Client, Server, clock_reply, editor, entry,
+    fill_memory, in_parallel, leak_connections, timed, updated,
 )
 
 # Every id has 16 digits, and a control character takes six bytes in JSON.
@@ -36,8 +36,7 @@ def withdraw_sense(id):
     assert editor().put(stored) == "ERR conflict 2"
 
 
-server = start_server(STET_MEMORY="256M")
-try:
+with Server(LEAST_MEMORY) as server:
     put_all([entry(id, "kupu") for id in TARGETS])
     put_all([entry(id, "tapu", TARGETS, SENSES) for id in HUBS])
     put_all([entry(id, "kōrero", HUBS) for id in REFERRERS])
@@ -61,12 +60,8 @@ try:
         catch_up(apps)
         assert all(hub not in app.entries for app in apps) and updated([hub]) == ["ERR missing"]
 
-        server.kill()
-        server.wait()
-        server = timed("restarting", lambda: start_server(STET_MEMORY="256M"))
+        timed("restarting", server.restart)
 
     for app in apps:
         app.catch_up()
         assert app.entries.keys() == {*TARGETS, *REFERRERS} and not app.links
-finally:
-    server.kill()

@@ -13,6 +13,7 @@ from contextlib import contextmanager, suppress
 PORT = int(os.environ["PORT"])
 EVERYONE = ["school", "public", "archive"]
 MAX_REFERRERS = 10_000
+LEAST_MEMORY = "256M"  # What README.md asks for.
 HUB, LARGEST = 1, 2**53 - 1
 SCHOOL_APPS = [f"kura{n}" for n in range(8)]
 PUBLIC_APPS = [f"app{n}" for n in range(600)]
@@ -23,39 +24,50 @@ def tokens(names):
     return ",".join(f"{name}:secret-token-of-{name}" for name in names)
 
 
-def start_server(**settings):
-    server = subprocess.Popen(
-        [os.environ["PROGRAM"], "--listen", f"127.0.0.1:{PORT}"],
-        env={
-            **os.environ,
-            "EDITOR_TOKENS": tokens(["hine"]),
-            "SCHOOL_TOKENS": tokens([*SCHOOL_APPS, "tohu"]),
-            "PUBLIC_TOKENS": tokens(["site", *PUBLIC_APPS]),
-            "ARCHIVE_TOKENS": tokens(["vault"]),
-            **settings,
-        },
-        stdout=subprocess.PIPE,
-    )
-    assert server.stdout.readline().startswith(b"listening on ")
-    return server
+TOKENS = {
+    "EDITOR_TOKENS": tokens(["hine"]),
+    "SCHOOL_TOKENS": tokens([*SCHOOL_APPS, "tohu"]),
+    "PUBLIC_TOKENS": tokens(["site", *PUBLIC_APPS]),
+    "ARCHIVE_TOKENS": tokens(["vault"]),
+}
 
 
-@contextmanager
-def running(**settings):
-    """Runs the server on the data that's there, and then kills it."""
-    server = start_server(**settings)
-    try:
-        yield server
-    finally:
-        server.kill()
-        server.wait()
+class Server:
+    """Use it in a `with`, which starts the built server on empty data, and kills it at the end."""
 
+    def __init__(self, memory=None):
+        self.memory = memory
 
-@contextmanager
-def fresh_server(**settings):
-    shutil.rmtree("data", ignore_errors=True)
-    with running(**settings) as server:
-        yield server
+    def __enter__(self):
+        shutil.rmtree("data", ignore_errors=True)
+        self.start()
+        return self
+
+    def __exit__(self, *_):
+        self.kill()
+
+    def start(self):
+        limit = {"STET_MEMORY": self.memory} if self.memory else {}
+        self.process = subprocess.Popen(
+            [os.environ["PROGRAM"], "--listen", f"127.0.0.1:{PORT}"],
+            env={**os.environ, **TOKENS, **limit},
+            stdout=subprocess.PIPE,
+        )
+        assert self.process.stdout.readline().startswith(b"listening on ")
+
+    def kill(self):
+        self.process.kill()
+        self.process.wait()
+
+    def shut_down(self):
+        self.process.terminate()
+        assert self.process.wait(timeout=20) == 0
+
+    def restart(self, memory=None):
+        """Kills it if it's running, and starts it on the same data. `memory` is a new limit."""
+        self.kill()
+        self.memory = memory or self.memory
+        self.start()
 
 
 class Client:
@@ -155,7 +167,7 @@ def put_line(entry):
 
 
 def ring(count):
-    """PUTs of the entries from 1, each with three senses of 100 bytes and links to the next three."""
+    """PUTs of the entries from 1, with three senses of 100 bytes and links to the next three."""
     senses = [letter * 100 for letter in "abc"]
     return [
         put_line(entry(id, f"kupu {id}", [(id + n) % count + 1 for n in range(3)], senses))
@@ -187,6 +199,10 @@ def clock_reply():
 def in_parallel(work, items):
     with ThreadPoolExecutor(len(items)) as pool:
         list(pool.map(work, items))
+
+
+def at_once(*jobs):
+    in_parallel(lambda job: job(), jobs)
 
 
 def timed(name, work):

@@ -6,13 +6,13 @@ import json
 import time
 
 from harness import (
-    App, editor, entry, fresh_server, hold_until_full, linked_entries, load, long_entries, put_line,
-    running, slow_apps, updated,
+    LEAST_MEMORY, App, Server, editor, entry, hold_until_full, linked_entries, load, long_entries,
+    put_line, slow_apps, updated,
 )
 
 
 def check_open_batches():
-    with fresh_server(STET_MEMORY="256M"):
+    with Server(LEAST_MEMORY):
         expert = editor()
         assert load(expert, itertools.islice(linked_entries(), 130_000), 1_000) == 130_000
         puts = list(itertools.islice(linked_entries(130_001), 20_000))
@@ -24,7 +24,7 @@ def check_open_batches():
 
 
 def check_slow_apps():
-    with fresh_server(STET_MEMORY="256M"):
+    with Server(LEAST_MEMORY):
         expert = editor()
         load(expert, long_entries(range(1, 31)), 5)
         load(expert, (put_line(entry(id, "kupu", [1])) for id in range(100, 10_100)), 2_000)
@@ -44,14 +44,14 @@ def check_slow_apps():
 
 def check_too_little_memory():
     """The data only just opens, so an edit that touches 10,000 links can't be worked out."""
-    with fresh_server():
+    with Server() as server:
         expert = editor()
         hubs = [entry(1, "tapu"), {**entry(2, "huna"), "audiences": []}]
         load(expert, map(put_line, hubs), 2)
         load(expert, (put_line(entry(id, "kupu", [1, 2])) for id in range(100, 10_100)), 2_000)
         load(expert, long_entries(range(3, 100)), 10)
 
-    with running(STET_MEMORY="64M"):
+        server.restart("64M")
         expert = editor()
         for edit in [
             "WITHDRAW 1 school public archive",

@@ -3,22 +3,20 @@
 import json
 import random
 
-from harness import (
-    editor, entry, fresh_server, load, long_entries, put_line, running, timed, updated,
-)
+from harness import Server, editor, entry, load, long_entries, put_line, timed, updated
 
 MAX_SIZE, BYTES_PER_LINK = 100_000_000, 50
 
 
 def check_long_withdrawals():
     ids, long_ids = range(1, 20_001), range(20_001, 20_201)
-    with fresh_server(STET_MEMORY="8G"):
+    with Server("8G") as server:
         expert = editor()
         load(expert, (put_line(entry(id, "kupu", senses=["a" * 900] * 4)) for id in ids), 2_000)
         expert.begin([f"WITHDRAW {id} school" for id in ids])
         assert timed("withdrawing 72 MB", lambda: expert.ask("COMMIT")) == "OK 20000"
 
-    with running(STET_MEMORY="8G"):
+        server.restart()
         expert = editor()
         assert set(updated(ids)) == {"ERR missing"}
         load(expert, long_entries(long_ids), 20)
@@ -41,7 +39,7 @@ def check_at_the_limit(seed):
     senses = ["a" * min(4_000, rest - at) for at in range(0, rest, 4_000)]
     withdrawals = [f"WITHDRAW {id} school" for id in ids]
 
-    with fresh_server(STET_MEMORY="8G"):
+    with Server("8G") as server:
         expert = editor()
         lines = (put_line(entry(id, "kupu", senses=[text] * sense_count)) for id in ids)
         assert load(expert, lines, 500 // sense_count) == count
@@ -56,7 +54,7 @@ def check_at_the_limit(seed):
         assert json.loads(expert.ask("PREVIEW school")[3:])["removed"] == list(ids)
         assert timed("saving the most text", lambda: expert.ask("COMMIT")) == f"OK {last}"
 
-    with running(STET_MEMORY="8G"):
+        server.restart()
         assert set(updated(ids)) == {"ERR missing"}
 
 

@@ -1,10 +1,10 @@
 #!/usr/bin/env python3
 # Fills the least memory that README.md allows with linked entries, and then withdraws four that
 # about 10,000 others link to, on one connection or on four.
-from harness import editor, fresh_server, linked_entries, load, updated
+from harness import LEAST_MEMORY, Server, editor, linked_entries, load, updated
 
 for connections in [1, 4]:
-    with fresh_server(STET_MEMORY="256M"):
+    with Server(LEAST_MEMORY):
         experts = [editor() for _ in range(connections)]
         assert load(experts[0], linked_entries(), 1_000) > 160_000
         for hub in [1, 2, 3, 4]:

@@ -4,8 +4,8 @@
 import json
 
 from harness import (
-    HUB, LARGEST, MAX_REFERRERS, SCHOOL_APPS, App, Client, entry, fill_memory, in_parallel,
-    leak_connections, start_server, timed,
+    HUB, LARGEST, LEAST_MEMORY, MAX_REFERRERS, SCHOOL_APPS, App, Client, Server, entry, fill_memory,
+    in_parallel, leak_connections, timed,
 )
 
 
@@ -23,17 +23,15 @@ def list_ids(editor):
     return ids
 
 
-server = start_server(STET_MEMORY="256M")
-try:
+with Server(LEAST_MEMORY) as server:
     # That's more connections than fit in this much memory.
     leaked = timed("leaking connections", lambda: leak_connections(600))
     assert Client("editor", "hine").ask("LIST") == "OK []"
     App("school", SCHOOL_APPS[0]).catch_up()
     leaked.clear()
-    server.terminate()
-    assert server.wait(timeout=20) == 0
+    server.shut_down()
 
-    server = start_server()
+with Server() as server:
     editor = Client("editor", "hine")
     assert editor.put(entry(HUB, "tapu")) == "OK 1"
     timed("saving the most links to one entry", lambda: in_parallel(put_referrers, range(2, 18)))
@@ -58,9 +56,7 @@ try:
 
     withdrawal = f"WITHDRAW {HUB} school public archive"
     assert timed("withdrawing the most linked entry", lambda: editor.ask(withdrawal)) == "OK 2"
-    server.kill()
-    server.wait()
-    server = timed("restarting", start_server)
+    timed("restarting", server.restart)
 
     apps.append(App("school", SCHOOL_APPS[0]))
     in_parallel(lambda app: app.catch_up(forbidden="tapu"), apps)
@@ -75,11 +71,9 @@ try:
         app.catch_up()
         assert len(app.links) == MAX_REFERRERS + 200
 
-    server.terminate()
-    assert server.wait(timeout=20) == 0
+    server.shut_down()
 
-    # README.md gives this as the least memory to run in.
-    server = start_server(STET_MEMORY="256M")
+    server.restart(LEAST_MEMORY)
     editor, site = Client("editor", "hine"), App("public", "site")
     timed("filling memory", lambda: fill_memory(editor))
     site.catch_up()  # This app has never confirmed, so it needs a new row.
@@ -88,10 +82,6 @@ try:
     site.catch_up(forbidden="tapu")
     assert HUB not in site.entries and len(site.links) == 200
 
-    server.kill()
-    server.wait()
-    server = start_server(STET_MEMORY="256M")
+    server.restart()
     site.catch_up()
     assert json.loads(Client("editor", "hine").ask(f"GET {HUB}")[3:])["audiences"] == []
-finally:
-    server.kill()

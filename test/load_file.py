@@ -6,7 +6,7 @@ import subprocess
 import threading
 from pathlib import Path
 
-from harness import PORT, editor, entry, fresh_server
+from harness import PORT, Server, editor, entry
 
 README = (Path(__file__).parent.parent / "README.md").read_text()
 SCRIPT = README.split("### Loading a file")[1].split("```bash\n")[1].split("```")[0]
@@ -41,7 +41,7 @@ def run_with_replies(replies):
 
 def check_loading():
     write_file(entry(id, "kupu") for id in range(1, 20_001))
-    with fresh_server():
+    with Server():
         assert run(ending="ABORT") == (0, "OK\n") and editor().ask("LIST") == "OK []"
         assert '"added":[1,2,' in Path("replies.txt").read_text()
         assert run() == (0, "OK 20000\n")
@@ -70,7 +70,7 @@ def check_every_ending():
 
 
 def check_mistakes():
-    with fresh_server():
+    with Server():
         write_file([entry(1, "wai"), entry(1, "awa")])
         assert run() == (1, "ERR invalid the batch already edits 1\n")
         assert run(token="secret-token-of-site") == (1, "ERR denied\n")

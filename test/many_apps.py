@@ -8,7 +8,7 @@ import time
 from contextlib import suppress
 from functools import partial
 
-from harness import PORT, PUBLIC_APPS, editor, entry, fresh_server, in_parallel
+from harness import LEAST_MEMORY, PORT, PUBLIC_APPS, Server, at_once, editor, entry
 
 APPS_THAT_FIT = 480
 
@@ -27,7 +27,7 @@ def sign_in(name):
 
 
 def check_editors_get_in():
-    with fresh_server(STET_MEMORY="256M"):
+    with Server(LEAST_MEMORY):
         assert editor().put(entry(1, "tapu")) == "OK 1"
         apps = list(filter(None, map(sign_in, PUBLIC_APPS)))
         assert len(apps) >= 480
@@ -43,7 +43,7 @@ def check_editors_get_in():
 def check_whatever_apps_do(seed):
     """Apps come, go and reconnect at random, and those that were refused keep trying."""
     draw, held = random.Random(seed), {name: [] for name in PUBLIC_APPS[:150]}
-    with fresh_server(STET_MEMORY="256M"):
+    with Server(LEAST_MEMORY):
         assert editor().put(entry(1, "tapu")) == "OK 1"
         for _ in range(3_000):
             name = draw.choice(list(held))
@@ -76,7 +76,7 @@ def check_whatever_apps_do(seed):
                 is_over.set()
 
         retries = [partial(keep_trying, name) for name in PUBLIC_APPS[500:]]
-        in_parallel(lambda work: work(), [edit, *retries])
+        at_once(edit, *retries)
 
 
 check_editors_get_in()

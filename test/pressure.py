@@ -8,8 +8,8 @@ import sys
 import time
 
 from harness import (
-    MAX_REFERRERS, App, editor, entry, fresh_server, hold_until_full, in_parallel, load, put_line,
-    slow_apps, updated,
+    LEAST_MEMORY, MAX_REFERRERS, App, Server, editor, entry, hold_until_full, in_parallel, load,
+    put_line, slow_apps, updated,
 )
 
 HUB_COUNT, LONG_COUNT, CONNECTIONS = 8, 12, 750
@@ -34,7 +34,7 @@ def check(seed):
                 targets += [hub for hub in hubs if hub % spacing == n % spacing]
             yield put_line(entry(id, "kupu", targets, ["a" * sense_size]))
 
-    with fresh_server(STET_MEMORY="256M"):
+    with Server(LEAST_MEMORY):
         loader, last = editor(), hubs.stop + LONG_COUNT - 1
         long_ones = (entry(id, "tapu", [], [letter * 4000] * 100) for id in range(first, last + 1))
         load(loader, map(put_line, long_ones), 1)

@@ -3,10 +3,9 @@
 # come from the system, and not from a simulation.
 import shutil
 
-from harness import App, Client, entry, start_server
+from harness import App, Client, Server, entry
 
-server = start_server()
-try:
+with Server() as server:
     editor = Client("editor", "hine")
     early, late = App("school", "kura0", "-"), App("school", "kura1", "-")
     assert editor.put(entry(1, "wai")) == "OK 1"
@@ -16,10 +15,9 @@ try:
     late.catch_up()
 
     server.kill()
-    server.wait()
     shutil.rmtree("data")
     shutil.copytree("backup", "data")
-    server = start_server()
+    server.start()
     editor = Client("editor", "hine")
     for each in [entry(3, "awa"), entry(4, "moana", [3])]:
         assert Client("school", "kura1").ask(f"FOLLOW 2 {late.mark}") == "ERR stale"
@@ -27,5 +25,3 @@ try:
 
     early.catch_up()
     assert early.entries.keys() == {1, 3, 4} and list(early.links.values()) == [(4, 3)]
-finally:
-    server.kill()
