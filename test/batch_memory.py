@@ -5,8 +5,8 @@ import json
 import socket
 
 from harness import (
-    LARGEST, LEAST_MEMORY, MAX_REFERRERS, Server, at_once, editor, entry, fill_memory, put_line,
-    ring, timed,
+    LARGEST, LEAST_MEMORY, MAX_REFERRERS, Server, at_once, entry, fill_memory, hold_until_full,
+    new_editor, put_line, ring,
 )
 
 HUBS = [LARGEST, LARGEST - 1, LARGEST - 2]
@@ -19,39 +19,24 @@ BATCHES = {
 }
 
 
-def open_until_full(edits):
-    """Opens smaller and smaller batches, until there's no room for 1,000 of these edits."""
-    holders = []
-    for count in [len(edits), 5_000, 1_000]:
-        for _ in range(100):
-            holder = editor()
-            replies = holder.ask_all(["BEGIN", *edits[:count]])
-            if replies[-1] != f"HELD {count}":
-                break
-            holders.append(holder)
-        assert set(replies[replies.index("ERR down") + 1:]) <= {"ERR spoiled"}
-        assert holder.ask("COMMIT") == "ERR spoiled"
-    return holders
-
-
-def save_hubs(loader):
+def save_hubs(editor):
     for hub in HUBS:
-        assert loader.put(entry(hub, "tapu", senses=["\x01" * 4000] * 100)) == "OK 1"
-    loader.begin([put_line(entry(id, "kōrero", HUBS)) for id in REFERRERS])
-    assert loader.ask("COMMIT") == "OK 10000"
+        assert editor.put(entry(hub, "tapu", senses=["\x01" * 4000] * 100)) == "OK 1"
+    editor.begin([put_line(entry(id, "kōrero", HUBS)) for id in REFERRERS])
+    assert editor.ask("COMMIT") == "OK 10000"
 
 
 def withdraw(hub, senses=1):
     for n in range(senses):
-        stored = json.loads(editor().ask(f"GET {hub}")[3:])
+        stored = json.loads(new_editor().ask(f"GET {hub}")[3:])
         stored["senses"][n]["audiences"] = []
-        assert editor().put(stored) == f"OK {n + 2}"
-    assert editor().ask(f"WITHDRAW {hub} school public archive") == f"OK {senses + 2}"
+        assert new_editor().put(stored) == f"OK {n + 2}"
+    assert new_editor().ask(f"WITHDRAW {hub} school public archive") == f"OK {senses + 2}"
 
 
-def withdraw_referrers(loader):
-    loader.begin([f"WITHDRAW {id} public" for id in REFERRERS[:1_000]])
-    assert loader.ask("COMMIT") == "OK 1000"
+def withdraw_referrers(editor):
+    editor.begin([f"WITHDRAW {id} public" for id in REFERRERS[:1_000]])
+    assert editor.ask("COMMIT") == "OK 1000"
 
 
 def finish(holder):
@@ -60,44 +45,45 @@ def finish(holder):
 
 
 def check_open_batches(kind):
+    edits = BATCHES[kind]
     with Server(LEAST_MEMORY):
-        loader = editor()
-        save_hubs(loader)
-        holders = timed(f"filling memory with {kind}", lambda: open_until_full(BATCHES[kind]))
-        fill_memory(loader)
+        editor = new_editor()
+        save_hubs(editor)
+        holders = hold_until_full(edits, [len(edits), 5_000, 1_000])
+        fill_memory(editor)
         if kind != "withdrawals":
-            withdraw_referrers(loader)
+            withdraw_referrers(editor)
 
-        holders += open_until_full(BATCHES["withdrawals"])
+        holders += hold_until_full(BATCHES["withdrawals"], [25_000, 5_000, 1_000])
         withdraw(HUBS[0])
-        loader.begin([f"WITHDRAW {HUBS[1]} school public archive"])
-        assert loader.ask("COMMIT") == "OK 1"
+        editor.begin([f"WITHDRAW {HUBS[1]} school public archive"])
+        assert editor.ask("COMMIT") == "OK 1"
 
-        fill_memory(loader)
+        fill_memory(editor)
         at_once(lambda: finish(holders[0]), lambda: withdraw(HUBS[2], 10))
-        assert loader.ask("GET 1") == "ERR missing"
+        assert editor.ask("GET 1") == "ERR missing"
 
         # Their memory comes back when their connections end.
         for holder in holders:
             holder.socket.shutdown(socket.SHUT_WR)
             assert holder.lines.read() == b""
-        loader.begin(ring(3_000))
-        assert loader.ask("COMMIT") == "OK 3000"
+        editor.begin(ring(3_000))
+        assert editor.ask("COMMIT") == "OK 3000"
 
 
 def check_steps_that_do_not_fit():
     """There's room to hold this batch, but its 60,000 steps would take the withdrawals' room."""
     with Server(LEAST_MEMORY):
-        loader = editor()
-        save_hubs(loader)
-        holder, other = editor(), editor()
+        editor = new_editor()
+        save_hubs(editor)
+        holder, other = new_editor(), new_editor()
         holder.begin([put_line(entry(id, "a", REFERRERS[id:id + 200])) for id in range(1, 101)])
         other.begin(ring(1_000))
-        fill_memory(loader)
+        fill_memory(editor)
         assert other.ask("ABORT") == "OK"
         assert holder.ask("COMMIT") == "ERR down"
-        assert loader.put(entry(1, "wai")) == "OK 1"
-        withdraw_referrers(loader)
+        assert editor.put(entry(1, "wai")) == "OK 1"
+        withdraw_referrers(editor)
 
 
 for kind in BATCHES:

@@ -4,13 +4,13 @@ import json
 import time
 
 from harness import (
-    MAX_REFERRERS, App, Client, Server, clock_reply, entry, put_line, ring, timed, updated,
+    MAX_REFERRERS, App, Server, clock_reply, entry, new_editor, put_line, ring, timed, updated,
 )
 
 
 def check_crowding():
     with Server():
-        editor = Client("editor", "hine")
+        editor = new_editor()
         referrers = [entry(id, "kupu", [1]) for id in range(2, MAX_REFERRERS + 2)]
         editor.begin([put_line(each) for each in [entry(1, "wai"), *referrers]])
         assert editor.ask("COMMIT") == "OK 10001"
@@ -24,7 +24,7 @@ def check_crowding():
 def check_loading():
     """Returns how long its COMMIT took."""
     with Server() as server:
-        editor = Client("editor", "hine")
+        editor = new_editor()
         lines = ring(20_000)
         timed("holding 20,000 entries", lambda: editor.begin(lines))
         preview = json.loads(timed("previewing them", lambda: editor.ask("PREVIEW school"))[3:])
@@ -43,7 +43,7 @@ def check_loading():
         assert len(app.links) == 60_000 and list(map(list, app.links.values())) == preview["linked"]
         assert timed("asking for their times", lambda: updated(app.entries)) == [committed] * 20_000
 
-        editor = Client("editor", "hine")
+        editor = new_editor()
         editor.begin([f"WITHDRAW {id} school public archive" for id in app.entries])
         assert timed("withdrawing them", lambda: editor.ask("COMMIT")) == "OK 20000"
         assert editor.feed_ends() == [160_000] * 3
@@ -52,12 +52,12 @@ def check_loading():
 
 def check_kill_while_saving(delay):
     with Server() as server:
-        editor = Client("editor", "hine")
+        editor = new_editor()
         editor.begin(ring(20_000))
         editor.send("COMMIT")
         time.sleep(delay)
         server.restart()
-        editor = Client("editor", "hine")
+        editor = new_editor()
         assert editor.feed_ends() == [0 if editor.ask("LIST") == "OK []" else 80_000] * 3
         [reply] = set(updated([1, 20_000]))
         assert (reply == "ERR missing") == (editor.feed_ends()[0] == 0)
@@ -69,7 +69,7 @@ def check_most_edits_and_bytes():
     lines = [put_line({**entry(id, "a"), "senses": senses}).ljust(800) for id in range(1, 25_001)]
     withdrawals = [f"WITHDRAW {id} school" for id in range(1, 25_002)]
     with Server():
-        editor = Client("editor", "hine")
+        editor = new_editor()
         for *held, refused in [[*lines[:-1], lines[-1] + " "], withdrawals]:
             editor.begin(held)
             assert editor.ask(refused).startswith("ERR invalid ")
@@ -87,7 +87,7 @@ def check_most_steps():
     # That's 500 entries and 99,500 links.
     lines = [for_archive(id, [(id + n) % 500 + 1 for n in range(199)]) for id in range(1, 501)]
     with Server():
-        editor = Client("editor", "hine")
+        editor = new_editor()
         editor.begin([*lines, for_archive(501, [])])
         replies = editor.ask_all(["PREVIEW school", "COMMIT", "LIST"])
         assert replies == ["ERR too_big", "ERR too_big", "OK []"]
@@ -108,7 +108,7 @@ def check_most_links():
         return {**entry(id, "a"), "links": [{"to": to, "audiences": audiences} for to in targets]}
 
     with Server():
-        editor = Client("editor", "hine")
+        editor = new_editor()
         editor.begin([put_line(linked(id, ["archive"])) for id in range(1, 2_701)])
         assert editor.ask("COMMIT") == "ERR too_big"
 

@@ -5,8 +5,8 @@
 import json
 
 from harness import (
-    LARGEST, LEAST_MEMORY, MAX_REFERRERS, App, Client, Server, clock_reply, editor, entry,
-    fill_memory, in_parallel, leak_connections, timed, updated,
+    LARGEST, LEAST_MEMORY, MAX_REFERRERS, App, Server, clock_reply, entry, fill_memory, in_parallel,
+    leak_connections, new_editor, timed, updated,
 )
 
 # Every id has 16 digits, and a control character takes six bytes in JSON.
@@ -18,7 +18,7 @@ SENSES = ["\x01" * 4000] * 100
 
 def put_all(entries):
     def put_share(first):
-        editor = Client("editor", "hine")
+        editor = new_editor()
         for each in entries[first::16]:
             assert editor.put(each) == "OK 1"
 
@@ -30,10 +30,10 @@ def catch_up(apps):
 
 
 def withdraw_sense(id):
-    stored = json.loads(editor().ask(f"GET {id}")[3:])
+    stored = json.loads(new_editor().ask(f"GET {id}")[3:])
     stored["senses"][0]["audiences"] = ["archive"]
-    assert editor().put(stored) == "OK 2"
-    assert editor().put(stored) == "ERR conflict 2"
+    assert new_editor().put(stored) == "OK 2"
+    assert new_editor().put(stored) == "ERR conflict 2"
 
 
 with Server(LEAST_MEMORY) as server:
@@ -44,9 +44,9 @@ with Server(LEAST_MEMORY) as server:
     school, marked, archive = apps
 
     for hub in HUBS:
-        timed("filling memory", lambda: fill_memory(editor()))
+        timed("filling memory", lambda: fill_memory(new_editor()))
         stalled = leak_connections(20)
-        assert len(json.loads(editor().ask("LIST")[3:])) == 1000
+        assert len(json.loads(new_editor().ask("LIST")[3:])) == 1000
 
         earliest = clock_reply()
         withdraw_sense(hub)
@@ -56,7 +56,7 @@ with Server(LEAST_MEMORY) as server:
         assert archive.entries[hub] == ("tapu", SENSES)
 
         withdrawal = f"WITHDRAW {hub} school public archive"
-        assert timed("withdrawing", lambda: editor().ask(withdrawal)) == "OK 3"
+        assert timed("withdrawing", lambda: new_editor().ask(withdrawal)) == "OK 3"
         catch_up(apps)
         assert all(hub not in app.entries for app in apps) and updated([hub]) == ["ERR missing"]
 

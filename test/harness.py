@@ -107,6 +107,10 @@ class Client:
         return [latest[audience] for audience in EVERYONE]
 
 
+def new_editor():
+    return Client("editor", "hine")
+
+
 class App:
     """An app's copy of the dictionary, which it checks after every step. To use marks, give "-"."""
 
@@ -230,15 +234,11 @@ def leak_connections(count):
     return leaked
 
 
-def editor():
-    return Client("editor", "hine")
-
-
-def load(loader, lines, size):
+def load(editor, lines, size):
     """Saves PUTs in batches of this size until memory is full, and returns how many were saved."""
     lines, saved = iter(lines), 0
     while batch := list(itertools.islice(lines, size)):
-        replies = loader.ask_all(["BEGIN", *batch, "COMMIT"])
+        replies = editor.ask_all(["BEGIN", *batch, "COMMIT"])
         if replies[-1] != f"OK {len(batch)}":
             assert "ERR down" in replies, replies[-1]
             break
@@ -250,13 +250,15 @@ def hold_until_full(edits, counts):
     """Opens batches of each size in turn, until one is refused. Returns their connections."""
     holders = []
     for count in counts:
-        while True:
-            holder = editor()
+        for _ in range(100):
+            holder = new_editor()
             replies = holder.ask_all(["BEGIN", *edits[:count]])
             if replies[-1] != f"HELD {count}":
-                assert "ERR down" in replies, replies[-1]
                 break
             holders.append(holder)
+        assert "ERR down" in replies, replies[-1]
+        assert set(replies[replies.index("ERR down") + 1:]) <= {"ERR spoiled"}
+        assert holder.ask("COMMIT") == "ERR spoiled"
     return holders
 
 

@@ -3,7 +3,7 @@
 import json
 import random
 
-from harness import Server, editor, entry, load, long_entries, put_line, timed, updated
+from harness import Server, entry, load, long_entries, new_editor, put_line, timed, updated
 
 MAX_SIZE, BYTES_PER_LINK = 100_000_000, 50
 
@@ -11,18 +11,18 @@ MAX_SIZE, BYTES_PER_LINK = 100_000_000, 50
 def check_long_withdrawals():
     ids, long_ids = range(1, 20_001), range(20_001, 20_201)
     with Server("8G") as server:
-        expert = editor()
-        load(expert, (put_line(entry(id, "kupu", senses=["a" * 900] * 4)) for id in ids), 2_000)
-        expert.begin([f"WITHDRAW {id} school" for id in ids])
-        assert timed("withdrawing 72 MB", lambda: expert.ask("COMMIT")) == "OK 20000"
+        editor = new_editor()
+        load(editor, (put_line(entry(id, "kupu", senses=["a" * 900] * 4)) for id in ids), 2_000)
+        editor.begin([f"WITHDRAW {id} school" for id in ids])
+        assert timed("withdrawing 72 MB", lambda: editor.ask("COMMIT")) == "OK 20000"
 
         server.restart()
-        expert = editor()
+        editor = new_editor()
         assert set(updated(ids)) == {"ERR missing"}
-        load(expert, long_entries(long_ids), 20)
-        expert.begin([f"WITHDRAW {id} school public archive" for id in long_ids])
-        assert json.loads(expert.ask("PREVIEW school")[3:])["removed"] == list(long_ids)
-        assert expert.ask("COMMIT") == "OK 200"
+        load(editor, long_entries(long_ids), 20)
+        editor.begin([f"WITHDRAW {id} school public archive" for id in long_ids])
+        assert json.loads(editor.ask("PREVIEW school")[3:])["removed"] == list(long_ids)
+        assert editor.ask("COMMIT") == "OK 200"
 
 
 def check_at_the_limit(seed):
@@ -40,19 +40,19 @@ def check_at_the_limit(seed):
     withdrawals = [f"WITHDRAW {id} school" for id in ids]
 
     with Server("8G") as server:
-        expert = editor()
+        editor = new_editor()
         lines = (put_line(entry(id, "kupu", senses=[text] * sense_count)) for id in ids)
-        assert load(expert, lines, 500 // sense_count) == count
-        assert expert.put(entry(last, "kupu", ids[:link_count])) == "OK 1"
+        assert load(editor, lines, 500 // sense_count) == count
+        assert editor.put(entry(last, "kupu", ids[:link_count])) == "OK 1"
 
-        ends = expert.feed_ends()
-        expert.begin([*withdrawals, put_line({**entry(last, "kupua", [], senses), "revision": 1})])
-        assert expert.ask_all(["PREVIEW public", "COMMIT"]) == ["ERR too_big"] * 2
-        assert expert.feed_ends() == ends
+        ends = editor.feed_ends()
+        editor.begin([*withdrawals, put_line({**entry(last, "kupua", [], senses), "revision": 1})])
+        assert editor.ask_all(["PREVIEW public", "COMMIT"]) == ["ERR too_big"] * 2
+        assert editor.feed_ends() == ends
 
-        expert.begin([*withdrawals, put_line({**entry(last, "kupu", [], senses), "revision": 1})])
-        assert json.loads(expert.ask("PREVIEW school")[3:])["removed"] == list(ids)
-        assert timed("saving the most text", lambda: expert.ask("COMMIT")) == f"OK {last}"
+        editor.begin([*withdrawals, put_line({**entry(last, "kupu", [], senses), "revision": 1})])
+        assert json.loads(editor.ask("PREVIEW school")[3:])["removed"] == list(ids)
+        assert timed("saving the most text", lambda: editor.ask("COMMIT")) == f"OK {last}"
 
         server.restart()
         assert set(updated(ids)) == {"ERR missing"}

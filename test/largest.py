@@ -4,13 +4,13 @@
 import json
 
 from harness import (
-    HUB, LARGEST, LEAST_MEMORY, MAX_REFERRERS, SCHOOL_APPS, App, Client, Server, entry, fill_memory,
-    in_parallel, leak_connections, timed,
+    HUB, LARGEST, LEAST_MEMORY, MAX_REFERRERS, SCHOOL_APPS, App, Server, entry, fill_memory,
+    in_parallel, leak_connections, new_editor, timed,
 )
 
 
 def put_referrers(first):
-    editor = Client("editor", "hine")
+    editor = new_editor()
     for id in range(first, MAX_REFERRERS + 2, 16):
         assert editor.put(entry(id, f"kōrero {id}", [HUB])) == "OK 1"
 
@@ -26,13 +26,13 @@ def list_ids(editor):
 with Server(LEAST_MEMORY) as server:
     # That's more connections than fit in this much memory.
     leaked = timed("leaking connections", lambda: leak_connections(600))
-    assert Client("editor", "hine").ask("LIST") == "OK []"
+    assert new_editor().ask("LIST") == "OK []"
     App("school", SCHOOL_APPS[0]).catch_up()
     leaked.clear()
     server.shut_down()
 
 with Server() as server:
-    editor = Client("editor", "hine")
+    editor = new_editor()
     assert editor.put(entry(HUB, "tapu")) == "OK 1"
     timed("saving the most links to one entry", lambda: in_parallel(put_referrers, range(2, 18)))
     assert editor.put(entry(20_000, "kotahi atu", [HUB])) == f"ERR crowded {HUB}"
@@ -45,7 +45,7 @@ with Server() as server:
     for field in ["senses", "links"]:
         too_many = {**largest, "revision": 1, field: largest[field] + largest[field][:1]}
         assert editor.put(too_many).startswith("ERR invalid ")
-    assert Client("editor", "hine").ask("PUT " + " " * (4 << 20)) == "ERR too_long"
+    assert new_editor().ask("PUT " + " " * (4 << 20)) == "ERR too_long"
     assert list_ids(editor) == [*range(1, MAX_REFERRERS + 2), LARGEST]
 
     apps = [App("school", name) for name in SCHOOL_APPS[1:]] + [App("school", "tohu", "-")]
@@ -64,7 +64,7 @@ with Server() as server:
         assert app.entries.keys() == {*range(2, MAX_REFERRERS + 2), LARGEST}
         assert len(app.links) == 200
 
-    editor = Client("editor", "hine")
+    editor = new_editor()
     approved_again = {**entry(HUB, "tapu"), "revision": 2}
     assert timed("approving it again", lambda: editor.put(approved_again)) == "OK 3"
     for app in [apps[0], App("archive", "vault")]:
@@ -74,7 +74,7 @@ with Server() as server:
     server.shut_down()
 
     server.restart(LEAST_MEMORY)
-    editor, site = Client("editor", "hine"), App("public", "site")
+    editor, site = new_editor(), App("public", "site")
     timed("filling memory", lambda: fill_memory(editor))
     site.catch_up()  # This app has never confirmed, so it needs a new row.
     assert HUB in site.entries
@@ -84,4 +84,4 @@ with Server() as server:
 
     server.restart()
     site.catch_up()
-    assert json.loads(Client("editor", "hine").ask(f"GET {HUB}")[3:])["audiences"] == []
+    assert json.loads(new_editor().ask(f"GET {HUB}")[3:])["audiences"] == []

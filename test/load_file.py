@@ -6,7 +6,7 @@ import subprocess
 import threading
 from pathlib import Path
 
-from harness import PORT, Server, editor, entry
+from harness import PORT, Server, entry, new_editor
 
 README = (Path(__file__).parent.parent / "README.md").read_text()
 SCRIPT = README.split("### Loading a file")[1].split("```bash\n")[1].split("```")[0]
@@ -42,7 +42,7 @@ def run_with_replies(replies):
 def check_loading():
     write_file(entry(id, "kupu") for id in range(1, 20_001))
     with Server():
-        assert run(ending="ABORT") == (0, "OK\n") and editor().ask("LIST") == "OK []"
+        assert run(ending="ABORT") == (0, "OK\n") and new_editor().ask("LIST") == "OK []"
         assert '"added":[1,2,' in Path("replies.txt").read_text()
         assert run() == (0, "OK 20000\n")
         assert run() == run(ending="ABORT") == (1, "ERR entry 1 conflict 1\n")

@@ -8,7 +8,7 @@ import time
 from contextlib import suppress
 from functools import partial
 
-from harness import LEAST_MEMORY, PORT, PUBLIC_APPS, Server, at_once, editor, entry
+from harness import LEAST_MEMORY, PORT, PUBLIC_APPS, Server, at_once, entry, new_editor
 
 APPS_THAT_FIT = 480
 
@@ -28,11 +28,11 @@ def sign_in(name):
 
 def check_editors_get_in():
     with Server(LEAST_MEMORY):
-        assert editor().put(entry(1, "tapu")) == "OK 1"
+        assert new_editor().put(entry(1, "tapu")) == "OK 1"
         apps = list(filter(None, map(sign_in, PUBLIC_APPS)))
         assert len(apps) >= 480
 
-        editors = [editor() for _ in range(8)]
+        editors = [new_editor() for _ in range(8)]
         assert editors[0].ask("WITHDRAW 1 public") == "OK 2"
         for app in apps:
             assert app.readline() == b'STEP 2 {"type":"remove","id":1}\n'
@@ -44,7 +44,7 @@ def check_whatever_apps_do(seed):
     """Apps come, go and reconnect at random, and those that were refused keep trying."""
     draw, held = random.Random(seed), {name: [] for name in PUBLIC_APPS[:150]}
     with Server(LEAST_MEMORY):
-        assert editor().put(entry(1, "tapu")) == "OK 1"
+        assert new_editor().put(entry(1, "tapu")) == "OK 1"
         for _ in range(3_000):
             name = draw.choice(list(held))
             own, total = held[name], sum(map(len, held.values()))
@@ -70,7 +70,7 @@ def check_whatever_apps_do(seed):
             try:
                 for revision in range(2, 22):
                     time.sleep(0.05)
-                    editors = [editor() for _ in range(8)]
+                    editors = [new_editor() for _ in range(8)]
                     assert editors[-1].ask("WITHDRAW 1 school") == f"OK {revision}"
             finally:
                 is_over.set()

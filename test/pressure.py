@@ -8,7 +8,7 @@ import sys
 import time
 
 from harness import (
-    LEAST_MEMORY, MAX_REFERRERS, App, Server, editor, entry, hold_until_full, in_parallel, load,
+    LEAST_MEMORY, MAX_REFERRERS, App, Server, entry, hold_until_full, in_parallel, load, new_editor,
     put_line, slow_apps, updated,
 )
 
@@ -35,24 +35,24 @@ def check(seed):
             yield put_line(entry(id, "kupu", targets, ["a" * sense_size]))
 
     with Server(LEAST_MEMORY):
-        loader, last = editor(), hubs.stop + LONG_COUNT - 1
+        editor, last = new_editor(), hubs.stop + LONG_COUNT - 1
         long_ones = (entry(id, "tapu", [], [letter * 4000] * 100) for id in range(first, last + 1))
-        load(loader, map(put_line, long_ones), 1)
-        last += load(loader, ordinary_entries(last), 250)
+        load(editor, map(put_line, long_ones), 1)
+        last += load(editor, ordinary_entries(last), 250)
 
         withdrawals = [f"WITHDRAW {id} public" for id in range(hubs.stop, hubs.stop + 10_000)]
         puts = list(itertools.islice(ordinary_entries(last), 100))
         holders = hold_until_full(puts, [100]) + hold_until_full(withdrawals, [10_000, 2_000])
         while len(holders) + app_count < CONNECTIONS:
-            holders.append(editor())
+            holders.append(new_editor())
             holders[-1].ask_all(["BEGIN", *(f"WITHDRAW {id} school" for id in range(1, 400))])
 
         def withdraw(hub):
-            line, expert = f"WITHDRAW {hub} school public archive", editor()
+            line = f"WITHDRAW {hub} school public archive"
             if hub % 4:
-                assert expert.ask(line) == "OK 2"
+                assert new_editor().ask(line) == "OK 2"
             else:
-                assert expert.ask_all(["BEGIN", line, "COMMIT"]) == ["OK", "HELD 1", "OK 1"]
+                assert new_editor().ask_all(["BEGIN", line, "COMMIT"]) == ["OK", "HELD 1", "OK 1"]
 
         with slow_apps(app_count):
             time.sleep(3)

@@ -3,10 +3,10 @@
 # come from the system, and not from a simulation.
 import shutil
 
-from harness import App, Client, Server, entry
+from harness import App, Client, Server, entry, new_editor
 
 with Server() as server:
-    editor = Client("editor", "hine")
+    editor = new_editor()
     early, late = App("school", "kura0", "-"), App("school", "kura1", "-")
     assert editor.put(entry(1, "wai")) == "OK 1"
     early.catch_up()
@@ -18,7 +18,7 @@ with Server() as server:
     shutil.rmtree("data")
     shutil.copytree("backup", "data")
     server.start()
-    editor = Client("editor", "hine")
+    editor = new_editor()
     for each in [entry(3, "awa"), entry(4, "moana", [3])]:
         assert Client("school", "kura1").ask(f"FOLLOW 2 {late.mark}") == "ERR stale"
         assert editor.put(each) == "OK 1"
