@@ -5,8 +5,8 @@ import json
 import socket
 
 from harness import (
-    LARGEST, LEAST_MEMORY, MAX_REFERRERS, Server, at_once, entry, fill_memory, hold_until_full,
-    new_editor, put_line, ring,
+    LARGEST, LEAST_MEMORY, LONGEST_SENSES, MAX_REFERRERS, Server, at_once, entry, fill_memory,
+    hold_until_full, new_editor, put_line, ring,
 )
 
 HUBS = [LARGEST, LARGEST - 1, LARGEST - 2]
@@ -21,7 +21,7 @@ BATCHES = {
 
 def save_hubs(editor):
     for hub in HUBS:
-        assert editor.put(entry(hub, "tapu", senses=["\x01" * 4000] * 100)) == "OK 1"
+        assert editor.put(entry(hub, "tapu", senses=LONGEST_SENSES)) == "OK 1"
     editor.begin([put_line(entry(id, "kōrero", HUBS)) for id in REFERRERS])
     assert editor.ask("COMMIT") == "OK 10000"
 

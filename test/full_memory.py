@@ -5,24 +5,14 @@
 import json
 
 from harness import (
-    LARGEST, LEAST_MEMORY, MAX_REFERRERS, App, Server, clock_reply, entry, fill_memory, in_parallel,
-    leak_connections, new_editor, timed, updated,
+    LARGEST, LEAST_MEMORY, LONGEST_SENSES, MAX_REFERRERS, App, Server, clock_reply, entry,
+    fill_memory, in_parallel, leak_connections, new_editor, put_all, timed, updated,
 )
 
-# Every id has 16 digits, and a control character takes six bytes in JSON.
+# Every id has 16 digits.
 HUBS = [LARGEST, LARGEST - 1]
 TARGETS = range(LARGEST - 300, LARGEST - 100)
 REFERRERS = range(LARGEST - 1000 - MAX_REFERRERS, LARGEST - 1000)
-SENSES = ["\x01" * 4000] * 100
-
-
-def put_all(entries):
-    def put_share(first):
-        editor = new_editor()
-        for each in entries[first::16]:
-            assert editor.put(each) == "OK 1"
-
-    in_parallel(put_share, range(16))
 
 
 def catch_up(apps):
@@ -38,7 +28,7 @@ def withdraw_sense(id):
 
 with Server(LEAST_MEMORY) as server:
     put_all([entry(id, "kupu") for id in TARGETS])
-    put_all([entry(id, "tapu", TARGETS, SENSES) for id in HUBS])
+    put_all([entry(id, "tapu", TARGETS, LONGEST_SENSES) for id in HUBS])
     put_all([entry(id, "kōrero", HUBS) for id in REFERRERS])
     apps = [App("school", "kura0"), App("school", "tohu", "-"), App("archive", "vault")]
     school, marked, archive = apps
@@ -52,8 +42,8 @@ with Server(LEAST_MEMORY) as server:
         withdraw_sense(hub)
         assert earliest <= updated([hub])[0] <= clock_reply()
         catch_up(apps)
-        assert school.entries[hub] == marked.entries[hub] == ("tapu", SENSES[1:])
-        assert archive.entries[hub] == ("tapu", SENSES)
+        assert school.entries[hub] == marked.entries[hub] == ("tapu", LONGEST_SENSES[1:])
+        assert archive.entries[hub] == ("tapu", LONGEST_SENSES)
 
         withdrawal = f"WITHDRAW {hub} school public archive"
         assert timed("withdrawing", lambda: new_editor().ask(withdrawal)) == "OK 3"

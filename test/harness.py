@@ -14,7 +14,8 @@ PORT = int(os.environ["PORT"])
 EVERYONE = ["school", "public", "archive"]
 MAX_REFERRERS = 10_000
 LEAST_MEMORY = "256M"  # What README.md asks for.
-HUB, LARGEST = 1, 2**53 - 1
+LARGEST = 2**53 - 1
+LONGEST_SENSES = ["\x01" * 4000] * 100  # A control character takes six bytes in JSON.
 SCHOOL_APPS = [f"kura{n}" for n in range(8)]
 PUBLIC_APPS = [f"app{n}" for n in range(600)]
 FILLER_IDS = iter(range(30_000, 60_000))
@@ -232,6 +233,17 @@ def leak_connections(count):
         leaked.append(Client("public", "site"))
         leaked[-1].send("FOLLOW")
     return leaked
+
+
+def put_all(entries):
+    """Saves new entries one at a time, on 16 connections."""
+
+    def put_share(first):
+        editor = new_editor()
+        for each in entries[first::16]:
+            assert editor.put(each) == "OK 1"
+
+    in_parallel(put_share, range(16))
 
 
 def load(editor, lines, size):

@@ -8,7 +8,10 @@ import time
 from contextlib import suppress
 from functools import partial
 
-from harness import LEAST_MEMORY, PORT, PUBLIC_APPS, Server, at_once, entry, new_editor
+from harness import (
+    LEAST_MEMORY, PORT, PUBLIC_APPS, App, Server, at_once, entry, leak_connections, new_editor,
+    timed,
+)
 
 APPS_THAT_FIT = 480
 
@@ -38,6 +41,16 @@ def check_editors_get_in():
             assert app.readline() == b'STEP 2 {"type":"remove","id":1}\n'
         for each in editors:
             assert json.loads(each.ask("GET 1")[3:])["revision"] == 2
+
+
+def check_one_app_cannot_leak_them_all():
+    with Server(LEAST_MEMORY) as server:
+        # That's more connections than fit in this much memory.
+        leaked = timed("leaking connections", lambda: leak_connections(600))
+        assert new_editor().ask("LIST") == "OK []"
+        App("school", "kura0").catch_up()
+        leaked.clear()
+        server.shut_down()
 
 
 def check_whatever_apps_do(seed):
@@ -80,4 +93,5 @@ def check_whatever_apps_do(seed):
 
 
 check_editors_get_in()
+check_one_app_cannot_leak_them_all()
 check_whatever_apps_do(seed=1)
