@@ -1,5 +1,5 @@
 #!/usr/bin/env python3
-# Has more apps sign in than there's room for, all from the editors' own address.
+# Editors can sign in when more apps want to than there's room for, all from the editors' address.
 import json
 import random
 import socket

@@ -1,12 +1,13 @@
 #!/usr/bin/env python3
-# Fills the least memory that README.md allows with batches of each kind, and has other editors make
-# the largest withdrawals while those are open, previewed and committed.
+# Batches that fill the least memory allowed can't stop other editors' largest withdrawals, whether
+# they're open, being previewed or being committed.
+import itertools
 import json
 import socket
 
 from harness import (
     LARGEST, LEAST_MEMORY, LONGEST_SENSES, MAX_REFERRERS, Server, at_once, entry, fill_memory,
-    hold_until_full, new_editor, put_line, ring,
+    hold_until_full, linked_entries, load, new_editor, put_line, ring, updated,
 )
 
 HUBS = [LARGEST, LARGEST - 1, LARGEST - 2]
@@ -44,7 +45,7 @@ def finish(holder):
         assert reply in ["ERR down", "ERR entry 1 missing"] or reply.startswith("OK {"), reply
 
 
-def check_open_batches(kind):
+def check_batches_of(kind):
     edits = BATCHES[kind]
     with Server(LEAST_MEMORY):
         editor = new_editor()
@@ -86,6 +87,19 @@ def check_steps_that_do_not_fit():
         withdraw_referrers(editor)
 
 
+def check_a_well_linked_dictionary():
+    with Server(LEAST_MEMORY):
+        editor = new_editor()
+        assert load(editor, itertools.islice(linked_entries(), 130_000), 1_000) == 130_000
+        puts = list(itertools.islice(linked_entries(130_001), 20_000))
+        holders = hold_until_full(puts, [20_000, 5_000, 1_000]) + [new_editor()]
+        holders[-1].begin([f"WITHDRAW {id} public" for id in range(1_001, 16_001)])
+        for hub in [1, 2, 3, 4]:
+            assert editor.ask(f"WITHDRAW {hub} school public archive") == "OK 2"
+        assert updated([1, 2, 3, 4]) == ["ERR missing"] * 4
+
+
 for kind in BATCHES:
-    check_open_batches(kind)
+    check_batches_of(kind)
 check_steps_that_do_not_fit()
+check_a_well_linked_dictionary()
