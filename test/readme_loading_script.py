@@ -1,5 +1,5 @@
 #!/usr/bin/env python3
-# Runs README.md's script for loading a file against the built server.
+# README.md's script for loading a file reports success only if the batch was saved.
 import json
 import socket
 import subprocess

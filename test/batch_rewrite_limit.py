@@ -1,5 +1,5 @@
 #!/usr/bin/env python3
-# Commits short batches that rewrite a great deal, with plenty of memory.
+# With plenty of memory, a batch may rewrite 100,000,000 bytes and no more, however short it is.
 import json
 import random
 

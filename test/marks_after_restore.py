@@ -1,6 +1,6 @@
 #!/usr/bin/env python3
-# Copies the built server's data as it runs, and later puts that back. Here the keys behind marks
-# come from the system, and not from a simulation.
+# A restore makes just the marks of lost steps stale. Here the keys behind marks come from the
+# system, and not from a simulation, and the backup is copied as the server runs.
 import shutil
 
 from harness import App, Client, Server, entry, new_editor
