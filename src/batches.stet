@@ -3,7 +3,8 @@ import ./differences { Difference }
 import ./entries { Audience, Edit, Edits, EntryId }
 import ./rejection { Rejection }
 import ./room
-import ./state { can_save, database, save_urgently, try_out }
+import ./saving { save_urgently, try_a_write, try_out }
+import ./state { database }
 
 const max_edits = 25_000
 const max_bytes = 20_000_000
@@ -94,7 +95,7 @@ pub fn Batch.commit(self) -> Size {
 // Saves a batch that adds something, unless that would use up what's kept for withdrawals. The
 // store alone would let it use the disk's reserve if it removed anything too.
 fn save_if_room(edits: Edits) {
-  has_disk = can_save()
+  has_disk = try_a_write()
   most_steps = room.steps_that_fit(Audience.all.size * differences.max_steps)
   room.save_addition((state, now) => {
     before = state.step_count()

@@ -7,8 +7,9 @@ import ./entries { Audience, Edit, EntryId }
 import ./feed { Position }
 import ./rejection { Rejection }
 import ./room
+import ./saving { save_urgently }
 import ./stamps { stamped, StampedEntry }
-import ./state { database, save_urgently, State }
+import ./state { database, State }
 import ./wire { parse_id }
 
 // The largest entry fits in this, even if all of its text is written as `\u` escapes.

@@ -13,6 +13,7 @@ import ./editors
 import ./no_hints  // so that it's proved
 import ./positions
 import ./room
+import ./saving
 import ./state { database, State }
 import ./talk
 
@@ -51,8 +52,8 @@ fn main() {
   options = cli.read<Options>("feeds")
   keyring = access.read_keyring()
   data: Path = options.data?.path() else "data"
-  with saved_state.Store = database.open_in(data, state.store_options) {
-    state.prepare_marks()
+  with saved_state.Store = database.open_in(data, saving.store_options) {
+    saving.prepare_marks()
     database.upkeep().run(() => run_listener(options.listen, keyring))
   }
 }

@@ -5,7 +5,8 @@ import server/slots
 import ./access { App }
 import ./feed { Position }
 import ./rejection { Rejection }
-import ./state { Change, database, save, save_urgently }
+import ./saving { Change, save, save_urgently }
+import ./state { database }
 
 // An app starts a new round each time that it says where its copy is. What it read in an earlier
 // round may have been lost, and can no longer be confirmed.

@@ -2,7 +2,8 @@
 import tasks
 import server/config
 import ./rejection { Rejection }
-import ./state { Change, database, save }
+import ./saving { Change, save }
+import ./state { database }
 
 // Once memory is nearly full, the runtime stops any task that needs much of it. So the dictionary
 // and the open batches stop growing this far short, which leaves room for the largest withdrawal,

@@ -1,9 +1,6 @@
 // The stored data, and the rules that every change to it has to follow.
 part up_to_date
 
-import error
-import system
-import server/rules
 import server/saved_state
 import server/store
 import ./dictionary { are_distinct, Dictionary }
@@ -28,11 +25,6 @@ pub type State {
 pub State is store.Tables
 
 pub const database = saved_state.Database<State>.new()
-
-// A batch has limits of its own, which PREVIEW can check too.
-pub const store_options: saved_state.Options = saved_state.Options {
-  max_change_bytes: system.no_limit,
-}
 
 pub fn State.new() -> State { State {} }
 
@@ -145,25 +137,18 @@ pub fn State.mark_at(self, audience: Audience, position: Position) -> Text {
   @marks.mark(audience, position, @feed(audience).latest) else panic("a feed has a key at its end")
 }
 
-fn State.can_mark(self, audience: Audience) -> Bool {
+pub fn State.can_mark(self, audience: Audience) -> Bool {
   @marks.covers(audience, @feed(audience).latest)
 }
 
 // Gives a key to each feed that has grown since its last one.
-fn State.cover_feeds(edit self, new_key: [u8]) {
+pub fn State.cover_feeds(edit self, new_key: [u8]) {
   for audience in Audience.all { @marks.cover(audience, @feed(audience).latest, new_key) }
 }
 
-fn State.rewrite_keys(edit self) {
+// Writes each feed's newest key again as it is.
+pub fn State.rewrite_keys(edit self) {
   for audience in Audience.all { @marks.rewrite(audience, @feed(audience).latest) }
-}
-
-// Data from before there were marks has no keys until its next change, so this makes an empty one.
-pub fn prepare_marks() fails Rejection {
-  is_ready = Audience.all.all(audience => database.state().can_mark(audience))
-  if not is_ready {
-    save_urgently((_, _) => {})
-  }
 }
 
 // ## Apps' positions
@@ -339,51 +324,4 @@ pub fn State.apply_batch(edit self, edits: Edits, now: Moment) {
     @dictionary,
     :archive,
   )
-}
-
-// ## Saving
-
-// A change is given the time at which it gets its turn.
-pub type Change<T: Copy + Owned> = pure fn(edit State, Moment) -> T fails Rejection uses nothing
-
-// Runs `apply` on a draft of the State, and waits until its edits are on disk. If it fails, they're
-// discarded. Any steps that it adds are saved together with the key that marks them.
-pub fn save<T: Copy + Owned>(apply: Change<T>) -> T fails Rejection { run_change(:save, apply) }
-
-// Like `save`, but it may use the store's reserve when the disk or memory is full.
-pub fn save_urgently<T: Copy + Owned>(apply: Change<T>) -> T fails Rejection {
-  run_change(:save_urgently, apply)
-}
-
-// Like `save`, but it saves nothing. Long work that's run this way takes its turn among the
-// changes, so it doesn't compete with a withdrawal for memory, and apps are sent their steps
-// meanwhile.
-pub fn try_out<T: Copy + Owned>(apply: Change<T>) -> T fails Rejection {
-  run_change(:discard, apply)
-}
-
-type Ending = save | save_urgently | discard
-
-fn run_change<T: Copy + Owned>(ending: Ending, apply: Change<T>) -> T fails Rejection {
-  database.change(rules.no_caller(), (state, tx) => {
-    match ending {
-      :save => {}
-      :save_urgently => tx.allow_when_full()
-      :discard => tx.rollback()
-    }
-
-    // After the clock is set back, `tx.now` repeats the last change's time, and that may be hidden.
-    answer = apply(edit state, Clock.now())
-    state.cover_feeds(Random.bytes(marks.key_size))
-    answer
-  }) catch error.Error(failure) {
-    Log.line("can't save a change: {failure}")
-    fail Rejection.down
-  }
-}
-
-// The store doesn't say whether its disk is full, so this tries a write that changes nothing.
-pub fn can_save() -> Bool {
-  save((state, _) => state.rewrite_keys()) catch _ { return false }
-  true
 }
