@@ -1,13 +1,11 @@
 // A batch that an editor has open. It belongs to one connection, and ends with it.
+import ./batch_limits { max_edits, max_sent_bytes, max_steps_per_feed }
 import ./differences { Difference }
 import ./entries { Audience, Edit, Edits, EntryId }
 import ./rejection { Rejection }
 import ./room
 import ./saving { save_urgently, try_a_write, try_out }
 import ./state { database }
-
-const max_edits = 25_000
-const max_bytes = 20_000_000
 
 // A batch that only takes things away, in up to this many bytes, may be held on a loan when there's
 // no other room for it. That's enough for the most edits that it could have.
@@ -20,8 +18,8 @@ const tiny_batch_bytes = 200
 pub type Batch {
   edits: Edits = [],
   shares: Map<EntryId, room.Share>,  // One for each entry that it edits.
-  bytes: Size = 0,                   // The size of the edits' lines, without their endings.
-  only_takes_away: Bool = true,      // As of when each edit was held.
+  sent_bytes: Size = 0,
+  only_takes_away: Bool = true,  // As of when each edit was held.
   is_spoiled: Bool = false,
   loan: room.Loan? = none,
 }
@@ -46,12 +44,15 @@ pub fn Batch.hold(edit self, line: [u8], parse: fn([u8]) -> Edit fails Rejection
 
 fn Batch.add(edit self, take change: Edit, bytes: Size) {
   if @edits.size >= max_edits { fail Rejection.invalid("a batch may have {max_edits} edits") }
-  if bytes > max_bytes - @bytes { fail Rejection.invalid("a batch may have {max_bytes} bytes") }
+  if bytes > max_sent_bytes - @sent_bytes {
+    fail Rejection.invalid("a batch may have {max_sent_bytes} bytes")
+  }
+
   if @shares.has(change.id()) {
     fail Rejection.invalid("the batch already edits {change.id()}")
   }
 
-  @bytes += bytes
+  @sent_bytes += bytes
   @only_takes_away = @only_takes_away and database.state().dictionary.only_loses_by(change)
   @shares[change.id()] = room.take_share()
   @edits.push(Frozen.of(change))
@@ -65,8 +66,8 @@ fn Batch.add(edit self, take change: Edit, bytes: Size) {
 // Returns whether there's room for all that the batch now holds.
 fn Batch.find_room(edit self) -> Bool {
   if room.can_hold_edits(@only_takes_away) { return true }
-  if not @only_takes_away or @bytes > small_batch_bytes { return false }
-  if @bytes <= tiny_batch_bytes { return true }
+  if not @only_takes_away or @sent_bytes > small_batch_bytes { return false }
+  if @sent_bytes <= tiny_batch_bytes { return true }
   if @loan is none { @loan = room.borrow(:small_batches, small_batch_loan) }
   @loan is not none
 }
@@ -96,7 +97,7 @@ pub fn Batch.commit(self) -> Size {
 // store alone would let it use the disk's reserve if it removed anything too.
 fn save_if_room(edits: Edits) {
   has_disk = try_a_write()
-  most_steps = room.steps_that_fit(Audience.all.size * differences.max_steps)
+  most_steps = room.steps_that_fit(Audience.all.size * max_steps_per_feed)
   room.save_addition((state, now) => {
     before = state.step_count()
     state.apply_batch(edits, now)

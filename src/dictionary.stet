@@ -1,5 +1,6 @@
 // The editors' records, with every audience's material in them.
 import server/store
+import ./batch_limits { bytes_per_replaced_link }
 import ./entries { Article, Audience, Edit, Edits, Entry, EntryId }
 import ./rejection { Rejection }
 import ./stamps { Stamp, stamp_of }
@@ -7,10 +8,6 @@ import ./stamps { Stamp, stamp_of }
 // A withdrawal removes every link to an entry in one change, so this keeps that change small enough
 // to save.
 const max_referrers = 10_000
-
-// What a saved link adds to the size of a PUT that replaces it, as it's slow to take out of the
-// index.
-const replaced_link_size = 50
 
 pub data EntryIndexes { target: store.Index<EntryId> }
 
@@ -156,12 +153,12 @@ pub fn Dictionary.all_referrers(self, id: EntryId) -> List<EntryId> {
   @entries.all_with_key(it => it.target, id).keys()
 }
 
-// How much an edit rewrites, in bytes. Even a WITHDRAW saves all of its entry again.
-pub fn Dictionary.size_of(self, change: Edit) -> Size {
+// What an edit counts toward its batch's `max_rewritten_bytes`.
+pub fn Dictionary.bytes_rewritten_by(self, change: Edit) -> Size {
   match change {
     :put(entry, _) => {
       replaced = @entries.read(entry.id, stored => stored.links.size) else 0
-      entry.text_size() + replaced * replaced_link_size
+      entry.text_size() + replaced * bytes_per_replaced_link
     }
     :withdraw(id, _) => @entries.read(id, stored => stored.text_size()) else 0
   }

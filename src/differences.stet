@@ -1,14 +1,12 @@
 // What a batch changes for one audience. It's worked out from what that audience may see before and
 // after, so neither the order of the edits nor anything hidden shows in it.
 import json { Json }
+import ./batch_limits { max_steps_per_feed }
 import ./dictionary { Dictionary }
 import ./entries { Audience, EntryId }
 import ./feed { Ends, Feed, Replica }
 import ./publishing { leads_to, link_all, mirrors }
 import ./rejection { Rejection }
-
-// The most steps that one batch may add to a feed.
-pub const max_steps = 100_000
 
 // PREVIEW replies with this, and COMMIT adds a step for each item. Each list is in rising order.
 pub data Difference is Json {
@@ -112,7 +110,7 @@ pub fn between(
     are_entries_changed(difference.changed, before, after, audience)
   }
 
-  if difference.step_count() > max_steps { fail Rejection.too_big }
+  if difference.step_count() > max_steps_per_feed { fail Rejection.too_big }
   difference
 }
 
@@ -164,7 +162,7 @@ fn links_gained(
     add_links(edit links, from, gained)
 
     // A short batch can touch millions of links, so this stops before they fill memory.
-    if links.size > max_steps { fail Rejection.too_big }
+    if links.size > max_steps_per_feed { fail Rejection.too_big }
   }
 
   sorted_links(links)

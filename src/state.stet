@@ -3,6 +3,7 @@ part up_to_date
 
 import server/saved_state
 import server/store
+import ./batch_limits { max_rewritten_bytes }
 import ./dictionary { are_distinct, Dictionary }
 import ./differences { Difference, publishing_catches_up }
 import ./entries { Audience, Edits, Entry, EntryId }
@@ -235,9 +236,6 @@ fn State.edit_entry(
 
 // ## Batches
 
-// The most that a batch may rewrite. With the limits on edits and steps, this bounds its change.
-const max_batch_size = 100_000_000
-
 // What a batch changes for each audience.
 data Plan { school: Difference, public: Difference, archive: Difference }
 
@@ -259,7 +257,8 @@ fn plan_batch(edit dictionary: Dictionary, edits: Edits) -> Plan {
   }
 
   // This comes first, since a batch that's too big may not even fit in memory.
-  if edits.sum(change => dictionary.size_of(change)) > max_batch_size { fail Rejection.too_big }
+  rewritten = edits.sum(change => dictionary.bytes_rewritten_by(change))
+  if rewritten > max_rewritten_bytes { fail Rejection.too_big }
 
   before = copy dictionary
   dictionary.edit_all(edits)
