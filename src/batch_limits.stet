@@ -12,7 +12,7 @@ pub const max_sent_bytes = 20_000_000
 // ## What saving it takes
 //
 // A short line can cause a great deal of work. A batch that goes past one of these is `too_big` to
-// preview or commit (state.stet and differences.stet).
+// preview or commit (planning.stet and differences.stet).
 
 // The total size of the edited entries' text. Even a WITHDRAW saves all of its entry again.
 pub const max_rewritten_bytes = 100_000_000

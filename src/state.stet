@@ -3,12 +3,12 @@ part up_to_date
 
 import server/saved_state
 import server/store
-import ./batch_limits { max_rewritten_bytes }
 import ./dictionary { are_distinct, Dictionary }
 import ./differences { Difference, publishing_catches_up }
 import ./entries { Audience, Edits, Entry, EntryId }
 import ./feed { empty_replica, Feed, Position, Replica }
 import ./marks { Marks }
+import ./planning { plan_batch }
 import ./publishing { dates_changes, leads_to, Message, mirrors }
 import ./rejection { Rejection }
 import ./stamps { Stamp }
@@ -235,40 +235,6 @@ fn State.edit_entry(
 }
 
 // ## Batches
-
-// What a batch changes for each audience.
-data Plan { school: Difference, public: Difference, archive: Difference }
-
-fn Plan.difference(self, audience: Audience) -> read Difference {
-  match audience {
-    :school => @school
-    :public => @public
-    :archive => @archive
-  }
-}
-
-// Makes a batch's edits to a dictionary. PREVIEW and COMMIT share this, so they can't disagree.
-fn plan_batch(edit dictionary: Dictionary, edits: Edits) -> Plan {
-  claim dictionary.revises(old dictionary)
-  claim if succeeds {
-    result.school.is_between(old dictionary, dictionary, :school)
-      and result.public.is_between(old dictionary, dictionary, :public)
-      and result.archive.is_between(old dictionary, dictionary, :archive)
-  }
-
-  // This comes first, since a batch that's too big may not even fit in memory.
-  rewritten = edits.sum(change => dictionary.bytes_rewritten_by(change))
-  if rewritten > max_rewritten_bytes { fail Rejection.too_big }
-
-  before = copy dictionary
-  dictionary.edit_all(edits)
-  edited = edits.map(change => change.id())
-  Plan {
-    school: differences.between(before, dictionary, edited, :school),
-    public: differences.between(before, dictionary, edited, :public),
-    archive: differences.between(before, dictionary, edited, :archive),
-  }
-}
 
 pub fn State.preview(self, edits: Edits, audience: Audience) -> Difference {
   var draft = copy @dictionary
