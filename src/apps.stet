@@ -3,6 +3,7 @@ import json
 import time
 import server/listener
 import ./access { App }
+import ./budget
 import ./dictionary { Dictionary }
 import ./entries { Article, EntryId }
 import ./feed { Position }
@@ -19,10 +20,6 @@ const max_line_size = 256
 // The feed stops this many steps after the last one that was confirmed. So an app's confirmations
 // can't pile up unread, and leave both sides waiting to write.
 const window = 1_000
-
-// Any connection may hold a line of this size while its app reads. A longer one needs a loan, so
-// that slow apps can't take the memory that withdrawals need.
-const short_line_size = 4 << 10
 
 const after_senses = "]}"
 
@@ -104,7 +101,7 @@ fn next_line(app: App, edit cursor: Cursor) -> Line? {
     cursor.sent += 1
     cursor.has_paused = false
     text = step_line(state, app, cursor, state.message_at(app.audience, cursor.sent))
-    if text.size <= short_line_size { return :short(text) }
+    if text.size <= budget.max_short_line_size { return :short(text) }
 
     // Sending a line makes a copy of it.
     loan =
@@ -144,7 +141,7 @@ fn send_by_senses(edit connection: listener.Connection, app: App, outline: Outli
     loop {
       piece = outline.piece(app, index, sent) else fail listener.EndReason.aborted
       wire.send_now(edit connection, piece)
-      if piece.size < short_line_size { break }
+      if piece.size < budget.piece_size { break }
       sent += piece.size
     }
   }
@@ -158,7 +155,7 @@ fn Outline.piece(self, app: App, index: Size, sent: Size) -> List<u8>? {
   if state.feed(app.audience).last_step_of(@id) != @last_step { return none }
   sense = state.dictionary.sense(@id, app.audience, index) else panic("new text gets a new step")
   text = if index == 0 { json.encode(sense) } else { ",{json.encode(sense)}" }
-  copy text.bytes[sent..].first_items(short_line_size)
+  copy text.bytes[sent..].first_items(budget.piece_size)
 }
 
 // Returns none if there may be a step to send before a line has come.

@@ -1,19 +1,12 @@
 // A batch that an editor has open. It belongs to one connection, and ends with it.
 import ./batch_limits { max_edits, max_sent_bytes, max_steps_per_feed }
+import ./budget
 import ./differences { Difference }
 import ./entries { Audience, Edit, Edits, EntryId }
 import ./rejection { Rejection }
 import ./room
 import ./saving { save_urgently, try_a_write, try_out }
 import ./state { database }
-
-// A batch that only takes things away, in up to this many bytes, may be held on a loan when there's
-// no other room for it. That's enough for the most edits that it could have.
-const small_batch_bytes = 8_000
-const small_batch_loan = 256 << 10
-
-// One of up to this many bytes takes less memory than its connection does, so it needs no loan.
-const tiny_batch_bytes = 200
 
 pub type Batch {
   edits: Edits = [],
@@ -65,11 +58,15 @@ fn Batch.add(edit self, take change: Edit, bytes: Size) {
 
 // Returns whether there's room for all that the batch now holds.
 fn Batch.find_room(edit self) -> Bool {
-  if room.can_hold_edits(@only_takes_away) { return true }
-  if not @only_takes_away or @sent_bytes > small_batch_bytes { return false }
-  if @sent_bytes <= tiny_batch_bytes { return true }
-  if @loan is none { @loan = room.borrow(:small_batches, small_batch_loan) }
-  @loan is not none
+  match budget.batch_kind(@only_takes_away, @sent_bytes) {
+    :addition | :large_withdrawal => room.can_hold_edits(@only_takes_away)
+    :small_withdrawal => {
+      if room.can_hold_edits(@only_takes_away) { return true }
+      if @loan is none { @loan = room.borrow(:small_batches, budget.small_batch_loan) }
+      @loan is not none
+    }
+    :tiny_withdrawal => true
+  }
 }
 
 pub fn Batch.preview(self, audience: Audience) -> Difference {

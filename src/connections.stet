@@ -1,17 +1,12 @@
 // Keeps apps from taking the connections that editors need. One that's following may be silent for
 // ever, so nothing else would end those that an app has leaked.
 import net
+import runtime
 import server/listener
 import ./access { App }
+import ./budget
 
 const max_per_app = 4
-
-// Apps' connections are counted at this size, which is more than the listener allows for one. So it
-// has slots to spare for a flood of apps that are being turned away.
-const memory_per_app = 256 << 10
-
-// They also leave this many slots where it's file descriptors that run out first.
-const kept_from_apps = 32
 
 // Each app's connections, oldest first, and how many there are in all.
 type SocketTable { sockets: Map<Text, List<net.ConnId>> = Map(), count: Size = 0 }
@@ -46,6 +41,6 @@ fn SocketTable.remove(edit self, app: Str, socket: net.ConnId) {
 
 // An app's fifth connection is always let in, so that dead ones can't keep it from its feed.
 pub fn admit(app: App, socket: net.ConnId, options: listener.Options) -> Seat? {
-  for_apps = listener.Options { ..options, memory_per_connection: memory_per_app }
-  Sockets.add(app.key(), socket, for_apps.effective_max_connections() - kept_from_apps)
+  slots = options.effective_max_connections()
+  Sockets.add(app.key(), socket, budget.max_app_connections(slots, runtime.read(:memory_limit)))
 }

@@ -1,27 +1,10 @@
-// Keeps enough memory free for withdrawals.
+// Keeps enough memory free for withdrawals, by counting what's in use against budget.stet.
 import tasks
 import server/config
+import ./budget
 import ./rejection { Rejection }
 import ./saving { Change, save }
 import ./state { database }
-
-// Once memory is nearly full, the runtime stops any task that needs much of it. So the dictionary
-// and the open batches stop growing this far short, which leaves room for the largest withdrawal,
-// every connection, and all that's lent below.
-const spare_memory = 56 << 20
-
-// A withdrawal may copy much of each feed's table of links, so there's this much more for each row.
-const spare_per_link = 14
-
-// Batches that only take things away may hold this much of the spare memory, between them.
-const lent_to_batches = 12 << 20
-
-// The runtime counts a held edit itself as long-lived memory, but not what its connection uses to
-// keep track of it, which is up to this many bytes.
-const overhead_per_edit = 128
-
-// About the most memory that a step takes once it's saved, with its link's rows.
-const bytes_per_step = 200
 
 // How many edits all of the open batches hold.
 type Tally { edits: Size = 0 }
@@ -45,8 +28,8 @@ fn give_back() { Held.add(-1) }
 
 // What else the spare memory is lent for, and the most that all connections may have for that.
 pub table Purpose | most: Size {
-  long_lines      | 6 << 20
-  small_batches   | 3 << 20
+  long_lines      | budget.for_long_lines
+  small_batches   | budget.for_small_batches
 }
 
 type Ledger { lent: Map<Purpose, Size> = Map() }
@@ -71,24 +54,27 @@ pub fn borrow(purpose: Purpose, bytes: Size) -> Loan? {
 }
 
 fn has_spare(bytes: Size) -> Bool {
-  for_links = database.state().link_count() * spare_per_link
-  config.has_memory_for_growth(bytes + for_links + Held.count() * overhead_per_edit)
+  for_links = database.state().link_count() * budget.spare_per_link
+  config.has_memory_for_growth(bytes + for_links + Held.count() * budget.overhead_per_edit)
 }
 
 pub fn can_hold_edits(only_take_away: Bool) -> Bool {
-  has_spare(if only_take_away { spare_memory - lent_to_batches } else { spare_memory })
+  has_spare(if only_take_away { budget.spare - budget.for_large_batches } else { budget.spare })
 }
 
 // Returns how many of this many new steps there's memory to keep, to within an eighth.
 pub fn steps_that_fit(most: Size) -> Size {
   var steps = most
-  while steps > 0 and not has_spare(spare_memory + steps * bytes_per_step) { steps = steps * 7 / 8 }
+  while steps > 0 and not has_spare(budget.spare + steps * budget.bytes_per_step) {
+    steps = steps * 7 / 8
+  }
+
   steps
 }
 
 // Saves edits that add something, unless memory is full.
 pub fn save_addition<T: Copy + Owned>(apply: Change<T>) -> T fails Rejection {
-  has_room = has_spare(spare_memory)
+  has_room = has_spare(budget.spare)
   if not has_room { Log.line("memory is full, so only withdrawals are accepted") }
   save((state, now) => {
     // A conflict is reported first, since trying again wouldn't help.

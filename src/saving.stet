@@ -8,7 +8,7 @@ import ./marks
 import ./rejection { Rejection }
 import ./state { database, State }
 
-// A batch has limits of its own, which PREVIEW can check too.
+// A batch has limits of its own (batch_limits.stet), which PREVIEW can check too.
 pub const store_options: saved_state.Options = saved_state.Options {
   max_change_bytes: system.no_limit,
 }

@@ -4,6 +4,7 @@ import tasks
 import server/listener
 import ./access { Keyring }
 import ./apps
+import ./budget
 import ./connections
 import ./editors
 import ./rejection { Rejection }
@@ -12,9 +13,6 @@ import ./wire
 const max_hello_size = 1_024
 const hello_timeout = 10s
 
-// About twice what a connection needs to save the largest batch.
-const max_memory = 2 << 30
-
 pub const options: listener.Options = listener.Options {
   idle_timeout: 30m,
   read_timeout: 60s,
@@ -22,8 +20,8 @@ pub const options: listener.Options = listener.Options {
   shutdown_timeout: 4s,
   behind_proxy: true,  // Or apps could use up the share of an address that editors have too.
   files_per_connection: 0,
-  memory_per_connection: 160 << 10,
-  limits: tasks.Limits { cpu: :per_slice(10s), memory: max_memory },
+  memory_per_connection: budget.memory_per_slot,
+  limits: tasks.Limits { cpu: :per_slice(10s), memory: budget.max_memory_per_connection },
 }
 
 pub fn handle_connection(edit connection: listener.Connection, keyring: Keyring) {
