@@ -10,14 +10,14 @@ import ./state { database }
 
 pub type Batch {
   edits: Edits = [],
-  shares: Map<EntryId, room.Share>,  // One for each entry that it edits.
+  edited_ids: Set<EntryId> = Set(),
   sent_bytes: Size = 0,
   only_takes_away: Bool = true,  // As of when each edit was held.
   is_spoiled: Bool = false,
-  loan: room.Loan? = none,
+  loans: room.BatchLoans,
 }
 
-pub fn Batch.new() -> Batch { Batch { shares: Map() } }
+pub fn Batch.new() -> Batch { Batch { loans: room.BatchLoans() } }
 
 pub fn Batch.check_unspoiled(self) {
   if @is_spoiled { fail Rejection.spoiled }
@@ -28,7 +28,7 @@ pub fn Batch.check_unspoiled(self) {
 pub fn Batch.hold(edit self, line: [u8], parse: fn([u8]) -> Edit fails Rejection) -> Size {
   @check_unspoiled()
   @add(parse(line), line.size) catch rejection {
-    self = Batch { shares: Map(), is_spoiled: true }
+    self = Batch { loans: room.BatchLoans(), is_spoiled: true }
     fail rejection
   }
 
@@ -41,31 +41,17 @@ fn Batch.add(edit self, take change: Edit, bytes: Size) {
     fail Rejection.invalid("a batch may have {max_sent_bytes} bytes")
   }
 
-  if @shares.has(change.id()) {
+  if not @edited_ids.add(change.id()) {
     fail Rejection.invalid("the batch already edits {change.id()}")
   }
 
   @sent_bytes += bytes
   @only_takes_away = @only_takes_away and database.state().dictionary.only_loses_by(change)
-  @shares[change.id()] = room.take_share()
   @edits.push(Frozen.of(change))
 
-  if not @find_room() {
+  if not @loans.cover(budget.batch_kind(@only_takes_away, @sent_bytes), @edits.size) {
     Log.line("memory is full, so a batch is spoiled")
     fail Rejection.down
-  }
-}
-
-// Returns whether there's room for all that the batch now holds.
-fn Batch.find_room(edit self) -> Bool {
-  match budget.batch_kind(@only_takes_away, @sent_bytes) {
-    :addition | :large_withdrawal => room.can_hold_edits(@only_takes_away)
-    :small_withdrawal => {
-      if room.can_hold_edits(@only_takes_away) { return true }
-      if @loan is none { @loan = room.borrow(:small_batches, budget.small_batch_loan) }
-      @loan is not none
-    }
-    :tiny_withdrawal => true
   }
 }
 

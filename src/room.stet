@@ -6,61 +6,77 @@ import ./rejection { Rejection }
 import ./saving { Change, save }
 import ./state { database }
 
-// How many edits all of the open batches hold.
-type Tally { edits: Size = 0 }
+// ## Loans
 
-shared port Held = Tally { count, add }
-default Held = Tally {}
+// What connections hold that the runtime doesn't count as long-lived memory.
+pub type Purpose = edit_overhead | small_batches | long_lines
 
-fn Tally.count(self) -> Size { @edits }
-
-fn Tally.add(edit self, edits: Int) { @edits += edits }
-
-// One edit's part of the tally. It's given back however its batch or its connection ends.
-pub unique type Share {} cleanup give_back()
-
-pub fn take_share() -> Share {
-  Held.add(1)
-  Share {}
-}
-
-fn give_back() { Held.add(-1) }
-
-// What else the spare memory is lent for, and the most that all connections may have for that.
-pub table Purpose | most: Size {
-  long_lines      | budget.for_long_lines
-  small_batches   | budget.for_small_batches
+// The most that all connections may have for a purpose. The overhead of held edits has no limit of
+// its own, since it counts toward full memory.
+table most_for(purpose: Purpose) -> Size? {
+  :edit_overhead => none
+  :small_batches => budget.for_small_batches
+  :long_lines    => budget.for_long_lines
 }
 
 type Ledger { lent: Map<Purpose, Size> = Map() }
 
-shared port Loans = Ledger { lend, repay }
+shared port Loans = Ledger { total, lend, repay }
 default Loans = Ledger {}
+
+fn Ledger.total(self, purpose: Purpose) -> Size { @lent.get(purpose) else 0 }
 
 fn Ledger.lend(edit self, purpose: Purpose, bytes: Size) -> Bool {
   edit lent = @lent.get_or_insert(purpose, 0)
-  if bytes > purpose.most - lent { return false }
+  if most_for(purpose) is some(most) and bytes > most - lent { return false }
   lent += bytes
   true
 }
 
 fn Ledger.repay(edit self, purpose: Purpose, bytes: Size) { @lent[purpose] -= bytes }
 
-// It's repaid however its connection ends.
+// It's repaid when it's dropped, however its connection ends.
 pub unique type Loan { purpose: Purpose, bytes: Size } cleanup Loans.repay(purpose, bytes)
 
 pub fn borrow(purpose: Purpose, bytes: Size) -> Loan? {
   if Loans.lend(purpose, bytes) { Loan { purpose, bytes } } else { none }
 }
 
+// Whether the dictionary and the open batches leave this many bytes.
 fn has_spare(bytes: Size) -> Bool {
   for_links = database.state().link_count() * budget.spare_per_link
-  config.has_memory_for_growth(bytes + for_links + Held.count() * budget.overhead_per_edit)
+  config.has_memory_for_growth(bytes + for_links + Loans.total(:edit_overhead))
 }
 
-pub fn can_hold_edits(only_take_away: Bool) -> Bool {
-  has_spare(if only_take_away { budget.spare - budget.for_large_batches } else { budget.spare })
+// ## Open batches
+
+// What one open batch has borrowed.
+pub type BatchLoans { overhead: Loan? = none, small_batch: Loan? = none }
+
+pub fn BatchLoans.new() -> BatchLoans { BatchLoans {} }
+
+// Borrows what a batch needs for all that it now holds, and returns whether there's room for that.
+pub fn BatchLoans.cover(edit self, kind: budget.BatchKind, edit_count: Size) -> Bool {
+  @overhead = borrow(:edit_overhead, edit_count * budget.overhead_per_edit)
+  match kind {
+    :addition => has_spare(budget.spare)
+    :large_withdrawal => has_room_for_large_batches()
+    :small_withdrawal => has_room_for_large_batches() or @borrow_as_small_batch()
+    :tiny_withdrawal => true
+  }
 }
+
+fn has_room_for_large_batches() -> Bool { has_spare(budget.spare - budget.for_large_batches) }
+
+fn BatchLoans.borrow_as_small_batch(edit self) -> Bool {
+  if @small_batch is none {
+    @small_batch = borrow(:small_batches, budget.small_batch_loan)
+  }
+
+  @small_batch is not none
+}
+
+// ## Saving
 
 // Returns how many of this many new steps there's memory to keep, to within an eighth.
 pub fn steps_that_fit(most: Size) -> Size {
