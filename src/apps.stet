@@ -1,17 +1,14 @@
 // An app's side of the protocol: it follows its feed, and confirms its position as it reads.
-import json
 import time
 import server/listener
 import ./access { App }
-import ./budget
 import ./dictionary { Dictionary }
-import ./entries { Article, EntryId }
+import ./entries { EntryId }
 import ./feed { Position }
+import ./feed_lines { Line }
 import ./marks { Marks }
 import ./positions { Round, Start }
-import ./publishing { Message }
 import ./rejection { Rejection }
-import ./room
 import ./state { database, State }
 import ./wire
 
@@ -20,8 +17,6 @@ const max_line_size = 256
 // The feed stops this many steps after the last one that was confirmed. So an app's confirmations
 // can't pile up unread, and leave both sides waiting to write.
 const window = 1_000
-
-const after_senses = "]}"
 
 type Request =
   | follow(Position?)
@@ -41,12 +36,6 @@ type Cursor {
 fn Cursor.can_send(self, latest: Position) -> Bool {
   @sent < latest and @sent - @confirmed < window
 }
-
-// The next line of a feed. A long step is only outlined if there's no room to hold it.
-type Line = short(Text) | long(Text, room.Loan) | outlined(Outline)
-
-// An `entry` step without its senses. `opening` is its line up to the first of them.
-data Outline { id: EntryId, last_step: Position?, opening: Text, sense_count: Size }
 
 pub fn serve(edit connection: listener.Connection, app: App) {
   // An app's steps and times only ever come from the audience that it signed in as.
@@ -83,13 +72,9 @@ pub fn serve(edit connection: listener.Connection, app: App) {
   }
 }
 
+// Sends steps until the app has caught up or has to confirm, and then says so.
 fn send_steps(edit connection: listener.Connection, app: App, edit cursor: Cursor) {
-  while next_line(app, edit cursor) is some(line) {
-    match line {
-      :short(text) | :long(text, _) => wire.send_line(edit connection, text)
-      :outlined(outline) => send_by_senses(edit connection, app, outline)
-    }
-  }
+  while next_line(app, edit cursor) is some(line) { line.send(edit connection, app.audience) }
 }
 
 // Each line comes from the latest saved state, and none is prepared ahead. A slow app can hold up a
@@ -100,62 +85,12 @@ fn next_line(app: App, edit cursor: Cursor) -> Line? {
   if cursor.can_send(latest) {
     cursor.sent += 1
     cursor.has_paused = false
-    text = step_line(state, app, cursor, state.message_at(app.audience, cursor.sent))
-    if text.size <= budget.max_short_line_size { return :short(text) }
-
-    // Sending a line makes a copy of it.
-    loan =
-      room.borrow(:long_lines, 2 * text.size) else return :outlined(outline_of(state, app, cursor))
-    return :long(text, loan)
+    return feed_lines.step_line(state, app.audience, cursor.sent, cursor.wants_marks)
   }
 
   if cursor.has_paused { return none }
   cursor.has_paused = true
   :short("PAUSE {cursor.sent} {latest}")
-}
-
-fn step_line(state: State, app: App, cursor: Cursor, take message: Message) -> Text {
-  if not cursor.wants_marks { return "STEP {cursor.sent} {json.encode(message)}" }
-  mark = state.mark_at(app.audience, cursor.sent)
-  "STEP {cursor.sent} {json.encode(message.with_mark(mark))}"
-}
-
-fn outline_of(state: State, app: App, cursor: Cursor) -> Outline {
-  :entry(article) = state.message_at(app.audience, cursor.sent) else panic("only text is long")
-  bare = step_line(state, app, cursor, :entry(Article { ..article, senses: [] }))
-  Outline {
-    id: article.id,
-    last_step: state.feed(app.audience).last_step_of(article.id),
-    opening: bare.strip_suffix(after_senses) else panic("a step's senses come last"),
-    sense_count: article.senses.size,
-  }
-}
-
-// Sends a long step in short pieces, each of which is looked up when the app is ready for it. If
-// the app's text for the entry changes meanwhile, the line can't be finished, and it has to
-// reconnect.
-fn send_by_senses(edit connection: listener.Connection, app: App, outline: Outline) {
-  wire.send_now(edit connection, outline.opening)
-  for index in 0..outline.sense_count {
-    var sent = 0
-    loop {
-      piece = outline.piece(app, index, sent) else fail listener.EndReason.aborted
-      wire.send_now(edit connection, piece)
-      if piece.size < budget.piece_size { break }
-      sent += piece.size
-    }
-  }
-
-  wire.send_line(edit connection, after_senses)
-}
-
-// Returns the next part of what a sense adds to the line, or none if the entry's text has changed.
-fn Outline.piece(self, app: App, index: Size, sent: Size) -> List<u8>? {
-  state = database.state()
-  if state.feed(app.audience).last_step_of(@id) != @last_step { return none }
-  sense = state.dictionary.sense(@id, app.audience, index) else panic("new text gets a new step")
-  text = if index == 0 { json.encode(sense) } else { ",{json.encode(sense)}" }
-  copy text.bytes[sent..].first_items(budget.piece_size)
 }
 
 // Returns none if there may be a step to send before a line has come.
