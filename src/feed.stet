@@ -10,12 +10,16 @@ import ./rejection { Rejection }
 // Steps count from 1, and an empty copy is at position 0.
 pub type Position = Size
 
+// A step as it's saved. To find out whether one has been undone, use `Feed.effect_at`.
 pub type Step =
   | entry(id: EntryId)  // Adds the entry, or replaces its text.
   | remove(id: EntryId)
-  | link(from: EntryId, to: EntryId)  // Counts only while it's in force.
+  | link(from: EntryId, to: EntryId)
   | unlink(link: Position)  // Names a link by its step, which doesn't tell a replay what it joined.
-  | superseded(by: Position)  // A later step has undone or repeated what this one did.
+  | superseded(by: Position)
+
+// What a step does now. It's `undone` once a later step has undone or repeated it.
+pub type Effect = entry(EntryId) | remove(EntryId) | link(Ends) | unlink(Position) | undone
 
 // The `entry` steps that an entry still has. Any between these two are superseded.
 data Showing {
@@ -103,10 +107,24 @@ pub fn Feed.is_in_force(self, link: Position, ends: Ends) -> Bool { @links.get(e
 
 pub fn Feed.link_count(self) -> Size { @links.size() }
 
-pub fn Feed.step_at(self, position: Position) -> Step {
+// A step that's been undone is saved in one of two shapes, and this is where they become one:
+// - An `entry` step is rewritten as `superseded`.
+// - A `link` step is left as it is, and only loses its row in `links`. The store copies the rows
+//   around each one that's changed, and a withdrawal may end 10,000 links from all over the feed.
+//
+// Builds from before stamps rewrote a link's step as `superseded` too. So saved data has removed
+// links in both shapes, and a `superseded` step needn't have been an entry's.
+pub fn Feed.effect_at(self, position: Position) -> Effect {
   require 1 <= position <= @latest
 
-  @steps.get(position) else panic("a feed has no gaps")
+  step = @steps.get(position) else panic("a feed has no gaps")
+  match step {
+    :entry(id) => :entry(id)
+    :remove(id) => :remove(id)
+    :link(from, to) if @is_in_force(position, (from, to)) => :link((from, to))
+    :unlink(link) => :unlink(link)
+    :link(_, _) | :superseded(_) => :undone
+  }
 }
 
 // Adds an entry, or announces that its text has changed.
@@ -177,8 +195,7 @@ pub fn Feed.link(edit self, from: EntryId, to: EntryId) {
   @links.put((from, to), position)
 }
 
-// Removes a link, if it's there. Its step is left as it is. The store copies the rows around each
-// one that's changed, and a withdrawal may end 10,000 links from all over the feed.
+// Removes a link, if it's there. Its step is left as it is, for the reason at `effect_at`.
 pub fn Feed.unlink(edit self, from: EntryId, to: EntryId) {
   claim @safely_follows(old self)
   claim if (old self).is_valid() { @keeps_updates_of(old self) }

@@ -3,7 +3,7 @@ import format
 import json { Json }
 import ./dictionary { Dictionary }
 import ./entries { Article, Audience, EntryId }
-import ./feed { Feed, Position, Replica }
+import ./feed { Ends, Feed, Position, Replica }
 
 pub data Removal is Json { id: EntryId }
 
@@ -108,7 +108,7 @@ fn unlink_all_but(edit feed: Feed, id: EntryId, targets: [EntryId]) {
   }
 }
 
-pub fn link_all(edit feed: Feed, links: [(EntryId, EntryId)]) {
+pub fn link_all(edit feed: Feed, links: [Ends]) {
   claim feed.keeps_times_of(old feed)
   claim feed.safely_follows(old feed)
   claim if (old feed).is_valid() { feed.keeps_updates_of(old feed) }
@@ -248,17 +248,16 @@ pub fn message_at(
   }
 
   // `every_step_can_be_sent` rules these panics out. They're kept in case saved data is wrong.
-  match feed.step_at(position) {
+  match feed.effect_at(position) {
     :entry(id) => :entry(
       dictionary.article(id, audience) else panic("a withdrawn entry's steps are superseded")
     )
     :remove(id) => :remove(Removal { id })
-    :link(from, to) => {
-      if not feed.is_in_force(position, (from, to)) { return :skip }
+    :link((from, to)) => {
       if not dictionary.shows_link(from, to, audience) { panic("a withdrawn link isn't in force") }
       :link(NewLink { link: position, from, to })
     }
     :unlink(link) => :unlink(EndedLink { link })
-    :superseded(_) => :skip
+    :undone => :skip
   }
 }

@@ -7,7 +7,7 @@ pub type Rejection =
   | unknown  // There's no such command, or it has the wrong number of arguments.
   | invalid(why: Text)  // An argument is malformed or out of range.
   | missing  // There's no such entry, or the app may not see it.
-  | conflict(now: Size)  // The entry isn't at the revision that the editor started from.
+  | conflict(now: Size)  // The saved entry has another revision, or another stamp, than the PUT.
   | bad_link(to: EntryId)  // A link is to its own entry, to no entry, or is listed twice.
   | crowded(to: EntryId)  // Too many entries already link to that one.
   | entry(id: EntryId, reason: Rejection)  // One of a batch's edits has one of the four above.
