@@ -49,7 +49,7 @@ fn Batch.add(edit self, take change: Edit, bytes: Size) {
   @only_takes_away = @only_takes_away and database.state().dictionary.only_loses_by(change)
   @edits.push(Frozen.of(change))
 
-  if not @loans.cover(budget.batch_kind(@only_takes_away, @sent_bytes), @edits.size) {
+  if not @loans.add_edit(budget.batch_kind(@only_takes_away, @sent_bytes)) {
     Log.line("memory is full, so a batch is spoiled")
     fail Rejection.down
   }

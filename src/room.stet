@@ -50,14 +50,15 @@ fn has_spare(bytes: Size) -> Bool {
 
 // ## Open batches
 
-// What one open batch has borrowed.
-pub type BatchLoans { overhead: Loan? = none, small_batch: Loan? = none }
+// What one open batch has borrowed. The runtime's own record of each loan counts toward full memory
+// too, so one loan for all of the edits would let about a third more WITHDRAWs be held.
+pub type BatchLoans { per_edit: List<Loan> = [], small_batch: Loan? = none }
 
 pub fn BatchLoans.new() -> BatchLoans { BatchLoans {} }
 
-// Borrows what a batch needs for all that it now holds, and returns whether there's room for that.
-pub fn BatchLoans.cover(edit self, kind: budget.BatchKind, edit_count: Size) -> Bool {
-  @overhead = borrow(:edit_overhead, edit_count * budget.overhead_per_edit)
+// Borrows for one more edit, and returns whether there's room for all that the batch now holds.
+pub fn BatchLoans.add_edit(edit self, kind: budget.BatchKind) -> Bool {
+  @per_edit.push(borrow(:edit_overhead, budget.overhead_per_edit) else panic("it has no limit"))
   match kind {
     :addition => has_spare(budget.spare)
     :large_withdrawal => has_room_for_large_batches()
