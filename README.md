@@ -1,68 +1,103 @@
 # Dictionary feeds by audience
 
-A TCP server for a Māori dictionary. Editors save entries, senses and cross-references, and mark
-each for any of three audiences: `school`, `public` and `archive`. Each app follows a stored feed of
-what its audience may see. When editors withdraw an entry, the feed removes its links and then the
-entry. If they approve it again, the entry and its links come back.
+This is a TCP server that gives each app of a Māori dictionary only the material that's approved for
+its readers. Editors save entries, senses and cross-references (links), and mark each for any of
+three audiences: `school`, `public` and `archive`. No audience includes another.
 
-## Running it
+Each audience has a stored feed of what it may see. An app follows that feed to keep its own copy of
+the dictionary, and confirms its position as it reads. When editors withdraw an entry, the feed
+removes its links and then the entry, and its text isn't sent again, even on a replay. If they
+approve it again, the entry and its links come back.
 
-    stet build
-    export EDITOR_TOKENS=hine:example-editor-token SCHOOL_TOKENS=kura:example-school-token
-    tmp/main --listen 127.0.0.1:7070 --data data
+## Trying it
 
-`EDITOR_TOKENS`, `SCHOOL_TOKENS`, `PUBLIC_TOKENS` and `ARCHIVE_TOKENS` each hold `name:token` pairs,
-with commas between them. Only the first is required. Make real tokens from 16 random bytes, and
-give each copy of the dictionary its own name. There's no TLS, so use a tunnel between machines.
-After the first start, set `DATA_THERE=1`, so that a missing data folder doesn't start new feeds.
+Build the server, and start it with one editor and one school app:
 
-When the disk or memory is full, a `PUT` or a batch that adds data gets `ERR down`. A `WITHDRAW`, a
-`PUT` that only takes audiences, senses or links away, a batch of just those, and a `CONFIRM` use a
-reserve.
-- Allow the server at least 256 MB (`STET_MEMORY`). It counts as full at 70% of that, less 56 MB
-  and 14 bytes for each link in each feed.
-- **Allow at least 512 MB for large batches,** such as 20,000 short entries, which take about 200 MB
-  while they're saved. Withdrawing 20,000 of 3.6 KB needs 640 MB in all, and the very largest batch
-  takes over 1 GB. One gets `ERR down` if that isn't free, so split it or allow more.
-- The disk's reserve is about 1 MB in all. That's two of the largest entries, or one withdrawal of
-  an entry with 10,000 links to it, which takes up to 900 KB. Withdrawing senses can use only about
-  600 KB of it. So free some space soon.
+```bash
+stet build
+export EDITOR_TOKENS=hine:example-editor-token SCHOOL_TOKENS=kura:example-school-token
+tmp/main --listen 127.0.0.1:7070 --data data
+```
 
-**In 256 MB, 480 apps fit,** or fewer if some have several connections. The limit is two connections
-for each MB, less 32. If the process may open few files, it's three quarters of those, less 32. Past
-that, an app gets `ERR busy` at `HELLO`, unless it has four connections and so replaces its oldest.
-That always leaves room for at least eight editors' connections.
-
-Restoring a backup undoes the withdrawals that were made since it was taken. **Editors must make
-them again before apps connect,** so first start the server on a port that apps don't use. Apps with
-marks are then told to start over if they need to. Any other app has to be emptied by hand. Editors
-should `GET` any entry again that they hold without its `stamp`.
-
-To try it in bash, an editor saves two entries and withdraws one while the school app follows:
+Then run this in bash, in another terminal. The editor saves two entries, the school app follows its
+feed, and the editor withdraws one of them:
 
 ```bash
 exec 3<> /dev/tcp/127.0.0.1/7070 4<> /dev/tcp/127.0.0.1/7070
-edit() { echo "$1" >&3; head -n 1 <&3; }
-edit 'HELLO editor example-editor-token'
-edit 'PUT {"id":1,"revision":0,"headword":"hapū","audiences":["school","archive"],"senses":[]}'
-edit 'PUT {"id":2,"revision":0,"headword":"whānau","audiences":["school","archive"],"senses":[{"text":"family","audiences":["school"]},{"text":"a note","audiences":["archive"]}],"links":[{"to":1,"audiences":["school"]}]}'
-printf 'HELLO school example-school-token\nFOLLOW\n' >&4; timeout 1 cat <&4
-edit 'WITHDRAW 1 school'
-echo 'CONFIRM 5' >&4; timeout 1 cat <&4
+editor() { echo "$1" >&3; head -n 1 <&3 | sed 's/^/editor: /'; }
+app() { echo "$1" >&4; timeout 1 cat <&4 | sed 's/^/app: /'; }
+
+editor 'HELLO editor example-editor-token'
+editor 'PUT {"id":1,"revision":0,"headword":"hapū","audiences":["school","archive"],"senses":[]}'
+editor 'PUT {"id":2,"revision":0,"headword":"whānau","audiences":["school","archive"],"senses":[{"text":"family","audiences":["school"]},{"text":"a note","audiences":["archive"]}],"links":[{"to":1,"audiences":["school"]}]}'
+app 'HELLO school example-school-token'
+app 'FOLLOW'
+editor 'WITHDRAW 1 school'
+app 'CONFIRM 5'
 ```
 
-The app is sent:
+Starting from empty data, it prints what each of them is sent. The school app never sees the
+archive's note, and it loses the link before it loses the entry.
 
-    OK
-    OK 0
-    STEP 1 {"type":"entry","id":1,"headword":"hapū","senses":[]}
-    STEP 2 {"type":"entry","id":2,"headword":"whānau","senses":["family"]}
-    STEP 3 {"type":"link","link":3,"from":2,"to":1}
-    PAUSE 3 3
-    STEP 4 {"type":"unlink","link":3}
-    STEP 5 {"type":"remove","id":1}
-    PAUSE 5 5
-    OK 5
+```text
+editor: OK
+editor: OK 1
+editor: OK 1
+app: OK
+app: OK 0
+app: STEP 1 {"type":"entry","id":1,"headword":"hapū","senses":[]}
+app: STEP 2 {"type":"entry","id":2,"headword":"whānau","senses":["family"]}
+app: STEP 3 {"type":"link","link":3,"from":2,"to":1}
+app: PAUSE 3 3
+editor: OK 2
+app: STEP 4 {"type":"unlink","link":3}
+app: STEP 5 {"type":"remove","id":1}
+app: PAUSE 5 5
+app: OK 5
+```
+
+## Running it
+
+The server listens at `--listen`, and keeps everything in the folder `--data`. Ctrl-C or SIGTERM
+stops it. It reads these settings as it starts:
+- `EDITOR_TOKENS`, `SCHOOL_TOKENS`, `PUBLIC_TOKENS` and `ARCHIVE_TOKENS` each hold `name:token`
+  pairs, with commas between them. Only the first is required, and no two roles may share a token.
+  Make real tokens from 16 random bytes, and give each copy of the dictionary its own name.
+- `STET_MEMORY` is the most memory that it may use. Allow at least `256M`, and see
+  [Limits](#limits) for when you need more.
+- `DATA_THERE=1` stops it from starting new feeds if the data folder is missing. Set it after the
+  first start.
+
+There's no TLS, so use a tunnel between machines. If the server can't start, it exits with 2 for a
+bad setting, 3 if another server is using the data, 4 if the data is damaged, and 1 for anything
+else.
+
+### Taking a backup
+
+Stop the server, copy its data folder to a new name, and start it again. The copy has every
+audience's material in it, so keep it as private as the original.
+
+```bash
+cp -a data backup
+```
+
+**Take a backup before you upgrade the server.** Once a newer build has run on the data, an older one
+may refuse it or misread it. To go back, restore that backup and run the older build on it.
+
+### Restoring a backup
+
+**A restore undoes every edit since the backup, withdrawals included,** and the server has no list
+of them. So editors must make those withdrawals again before any app connects.
+
+1. Stop the server. Never copy a backup over the files of one that's running.
+2. Move the data aside, and put a copy of the backup in its place:
+   ```bash
+   mv data data-before-restore && cp -a backup data
+   ```
+3. Start the server on a port that apps don't use, and have editors repeat the withdrawals. They
+   should also `GET` any entry again that they hold without its `stamp`.
+4. Start it on its usual port. Apps that use [marks](#apps) are told to start over if they need to.
+   Any other app's copy has to be emptied by hand.
 
 ### Loading a file of entries
 
@@ -99,14 +134,15 @@ both sides would end up waiting to write.
 
 ## The protocol
 
-Lines are UTF-8. The first is `HELLO role token`, where the role is `editor` or an audience. Each
-request gets one line in reply, `OK …`, `HELD n` or `ERR …`, and a write is on disk before its `OK`.
+Lines are UTF-8, and a request may end with LF or CR LF. The first is `HELLO role token`, where the
+role is `editor` or an audience. Each request gets one line in reply, `OK …`, `HELD n` or `ERR …`,
+and a write is on disk before its `OK`.
 
 ### Editors
 
 | Request | Reply |
 |-|-|
-| `PUT entry` | `OK revision`. It adds or replaces the whole entry, which is JSON as above. |
+| `PUT entry` | `OK revision`. It adds or replaces the whole entry, which is JSON as in [Trying it](#trying-it). |
 | `WITHDRAW id audience…` | `OK revision`. It takes the entry from those audiences, whatever its revision. |
 | `GET id` | `OK entry`, ready to edit and `PUT` back. |
 | `LIST [after-id]` | `OK […]`, with the ids, headwords and audiences of the next 1,000 entries. |
@@ -122,9 +158,6 @@ entry back.** You then get `conflict` if the saved entry is no longer that one, 
 has led to the same revision again. A restart makes no difference to it. A `PUT` without a stamp, or
 whose `id` or `revision` you've changed, lacks this protection. It's judged by its revision alone,
 so after a restore it can undo a withdrawal.
-
-An entry may have a headword of 500 bytes, 100 senses of 4,000 bytes and 200 links, and 10,000
-entries may link to it.
 
 ### Batches
 
@@ -145,19 +178,15 @@ A batch is saved whole or not at all. Until then its edits change nothing, and l
 audience's feed gets one step for each item, with no other edit's between them: `unlink` by link
 number, `remove` by id, `entry` by id, and then `link` by `from` and `to`.
 
-A batch may have 25,000 edits, whose lines total 20,000,000 bytes. An edit that goes over that, is
-malformed or repeats an id gets `ERR invalid`, and one that there's no memory to hold gets
-`ERR down`. Either spoils the batch, so it's safe to send `COMMIT` without waiting for the replies.
+An edit that's malformed, repeats an id or goes over the batch's [limits](#sizes) on edits and lines
+gets `ERR invalid`, and one that there's no memory to hold gets `ERR down`. Either spoils the batch,
+so it's safe to send `COMMIT` without waiting for the replies.
 
-**A batch may rewrite 100,000,000 bytes.** Each entry that it edits, even by `WITHDRAW`, counts as
-the bytes of its headword and senses, as the batch would leave them. A `PUT` adds 50 for each link
-that its entry has now. Past that, `COMMIT` and `PREVIEW` both get `ERR too_big`, so split the
-batch.
-
-They check that first, and then each edit in order for `conflict` or `missing`, against what's
-saved. Then they check each `PUT` for `bad_link` or `crowded`, against what the whole batch would
-leave. Last, a batch may add at most 100,000 steps to each feed. If `COMMIT` gets `ERR down`, `GET`
-one of its entries to see whether the batch was saved.
+`COMMIT` and `PREVIEW` first give `ERR too_big` if the batch would rewrite too much. Next they check
+each edit in order for `conflict` or `missing`, against what's saved. Then they check each `PUT` for
+`bad_link` or `crowded`, against what the whole batch would leave. Last, they give `ERR too_big` if
+it would add too many steps to a feed. Split a batch that's too big. If `COMMIT` gets `ERR down`,
+`GET` one of its entries to see whether the batch was saved.
 
 ### Apps
 
@@ -204,8 +233,9 @@ taken. At position 0, any word will do as the mark.
 
 An app's connections share its confirmed position, as after a reconnect. A `CONFIRM` is refused if
 it's behind that position, or if the app has sent `FOLLOW position` on another connection since this
-one's `FOLLOW`. The feed goes on either way, and a new `FOLLOW` lets that connection confirm again.
-An app may have four connections, and signing in on a fifth closes the oldest.
+one's `FOLLOW`. The feed goes on either way, as it does after `ERR down`, and a new `FOLLOW` lets
+that connection confirm again. An app may have four connections, and signing in on a fifth closes
+the oldest.
 
 `UPDATED` gives the server's clock, in UTC and rounded down to the second, when the entry was added
 or its headword or senses last changed. It goes by what the app's audience may see:
@@ -229,13 +259,78 @@ saved now, so an app that's behind its feed may have older text. Ask again after
 | `bad_link id` | A link is to its own entry, to no entry, or is listed twice. |
 | `crowded id` | Too many entries link to that one. |
 | `entry id reason` | The batch's edit of that entry has one of the four errors above. Nothing is saved. |
-| `too_big` | The batch would rewrite over 100,000,000 bytes, or add over 100,000 steps to one of the feeds. Nothing is saved. |
+| `too_big` | The batch would rewrite too much, or add too many steps to one of the feeds. Nothing is saved. |
 | `batch` | `BEGIN` came inside a batch, or `PREVIEW`, `COMMIT` or `ABORT` outside one. Nothing changes. |
 | `spoiled` | One of the batch's edits was refused. End it, and start again. |
 | `position` | The feed hasn't got that far, or a `CONFIRM` goes back, is past what was sent, or is from before the app's latest `FOLLOW position`. |
 | `stale` | The mark is made up, is from another audience's feed or another dictionary's, or was sent when the feed had a step that a restore has since lost. Nothing changes, and the connection stays open. |
 | `down` | The write may or may not have been saved. Send it again. |
 | `denied`, `busy`, `unknown`, `too_long` | A bad `HELLO`, no room or too many wrong tokens, no such request, or an oversized line. The connection closes. |
+
+## Limits
+
+### When a withdrawal is late
+
+- **An entry isn't withdrawn until you get `OK`.** After `ERR down`, apps may still be sent its
+  text, so send the withdrawal again.
+- **A stalled app gets what was already on its way.** A withdrawal can't call back steps that have
+  been written to an app's connection, or the one that's being written. If the app has stopped
+  reading, that may be hundreds of steps. It gets those, and then the removal.
+- **A withdrawal waits behind a large batch,** as every write does while a `PREVIEW` or a `COMMIT`
+  is worked out. That's about two seconds for 20,000 new entries, and over half a minute for a batch
+  that replaces two million links. Apps are sent their steps meanwhile.
+
+### Memory and disk
+
+When memory or the disk is full, a `PUT` or a batch that adds data gets `ERR down`. A `WITHDRAW`, a
+`PUT` that only takes audiences, senses or links away, a batch of just those, and a `CONFIRM` use a
+reserve.
+
+- **Feeds only grow, until memory is full.** No position is ever dropped, so that an app can resume
+  after any absence. Even a withdrawal adds steps, and a new app has to read them all. Nothing
+  shortens a feed, so the only cure is to allow more memory.
+- **Memory counts as full** at 70% of `STET_MEMORY`, less 56 MB and 14 bytes for each link in each
+  feed. The edits in open batches count toward that, so they can make another editor's addition get
+  `ERR down`.
+- **Large batches need at least 512 MB.** 20,000 short entries take about 200 MB while they're
+  saved. Withdrawing 20,000 of 3.6 KB needs 640 MB in all, and the very largest batch takes over
+  1 GB. One gets `ERR down` if that isn't free, so split it or allow more.
+- **While memory is full,** batches that only take things away may hold 12 MB more between them,
+  which is about 20,000 `WITHDRAW`s. Beyond that, twelve batches of up to 8,000 bytes are held at
+  once, and any number of up to 200 bytes. If one is too large to save in the reserve, it gets
+  `ERR down`, and you can send its edits in smaller batches or alone.
+- **The reserve of memory has no room** for editors who leave many long lines unfinished or long
+  replies unread, or for feeds that have grown past what memory holds.
+- **The disk's reserve runs out,** and withdrawals then get `ERR down` too, so free some space soon.
+  It's about 1 MB in all, which is two of the largest entries. Withdrawing an entry with 10,000
+  links to it takes up to 900 KB, and may not fit. Withdrawing senses can use only about 600 KB.
+- **While the disk is full,** each app may save its position 100 times a day, and then gets
+  `ERR down`.
+
+### Sizes
+
+- An entry may have a headword of 500 bytes, 100 senses of 4,000 bytes and 200 links, and 10,000
+  entries may link to it.
+- A batch may have 25,000 edits, whose lines total 20,000,000 bytes without their endings.
+- A batch may rewrite 100,000,000 bytes. Each entry that it edits, even by `WITHDRAW`, counts as the
+  bytes of its headword and senses, as the batch would leave them. A `PUT` adds 50 for each link
+  that its entry has now.
+- A batch may add 100,000 steps to each feed.
+- A `HELLO` may be 1,024 bytes long, an app's other lines 256 bytes, and an editor's 4 MiB.
+
+### Connections
+
+- **In 256 MB, 480 apps fit,** or fewer if some have several connections. The limit is two
+  connections for each MB, less 32. If the process may open few files, it's about three quarters of
+  those, less 32. Past that, an app gets `ERR busy` at `HELLO`, unless it has four connections and
+  so replaces its oldest. That always leaves room for at least eight editors' connections.
+- Every address shares the same room for connections, which is about 800 in 256 MB. So over 300
+  clients that have yet to be answered can make an editor try again.
+- Steps of over 4 KB that are waiting for apps to read them may total 3 MB. Beyond that, a step is
+  sent in pieces, so that no app waits for another.
+- A connection is closed after 10 seconds of silence before `HELLO`, or 30 minutes after it, even if
+  it has a batch open. One that's following a feed may be silent for ever. Any line has 60 seconds
+  to arrive, from its first byte.
 
 ## What's proved
 

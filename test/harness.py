@@ -2,6 +2,7 @@
 import itertools
 import json
 import os
+import re
 import shutil
 import socket
 import subprocess
@@ -9,6 +10,7 @@ import threading
 import time
 from concurrent.futures import ThreadPoolExecutor
 from contextlib import contextmanager, suppress
+from pathlib import Path
 
 PORT = int(os.environ["PORT"])
 EVERYONE = ["school", "public", "archive"]
@@ -199,6 +201,13 @@ def updated(ids):
 def clock_reply():
     """What UPDATED gives for a change that's made now. These replies sort in order of time."""
     return time.strftime("OK %Y-%m-%dT%H:%M:%SZ", time.gmtime(time.time()))
+
+
+def readme_blocks(heading):
+    """The fenced blocks in a section of README.md."""
+    readme = (Path(__file__).parent.parent / "README.md").read_text()
+    section = readme.split(f"# {heading}\n")[1].split("\n##")[0]
+    return re.findall(r"```\w+\n(.*?) *```", section, re.DOTALL)
 
 
 def in_parallel(work, items):

@@ -6,10 +6,9 @@ import subprocess
 import threading
 from pathlib import Path
 
-from harness import PORT, Server, entry, new_editor
+from harness import PORT, Server, entry, new_editor, readme_blocks
 
-README = (Path(__file__).parent.parent / "README.md").read_text()
-SCRIPT = README.split("### Loading a file")[1].split("```bash\n")[1].split("```")[0]
+[SCRIPT] = readme_blocks("Loading a file of entries")
 ENDED = (1, "The connection ended, so the batch may not be saved.\n")
 
 
