@@ -332,7 +332,9 @@ reserve.
   it has a batch open. One that's following a feed may be silent for ever. Any line has 60 seconds
   to arrive, from its first byte.
 
-## What's proved
+## What's proved, and what's only tested
+
+### Proved
 
 The proofs cover every change that the server can make, starting from empty data. They assume that:
 - the store works, and saved data came about that way, which nothing checks at startup
@@ -341,77 +343,96 @@ The proofs cover every change that the server can make, starting from empty data
 - there's memory and disk for each change. So they say what a withdrawal does once it's saved, and
   not that it can always be saved.
 
-These rules are proved:
+Each of these has a line of the same name under [Only tested](#only-tested), for what it leaves out.
+
 - **Nothing leaks.** A step that's prepared for an app has only text and links that are approved for
-  its audience at that moment, however old the position is. It has the entry's exact headword and
-  its approved senses in order, and they read back from the step's JSON unchanged. Preparing a step
-  never panics. That it's prepared from the latest data and written as it is, and that its JSON
-  still reads back with a mark in it, are only tested. Where a long step is sent in pieces, each
-  sense is proved to be the approved one for its place. Putting those together, and noticing that
-  the text has changed, are only tested.
-- **No link is broken.** An app that starts empty and applies its steps in order never has a link
-  without both of its ends, whatever editors do meanwhile (src/no_dangling.stet).
-- **A withdrawal reaches an app that has the text.** Once such an app has read to the end, it has
-  just the entries, senses and links that are approved for it now (src/up_to_date.stet). For this
-  rule and the one before, sending the steps in order, and resuming, are only tested.
-- **A feed gives no hint of what's hidden.** A lone `PUT` or `WITHDRAW` adds a step just if the
-  audience can see a difference. The steps and their positions are the same whatever the hidden
-  entries, senses and links are (src/no_hints.stet). So are the entries' stored times. That's about
-  edits that were accepted at the same time by the clock, and says nothing of how long they take.
-  That marks and the other lines on the connection give no hint is only tested.
-- **A mark stays good.** Every step can be given a mark, which its feed accepts at that position,
-  and no change that the server can make stops that. Past position 0, a `FOLLOW` with a mark starts
-  only if one of the keys for the app's audience gives that mark for that very position
-  (src/marks.stet). That a restore or another feed makes a mark stale rests on those keys being
-  random and on HMAC-SHA-256, and is only tested. So are sending each step with its own mark, and
-  giving keys to data from before there were marks.
+  its audience at that moment, however old the position is. Where a long step is sent in pieces,
+  each sense is the approved one for its place. Preparing a step never panics.
+- **Spelling.** A step has the entry's exact headword and its approved senses in order, and they
+  read back from the step's JSON unchanged.
+- **An app's copy.** An app that starts empty and applies its steps in order never has a link
+  without both of its ends, whatever editors do meanwhile (src/no_dangling.stet). Once it has read
+  to the end, it has just the entries, senses and links that are approved for it now
+  (src/up_to_date.stet).
+- **No hints.** A lone `PUT` or `WITHDRAW` adds a step just if the audience can see a difference.
+  The steps, their positions and the entries' stored times are the same whatever the hidden entries,
+  senses and links are (src/no_hints.stet). That's about edits that were accepted at the same time
+  by the clock, and says nothing of how long they take.
+- **Marks.** Every step can be given a mark, which its feed accepts at that position, and no change
+  that the server can make stops that. Past position 0, a `FOLLOW` with a mark starts only if one of
+  the keys for the app's audience gives that mark for that very position (src/marks.stet).
 - **Edits.** A `PUT` is accepted just if it's from the latest revision, its links are good, and any
-  stamp for that id and revision is the saved entry's. It's then stored exactly as it was parsed.
-  That different entries have different stamps rests on SHA-256, and is only tested, as is that
-  `GET` gives the right one. A `WITHDRAW` takes away just the audiences that it names, and leaves
-  the rest of the entry alone. Neither touches another entry. Each change to an entry raises its
-  revision. Only the code that serves a signed-in editor can make these changes.
-- **Batches.** The rules above about feeds and marks hold through batches too. A batch is accepted
-  only if each `PUT` in it passes those checks of its revision and stamp, and has good links once
-  the whole batch is applied. Each edit is stored as it would be alone, one revision on, and no
-  other entry or app's position is touched. That assumes that no entry is edited twice, and refusing
-  a batch that does so is only tested. So are the limits, that a good batch within them is accepted,
-  and which error comes first.
-- **A preview is exact.** Its lists have just what the audience would see differently, in rising
+  stamp for that id and revision is the saved entry's. It's then stored exactly as it was parsed. A
+  `WITHDRAW` takes away just the audiences that it names, and leaves the rest of the entry alone.
+  Neither touches another entry. Each change to an entry raises its revision. Only the code that
+  serves a signed-in editor can make these changes.
+- **Batches.** The rules about feeds and marks hold through batches too. A batch that edits no entry
+  twice is accepted only if each `PUT` in it passes those checks of its revision and stamp, and has
+  good links once the whole batch is applied. Each edit is stored as it would be alone, one revision
+  on, and no other entry or app's position is touched. An audience's steps depend only on its feed
+  and on what it sees before and after, and not on the order of the edits or on anything hidden.
+- **Previews.** A preview's lists have just what the audience would see differently, in rising
   order. If nothing changes in between, `COMMIT` is refused just as `PREVIEW` was, or else makes its
-  steps from those very lists (src/as_previewed.stet). An audience's steps depend only on its feed
-  and on what it sees before and after the batch, and not on the order of the edits or on anything
-  hidden (src/no_hints.stet). That there's one step for each item, in the order given above, is only
-  tested. So is the preview's JSON.
+  steps from those very lists (src/as_previewed.stet).
 - **Times.** A `PUT`, a `WITHDRAW` or a batch gives its one time to each entry that it adds for an
   audience, or whose headword or senses it changes for them. No change that the server can make
   moves the time of an entry that the audience sees as before. An app's time is looked up for its
-  own audience, and is missing just if that audience may not see the entry. Reading the clock,
-  writing the reply, and `OK unknown` for old data are only tested. So are that a refused edit or an
-  unsaved batch changes no time, and that times survive a crash.
+  own audience, and is missing just if that audience may not see the entry.
 - **Positions.** Saving a `CONFIRM` never moves an app's position back, and only the code for
   `FOLLOW position` can rewind it. Neither moves another app's, and no `PUT` or `WITHDRAW` moves
-  any. Refusing a `CONFIRM` from before that `FOLLOW` is only tested.
+  any.
 
-**Also checked as the server runs:** an entry or a link is approved when it's sent, an edited entry
-is in the feeds of just its audiences, and each change to an entry raises its revision.
+The server also checks three things as it runs: that an entry or a link is approved when it's sent,
+that an edited entry is in the feeds of just its audiences, and that each change to an entry raises
+its revision.
 
-**Only tested:** sign-in; parsing requests and passing them on; one app on several connections at
-once; that nothing waits behind a slow app to be sent after its withdrawal; that acknowledged writes
-survive crashes, power failures and a bad disk; that withdrawals and `CONFIRM` get through a full
-disk or memory; and that one app can't take all of the connections or the disk's reserve. Random
-edits are also checked against a plain model, and against a second world that has nothing hidden.
-Random restores, crashes and changes of audience are checked against a model of who must start over.
-That a batch is saved whole through a crash, isn't sent before then, and leaves room for withdrawals
-is only tested too. The scripts in test/ run the built server at its limits, fill its memory, kill
-it, and put a real backup back.
+### Only tested
 
-**Room for withdrawals and editors is only tested,** by scripts that draw full dictionaries, slow
-apps, open batches and floods of sign-ins in 256 MB. It doesn't allow for editors who leave many
-long lines unfinished or long replies unread, or for feeds that have grown past what memory holds.
-An entry isn't withdrawn until you get `OK`. The scripts also run the one above for loading a file,
-and slow/ has the batches that take minutes to test.
+- **Nothing leaks.** A step is prepared from the latest data, and written as it is. Nothing waits
+  behind a slow app to be sent after its withdrawal. A long step's pieces add up to its line, and
+  the line is cut off if its text changes.
+- **Spelling.** A step's JSON still reads back with a mark in it.
+- **An app's copy.** The steps are sent in order, and an app can resume.
+- **No hints.** Marks and the other lines on the connection give no hint of what's hidden.
+- **Marks.** Each step is sent with its own mark, and data from before marks is given keys. A
+  restore or another feed makes a mark stale, which rests on random keys and HMAC-SHA-256.
+- **Edits.** `GET` gives the right stamp. Different entries have different stamps, which rests on
+  SHA-256.
+- **Batches.** A batch that edits an entry twice or is past a limit is refused, a good one is
+  accepted, and errors come in the order given. A batch is saved whole through a crash, and isn't
+  sent before then.
+- **Previews.** A preview's JSON is right, and each item gets one step, in the order given.
+- **Times.** The clock is read and the reply is written correctly, and data from before times gets
+  `OK unknown`. A refused edit or an unsaved batch changes no time, and times survive a crash.
+- **Positions.** A `CONFIRM` from before the latest `FOLLOW position` is refused, and one app can be
+  on several connections at once.
 
-A withdrawal can't call back steps that have already been written to an app's connection, or the one
-that's being written. If the app has stopped reading, that may be hundreds of steps. It gets those,
-and then the removal.
+No part of these is proved:
+- **Sign-in and requests.** A token works only for its role, and each request is parsed and passed
+  on correctly.
+- **Crashes.** Acknowledged writes survive crashes, power failures and a bad disk.
+- **Room.** Withdrawals and `CONFIRM` get through a full disk or memory, within the
+  [limits](#limits). Open batches and slow apps can't stop a withdrawal in 256 MB, and apps can't
+  take all of the connections. Nor can one app take the disk's reserve.
+- **This page's scripts.** The first example, the backup, the restore and the script for loading a
+  file work as they're shown.
+
+## Working on it
+
+`stet prove --thorough` proves the claims, and `stet test --thorough --scripts` runs every test.
+
+| Where in src/ | What's there |
+|-|-|
+| talk, editors, apps | The protocol, for a new connection and then for each role |
+| state, saving | The stored data and its rules, and the ways to save a change |
+| entries, dictionary, stamps | What editors write, and which edits are accepted |
+| feed, publishing, feed_lines | The stored steps, those that an edit adds, and how each is sent |
+| positions, marks | Where an app resumes |
+| batches, planning, differences, batch_limits | An open batch, what it would do, and its limits |
+| budget, room, connections | The memory budget with its reasons, and what's counted against it |
+| scenes/ | Tests of the whole server on a simulated machine, with a file for each subject |
+| model.tests, bare_world.tests | Random edits against a plain model, and a world with nothing hidden |
+
+The scripts in test/ run the built server at its limits, fill its memory and kill it, and each is
+named for the rule that it guards. slow/ has the batches that take minutes, to be run by hand.
+NOTES.md has the rules that must always hold, and the finer points that this page leaves out.
