@@ -23,6 +23,9 @@ PUBLIC_APPS = [f"app{n}" for n in range(600)]
 FILLER_IDS = iter(range(30_000, 60_000))
 
 
+# The server and its clients
+
+
 def tokens(names):
     return ",".join(f"{name}:secret-token-of-{name}" for name in names)
 
@@ -158,6 +161,19 @@ class App:
                 self.link_counts[end] -= 1
 
 
+def updated(ids):
+    """A school app's replies to UPDATED."""
+    return Client("school", "kura7").ask_all([f"UPDATED {id}" for id in ids])
+
+
+def clock_reply():
+    """What UPDATED gives for a change that's made now. These replies sort in order of time."""
+    return time.strftime("OK %Y-%m-%dT%H:%M:%SZ", time.gmtime(time.time()))
+
+
+# Entries, and saving many of them
+
+
 def entry(id, headword, targets=(), senses=("he tikanga",)):
     return {
         "id": id,
@@ -193,57 +209,6 @@ def linked_entries(first=1):
         yield put_line(entry(id, "kupu", [id - 1, id // 2 + 3, *hub] if id > 10 else []))
 
 
-def updated(ids):
-    """A school app's replies to UPDATED."""
-    return Client("school", "kura7").ask_all([f"UPDATED {id}" for id in ids])
-
-
-def clock_reply():
-    """What UPDATED gives for a change that's made now. These replies sort in order of time."""
-    return time.strftime("OK %Y-%m-%dT%H:%M:%SZ", time.gmtime(time.time()))
-
-
-def readme_blocks(heading):
-    """The fenced blocks in a section of README.md."""
-    readme = (Path(__file__).parent.parent / "README.md").read_text()
-    section = readme.split(f"# {heading}\n")[1].split("\n##")[0]
-    return re.findall(r"```\w+\n(.*?) *```", section, re.DOTALL)
-
-
-def in_parallel(work, items):
-    with ThreadPoolExecutor(len(items)) as pool:
-        list(pool.map(work, items))
-
-
-def at_once(*jobs):
-    in_parallel(lambda job: job(), jobs)
-
-
-def timed(name, work):
-    began = time.monotonic()
-    result = work()
-    print(f"{name}: {time.monotonic() - began:.2f} s")
-    return result
-
-
-def fill_memory(editor):
-    """Saves entries that no audience sees, until there's no room for even a small one."""
-    for senses in [["a" * 4000] * 20, ["a" * 4000], []]:
-        reply = "OK 1"
-        while reply == "OK 1":
-            reply = editor.put({**entry(next(FILLER_IDS), "kupu", senses=senses), "audiences": []})
-        assert reply == "ERR down"
-
-
-def leak_connections(count):
-    """Follows as the public site on many connections, and neither reads nor closes them."""
-    leaked = []
-    for _ in range(count):
-        leaked.append(Client("public", "site"))
-        leaked[-1].send("FOLLOW")
-    return leaked
-
-
 def put_all(entries):
     """Saves new entries one at a time, on 16 connections."""
 
@@ -265,6 +230,27 @@ def load(editor, lines, size):
             break
         saved += len(batch)
     return saved
+
+
+# Using up memory and connections
+
+
+def fill_memory(editor):
+    """Saves entries that no audience sees, until there's no room for even a small one."""
+    for senses in [["a" * 4000] * 20, ["a" * 4000], []]:
+        reply = "OK 1"
+        while reply == "OK 1":
+            reply = editor.put({**entry(next(FILLER_IDS), "kupu", senses=senses), "audiences": []})
+        assert reply == "ERR down"
+
+
+def leak_connections(count):
+    """Follows as the public site on many connections, and neither reads nor closes them."""
+    leaked = []
+    for _ in range(count):
+        leaked.append(Client("public", "site"))
+        leaked[-1].send("FOLLOW")
+    return leaked
 
 
 def hold_until_full(edits, counts):
@@ -305,3 +291,29 @@ def slow_apps(count):
     finally:
         is_over.set()
         reader.join()
+
+
+# Running checks
+
+
+def in_parallel(work, items):
+    with ThreadPoolExecutor(len(items)) as pool:
+        list(pool.map(work, items))
+
+
+def at_once(*jobs):
+    in_parallel(lambda job: job(), jobs)
+
+
+def timed(name, work):
+    began = time.monotonic()
+    result = work()
+    print(f"{name}: {time.monotonic() - began:.2f} s")
+    return result
+
+
+def readme_blocks(heading):
+    """The fenced blocks in a section of README.md."""
+    readme = (Path(__file__).parent.parent / "README.md").read_text()
+    section = readme.split(f"# {heading}\n")[1].split("\n##")[0]
+    return re.findall(r"```\w+\n(.*?) *```", section, re.DOTALL)
