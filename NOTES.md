@@ -34,7 +34,7 @@ None.
 - Putting an entry's senses in another order counts as updating it.
 
 ### Errors
-- A request with the wrong number of arguments is no request at all, and nor is a line that isn't UTF-8, so both get `ERR unknown`. The exceptions get `ERR invalid`: a `PUT` whose entry can't be read, and any malformed `PUT` or `WITHDRAW` in a batch.
+- After `HELLO`, a request with the wrong number of arguments is no request at all, and nor is a line that isn't UTF-8, so both get `ERR unknown`. The exceptions get `ERR invalid`: a `PUT` whose entry can't be read, and any malformed `PUT` or `WITHDRAW` in a batch.
 - `PREVIEW` of an unknown audience gets `ERR batch` outside a batch, and `ERR spoiled` in a spoiled one.
 - A `PREVIEW` gets `ERR down` if there's no memory to work it out. No error from a `PREVIEW` spoils its batch.
 - `PREVIEW` doesn't say whether there's room to save the batch, so `COMMIT` may still get `ERR down`.

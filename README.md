@@ -1,7 +1,7 @@
 # Dictionary feeds by audience
 
-This is a TCP server that gives each app of a Māori dictionary only the material that's approved for
-its readers. Editors save entries, senses and cross-references (links), and mark each for any of
+This is a TCP server that gives each app of a Māori dictionary only the material that's approved
+for its readers. Editors save entries, senses and cross-references (links), and mark each for any of
 three audiences: `school`, `public` and `archive`. No audience includes another.
 
 Each audience has a stored feed of what it may see. An app follows that feed to keep its own copy of
@@ -81,8 +81,8 @@ audience's material in it, so keep it as private as the original.
 cp -a data backup
 ```
 
-**Take a backup before you upgrade the server.** Once a newer build has run on the data, an older one
-may refuse it or misread it. To go back, restore that backup and run the older build on it.
+**Take a backup before you upgrade the server.** Once a newer build has run on the data, an older
+one may refuse it or misread it. To go back, restore that backup and run the older build on it.
 
 ### Restoring a backup
 
@@ -366,11 +366,11 @@ Each of these has a line of the same name under [Only tested](#only-tested), for
   `WITHDRAW` takes away just the audiences that it names, and leaves the rest of the entry alone.
   Neither touches another entry. Each change to an entry raises its revision. Only the code that
   serves a signed-in editor can make these changes.
-- **Batches.** The rules about feeds and marks hold through batches too. A batch that edits no entry
-  twice is accepted only if each `PUT` in it passes those checks of its revision and stamp, and has
-  good links once the whole batch is applied. Each edit is stored as it would be alone, one revision
-  on, and no other entry or app's position is touched. An audience's steps depend only on its feed
-  and on what it sees before and after, and not on the order of the edits or on anything hidden.
+- **Batches.** The rules about feeds and marks hold through batches too. An audience's steps depend
+  only on its feed and on what it sees before and after, and not on the order of the edits or on
+  anything hidden. A batch touches no other entry, and no app's position. If it edits no entry
+  twice, then each edit is stored as it would be alone, one revision on, and the batch is accepted
+  only if each `PUT` passes those checks of its revision and stamp, and has good links at the end.
 - **Previews.** A preview's lists have just what the audience would see differently, in rising
   order. If nothing changes in between, `COMMIT` is refused just as `PREVIEW` was, or else makes its
   steps from those very lists (src/as_previewed.stet).
